@@ -1,0 +1,28 @@
+// Positions on the Earth. They're worked with as points in space and not on a flat map, so a city
+// can be anywhere, even across the 180th meridian. Every length in this package is in meters.
+
+const earth_radius = 6_371_000.0
+
+// In degrees, as a GPS receiver gives them.
+pub data Position { latitude: F64, longitude: F64 }
+
+// Measured from the center of the Earth.
+pub data Point { x: F64, y: F64, z: F64 }
+
+// Returns none if a coordinate is out of range, or isn't a number.
+pub fn Position.point(self) -> Point? {
+  if not (-90.0 <= @latitude <= 90.0 and -180.0 <= @longitude <= 180.0) { return none }
+
+  latitude = @latitude.to_radians()
+  longitude = @longitude.to_radians()
+  Point {
+    x: earth_radius * latitude.cos() * longitude.cos(),
+    y: earth_radius * latitude.cos() * longitude.sin(),
+    z: earth_radius * latitude.sin(),
+  }
+}
+
+pub fn Point.distance(self, other: Point) -> F64 {
+  (x, y, z) = (other.x - @x, other.y - @y, other.z - @z)
+  (x * x + y * y + z * z).sqrt()
+}

@@ -1,0 +1,106 @@
+// The street network that the office supplies.
+
+import ./geometry { Point, Position }
+
+pub data Intersection { id: Int, position: Position }
+
+// A street from one intersection to the next. `bends` are the points between them, in order. A
+// one-way block may only be driven from `from` to `to`.
+pub data Block { id: Int, from: Int, to: Int, is_one_way: Bool = false, bends: List<Position> = [] }
+
+// Forward is from a block's `from` to its `to`.
+pub type Direction = forward | backward
+
+// Each case holds the id of the intersection or the block that's at fault.
+pub type NetworkError =
+  | repeated_intersection(Int)
+  | misplaced_intersection(Int)
+  | repeated_block(Int)
+  | misplaced_bend(Int)
+  | unknown_end(Int)
+
+// A block in a direction that it may be driven in, with `from` and `to` in the order of travel.
+// Only this module can make one, so no other can describe a truck going the wrong way.
+pub type Way {
+  pub readonly block: Int,
+  pub readonly direction: Direction,
+  pub readonly from: Int,
+  pub readonly to: Int,
+  pub readonly length: F64,
+  pub readonly is_one_way: Bool,
+}
+  claim if @is_one_way { @direction == :forward }
+
+fn Way.along(block: Block, length: F64) -> Way {
+  claim result.block == block.id and result.is_one_way == block.is_one_way
+  claim result.direction == :forward and result.from == block.from and result.to == block.to
+
+  Way {
+    block: block.id,
+    direction: :forward,
+    from: block.from,
+    to: block.to,
+    length,
+    is_one_way: block.is_one_way,
+  }
+}
+
+// Returns the same block in the other direction, if that's permitted.
+pub fn Way.reversed(self) -> Way? {
+  claim (result is none) == @is_one_way
+  claim if result is some(back) {
+    back.block == @block and back.direction != @direction and back.from == @to and back.to == @from
+  }
+
+  if @is_one_way { return none }
+  direction: Direction = if @direction == :forward { :backward } else { :forward }
+  Way { ..self, direction, from: @to, to: @from }
+}
+
+// It never changes once it's made, so any number of trucks can use it at once.
+pub type Network { exits: Map<Int, List<Way>> }
+
+export fn Network.new(intersections: [Intersection], blocks: [Block]) -> Network
+    fails NetworkError {
+  corners = locate(intersections)
+  var network = Network { exits: Map() }, ids = Set<Int>()
+  for block in blocks {
+    if ids.has(block.id) { fail :repeated_block(block.id) }
+    ids.add(block.id)
+    network.add(block, shape_of(block, corners))
+  }
+
+  network
+}
+
+fn locate(intersections: [Intersection]) -> Map<Int, Point> fails NetworkError {
+  var corners = Map<Int, Point>()
+  for corner in intersections {
+    if corners.has(corner.id) { fail :repeated_intersection(corner.id) }
+    corners[corner.id] = corner.position.point() else fail :misplaced_intersection(corner.id)
+  }
+
+  corners
+}
+
+fn shape_of(block: Block, corners: Map<Int, Point>) -> List<Point> fails NetworkError {
+  var shape = List<Point>()
+  shape.push(corners.get(block.from) else fail :unknown_end(block.id))
+  for bend in block.bends { shape.push(bend.point() else fail :misplaced_bend(block.id)) }
+  shape.push(corners.get(block.to) else fail :unknown_end(block.id))
+  shape
+}
+
+fn Network.add(edit self, block: Block, shape: [Point]) {
+  var length = 0.0
+  for i in 1..shape.size { length += shape[i - 1].distance(shape[i]) }
+
+  way = Way.along(block, length)
+  @exits.get_or_insert(way.from, []).push(way)
+  if way.reversed() is some(back) { @exits.get_or_insert(back.from, []).push(back) }
+}
+
+// Returns the ways that a truck may leave an intersection by.
+pub fn Network.exits_from(self, intersection: Int) -> [Way] {
+  if @exits.get(intersection) is some(ways) { ways } else { [] }
+}

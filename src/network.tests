@@ -1,0 +1,29 @@
+import ./towns { corner, place, show_ways, street, village }
+
+test "a one-way block can only be entered at its start" {
+  expect show_ways(village().exits_from(2)) == "2>1 2>3 2>5"
+  expect show_ways(village().exits_from(5)) == "5>4 5>6"
+  expect village().exits_from(99).is_empty()
+}
+
+test "a block's length follows its bends" {
+  bent = Block { ..street(1, 2), bends: [place(0.0, 30.0), place(100.0, 30.0)] }
+  network = Network.new([corner(1, 0.0, 0.0), corner(2, 100.0, 0.0)], [bent])
+  back = network.exits_from(2)[0]
+  expect back.block == 12 and back.direction == :backward and back.length.round() == 160.0
+}
+
+test "a faulty network is refused, with the id that's at fault" {
+  corners = [corner(1, 0.0, 0.0), corner(2, 100.0, 0.0)]
+  nowhere = Position { latitude: 91.0, longitude: 0.0 }
+  expect Network.new([corners[0], corners[0]], []) fails :repeated_intersection(1)
+  expect Network.new([Intersection { id: 4, position: nowhere }], []) fails :misplaced_intersection(
+    4
+  )
+  expect Network.new(corners, [street(1, 2), street(1, 2)]) fails :repeated_block(12)
+  expect Network.new(corners, [Block { ..street(1, 2), bends: [nowhere] }]) fails :misplaced_bend(
+    12
+  )
+  expect Network.new(corners, [street(1, 3)]) fails :unknown_end(13)
+  expect Network.new(corners, [street(3, 1)]) fails :unknown_end(31)
+}
