@@ -26,3 +26,12 @@ pub fn Point.distance(self, other: Point) -> F64 {
   (x, y, z) = (other.x - @x, other.y - @y, other.z - @z)
   (x * x + y * y + z * z).sqrt()
 }
+
+// Returns the point that's this fraction of the way to `other`.
+pub fn Point.toward(self, other: Point, fraction: F64) -> Point {
+  Point {
+    x: @x + (other.x - @x) * fraction,
+    y: @y + (other.y - @y) * fraction,
+    z: @z + (other.z - @z) * fraction,
+  }
+}

@@ -1,6 +1,7 @@
 // The street network that the office supplies.
 
 import ./geometry { Point, Position }
+import ./grid { Grid, parts_of }
 
 pub data Intersection { id: Int, position: Position }
 
@@ -57,13 +58,24 @@ pub fn Way.reversed(self) -> Way? {
   Way { ..self, direction, from: @to, to: @from }
 }
 
+// A place where a truck could be, `offset` from the start of its way.
+pub data Spot { way: Way, offset: F64, point: Point }
+
+// The same place, for a truck that faces the other direction.
+pub fn Spot.reversed(self) -> Spot? {
+  Spot { way: try @way.reversed(), offset: @way.length - @offset, point: @point }
+}
+
+// A straight part of a block, which begins `offset` along its forward way.
+type Segment { way: Way, offset: F64, start: Point, end: Point }
+
 // It never changes once it's made, so any number of trucks can use it at once.
-pub type Network { exits: Map<Int, List<Way>> }
+pub type Network { exits: Map<Int, List<Way>>, segments: List<Segment>, grid: Grid }
 
 export fn Network.new(intersections: [Intersection], blocks: [Block]) -> Network
     fails NetworkError {
   corners = locate(intersections)
-  var network = Network { exits: Map() }, ids = Set<Int>()
+  var network = Network { exits: Map(), segments: [], grid: Grid() }, ids = Set<Int>()
   for block in blocks {
     if ids.has(block.id) { fail :repeated_block(block.id) }
     ids.add(block.id)
@@ -98,9 +110,39 @@ fn Network.add(edit self, block: Block, shape: [Point]) {
   way = Way.along(block, length)
   @exits.get_or_insert(way.from, []).push(way)
   if way.reversed() is some(back) { @exits.get_or_insert(back.from, []).push(back) }
+
+  var offset = 0.0
+  for i in 1..shape.size {
+    (start, end) = (shape[i - 1], shape[i])
+    @grid.add(@segments.size, start, end)
+    @segments.push(Segment { way, offset, start, end })
+    offset += start.distance(end)
+  }
 }
 
 // Returns the ways that a truck may leave an intersection by.
 pub fn Network.exits_from(self, intersection: Int) -> [Way] {
   if @exits.get(intersection) is some(ways) { ways } else { [] }
+}
+
+// Returns the spots within `radius` of a point, in each permitted direction. They're at most
+// `spacing` apart along a block, and always in the same places for the same spacing. Those of one
+// way are next to each other in the list.
+pub fn Network.spots_near(self, center: Point, radius: F64, spacing: F64) -> List<Spot> {
+  var spots = List<Spot>()
+  for line in @grid.lines_near(center, radius) {
+    segment = @segments[line]
+    length = segment.start.distance(segment.end)
+    parts = parts_of(length, spacing)
+    for part in 0..parts {
+      // The middle of each part, so that no spot is on the boundary between two blocks.
+      fraction = (F64(part) + 0.5) / F64(parts)
+      point = segment.start.toward(segment.end, fraction)
+      if point.distance(center) <= radius {
+        spots.push(Spot { way: segment.way, offset: segment.offset + length * fraction, point })
+      }
+    }
+  }
+
+  spots + spots.filter_map(spot => spot.reversed())
 }

@@ -1,4 +1,4 @@
-import ./towns { corner, place, show_ways, street, village }
+import ./towns { corner, place, point, show_ways, street, village }
 
 test "a one-way block can only be entered at its start" {
   expect show_ways(village().exits_from(2)) == "2>1 2>3 2>5"
@@ -26,4 +26,26 @@ test "a faulty network is refused, with the id that's at fault" {
   )
   expect Network.new(corners, [street(1, 3)]) fails :unknown_end(13)
   expect Network.new(corners, [street(3, 1)]) fails :unknown_end(31)
+}
+
+fn show_spots(spots: [Spot]) -> Text {
+  spots.map(spot => "{spot.way.from}>{spot.way.to}@{spot.offset.round()}").join(" ")
+}
+
+test "spots are found in each permitted direction" {
+  expect show_spots(village().spots_near(point(50.0, 3.0), 9.0, 10.0))
+    == "1>2@45 1>2@55 2>1@155 2>1@145"
+  expect show_spots(village().spots_near(point(203.0, 50.0), 9.0, 10.0)) == "2>5@45 2>5@55"
+  expect village().spots_near(point(100.0, 100.0), 90.0, 10.0).is_empty()
+}
+
+test "a spot's offset counts the bends before it" {
+  bent = Block { ..street(1, 2), is_one_way: true, bends: [place(0.0, 30.0), place(100.0, 30.0)] }
+  network = Network.new([corner(1, 0.0, 0.0), corner(2, 100.0, 0.0)], [bent])
+  expect show_spots(network.spots_near(point(45.0, 30.0), 4.0, 10.0)) == "1>2@75"
+}
+
+test "a block with no length still has a spot" {
+  network = Network.new([corner(1, 0.0, 0.0), corner(2, 0.0, 0.0)], [street(1, 2)])
+  expect show_spots(network.spots_near(point(1.0, 1.0), 9.0, 10.0)) == "1>2@0 2>1@0"
 }
