@@ -46,3 +46,7 @@ pub fn village() -> Network {
 
 // Describes ways by their ends, as in "1>2 2>5".
 pub fn show_ways(ways: [Way]) -> Text { ways.map(way => "{way.from}>{way.to}").join(" ") }
+
+pub fn way(network: Network, from: Int, to: Int) -> Way {
+  network.exits_from(from).first_where(exit => exit.to == to) else panic("no such way")
+}
