@@ -1,0 +1,139 @@
+// The plausible paths of one truck. This is the Viterbi algorithm, run a report at a time. Its
+// states are the spots near each report, and it keeps the cheapest path to each. A cost is the
+// negative logarithm of a likelihood.
+//
+// A path never moves backward along a way, so noise can't make a standing truck seem to shuttle.
+
+import ./geometry { Point }
+import ./network { Network, Spot }
+import ./routes { Routes }
+import ./trail { Leg, Trail }
+
+// A report fits the spots that are within this many times the noise.
+const fit_radius = 4.0
+
+// A path is dropped once it costs this much more than the best one.
+const beam = 14.0
+
+const u_turn_cost = 5.0
+
+// Showing a break is better than inventing a detour that costs more than this.
+const max_detour_cost = 8.0
+
+// In meters a second, which is 126 km/h.
+const top_speed = 35.0
+
+// Reports that are closer together than this mostly repeat the same error, so they count for less.
+const independent_seconds = 5.0
+
+// `noise` is the standard deviation of the point's error along each axis.
+pub data Fix { point: Point, at: Moment, noise: F64 }
+
+fn Fix.radius(self) -> F64 { fit_radius * @noise }
+
+fn Fix.spots(self, network: Network) -> List<Spot> {
+  network.spots_near(@point, @radius(), @noise / 2.0)
+}
+
+fn Fix.misfit(self, spot: Spot) -> F64 { (spot.point.distance(@point) / @noise).powi(2) / 2.0 }
+
+type Path { trail: Trail, spot: Spot, cost: F64 }
+
+// There's always at least one path. `latest` is the time of the last fix.
+pub type Paths { alive: List<Path>, latest: Moment }
+
+// Returns none if there's no street near the fix.
+pub fn Paths.start(network: Network, fix: Fix) -> Paths? {
+  alive = fix.spots(network)
+    .map(spot => Path { trail: Trail(spot.way, fix.at), spot, cost: fix.misfit(spot) })
+
+  if alive.is_empty() { none } else { Paths { alive, latest: fix.at } }
+}
+
+// Returns false, and changes nothing, if no path can go on.
+pub fn Paths.advance(edit self, network: Network, fix: Fix) -> Bool {
+  spots = fix.spots(network)
+  var arrivals = List<Path?>.filled(spots.size, none)
+  for group in @alive.chunks_by(path => (path.spot.way.block, path.spot.way.direction)) {
+    offer(group, network, fix, spots, edit arrivals)
+  }
+
+  weight = min((fix.at - @latest).float_seconds() / independent_seconds, 1.0)
+  var next = arrivals.filter_map(path => path)
+  for edit path in next { path.cost += weight * fix.misfit(path.spot) }
+
+  lowest = next.min_by(path => path.cost)?.cost else return false
+  next.retain(path => path.cost - lowest <= beam)
+  for edit path in next { path.cost -= lowest }
+  @alive = next
+  @latest = fix.at
+  true
+}
+
+// Removes and returns the finished legs that every path begins with.
+pub fn Paths.settle(edit self) -> List<Leg> {
+  var count = @alive[0].trail.finished.size
+  for path in @alive { count = min(count, path.trail.shared_with(@alive[0].trail)) }
+
+  legs = copy @alive[0].trail.finished[..count]
+  for edit path in @alive { path.trail.drop_first(count) }
+  legs
+}
+
+// Returns the rest of the likeliest path, for when no more evidence can come.
+pub fn Paths.end(self) -> List<Leg> {
+  best = @alive.min_by(path => path.cost) else panic("there's always a path")
+  best.trail.end()
+}
+
+// What a truck could do in the time since it was last seen. `usual_detour` is how much farther than
+// a straight line it's likely to have gone.
+type Reach { distance: F64, usual_detour: F64 }
+
+fn Reach.new(elapsed: Duration, noise: F64) -> Reach {
+  seconds = elapsed.float_seconds()
+  Reach { distance: top_speed * seconds + 2.0 * noise, usual_detour: 5.0 + 1.5 * seconds }
+}
+
+// Returns the cost of driving this far between two spots, or none if that isn't plausible.
+fn Reach.cost(self, from: Spot, to: Spot, driven: F64) -> F64? {
+  if driven > @distance { return none }
+  cost = (driven - from.point.distance(to.point)) / @usual_detour
+  if cost > max_detour_cost { none } else { cost }
+}
+
+// Offers each spot the cheapest continuation of a group of paths, and keeps it if it beats that
+// spot's arrival so far. The paths are all on one way, so they can share a search for routes.
+fn offer(group: [Path], network: Network, fix: Fix, spots: [Spot], edit arrivals: [Path?]) {
+  origin = group[0].trail.current
+  reach = Reach(fix.at - origin.left, fix.noise)
+  farthest =
+    group.map(path => path.spot.point.distance(fix.point)).max() else panic("a group has paths")
+  plausible = farthest + fix.radius() + max_detour_cost * reach.usual_detour
+  routes = Routes(network, origin.way, min(reach.distance, plausible))
+
+  for i, spot in spots {
+    is_same_way = spot.way == origin.way
+    route = routes.to(spot.way)
+    for path in group {
+      stays = is_same_way and spot.offset >= path.spot.offset
+      var driven = spot.offset - path.spot.offset, u_turns = 0
+      if not stays {
+        onward = route else continue
+        driven += origin.way.length + onward.length
+        u_turns = onward.u_turns
+      }
+
+      driving_cost = reach.cost(path.spot, spot, driven) else continue
+      cost = path.cost + driving_cost + u_turn_cost * F64(u_turns)
+      if arrivals[i] is some(rival) and rival.cost <= cost { continue }
+
+      var trail = path.trail
+      trail.extend(
+        if stays { [] } else { routes.ways_to(spot.way) else panic("it has a route") },
+        fix.at,
+      )
+      arrivals[i] = Path { trail, spot, cost }
+    }
+  }
+}

@@ -1,0 +1,84 @@
+import ./network { Block }
+import ./towns { corner, one_way, place, point, show_ways, street, village }
+
+fn fix_at(seconds: Int, east: F64, north: F64) -> Fix {
+  Fix { point: point(east, north), at: Moment.from_seconds(seconds), noise: 10.0 }
+}
+
+fn show(legs: [Leg]) -> Text { show_ways(legs.map(leg => leg.way)) }
+
+// Follows fixes that are 10 s apart.
+fn follow(network: Network, places: [(F64, F64)]) -> Paths {
+  var paths = Paths.start(network, fix_at(0, places[0].0, places[0].1)) else panic("off the map")
+  for i in 1..places.size {
+    if not paths.advance(network, fix_at(10 * i, places[i].0, places[i].1)) { panic("lost") }
+  }
+
+  paths
+}
+
+test "a block is settled once the truck has clearly left it" {
+  network = village()
+  var paths = follow(network, [(50.0, 4.0), (120.0, -6.0), (195.0, 8.0)])
+  expect paths.settle().is_empty()
+  for i in 1..=2 {
+    expect paths.advance(network, fix_at(20 + 10 * i, 205.0, 70.0 * F64(i)))
+  }
+
+  expect show(paths.settle()) == "1>2"
+  expect paths.settle().is_empty() and show(paths.end()) == "2>5"
+}
+
+test "nothing is settled while two parallel streets both fit, and later reports can overturn the lead" {
+  // Block 23 runs 20 m south of block 24, until they part at 400 m.
+  corners = [
+    corner(1, -200.0, 0.0),
+    corner(2, 0.0, 0.0),
+    corner(3, 200.0, -10.0),
+    corner(4, 200.0, 10.0),
+    corner(5, 400.0, -300.0),
+    corner(6, 400.0, 300.0),
+  ]
+  south = Block { ..street(3, 5), bends: [place(400.0, -10.0)] }
+  north = Block { ..street(4, 6), bends: [place(400.0, 10.0)] }
+  network = Network.new(corners, [street(1, 2), street(2, 3), street(2, 4), south, north])
+
+  var paths = follow(network, List.filled_by(7, i => (-130.0 + 80.0 * F64(i), 3.0)))
+  expect show(paths.settle()) == "1>2"
+  expect show(paths.end()) == "2>4 4>6"
+  expect paths.advance(network, fix_at(70, 400.0, -80.0))
+  expect show(paths.settle()) == "2>3"
+}
+
+test "a one-way street is passed over for one that's farther from the reports" {
+  corners = [
+    corner(1, 0.0, 0.0),
+    corner(2, 400.0, 0.0),
+    corner(3, 0.0, 15.0),
+    corner(4, 400.0, 15.0),
+  ]
+  network = Network.new(corners, [one_way(2, 1), one_way(3, 4)])
+  expect show(follow(network, [(50.0, 0.0), (120.0, 0.0), (190.0, 0.0)]).end()) == "3>4"
+}
+
+test "a truck that waits at a corner doesn't visit the side street" {
+  waiting = [(195.0, 12.0), (208.0, -5.0), (199.0, 22.0), (188.0, 3.0), (203.0, 17.0)]
+  paths = follow(village(), [(50.0, 0.0), (130.0, 0.0)] + waiting + [(260.0, 0.0), (330.0, 0.0)])
+  expect show(paths.end()) == "1>2 2>3"
+}
+
+test "a block that had no report is filled in, and takes no time" {
+  network = village()
+  var paths = follow(network, [(100.0, 0.0), (150.0, 0.0)])
+  expect paths.advance(network, fix_at(40, 450.0, 0.0))
+  expect paths.end().map(leg => (leg.way.block, leg.entered.seconds(), leg.left.seconds()))
+    == [(12, 0, 25), (23, 25, 25), (37, 25, 40)]
+}
+
+test "no path begins off the map, or goes on to a street that it can't reach" {
+  network = village()
+  expect Paths.start(network, fix_at(0, 100.0, 100.0)) is none
+  var paths = follow(network, [(450.0, 0.0), (550.0, 0.0)])
+  expect not paths.advance(network, fix_at(50, 900.0, 0.0))
+  expect show(paths.end()) == "3>7"
+}
