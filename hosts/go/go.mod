@@ -1,0 +1,3 @@
+module streetmatch
+
+go 1.24

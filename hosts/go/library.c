@@ -1,0 +1,2 @@
+#include "lib/streetmatch_rt.c"
+#include "lib/streetmatch_try.c"
