@@ -1,0 +1,76 @@
+package streetmatch
+
+// #include "lib/streetmatch.h"
+import "C"
+
+import (
+	"time"
+	"unsafe"
+)
+
+// Settled is what one call has decided. Its steps follow those of the call before, and are never
+// revised.
+type Settled struct {
+	Steps []Step
+}
+
+// A Step is a Pass or a Break.
+type Step interface{ isStep() }
+
+// A Pass is one drive along a block.
+type Pass struct {
+	Block         int64
+	Direction     Direction
+	From, To      int64 // Intersections, in the order of travel.
+	Entered, Left time.Time
+}
+
+// A Break ends a stretch of path. The next pass needn't connect to the one before.
+type Break struct {
+	LastSeen time.Time
+}
+
+func (Pass) isStep()  {}
+func (Break) isStep() {}
+
+// A Direction is Forward if it's from the block's From to its To.
+type Direction string
+
+const (
+	Forward  Direction = "forward"
+	Backward Direction = "backward"
+)
+
+var directions = map[C.streetmatch_Direction]Direction{
+	C.streetmatch_Direction_forward:  Forward,
+	C.streetmatch_Direction_backward: Backward,
+}
+
+func goSettled(settled C.streetmatch_Settled) Settled {
+	var out Settled
+	for _, step := range unsafe.Slice(settled.steps.data, settled.steps.size) {
+		out.Steps = append(out.Steps, goStep(step))
+	}
+	return out
+}
+
+func goStep(step C.streetmatch_Step) Step {
+	if step.kind == C.streetmatch_Step_path_break {
+		at := member[C.streetmatch_Break](&step.anon0)
+		return Break{LastSeen: goTime(at.last_seen)}
+	}
+
+	pass := member[C.streetmatch_Pass](&step.anon0)
+	return Pass{
+		Block:     int64(pass.block),
+		Direction: directions[pass.direction],
+		From:      int64(pass.from),
+		To:        int64(pass.to),
+		Entered:   goTime(pass.entered),
+		Left:      goTime(pass.left),
+	}
+}
+
+func goTime(moment C.streetmatch_Moment) time.Time {
+	return time.UnixMicro(int64(moment)).UTC()
+}

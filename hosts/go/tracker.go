@@ -1,0 +1,142 @@
+package streetmatch
+
+// #include "lib/streetmatch.h"
+import "C"
+
+import (
+	"errors"
+	"runtime"
+	"sync"
+	"time"
+)
+
+// A call that returns one of these has changed nothing.
+var (
+	ErrBadPosition = errors.New("streetmatch: the latitude or longitude is out of range")
+	ErrBadTime     = errors.New("streetmatch: the time is unset, or too far from 1970")
+	ErrOutOfOrder  = errors.New("streetmatch: the report isn't later than the one before")
+	ErrFinished    = errors.New("streetmatch: the tracker has finished")
+)
+
+var reportErrors = map[C.streetmatch_ReportError]error{
+	C.streetmatch_ReportError_bad_position: ErrBadPosition,
+	C.streetmatch_ReportError_out_of_order: ErrOutOfOrder,
+}
+
+var settingsErrors = map[C.streetmatch_SettingsError]error{
+	C.streetmatch_SettingsError_bad_noise: errors.New("streetmatch: Noise has to be from 1 to 100 meters"),
+}
+
+// Settings describe a truck's radio. Start from StandardSettings.
+type Settings struct {
+	// How far a report usually is from the middle of the street, in meters, as a standard deviation.
+	Noise float64
+}
+
+// StandardSettings suit an ordinary GPS receiver that reports every 1 to 10 seconds.
+func StandardSettings() Settings {
+	settings := C.streetmatch_Settings_standard()
+	return Settings{Noise: float64(settings.noise)}
+}
+
+// A Tracker follows one truck through one shift. Several goroutines may call it, and different
+// trackers run in parallel.
+type Tracker struct {
+	mutex   sync.Mutex
+	network *Network // This keeps the network's memory alive.
+	heap    *C.streetmatch_Heap
+	handle  *C.streetmatch_Tracker
+	cleanup runtime.Cleanup
+	ended   error // Once this is set, the heap is gone.
+}
+
+// NewTracker begins a truck's shift.
+func (network *Network) NewTracker(settings Settings) (*Tracker, error) {
+	heap := newHeap()
+	given := C.streetmatch_Settings{noise: C.double(settings.Noise)}
+	var result C.streetmatch_TrackerOrSettingsError
+	err := try(func() C.streetmatch_TryStatus { return C.streetmatch_try_Tracker_new(heap, &given, &result) })
+	if err == nil && result.kind != C.streetmatch_TrackerOrSettingsError_ok {
+		err = settingsErrors[member[C.streetmatch_SettingsError](&result.anon0)]
+	}
+	if err != nil {
+		freeHeap(heap)
+		return nil, err
+	}
+
+	handle := member[C.streetmatch_Tracker](&result.anon0)
+	tracker := &Tracker{network: network, heap: heap, handle: &handle}
+	tracker.cleanup = runtime.AddCleanup(tracker, freeHeap, heap)
+	return tracker, nil
+}
+
+// Report adds a position, and returns what that has settled, which is often nothing. Each report
+// has to be later than the one before.
+func (t *Tracker) Report(at time.Time, position Position) (Settled, error) {
+	moment, err := cMoment(at)
+	if err != nil {
+		return Settled{}, err
+	}
+
+	t.mutex.Lock()
+	defer t.mutex.Unlock()
+	report := C.streetmatch_Report{at: moment, position: cPosition(position)}
+	var result C.streetmatch_SettledOrReportError
+	if err := t.call(func() C.streetmatch_TryStatus {
+		return C.streetmatch_try_Tracker_report(t.heap, t.handle, t.network.handle, &report, &result)
+	}); err != nil {
+		return Settled{}, err
+	}
+	if result.kind != C.streetmatch_SettledOrReportError_ok {
+		return Settled{}, reportErrors[member[C.streetmatch_ReportError](&result.anon0)]
+	}
+
+	settled := member[C.streetmatch_Settled](&result.anon0)
+	out := goSettled(settled)
+	return out, t.call(func() C.streetmatch_TryStatus { return C.streetmatch_try_drop_Settled(t.heap, &settled) })
+}
+
+// Finish ends the shift, settles the rest of the likeliest path, and frees the tracker's memory.
+func (t *Tracker) Finish() (Settled, error) {
+	t.mutex.Lock()
+	defer t.mutex.Unlock()
+	var pinner runtime.Pinner
+	defer pinner.Unpin()
+	pinner.Pin(t.handle)
+
+	var settled C.streetmatch_Settled
+	if err := t.call(func() C.streetmatch_TryStatus {
+		return C.streetmatch_try_Tracker_finish(t.heap, C.streetmatch_TrackerTaken{value: t.handle}, &settled)
+	}); err != nil {
+		return Settled{}, err
+	}
+
+	defer t.end(ErrFinished)
+	return goSettled(settled), nil
+}
+
+// call needs the mutex to be held.
+func (t *Tracker) call(call func() C.streetmatch_TryStatus) error {
+	if t.ended == nil {
+		if err := try(call); err != nil {
+			t.end(err)
+		}
+	}
+	return t.ended
+}
+
+func (t *Tracker) end(why error) {
+	t.ended = why
+	t.cleanup.Stop()
+	freeHeap(t.heap)
+}
+
+// The library's times reach 2^59 microseconds, or about 18,000 years, on each side of 1970.
+var earliest, latest = time.UnixMicro(-1 << 59), time.UnixMicro(1 << 59)
+
+func cMoment(at time.Time) (C.streetmatch_Moment, error) {
+	if at.IsZero() || at.Before(earliest) || at.After(latest) {
+		return 0, ErrBadTime
+	}
+	return C.streetmatch_Moment(at.UnixMicro()), nil
+}

@@ -1,0 +1,87 @@
+package streetmatch
+
+import (
+	"errors"
+	"math"
+	"reflect"
+	"runtime"
+	"testing"
+	"time"
+)
+
+func second(n int) time.Time { return time.Date(2027, 1, 8, 7, 0, n, 0, time.UTC) }
+
+func must[T any](value T, err error) T {
+	if err != nil {
+		panic(err)
+	}
+	return value
+}
+
+// The corners are 200 m apart, and block 32 is one-way.
+//
+//	1 ---- 2 <--- 3      4 ---- 5
+func mainStreet() *Network {
+	var corners []Intersection
+	for i := range int64(5) {
+		corners = append(corners, Intersection{i + 1, place(200*float64(i), 0)})
+	}
+	return must(NewNetwork(corners, []Block{
+		{ID: 12, From: 1, To: 2, Bends: []Position{place(100, 5)}},
+		{ID: 32, From: 3, To: 2, OneWay: true},
+		{ID: 45, From: 4, To: 5},
+	}))
+}
+
+func (all *Settled) add(more Settled) {
+	all.Steps = append(all.Steps, more.Steps...)
+}
+
+func TestAShiftArrivesWhole(t *testing.T) {
+	tracker := must(mainStreet().NewTracker(StandardSettings()))
+	runtime.GC() // Only the tracker refers to the network now.
+	var all Settled
+	for _, report := range [][2]int{{0, 395}, {10, 320}, {20, 240}, {30, 160}, {40, 80}, {70, 605}, {80, 700}, {90, 795}} {
+		all.add(must(tracker.Report(second(report[0]), place(float64(report[1]), 3))))
+	}
+	all.add(must(tracker.Finish()))
+
+	want := Settled{Steps: []Step{
+		Pass{Block: 32, Direction: Forward, From: 3, To: 2, Entered: second(0), Left: second(25)},
+		Pass{Block: 12, Direction: Backward, From: 2, To: 1, Entered: second(25), Left: second(40)},
+		Break{LastSeen: second(40)},
+		Pass{Block: 45, Direction: Forward, From: 4, To: 5, Entered: second(70), Left: second(90)},
+	}}
+	if !reflect.DeepEqual(all, want) {
+		t.Errorf("got  %+v\nwant %+v", all, want)
+	}
+}
+
+func TestBadCallsAreRefused(t *testing.T) {
+	network := mainStreet()
+	if _, err := network.NewTracker(Settings{}); err == nil {
+		t.Error("empty settings were accepted")
+	}
+
+	tracker := must(network.NewTracker(StandardSettings()))
+	report := func(at time.Time, position Position, want error) {
+		t.Helper()
+		if _, err := tracker.Report(at, position); !errors.Is(err, want) {
+			t.Errorf("at %v: got %v, want %v", at, err, want)
+		}
+	}
+	report(second(10), place(50, 0), nil)
+	report(second(10), place(50, 0), ErrOutOfOrder)
+	report(second(20), Position{Longitude: math.Inf(1)}, ErrBadPosition)
+	report(time.Time{}, place(50, 0), ErrBadTime)
+	report(latest.Add(time.Microsecond), place(50, 0), ErrBadTime)
+	report(earliest.Add(-time.Microsecond), place(50, 0), ErrBadTime)
+	report(earliest, place(50, 0), ErrOutOfOrder)
+	report(latest, place(50, 0), nil)
+
+	must(tracker.Finish())
+	report(second(30), place(50, 0), ErrFinished)
+	if _, err := tracker.Finish(); !errors.Is(err, ErrFinished) {
+		t.Errorf("a second Finish gave %v", err)
+	}
+}
