@@ -1,10 +1,11 @@
 // Matches a garbage truck's noisy positions to connected streets as they arrive.
 //
-// Make one Network for the city, and a Tracker for each truck's shift. Push the truck's reports to
-// its tracker, and each call returns the part of the path that has just been settled.
+// Make one Network for the city, and a Tracker for each truck's shift. Push the truck's reports and
+// bin lifts to its tracker, and each report returns the part of the path that has just been
+// settled.
 
 import ./src/geometry { Position }
-import ./src/ledger { Break, Settled, pass_of }
+import ./src/ledger { Break, Ledger, Lift, Settled }
 import ./src/network { Network }
 import ./src/paths { Fix, Paths }
 
@@ -21,11 +22,11 @@ pub data Report { at: Moment, position: Position }
 pub type ReportError = bad_position | out_of_order
 
 // `paths` is none until a report is near a street, and again after a break.
-pub type Tracker { settings: Settings, latest: Moment?, paths: Paths? }
+pub type Tracker { settings: Settings, latest: Moment?, paths: Paths?, ledger: Ledger }
 
 export fn Tracker.new(settings: Settings) -> Tracker fails SettingsError {
   if not 1.0 <= settings.noise <= 100.0 { fail :bad_noise }
-  Tracker { settings, latest: none, paths: none }
+  Tracker { settings, latest: none, paths: none, ledger: Ledger() }
 }
 
 // Each report has to be later than the one before, and every call has to pass the same network.
@@ -38,12 +39,12 @@ export fn Tracker.report(edit self, network: Network, report: Report) -> Settled
   var settled = Settled {}
   if edit @paths is some(paths) {
     if paths.advance(network, fix) {
-      for leg in paths.settle() { settled.steps.push(:pass(pass_of(leg))) }
+      for leg in paths.settle() { @ledger.add_leg(leg, edit settled) }
       return settled
     }
 
     legs = paths.end()
-    for leg in legs { settled.steps.push(:pass(pass_of(leg))) }
+    for leg in legs { @ledger.add_leg(leg, edit settled) }
     settled.steps.push(:path_break(Break { last_seen: legs[legs.size - 1].left }))
   }
 
@@ -51,12 +52,16 @@ export fn Tracker.report(edit self, network: Network, report: Report) -> Settled
   settled
 }
 
+// Returns false if the lift is a repeat. Lifts may come in any order, and ahead of the reports.
+export fn Tracker.lift(edit self, lift: Lift) -> Bool { @ledger.add_lift(lift) }
+
 // Ends the shift, and settles the rest of the likeliest path.
 export fn Tracker.finish(take self) -> Settled {
   var settled = Settled {}
   if @paths is some(paths) {
-    for leg in paths.end() { settled.steps.push(:pass(pass_of(leg))) }
+    for leg in paths.end() { @ledger.add_leg(leg, edit settled) }
   }
 
+  @ledger.close(edit settled)
   settled
 }

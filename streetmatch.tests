@@ -1,8 +1,9 @@
 import ./src/ledger { Step }
 import ./src/towns { place, village }
 
-// What the radio delivers: a report's time in seconds, and its meters east and north.
-type Message = seen(Int, Int, Int)
+// What the radio delivers: a report's time in seconds and its meters east and north, or a lift's
+// time and id.
+type Message = seen(Int, Int, Int) | lift(Int, Int)
 
 fn second(n: Int) -> Moment { Moment.from_seconds(n) }
 
@@ -12,12 +13,23 @@ fn report_at(seconds: Int, east: Int, north: Int) -> Report {
 
 fn show_step(step: Step) -> Text {
   match step {
-    :pass(pass) => "{pass.from}>{pass.to}"
+    :pass(pass) => {
+      coverage = if pass.coverage == :driven { "" } else { " {pass.coverage}" }
+      "{pass.from}>{pass.to}{coverage}{if pass.lifts == 0 { "" } else { " {pass.lifts}" }}"
+    }
     :path_break(at) => "break at {at.last_seen.seconds()}"
   }
 }
 
-fn show(settled: Settled) -> Text { settled.steps.map(step => show_step(step)).join(", ") }
+fn show(settled: Settled) -> Text {
+  unplaced = settled.unplaced.map(lift => "unplaced {lift.id}")
+  (settled.steps.map(step => show_step(step)) + unplaced).join(", ")
+}
+
+fn Settled.add(edit self, more: Settled) {
+  @steps += more.steps
+  @unplaced += more.unplaced
+}
 
 // Describes all that's settled in a shift in the village.
 fn shift(messages: [Message]) -> Text {
@@ -26,12 +38,13 @@ fn shift(messages: [Message]) -> Text {
   for message in messages {
     match message {
       :seen(seconds, east, north) => {
-        all.steps += tracker.report(network, report_at(seconds, east, north)).steps
+        all.add(tracker.report(network, report_at(seconds, east, north)))
       }
+      :lift(seconds, id) => _ = tracker.lift(Lift { id, at: second(seconds) })
     }
   }
 
-  all.steps += tracker.finish().steps
+  all.add(tracker.finish())
   show(all)
 }
 
@@ -71,4 +84,41 @@ test "a refused report changes nothing" {
 
 test "a noise that's out of range is refused" {
   expect Tracker(Settings { noise: each(0.9, 101.0, -5.0, 0.0 / 0.0) }) fails :bad_noise
+}
+
+// Drives from corner 1 to corner 7 at 8 m/s, and passes corners 2 and 3 at about 25 s and 50 s.
+fn eastward() -> List<Message> { List.filled_by(8, i => :seen(10 * i, 5 + 82 * i, 0)) }
+
+test "a block with lifts is served, and one without is only driven" {
+  lifts: List<Message> = [:lift(62, 3), :lift(0, 1), :lift(12, 2), :lift(70, 4), :lift(62, 5)]
+  at = each(0, 2)
+  expect shift(eastward()[..at] + lifts + eastward()[at..]) == "1>2 served 2, 2>3, 3>7 served 3"
+}
+
+test "a repeated lift counts once, even if its block has been settled or its time differs" {
+  first: List<Message> = [:lift(12, 1), :lift(12, 1), :lift(35, 1)]
+  expect shift(first + eastward() + [:lift(12, 1), :lift(65, 1)]) == "1>2 served 1, 2>3, 3>7"
+
+  var tracker = Tracker(Settings {})
+  lift = Lift { id: 1, at: second(0) }
+  expect tracker.lift(lift) and not tracker.lift(lift)
+}
+
+test "a lift just as the truck turns a corner counts on one block" {
+  expect shift([:lift(25, 1)] + eastward()) == "1>2 served 1, 2>3, 3>7"
+}
+
+test "a lift that comes after its block was settled doesn't revise it" {
+  expect shift(eastward() + [:lift(12, 1)]) == "1>2, 2>3, 3>7, unplaced 1"
+}
+
+test "a lift before the path, in a break or after the path is unplaced" {
+  lifts: List<Message> = [:lift(-1, 1), :lift(20, 2), :lift(51, 3), :lift(9_000_000_000, 4)]
+  expect shift(lifts + [:seen(0, 450, 0), :seen(10, 550, 0), :seen(40, 850, 0), :seen(50, 950, 0)])
+    == "3>7, break at 10, 8>9, unplaced 1, unplaced 2, unplaced 3, unplaced 4"
+}
+
+test "a block that had no report gets no lift" {
+  expect shift([:lift(24, 1), :lift(26, 2), :seen(0, 90, 0), :seen(10, 150, 0), :seen(40, 450, 0)])
+    == "1>2 served 1, 2>3, 3>7 served 1"
 }

@@ -12,6 +12,17 @@ import (
 // revised.
 type Settled struct {
 	Steps []Step
+
+	// These lifts will never count, since the truck's place at the time isn't known, or was settled
+	// before they came.
+	Unplaced []Lift
+}
+
+// A Lift is one bin being emptied. The ID tells it from a repeat of it, so it has to be unique
+// within the truck's shift.
+type Lift struct {
+	ID int64
+	At time.Time
 }
 
 // A Step is a Pass or a Break.
@@ -23,6 +34,8 @@ type Pass struct {
 	Direction     Direction
 	From, To      int64 // Intersections, in the order of travel.
 	Entered, Left time.Time
+	Lifts         int
+	Coverage      Coverage
 }
 
 // A Break ends a stretch of path. The next pass needn't connect to the one before.
@@ -46,10 +59,26 @@ var directions = map[C.streetmatch_Direction]Direction{
 	C.streetmatch_Direction_backward: Backward,
 }
 
+// Coverage says whether a pass collected the block.
+type Coverage string
+
+const (
+	Served Coverage = "served" // At least one bin was lifted.
+	Driven Coverage = "driven" // The truck only drove through.
+)
+
+var coverages = map[C.streetmatch_Coverage]Coverage{
+	C.streetmatch_Coverage_served: Served,
+	C.streetmatch_Coverage_driven: Driven,
+}
+
 func goSettled(settled C.streetmatch_Settled) Settled {
 	var out Settled
 	for _, step := range unsafe.Slice(settled.steps.data, settled.steps.size) {
 		out.Steps = append(out.Steps, goStep(step))
+	}
+	for _, lift := range unsafe.Slice(settled.unplaced.data, settled.unplaced.size) {
+		out.Unplaced = append(out.Unplaced, Lift{ID: int64(lift.id), At: goTime(lift.at)})
 	}
 	return out
 }
@@ -68,6 +97,8 @@ func goStep(step C.streetmatch_Step) Step {
 		To:        int64(pass.to),
 		Entered:   goTime(pass.entered),
 		Left:      goTime(pass.left),
+		Lifts:     int(pass.lifts),
+		Coverage:  coverages[pass.coverage],
 	}
 }
 

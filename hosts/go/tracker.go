@@ -96,6 +96,24 @@ func (t *Tracker) Report(at time.Time, position Position) (Settled, error) {
 	return out, t.call(func() C.streetmatch_TryStatus { return C.streetmatch_try_drop_Settled(t.heap, &settled) })
 }
 
+// Lift adds a bin lift, unless it's a repeat. Lifts may come in any order, and ahead of the reports.
+// Each new one is later counted in one Pass, or else returned as unplaced.
+func (t *Tracker) Lift(lift Lift) (isNew bool, err error) {
+	moment, err := cMoment(lift.At)
+	if err != nil {
+		return false, err
+	}
+
+	t.mutex.Lock()
+	defer t.mutex.Unlock()
+	given := C.streetmatch_Lift{id: C.int64_t(lift.ID), at: moment}
+	var result C.bool
+	err = t.call(func() C.streetmatch_TryStatus {
+		return C.streetmatch_try_Tracker_lift(t.heap, t.handle, &given, &result)
+	})
+	return bool(result), err
+}
+
 // Finish ends the shift, settles the rest of the likeliest path, and frees the tracker's memory.
 func (t *Tracker) Finish() (Settled, error) {
 	t.mutex.Lock()

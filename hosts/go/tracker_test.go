@@ -5,6 +5,8 @@ import (
 	"math"
 	"reflect"
 	"runtime"
+	"sync"
+	"sync/atomic"
 	"testing"
 	"time"
 )
@@ -35,11 +37,15 @@ func mainStreet() *Network {
 
 func (all *Settled) add(more Settled) {
 	all.Steps = append(all.Steps, more.Steps...)
+	all.Unplaced = append(all.Unplaced, more.Unplaced...)
 }
 
 func TestAShiftArrivesWhole(t *testing.T) {
 	tracker := must(mainStreet().NewTracker(StandardSettings()))
 	runtime.GC() // Only the tracker refers to the network now.
+	for _, lift := range []Lift{{1, second(8)}, {2, second(15)}, {1, second(8)}, {3, second(50)}} {
+		must(tracker.Lift(lift))
+	}
 	var all Settled
 	for _, report := range [][2]int{{0, 395}, {10, 320}, {20, 240}, {30, 160}, {40, 80}, {70, 605}, {80, 700}, {90, 795}} {
 		all.add(must(tracker.Report(second(report[0]), place(float64(report[1]), 3))))
@@ -47,11 +53,11 @@ func TestAShiftArrivesWhole(t *testing.T) {
 	all.add(must(tracker.Finish()))
 
 	want := Settled{Steps: []Step{
-		Pass{Block: 32, Direction: Forward, From: 3, To: 2, Entered: second(0), Left: second(25)},
-		Pass{Block: 12, Direction: Backward, From: 2, To: 1, Entered: second(25), Left: second(40)},
+		Pass{Block: 32, Direction: Forward, From: 3, To: 2, Entered: second(0), Left: second(25), Lifts: 2, Coverage: Served},
+		Pass{Block: 12, Direction: Backward, From: 2, To: 1, Entered: second(25), Left: second(40), Coverage: Driven},
 		Break{LastSeen: second(40)},
-		Pass{Block: 45, Direction: Forward, From: 4, To: 5, Entered: second(70), Left: second(90)},
-	}}
+		Pass{Block: 45, Direction: Forward, From: 4, To: 5, Entered: second(70), Left: second(90), Coverage: Driven},
+	}, Unplaced: []Lift{{3, second(50)}}}
 	if !reflect.DeepEqual(all, want) {
 		t.Errorf("got  %+v\nwant %+v", all, want)
 	}
@@ -79,9 +85,56 @@ func TestBadCallsAreRefused(t *testing.T) {
 	report(earliest, place(50, 0), ErrOutOfOrder)
 	report(latest, place(50, 0), nil)
 
+	if _, err := tracker.Lift(Lift{ID: 1}); !errors.Is(err, ErrBadTime) {
+		t.Errorf("a lift with no time gave %v", err)
+	}
+
 	must(tracker.Finish())
 	report(second(30), place(50, 0), ErrFinished)
 	if _, err := tracker.Finish(); !errors.Is(err, ErrFinished) {
 		t.Errorf("a second Finish gave %v", err)
 	}
+}
+
+// Eight trucks share a network. For each, one goroutine reports while three push the same lifts.
+func TestConcurrentCallersCountEachLiftOnce(t *testing.T) {
+	const lifts = 200
+	network := mainStreet()
+	var trucks sync.WaitGroup
+	for range 8 {
+		trucks.Add(1)
+		go func() {
+			defer trucks.Done()
+			tracker := must(network.NewTracker(StandardSettings()))
+			var radios sync.WaitGroup
+			var accepted atomic.Int64
+			for range 3 {
+				radios.Add(1)
+				go func() {
+					defer radios.Done()
+					for id := range lifts {
+						if must(tracker.Lift(Lift{int64(id), second(id)})) {
+							accepted.Add(1)
+						}
+					}
+				}()
+			}
+
+			var all Settled
+			for at := range lifts {
+				all.add(must(tracker.Report(second(at), place(400-2*float64(at), 0))))
+			}
+			radios.Wait()
+			all.add(must(tracker.Finish()))
+
+			total := len(all.Unplaced)
+			for _, step := range all.Steps {
+				total += step.(Pass).Lifts
+			}
+			if len(all.Steps) != 2 || accepted.Load() != lifts || total != lifts {
+				t.Errorf("%d lifts were accepted, and this was settled: %+v", accepted.Load(), all)
+			}
+		}()
+	}
+	trucks.Wait()
 }
