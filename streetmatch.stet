@@ -5,17 +5,23 @@
 // settled.
 
 import ./src/geometry { Position }
-import ./src/ledger { Break, Ledger, Lift, Settled }
+import ./src/ledger { Break, Cause, Gap, Ledger, Lift, Settled }
 import ./src/network { Network }
 import ./src/paths { Fix, Paths }
 
-// `noise` is how far a report usually is from the middle of the street, in meters, as a standard
-// deviation. The work for each report grows with it, which is why it has an upper limit.
-pub data Settings { noise: F64 = 10.0 }
+pub data Settings {
+  // How far a report usually is from the middle of the street, in meters, as a standard deviation.
+  // The work for each report grows with it, which is why it has an upper limit.
+  noise: F64 = 10.0,
+  // Any longer time between two reports is a signal gap.
+  longest_silence: Duration = 30s,
+  // The route through a gap is filled in if the gap is no longer than this, and else it's a break.
+  longest_bridge: Duration = 2m,
+}
 
 export fn Settings.standard() -> Settings { Settings {} }
 
-pub type SettingsError = bad_noise
+pub type SettingsError = bad_noise | bad_silence | bad_bridge
 
 pub data Report { at: Moment, position: Position }
 
@@ -26,6 +32,8 @@ pub type Tracker { settings: Settings, latest: Moment?, paths: Paths?, ledger: L
 
 export fn Tracker.new(settings: Settings) -> Tracker fails SettingsError {
   if not 1.0 <= settings.noise <= 100.0 { fail :bad_noise }
+  if settings.longest_silence <= 0s { fail :bad_silence }
+  if settings.longest_bridge < 0s { fail :bad_bridge }
   Tracker { settings, latest: none, paths: none, ledger: Ledger() }
 }
 
@@ -33,19 +41,22 @@ export fn Tracker.new(settings: Settings) -> Tracker fails SettingsError {
 export fn Tracker.report(edit self, network: Network, report: Report) -> Settled fails ReportError {
   point = report.position.point() else fail :bad_position
   if @latest is some(latest) and report.at <= latest { fail :out_of_order }
+  follows_gap = @note_gap(report.at)
   @latest = report.at
 
   fix = Fix { point, at: report.at, noise: @settings.noise }
   var settled = Settled {}
   if edit @paths is some(paths) {
-    if paths.advance(network, fix) {
+    patience = if follows_gap { @settings.longest_bridge } else { @settings.longest_silence }
+    if paths.advance(network, fix, patience) {
       for leg in paths.settle() { @ledger.add_leg(leg, edit settled) }
       return settled
     }
 
     legs = paths.end()
     for leg in legs { @ledger.add_leg(leg, edit settled) }
-    settled.steps.push(:path_break(Break { last_seen: legs[legs.size - 1].left }))
+    cause: Cause = if follows_gap { :signal_gap } else { :no_fit }
+    settled.steps.push(:path_break(Break { last_seen: legs[legs.size - 1].left, cause }))
   }
 
   @paths = Paths.start(network, fix)
@@ -55,8 +66,10 @@ export fn Tracker.report(edit self, network: Network, report: Report) -> Settled
 // Returns false if the lift is a repeat. Lifts may come in any order, and ahead of the reports.
 export fn Tracker.lift(edit self, lift: Lift) -> Bool { @ledger.add_lift(lift) }
 
-// Ends the shift, and settles the rest of the likeliest path.
-export fn Tracker.finish(take self) -> Settled {
+// Ends the shift, and settles the rest of the likeliest path. If the radio has been silent up to
+// `at`, that's a gap like any other.
+export fn Tracker.finish(take self, at: Moment) -> Settled {
+  _ = @note_gap(at)
   var settled = Settled {}
   if @paths is some(paths) {
     for leg in paths.end() { @ledger.add_leg(leg, edit settled) }
@@ -64,4 +77,12 @@ export fn Tracker.finish(take self) -> Settled {
 
   @ledger.close(edit settled)
   settled
+}
+
+// Returns true if the time since the latest report is a signal gap.
+fn Tracker.note_gap(edit self, now: Moment) -> Bool {
+  latest = @latest else return false
+  if now - latest <= @settings.longest_silence { return false }
+  @ledger.add_gap(Gap { from: latest, until: now })
+  true
 }

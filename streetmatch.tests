@@ -17,7 +17,7 @@ fn show_step(step: Step) -> Text {
       coverage = if pass.coverage == :driven { "" } else { " {pass.coverage}" }
       "{pass.from}>{pass.to}{coverage}{if pass.lifts == 0 { "" } else { " {pass.lifts}" }}"
     }
-    :path_break(at) => "break at {at.last_seen.seconds()}"
+    :path_break(at) => "{at.cause} at {at.last_seen.seconds()}"
   }
 }
 
@@ -31,20 +31,21 @@ fn Settled.add(edit self, more: Settled) {
   @unplaced += more.unplaced
 }
 
-// Describes all that's settled in a shift in the village.
+// Describes all that's settled in a shift in the village, which ends with its last report.
 fn shift(messages: [Message]) -> Text {
   network = village()
-  var tracker = Tracker(Settings {}), all = Settled {}
+  var tracker = Tracker(Settings {}), all = Settled {}, end = 0
   for message in messages {
     match message {
       :seen(seconds, east, north) => {
         all.add(tracker.report(network, report_at(seconds, east, north)))
+        end = seconds
       }
       :lift(seconds, id) => _ = tracker.lift(Lift { id, at: second(seconds) })
     }
   }
 
-  all.add(tracker.finish())
+  all.add(tracker.finish(second(end)))
   show(all)
 }
 
@@ -56,7 +57,7 @@ test "blocks are settled while the truck is still out" {
   )
 
   expect shown[..3].all(text => text.is_empty()) and shown[3..].join("") == "3>2"
-  [:pass(last)] = tracker.finish().steps else panic("one pass is left")
+  [:pass(last)] = tracker.finish(second(40)).steps else panic("one pass is left")
   expect last.block == 12 and last.direction == :backward
   expect last.entered == second(25) and last.left == second(40)
 }
@@ -68,7 +69,7 @@ test "a shift with no report near a street has no path" {
 
 test "a jump to a street that isn't connected is a break" {
   expect shift([:seen(0, 450, 0), :seen(10, 550, 0), :seen(40, 850, 0), :seen(50, 950, 0)])
-    == "3>7, break at 10, 8>9"
+    == "3>7, no_fit at 10, 8>9"
 }
 
 test "a refused report changes nothing" {
@@ -79,11 +80,13 @@ test "a refused report changes nothing" {
   expect tracker.report(network, report_at(9, 250, 0)) fails :out_of_order
   expect tracker.report(network, report_at(99, 0, 11_000_000)) fails :bad_position
   _ = tracker.report(network, report_at(20, 120, 0))
-  expect show(tracker.finish()) == "1>2"
+  expect show(tracker.finish(second(20))) == "1>2"
 }
 
-test "a noise that's out of range is refused" {
+test "a setting that's out of range is refused" {
   expect Tracker(Settings { noise: each(0.9, 101.0, -5.0, 0.0 / 0.0) }) fails :bad_noise
+  expect Tracker(Settings { longest_silence: each(0s, -1s) }) fails :bad_silence
+  expect Tracker(Settings { longest_bridge: -1us }) fails :bad_bridge
 }
 
 // Drives from corner 1 to corner 7 at 8 m/s, and passes corners 2 and 3 at about 25 s and 50 s.
@@ -115,10 +118,56 @@ test "a lift that comes after its block was settled doesn't revise it" {
 test "a lift before the path, in a break or after the path is unplaced" {
   lifts: List<Message> = [:lift(-1, 1), :lift(20, 2), :lift(51, 3), :lift(9_000_000_000, 4)]
   expect shift(lifts + [:seen(0, 450, 0), :seen(10, 550, 0), :seen(40, 850, 0), :seen(50, 950, 0)])
-    == "3>7, break at 10, 8>9, unplaced 1, unplaced 2, unplaced 3, unplaced 4"
+    == "3>7, no_fit at 10, 8>9, unplaced 1, unplaced 2, unplaced 3, unplaced 4"
 }
 
 test "a block that had no report gets no lift" {
   expect shift([:lift(24, 1), :lift(26, 2), :seen(0, 90, 0), :seen(10, 150, 0), :seen(40, 450, 0)])
     == "1>2 served 1, 2>3, 3>7 served 1"
+}
+
+// The signal is lost on block 12 at 30 s, and comes back on block 37 after this many seconds.
+fn with_gap(seconds: Int) -> List<Message> {
+  back = 30 + seconds
+  [:seen(0, 0, 120), :seen(10, 0, 50), :seen(20, 50, 0), :seen(30, 120, 0)]
+    + [:seen(back, 480, 0), :seen(back + 10, 560, 0)]
+}
+
+test "no block that a gap touches is served, and a lift during it is unplaced" {
+  lifts: List<Message> = [:lift(5, 1), :lift(30, 2), :lift(31, 3), :lift(60, 4), :lift(95, 5)]
+  expect shift(lifts + with_gap(60))
+    == "4>1 served 1, 1>2 in_gap 1, 2>3 in_gap, 3>7 in_gap 1, unplaced 3, unplaced 4"
+}
+
+fn path_with_gap(seconds: Int) -> Text { shift(with_gap(seconds)) }
+
+test path_with_gap {
+  30            => "4>1, 1>2, 2>3, 3>7"
+  31            => "4>1, 1>2 in_gap, 2>3 in_gap, 3>7 in_gap"
+  120           => "4>1, 1>2 in_gap, 2>3 in_gap, 3>7 in_gap"
+  121           => "4>1, 1>2 in_gap, signal_gap at 30, 3>7 in_gap"
+  9_000_000_000 => "4>1, 1>2 in_gap, signal_gap at 30, 3>7 in_gap"
+}
+
+test "the next block after a gap can be served" {
+  expect shift([
+    :lift(85, 1),
+    :seen(0, 50, 0),
+    :seen(60, 280, 0),
+    :seen(70, 350, 0),
+    :seen(80, 450, 0),
+    :seen(90, 520, 0),
+  ]) == "1>2 in_gap, 2>3 in_gap, 3>7 served 1"
+}
+
+test "the block where the radio died for good isn't served" {
+  network = village()
+  var tracker = Tracker(Settings {})
+  _ = tracker.lift(Lift { id: 1, at: second(5) })
+  for i in 0..2 {
+    _ = tracker.report(network, report_at(10 * i, 50 + 70 * i, 0))
+  }
+
+  (end, expected) = each((0, "1>2 served 1"), (40, "1>2 served 1"), (41, "1>2 in_gap 1"))
+  expect show(tracker.finish(second(end))) == expected
 }

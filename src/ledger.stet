@@ -6,7 +6,11 @@ import ./trail { Leg }
 // The id tells a lift from a repeat of it, so it has to be unique within the truck's shift.
 pub data Lift { id: Int, at: Moment }
 
-pub type Coverage = served | driven
+// A signal gap, between two reports.
+pub data Gap { from: Moment, until: Moment }
+
+// A pass is `in_gap` if a gap touches any part of it, and then its lifts don't make it `served`.
+pub type Coverage = served | driven | in_gap
 
 // One drive along a block. `from` and `to` are intersections, in the order of travel.
 pub data Pass {
@@ -20,8 +24,11 @@ pub data Pass {
   coverage: Coverage,
 }
 
+// `no_fit` means that reports came, but no permitted route explains them.
+pub type Cause = signal_gap | no_fit
+
 // The path ends here, and whatever comes next needn't connect to it.
-pub data Break { last_seen: Moment }
+pub data Break { last_seen: Moment, cause: Cause }
 
 pub type Step = pass(Pass) | path_break(Break)
 
@@ -30,9 +37,9 @@ pub type Step = pass(Pass) | path_break(Break)
 pub data Settled { steps: List<Step> = [], unplaced: List<Lift> = [] }
 
 // A lift waits until the path has been settled up to its time.
-pub type Ledger { lift_ids: Set<Int>, waiting: List<Lift> }
+pub type Ledger { lift_ids: Set<Int>, waiting: List<Lift>, gaps: List<Gap> }
 
-pub fn Ledger.new() -> Ledger { Ledger { lift_ids: Set(), waiting: [] } }
+pub fn Ledger.new() -> Ledger { Ledger { lift_ids: Set(), waiting: [], gaps: [] } }
 
 // Returns false if the lift is a repeat.
 pub fn Ledger.add_lift(edit self, lift: Lift) -> Bool {
@@ -42,9 +49,11 @@ pub fn Ledger.add_lift(edit self, lift: Lift) -> Bool {
   true
 }
 
+pub fn Ledger.add_gap(edit self, gap: Gap) { @gaps.push(gap) }
+
 pub fn Ledger.add_leg(edit self, leg: Leg, edit settled: Settled) {
-  lifts = @waiting.count(lift => lift.at <= leg.left and belongs(lift, leg))
-  settled.unplaced += @waiting.filter(lift => lift.at <= leg.left and not belongs(lift, leg))
+  lifts = @waiting.count(lift => lift.at <= leg.left and belongs(lift, leg, @gaps))
+  settled.unplaced += @waiting.filter(lift => lift.at <= leg.left and not belongs(lift, leg, @gaps))
   @waiting.retain(lift => lift.at > leg.left)
 
   settled.steps.push(:pass(Pass {
@@ -55,7 +64,7 @@ pub fn Ledger.add_leg(edit self, leg: Leg, edit settled: Settled) {
     entered: leg.entered,
     left: leg.left,
     lifts,
-    coverage: if lifts > 0 { :served } else { :driven },
+    coverage: coverage(leg, lifts, @gaps),
   }))
 }
 
@@ -66,6 +75,13 @@ pub fn Ledger.close(edit self, edit settled: Settled) {
 }
 
 // A leg that takes no time was only filled in between two reports, so it gets no lifts.
-fn belongs(lift: Lift, leg: Leg) -> Bool {
-  leg.entered < leg.left and leg.entered <= lift.at <= leg.left
+fn belongs(lift: Lift, leg: Leg, gaps: [Gap]) -> Bool {
+  leg.entered < leg.left
+    and leg.entered <= lift.at <= leg.left
+    and not gaps.any(gap => gap.from < lift.at < gap.until)
+}
+
+fn coverage(leg: Leg, lifts: Size, gaps: [Gap]) -> Coverage {
+  if gaps.any(gap => gap.from <= leg.left and leg.entered <= gap.until) { return :in_gap }
+  if lifts > 0 { :served } else { :driven }
 }

@@ -50,11 +50,13 @@ pub fn Paths.start(network: Network, fix: Fix) -> Paths? {
   if alive.is_empty() { none } else { Paths { alive, latest: fix.at } }
 }
 
-// Returns false, and changes nothing, if no path can go on.
-pub fn Paths.advance(edit self, network: Network, fix: Fix) -> Bool {
+// Returns false, and changes nothing, if no path can go on. A path that was last seen more than
+// `patience` ago can't.
+pub fn Paths.advance(edit self, network: Network, fix: Fix, patience: Duration) -> Bool {
   spots = fix.spots(network)
   var arrivals = List<Path?>.filled(spots.size, none)
   for group in @alive.chunks_by(path => (path.spot.way.block, path.spot.way.direction)) {
+    if fix.at - group[0].trail.current.left > patience { continue }
     offer(group, network, fix, spots, edit arrivals)
   }
 

@@ -11,7 +11,7 @@ fn show(legs: [Leg]) -> Text { show_ways(legs.map(leg => leg.way)) }
 fn follow(network: Network, places: [(F64, F64)]) -> Paths {
   var paths = Paths.start(network, fix_at(0, places[0].0, places[0].1)) else panic("off the map")
   for i in 1..places.size {
-    if not paths.advance(network, fix_at(10 * i, places[i].0, places[i].1)) { panic("lost") }
+    if not paths.advance(network, fix_at(10 * i, places[i].0, places[i].1), 30s) { panic("lost") }
   }
 
   paths
@@ -22,7 +22,7 @@ test "a block is settled once the truck has clearly left it" {
   var paths = follow(network, [(50.0, 4.0), (120.0, -6.0), (195.0, 8.0)])
   expect paths.settle().is_empty()
   for i in 1..=2 {
-    expect paths.advance(network, fix_at(20 + 10 * i, 205.0, 70.0 * F64(i)))
+    expect paths.advance(network, fix_at(20 + 10 * i, 205.0, 70.0 * F64(i)), 30s)
   }
 
   expect show(paths.settle()) == "1>2"
@@ -46,7 +46,7 @@ test "nothing is settled while two parallel streets both fit, and later reports 
   var paths = follow(network, List.filled_by(7, i => (-130.0 + 80.0 * F64(i), 3.0)))
   expect show(paths.settle()) == "1>2"
   expect show(paths.end()) == "2>4 4>6"
-  expect paths.advance(network, fix_at(70, 400.0, -80.0))
+  expect paths.advance(network, fix_at(70, 400.0, -80.0), 30s)
   expect show(paths.settle()) == "2>3"
 }
 
@@ -70,7 +70,7 @@ test "a truck that waits at a corner doesn't visit the side street" {
 test "a block that had no report is filled in, and takes no time" {
   network = village()
   var paths = follow(network, [(100.0, 0.0), (150.0, 0.0)])
-  expect paths.advance(network, fix_at(40, 450.0, 0.0))
+  expect paths.advance(network, fix_at(40, 450.0, 0.0), 30s)
   expect paths.end().map(leg => (leg.way.block, leg.entered.seconds(), leg.left.seconds()))
     == [(12, 0, 25), (23, 25, 25), (37, 25, 40)]
 }
@@ -79,6 +79,6 @@ test "no path begins off the map, or goes on to a street that it can't reach" {
   network = village()
   expect Paths.start(network, fix_at(0, 100.0, 100.0)) is none
   var paths = follow(network, [(450.0, 0.0), (550.0, 0.0)])
-  expect not paths.advance(network, fix_at(50, 900.0, 0.0))
+  expect not paths.advance(network, fix_at(50, 900.0, 0.0), 60s)
   expect show(paths.end()) == "3>7"
 }

@@ -41,6 +41,7 @@ type Pass struct {
 // A Break ends a stretch of path. The next pass needn't connect to the one before.
 type Break struct {
 	LastSeen time.Time
+	Cause    Cause
 }
 
 func (Pass) isStep()  {}
@@ -65,11 +66,26 @@ type Coverage string
 const (
 	Served Coverage = "served" // At least one bin was lifted.
 	Driven Coverage = "driven" // The truck only drove through.
+	InGap  Coverage = "in_gap" // A signal gap touches the pass, so it isn't served, whatever its lifts.
 )
 
 var coverages = map[C.streetmatch_Coverage]Coverage{
 	C.streetmatch_Coverage_served: Served,
 	C.streetmatch_Coverage_driven: Driven,
+	C.streetmatch_Coverage_in_gap: InGap,
+}
+
+// A Cause says why a path broke.
+type Cause string
+
+const (
+	SignalGap Cause = "signal_gap" // A gap was too long to fill in, or no route crosses it.
+	NoFit     Cause = "no_fit"     // Reports came, but no permitted route explains them.
+)
+
+var causes = map[C.streetmatch_Cause]Cause{
+	C.streetmatch_Cause_signal_gap: SignalGap,
+	C.streetmatch_Cause_no_fit:     NoFit,
 }
 
 func goSettled(settled C.streetmatch_Settled) Settled {
@@ -86,7 +102,7 @@ func goSettled(settled C.streetmatch_Settled) Settled {
 func goStep(step C.streetmatch_Step) Step {
 	if step.kind == C.streetmatch_Step_path_break {
 		at := member[C.streetmatch_Break](&step.anon0)
-		return Break{LastSeen: goTime(at.last_seen)}
+		return Break{LastSeen: goTime(at.last_seen), Cause: causes[at.cause]}
 	}
 
 	pass := member[C.streetmatch_Pass](&step.anon0)

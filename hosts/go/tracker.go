@@ -24,19 +24,31 @@ var reportErrors = map[C.streetmatch_ReportError]error{
 }
 
 var settingsErrors = map[C.streetmatch_SettingsError]error{
-	C.streetmatch_SettingsError_bad_noise: errors.New("streetmatch: Noise has to be from 1 to 100 meters"),
+	C.streetmatch_SettingsError_bad_noise:   errors.New("streetmatch: Noise has to be from 1 to 100 meters"),
+	C.streetmatch_SettingsError_bad_silence: errors.New("streetmatch: LongestSilence has to be positive"),
+	C.streetmatch_SettingsError_bad_bridge:  errors.New("streetmatch: LongestBridge can't be negative"),
 }
 
 // Settings describe a truck's radio. Start from StandardSettings.
 type Settings struct {
 	// How far a report usually is from the middle of the street, in meters, as a standard deviation.
 	Noise float64
+
+	// Any longer time between two reports is a signal gap. Allow about three reporting intervals.
+	LongestSilence time.Duration
+
+	// The route through a gap is filled in if the gap is no longer than this, and else it's a Break.
+	LongestBridge time.Duration
 }
 
 // StandardSettings suit an ordinary GPS receiver that reports every 1 to 10 seconds.
 func StandardSettings() Settings {
 	settings := C.streetmatch_Settings_standard()
-	return Settings{Noise: float64(settings.noise)}
+	return Settings{
+		Noise:          float64(settings.noise),
+		LongestSilence: time.Duration(settings.longest_silence) * time.Microsecond,
+		LongestBridge:  time.Duration(settings.longest_bridge) * time.Microsecond,
+	}
 }
 
 // A Tracker follows one truck through one shift. Several goroutines may call it, and different
@@ -53,7 +65,11 @@ type Tracker struct {
 // NewTracker begins a truck's shift.
 func (network *Network) NewTracker(settings Settings) (*Tracker, error) {
 	heap := newHeap()
-	given := C.streetmatch_Settings{noise: C.double(settings.Noise)}
+	given := C.streetmatch_Settings{
+		noise:           C.double(settings.Noise),
+		longest_silence: C.streetmatch_Duration(settings.LongestSilence.Microseconds()),
+		longest_bridge:  C.streetmatch_Duration(settings.LongestBridge.Microseconds()),
+	}
 	var result C.streetmatch_TrackerOrSettingsError
 	err := try(func() C.streetmatch_TryStatus { return C.streetmatch_try_Tracker_new(heap, &given, &result) })
 	if err == nil && result.kind != C.streetmatch_TrackerOrSettingsError_ok {
@@ -115,7 +131,13 @@ func (t *Tracker) Lift(lift Lift) (isNew bool, err error) {
 }
 
 // Finish ends the shift, settles the rest of the likeliest path, and frees the tracker's memory.
-func (t *Tracker) Finish() (Settled, error) {
+// If the radio has been silent up to this time, that's a gap like any other.
+func (t *Tracker) Finish(at time.Time) (Settled, error) {
+	moment, err := cMoment(at)
+	if err != nil {
+		return Settled{}, err
+	}
+
 	t.mutex.Lock()
 	defer t.mutex.Unlock()
 	var pinner runtime.Pinner
@@ -124,7 +146,7 @@ func (t *Tracker) Finish() (Settled, error) {
 
 	var settled C.streetmatch_Settled
 	if err := t.call(func() C.streetmatch_TryStatus {
-		return C.streetmatch_try_Tracker_finish(t.heap, C.streetmatch_TrackerTaken{value: t.handle}, &settled)
+		return C.streetmatch_try_Tracker_finish(t.heap, C.streetmatch_TrackerTaken{value: t.handle}, moment, &settled)
 	}); err != nil {
 		return Settled{}, err
 	}

@@ -50,13 +50,13 @@ func TestAShiftArrivesWhole(t *testing.T) {
 	for _, report := range [][2]int{{0, 395}, {10, 320}, {20, 240}, {30, 160}, {40, 80}, {70, 605}, {80, 700}, {90, 795}} {
 		all.add(must(tracker.Report(second(report[0]), place(float64(report[1]), 3))))
 	}
-	all.add(must(tracker.Finish()))
+	all.add(must(tracker.Finish(second(130))))
 
 	want := Settled{Steps: []Step{
 		Pass{Block: 32, Direction: Forward, From: 3, To: 2, Entered: second(0), Left: second(25), Lifts: 2, Coverage: Served},
 		Pass{Block: 12, Direction: Backward, From: 2, To: 1, Entered: second(25), Left: second(40), Coverage: Driven},
-		Break{LastSeen: second(40)},
-		Pass{Block: 45, Direction: Forward, From: 4, To: 5, Entered: second(70), Left: second(90), Coverage: Driven},
+		Break{LastSeen: second(40), Cause: NoFit},
+		Pass{Block: 45, Direction: Forward, From: 4, To: 5, Entered: second(70), Left: second(90), Coverage: InGap},
 	}, Unplaced: []Lift{{3, second(50)}}}
 	if !reflect.DeepEqual(all, want) {
 		t.Errorf("got  %+v\nwant %+v", all, want)
@@ -89,9 +89,9 @@ func TestBadCallsAreRefused(t *testing.T) {
 		t.Errorf("a lift with no time gave %v", err)
 	}
 
-	must(tracker.Finish())
+	must(tracker.Finish(second(20)))
 	report(second(30), place(50, 0), ErrFinished)
-	if _, err := tracker.Finish(); !errors.Is(err, ErrFinished) {
+	if _, err := tracker.Finish(second(20)); !errors.Is(err, ErrFinished) {
 		t.Errorf("a second Finish gave %v", err)
 	}
 }
@@ -125,7 +125,7 @@ func TestConcurrentCallersCountEachLiftOnce(t *testing.T) {
 				all.add(must(tracker.Report(second(at), place(400-2*float64(at), 0))))
 			}
 			radios.Wait()
-			all.add(must(tracker.Finish()))
+			all.add(must(tracker.Finish(second(lifts))))
 
 			total := len(all.Unplaced)
 			for _, step := range all.Steps {
@@ -137,4 +137,19 @@ func TestConcurrentCallersCountEachLiftOnce(t *testing.T) {
 		}()
 	}
 	trucks.Wait()
+}
+
+func TestSettingsReachTheLibrary(t *testing.T) {
+	settings := StandardSettings()
+	if settings != (Settings{Noise: 10, LongestSilence: 30 * time.Second, LongestBridge: 2 * time.Minute}) {
+		t.Errorf("the standard settings are %+v", settings)
+	}
+
+	settings.LongestSilence, settings.LongestBridge = 5*time.Second, 9*time.Second
+	tracker := must(mainStreet().NewTracker(settings))
+	must(tracker.Report(second(0), place(350, 0)))
+	steps := must(tracker.Report(second(10), place(300, 0))).Steps
+	if len(steps) != 2 || steps[1] != (Break{LastSeen: second(0), Cause: SignalGap}) {
+		t.Errorf("got %+v", steps)
+	}
 }
