@@ -25,9 +25,11 @@ pub type SettingsError = bad_noise | bad_silence | bad_bridge
 
 pub data Report { at: Moment, position: Position }
 
-pub type ReportError = bad_position | out_of_order
+// A report that's `off_network` is near no street. Receivers often send those when they have no
+// signal, so like any refused report it counts as silence.
+pub type ReportError = bad_position | out_of_order | off_network
 
-// `paths` is none until a report is near a street, and again after a break.
+// `latest` and `paths` are none until the first report.
 pub type Tracker { settings: Settings, latest: Moment?, paths: Paths?, ledger: Ledger }
 
 export fn Tracker.new(settings: Settings) -> Tracker fails SettingsError {
@@ -41,10 +43,10 @@ export fn Tracker.new(settings: Settings) -> Tracker fails SettingsError {
 export fn Tracker.report(edit self, network: Network, report: Report) -> Settled fails ReportError {
   point = report.position.point() else fail :bad_position
   if @latest is some(latest) and report.at <= latest { fail :out_of_order }
+  fix = Fix(network, point, report.at, @settings.noise) else fail :off_network
   follows_gap = @note_gap(report.at)
   @latest = report.at
 
-  fix = Fix { point, at: report.at, noise: @settings.noise }
   var settled = Settled {}
   if edit @paths is some(paths) {
     patience = if follows_gap { @settings.longest_bridge } else { @settings.longest_silence }
@@ -59,7 +61,7 @@ export fn Tracker.report(edit self, network: Network, report: Report) -> Settled
     settled.steps.push(:path_break(Break { last_seen: legs[legs.size - 1].left, cause }))
   }
 
-  @paths = Paths.start(network, fix)
+  @paths = Paths(fix)
   settled
 }
 

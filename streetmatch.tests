@@ -38,7 +38,10 @@ fn shift(messages: [Message]) -> Text {
   for message in messages {
     match message {
       :seen(seconds, east, north) => {
-        all.add(tracker.report(network, report_at(seconds, east, north)))
+        all.add(tracker.report(network, report_at(seconds, east, north)) catch :off_network {
+          Settled {}
+        })
+
         end = seconds
       }
       :lift(seconds, id) => _ = tracker.lift(Lift { id, at: second(seconds) })
@@ -79,6 +82,7 @@ test "a refused report changes nothing" {
   expect tracker.report(network, report_at(10, 250, 0)) fails :out_of_order
   expect tracker.report(network, report_at(9, 250, 0)) fails :out_of_order
   expect tracker.report(network, report_at(99, 0, 11_000_000)) fails :bad_position
+  expect tracker.report(network, report_at(99, 100, 100)) fails :off_network
   _ = tracker.report(network, report_at(20, 120, 0))
   expect show(tracker.finish(second(20))) == "1>2"
 }
@@ -170,4 +174,9 @@ test "the block where the radio died for good isn't served" {
 
   (end, expected) = each((0, "1>2 served 1"), (40, "1>2 served 1"), (41, "1>2 in_gap 1"))
   expect show(tracker.finish(second(end))) == expected
+}
+
+test "reports that are near no street count as silence" {
+  nowhere = List.filled_by(5, i => Message.seen(40 + 10 * i, 5000, 5000))
+  expect shift(with_gap(60)[..4] + nowhere + with_gap(60)[4..]) == path_with_gap(60)
 }

@@ -26,14 +26,18 @@ const top_speed = 35.0
 // Reports that are closer together than this mostly repeat the same error, so they count for less.
 const independent_seconds = 5.0
 
-// `noise` is the standard deviation of the point's error along each axis.
-pub data Fix { point: Point, at: Moment, noise: F64 }
+// A report, with the spots that it fits. `noise` is the standard deviation of the point's error
+// along each axis.
+pub type Fix { point: Point, pub readonly at: Moment, noise: F64, spots: List<Spot> }
+  claim @spots.size > 0
+
+// Returns none if there's no street near the point.
+pub fn Fix.new(network: Network, point: Point, at: Moment, noise: F64) -> Fix? {
+  spots = network.spots_near(point, fit_radius * noise, noise / 2.0)
+  if spots.is_empty() { none } else { Fix { point, at, noise, spots } }
+}
 
 fn Fix.radius(self) -> F64 { fit_radius * @noise }
-
-fn Fix.spots(self, network: Network) -> List<Spot> {
-  network.spots_near(@point, @radius(), @noise / 2.0)
-}
 
 fn Fix.misfit(self, spot: Spot) -> F64 { (spot.point.distance(@point) / @noise).powi(2) / 2.0 }
 
@@ -42,22 +46,20 @@ type Path { trail: Trail, spot: Spot, cost: F64 }
 // There's always at least one path. `latest` is the time of the last fix.
 pub type Paths { alive: List<Path>, latest: Moment }
 
-// Returns none if there's no street near the fix.
-pub fn Paths.start(network: Network, fix: Fix) -> Paths? {
-  alive = fix.spots(network)
-    .map(spot => Path { trail: Trail(spot.way, fix.at), spot, cost: fix.misfit(spot) })
+pub fn Paths.new(fix: Fix) -> Paths {
+  alive =
+    fix.spots.map(spot => Path { trail: Trail(spot.way, fix.at), spot, cost: fix.misfit(spot) })
 
-  if alive.is_empty() { none } else { Paths { alive, latest: fix.at } }
+  Paths { alive, latest: fix.at }
 }
 
 // Returns false, and changes nothing, if no path can go on. A path that was last seen more than
 // `patience` ago can't.
 pub fn Paths.advance(edit self, network: Network, fix: Fix, patience: Duration) -> Bool {
-  spots = fix.spots(network)
-  var arrivals = List<Path?>.filled(spots.size, none)
+  var arrivals = List<Path?>.filled(fix.spots.size, none)
   for group in @alive.chunks_by(path => (path.spot.way.block, path.spot.way.direction)) {
     if fix.at - group[0].trail.current.left > patience { continue }
-    offer(group, network, fix, spots, edit arrivals)
+    offer(group, network, fix, edit arrivals)
   }
 
   weight = min((fix.at - @latest).float_seconds() / independent_seconds, 1.0)
@@ -106,7 +108,7 @@ fn Reach.cost(self, from: Spot, to: Spot, driven: F64) -> F64? {
 
 // Offers each spot the cheapest continuation of a group of paths, and keeps it if it beats that
 // spot's arrival so far. The paths are all on one way, so they can share a search for routes.
-fn offer(group: [Path], network: Network, fix: Fix, spots: [Spot], edit arrivals: [Path?]) {
+fn offer(group: [Path], network: Network, fix: Fix, edit arrivals: [Path?]) {
   origin = group[0].trail.current
   reach = Reach(fix.at - origin.left, fix.noise)
   farthest =
@@ -114,7 +116,7 @@ fn offer(group: [Path], network: Network, fix: Fix, spots: [Spot], edit arrivals
   plausible = farthest + fix.radius() + max_detour_cost * reach.usual_detour
   routes = Routes(network, origin.way, min(reach.distance, plausible))
 
-  for i, spot in spots {
+  for i, spot in fix.spots {
     is_same_way = spot.way == origin.way
     route = routes.to(spot.way)
     for path in group {

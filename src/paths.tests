@@ -1,17 +1,19 @@
 import ./network { Block }
 import ./towns { corner, one_way, place, point, show_ways, street, village }
 
-fn fix_at(seconds: Int, east: F64, north: F64) -> Fix {
-  Fix { point: point(east, north), at: Moment.from_seconds(seconds), noise: 10.0 }
+fn fix_at(network: Network, seconds: Int, east: F64, north: F64) -> Fix {
+  Fix(network, point(east, north), Moment.from_seconds(seconds), 10.0) else panic("off the map")
 }
 
 fn show(legs: [Leg]) -> Text { show_ways(legs.map(leg => leg.way)) }
 
 // Follows fixes that are 10 s apart.
 fn follow(network: Network, places: [(F64, F64)]) -> Paths {
-  var paths = Paths.start(network, fix_at(0, places[0].0, places[0].1)) else panic("off the map")
+  var paths = Paths(fix_at(network, 0, places[0].0, places[0].1))
   for i in 1..places.size {
-    if not paths.advance(network, fix_at(10 * i, places[i].0, places[i].1), 30s) { panic("lost") }
+    if not paths.advance(network, fix_at(network, 10 * i, places[i].0, places[i].1), 30s) {
+      panic("lost")
+    }
   }
 
   paths
@@ -22,7 +24,7 @@ test "a block is settled once the truck has clearly left it" {
   var paths = follow(network, [(50.0, 4.0), (120.0, -6.0), (195.0, 8.0)])
   expect paths.settle().is_empty()
   for i in 1..=2 {
-    expect paths.advance(network, fix_at(20 + 10 * i, 205.0, 70.0 * F64(i)), 30s)
+    expect paths.advance(network, fix_at(network, 20 + 10 * i, 205.0, 70.0 * F64(i)), 30s)
   }
 
   expect show(paths.settle()) == "1>2"
@@ -46,7 +48,7 @@ test "nothing is settled while two parallel streets both fit, and later reports 
   var paths = follow(network, List.filled_by(7, i => (-130.0 + 80.0 * F64(i), 3.0)))
   expect show(paths.settle()) == "1>2"
   expect show(paths.end()) == "2>4 4>6"
-  expect paths.advance(network, fix_at(70, 400.0, -80.0), 30s)
+  expect paths.advance(network, fix_at(network, 70, 400.0, -80.0), 30s)
   expect show(paths.settle()) == "2>3"
 }
 
@@ -70,15 +72,15 @@ test "a truck that waits at a corner doesn't visit the side street" {
 test "a block that had no report is filled in, and takes no time" {
   network = village()
   var paths = follow(network, [(100.0, 0.0), (150.0, 0.0)])
-  expect paths.advance(network, fix_at(40, 450.0, 0.0), 30s)
+  expect paths.advance(network, fix_at(network, 40, 450.0, 0.0), 30s)
   expect paths.end().map(leg => (leg.way.block, leg.entered.seconds(), leg.left.seconds()))
     == [(12, 0, 25), (23, 25, 25), (37, 25, 40)]
 }
 
 test "no path begins off the map, or goes on to a street that it can't reach" {
   network = village()
-  expect Paths.start(network, fix_at(0, 100.0, 100.0)) is none
+  expect Fix(network, point(100.0, 100.0), Moment.epoch(), 10.0) is none
   var paths = follow(network, [(450.0, 0.0), (550.0, 0.0)])
-  expect not paths.advance(network, fix_at(50, 900.0, 0.0), 60s)
+  expect not paths.advance(network, fix_at(network, 50, 900.0, 0.0), 60s)
   expect show(paths.end()) == "3>7"
 }

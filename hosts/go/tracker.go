@@ -10,17 +10,19 @@ import (
 	"time"
 )
 
-// A call that returns one of these has changed nothing.
+// A call that returns one of these has changed nothing, so a refused report counts as silence.
 var (
 	ErrBadPosition = errors.New("streetmatch: the latitude or longitude is out of range")
 	ErrBadTime     = errors.New("streetmatch: the time is unset, or too far from 1970")
 	ErrOutOfOrder  = errors.New("streetmatch: the report isn't later than the one before")
+	ErrOffNetwork  = errors.New("streetmatch: the report is near no street")
 	ErrFinished    = errors.New("streetmatch: the tracker has finished")
 )
 
 var reportErrors = map[C.streetmatch_ReportError]error{
 	C.streetmatch_ReportError_bad_position: ErrBadPosition,
 	C.streetmatch_ReportError_out_of_order: ErrOutOfOrder,
+	C.streetmatch_ReportError_off_network:  ErrOffNetwork,
 }
 
 var settingsErrors = map[C.streetmatch_SettingsError]error{

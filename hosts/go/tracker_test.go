@@ -79,6 +79,7 @@ func TestBadCallsAreRefused(t *testing.T) {
 	report(second(10), place(50, 0), nil)
 	report(second(10), place(50, 0), ErrOutOfOrder)
 	report(second(20), Position{Longitude: math.Inf(1)}, ErrBadPosition)
+	report(second(20), place(50, 500), ErrOffNetwork)
 	report(time.Time{}, place(50, 0), ErrBadTime)
 	report(latest.Add(time.Microsecond), place(50, 0), ErrBadTime)
 	report(earliest.Add(-time.Microsecond), place(50, 0), ErrBadTime)
