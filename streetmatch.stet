@@ -7,7 +7,7 @@
 import ./src/geometry { Position }
 import ./src/ledger { Break, Cause, Gap, Ledger, Lift, Settled }
 import ./src/network { Network }
-import ./src/paths { Fix, Paths }
+import ./src/paths { Fix, Paths, Patience }
 
 pub data Settings {
   // How far a report usually is from the middle of the street, in meters, as a standard deviation.
@@ -49,16 +49,23 @@ export fn Tracker.report(edit self, network: Network, report: Report) -> Settled
 
   var settled = Settled {}
   if edit @paths is some(paths) {
-    patience = if follows_gap { @settings.longest_bridge } else { @settings.longest_silence }
+    patience = Patience {
+      to_move: if follows_gap { @settings.longest_bridge } else { @settings.longest_silence },
+      to_ignore: @settings.longest_silence,
+    }
+
     if paths.advance(network, fix, patience) {
       for leg in paths.settle() { @ledger.add_leg(leg, edit settled) }
       return settled
     }
 
+    // No report has fit since the path was last seen, so that time is a gap even if reports came.
     legs = paths.end()
+    last_seen = legs[legs.size - 1].left
+    @ledger.add_gap(Gap { from: last_seen, until: report.at })
     for leg in legs { @ledger.add_leg(leg, edit settled) }
     cause: Cause = if follows_gap { :signal_gap } else { :no_fit }
-    settled.steps.push(:path_break(Break { last_seen: legs[legs.size - 1].left, cause }))
+    settled.steps.push(:path_break(Break { last_seen, cause }))
   }
 
   @paths = Paths(fix)

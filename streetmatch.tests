@@ -70,9 +70,13 @@ test "a shift with no report near a street has no path" {
   expect shift([:seen(0, 100, 100), :seen(10, 100, 110)]) == ""
 }
 
+// The reports on block 89 are ignored as strays for 30 s, and then begin a new path.
+fn jump() -> List<Message> {
+  [:seen(0, 450, 0), :seen(10, 550, 0), :seen(40, 850, 0), :seen(50, 900, 0), :seen(60, 950, 0)]
+}
+
 test "a jump to a street that isn't connected is a break" {
-  expect shift([:seen(0, 450, 0), :seen(10, 550, 0), :seen(40, 850, 0), :seen(50, 950, 0)])
-    == "3>7, no_fit at 10, 8>9"
+  expect shift(jump()) == "3>7 in_gap, no_fit at 10, 8>9 in_gap"
 }
 
 test "a refused report changes nothing" {
@@ -120,9 +124,9 @@ test "a lift that comes after its block was settled doesn't revise it" {
 }
 
 test "a lift before the path, in a break or after the path is unplaced" {
-  lifts: List<Message> = [:lift(-1, 1), :lift(20, 2), :lift(51, 3), :lift(9_000_000_000, 4)]
-  expect shift(lifts + [:seen(0, 450, 0), :seen(10, 550, 0), :seen(40, 850, 0), :seen(50, 950, 0)])
-    == "3>7, no_fit at 10, 8>9, unplaced 1, unplaced 2, unplaced 3, unplaced 4"
+  lifts: List<Message> = [:lift(-1, 1), :lift(20, 2), :lift(61, 3), :lift(9_000_000_000, 4)]
+  expect shift(lifts + jump())
+    == "3>7 in_gap, no_fit at 10, 8>9 in_gap, unplaced 1, unplaced 2, unplaced 3, unplaced 4"
 }
 
 test "a block that had no report gets no lift" {
@@ -179,4 +183,12 @@ test "the block where the radio died for good isn't served" {
 test "reports that are near no street count as silence" {
   nowhere = List.filled_by(5, i => Message.seen(40 + 10 * i, 5000, 5000))
   expect shift(with_gap(60)[..4] + nowhere + with_gap(60)[4..]) == path_with_gap(60)
+}
+
+test "a truck that goes the wrong way down a one-way block gets a break, and no invented route" {
+  north: List<Message> = [:lift(50, 1), :seen(0, 50, 200), :seen(10, 130, 200), :seen(20, 195, 200)]
+  down = List.filled_by(6, i => Message.seen(30 + 10 * i, 200, 170 - 30 * i))
+  south = List.filled_by(4, i => Message.seen(90 + 10 * i, 250 + 70 * i, 0))
+  expect shift(north + down + south)
+    == "4>5 in_gap, no_fit at 30, 2>5 in_gap, no_fit at 80, 3>7 in_gap, unplaced 1"
 }

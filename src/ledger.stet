@@ -6,7 +6,7 @@ import ./trail { Leg }
 // The id tells a lift from a repeat of it, so it has to be unique within the truck's shift.
 pub data Lift { id: Int, at: Moment }
 
-// A signal gap, between two reports.
+// A time in which the truck's place isn't known: a signal gap, or a break in its path.
 pub data Gap { from: Moment, until: Moment }
 
 // A pass is `in_gap` if a gap touches any part of it, and then its lifts don't make it `served`.

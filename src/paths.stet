@@ -23,6 +23,9 @@ const max_detour_cost = 8.0
 // In meters a second, which is 126 km/h.
 const top_speed = 35.0
 
+// What a path pays to ignore a report. It's the misfit at the edge of the radius.
+const stray_cost = fit_radius * fit_radius / 2.0
+
 // Reports that are closer together than this mostly repeat the same error, so they count for less.
 const independent_seconds = 5.0
 
@@ -43,6 +46,8 @@ fn Fix.misfit(self, spot: Spot) -> F64 { (spot.point.distance(@point) / @noise).
 
 type Path { trail: Trail, spot: Spot, cost: F64 }
 
+fn Path.last_seen(self) -> Moment { @trail.current.left }
+
 // There's always at least one path. `latest` is the time of the last fix.
 pub type Paths { alive: List<Path>, latest: Moment }
 
@@ -53,18 +58,33 @@ pub fn Paths.new(fix: Fix) -> Paths {
   Paths { alive, latest: fix.at }
 }
 
-// Returns false, and changes nothing, if no path can go on. A path that was last seen more than
-// `patience` ago can't.
-pub fn Paths.advance(edit self, network: Network, fix: Fix, patience: Duration) -> Bool {
+// How long ago a path may have last been seen, if it's to move to a fix, or to ignore it as a
+// stray.
+pub data Patience { to_move: Duration, to_ignore: Duration }
+
+// Returns false, and changes nothing, if no path can go on.
+pub fn Paths.advance(edit self, network: Network, fix: Fix, patience: Patience) -> Bool {
+  interval = fix.at - @latest
   var arrivals = List<Path?>.filled(fix.spots.size, none)
-  for group in @alive.chunks_by(path => (path.spot.way.block, path.spot.way.direction)) {
-    if fix.at - group[0].trail.current.left > patience { continue }
-    offer(group, network, fix, edit arrivals)
+  for group in @alive.chunks_by(
+    path => (path.spot.way.block, path.spot.way.direction, path.last_seen())
+  ) {
+    unseen = fix.at - group[0].last_seen()
+    if unseen > patience.to_move { continue }
+    offer(group, network, fix, Reach(unseen, interval, fix.noise), edit arrivals)
   }
 
-  weight = min((fix.at - @latest).float_seconds() / independent_seconds, 1.0)
+  weight = min(interval.float_seconds() / independent_seconds, 1.0)
   var next = arrivals.filter_map(path => path)
   for edit path in next { path.cost += weight * fix.misfit(path.spot) }
+
+  // A path within the radius can stay where it is, so only the others need to ignore the fix.
+  for path in @alive {
+    is_far = path.spot.point.distance(fix.point) > fix.radius()
+    if is_far and fix.at - path.last_seen() <= patience.to_ignore {
+      next.push(Path { ..path, cost: path.cost + weight * stray_cost })
+    }
+  }
 
   lowest = next.min_by(path => path.cost)?.cost else return false
   next.retain(path => path.cost - lowest <= beam)
@@ -94,9 +114,13 @@ pub fn Paths.end(self) -> List<Leg> {
 // a straight line it's likely to have gone.
 type Reach { distance: F64, usual_detour: F64 }
 
-fn Reach.new(elapsed: Duration, noise: F64) -> Reach {
-  seconds = elapsed.float_seconds()
-  Reach { distance: top_speed * seconds + 2.0 * noise, usual_detour: 5.0 + 1.5 * seconds }
+// The detour goes by the interval since the latest fix and not by the time unseen. Otherwise a path
+// could ignore the reports that contradict it, and so earn the time to go around the block.
+fn Reach.new(unseen: Duration, interval: Duration, noise: F64) -> Reach {
+  Reach {
+    distance: top_speed * unseen.float_seconds() + 2.0 * noise,
+    usual_detour: 5.0 + 1.5 * interval.float_seconds(),
+  }
 }
 
 // Returns the cost of driving this far between two spots, or none if that isn't plausible.
@@ -107,24 +131,24 @@ fn Reach.cost(self, from: Spot, to: Spot, driven: F64) -> F64? {
 }
 
 // Offers each spot the cheapest continuation of a group of paths, and keeps it if it beats that
-// spot's arrival so far. The paths are all on one way, so they can share a search for routes.
-fn offer(group: [Path], network: Network, fix: Fix, edit arrivals: [Path?]) {
-  origin = group[0].trail.current
-  reach = Reach(fix.at - origin.left, fix.noise)
+// spot's arrival so far. The paths were all last seen on one way at one time, so they can share a
+// search for routes.
+fn offer(group: [Path], network: Network, fix: Fix, reach: Reach, edit arrivals: [Path?]) {
+  origin = group[0].trail.current.way
   farthest =
     group.map(path => path.spot.point.distance(fix.point)).max() else panic("a group has paths")
   plausible = farthest + fix.radius() + max_detour_cost * reach.usual_detour
-  routes = Routes(network, origin.way, min(reach.distance, plausible))
+  routes = Routes(network, origin, min(reach.distance, plausible))
 
   for i, spot in fix.spots {
-    is_same_way = spot.way == origin.way
+    is_same_way = spot.way == origin
     route = routes.to(spot.way)
     for path in group {
       stays = is_same_way and spot.offset >= path.spot.offset
       var driven = spot.offset - path.spot.offset, u_turns = 0
       if not stays {
         onward = route else continue
-        driven += origin.way.length + onward.length
+        driven += origin.length + onward.length
         u_turns = onward.u_turns
       }
 

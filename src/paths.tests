@@ -1,6 +1,8 @@
 import ./network { Block }
 import ./towns { corner, one_way, place, point, show_ways, street, village }
 
+const patience = Patience { to_move: 30s, to_ignore: 30s }
+
 fn fix_at(network: Network, seconds: Int, east: F64, north: F64) -> Fix {
   Fix(network, point(east, north), Moment.from_seconds(seconds), 10.0) else panic("off the map")
 }
@@ -11,7 +13,7 @@ fn show(legs: [Leg]) -> Text { show_ways(legs.map(leg => leg.way)) }
 fn follow(network: Network, places: [(F64, F64)]) -> Paths {
   var paths = Paths(fix_at(network, 0, places[0].0, places[0].1))
   for i in 1..places.size {
-    if not paths.advance(network, fix_at(network, 10 * i, places[i].0, places[i].1), 30s) {
+    if not paths.advance(network, fix_at(network, 10 * i, places[i].0, places[i].1), patience) {
       panic("lost")
     }
   }
@@ -24,7 +26,7 @@ test "a block is settled once the truck has clearly left it" {
   var paths = follow(network, [(50.0, 4.0), (120.0, -6.0), (195.0, 8.0)])
   expect paths.settle().is_empty()
   for i in 1..=2 {
-    expect paths.advance(network, fix_at(network, 20 + 10 * i, 205.0, 70.0 * F64(i)), 30s)
+    expect paths.advance(network, fix_at(network, 20 + 10 * i, 205.0, 70.0 * F64(i)), patience)
   }
 
   expect show(paths.settle()) == "1>2"
@@ -48,7 +50,10 @@ test "nothing is settled while two parallel streets both fit, and later reports 
   var paths = follow(network, List.filled_by(7, i => (-130.0 + 80.0 * F64(i), 3.0)))
   expect show(paths.settle()) == "1>2"
   expect show(paths.end()) == "2>4 4>6"
-  expect paths.advance(network, fix_at(network, 70, 400.0, -80.0), 30s)
+  expect paths.advance(network, fix_at(network, 70, 400.0, -80.0), patience)
+  expect paths.settle().is_empty()  // One report could be a stray.
+  expect paths.advance(network, fix_at(network, 80, 400.0, -160.0), patience)
+  expect paths.advance(network, fix_at(network, 90, 400.0, -240.0), patience)
   expect show(paths.settle()) == "2>3"
 }
 
@@ -72,7 +77,7 @@ test "a truck that waits at a corner doesn't visit the side street" {
 test "a block that had no report is filled in, and takes no time" {
   network = village()
   var paths = follow(network, [(100.0, 0.0), (150.0, 0.0)])
-  expect paths.advance(network, fix_at(network, 40, 450.0, 0.0), 30s)
+  expect paths.advance(network, fix_at(network, 40, 450.0, 0.0), patience)
   expect paths.end().map(leg => (leg.way.block, leg.entered.seconds(), leg.left.seconds()))
     == [(12, 0, 25), (23, 25, 25), (37, 25, 40)]
 }
@@ -81,6 +86,16 @@ test "no path begins off the map, or goes on to a street that it can't reach" {
   network = village()
   expect Fix(network, point(100.0, 100.0), Moment.epoch(), 10.0) is none
   var paths = follow(network, [(450.0, 0.0), (550.0, 0.0)])
-  expect not paths.advance(network, fix_at(network, 50, 900.0, 0.0), 60s)
+  expect not paths.advance(network, fix_at(network, 50, 900.0, 0.0), Patience {
+    ..patience,
+    to_move: 60s,
+  })
+
   expect show(paths.end()) == "3>7"
+}
+
+test "reports that jump to another street and back are ignored" {
+  strays = List.filled(each(1, 2), each((100.0, 200.0), (0.0, 190.0), (900.0, 0.0)))
+  paths = follow(village(), [(30.0, 0.0), (80.0, 0.0)] + strays + [(260.0, 0.0), (330.0, 0.0)])
+  expect show(paths.end()) == "1>2 2>3"
 }

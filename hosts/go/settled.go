@@ -66,7 +66,7 @@ type Coverage string
 const (
 	Served Coverage = "served" // At least one bin was lifted.
 	Driven Coverage = "driven" // The truck only drove through.
-	InGap  Coverage = "in_gap" // A signal gap touches the pass, so it isn't served, whatever its lifts.
+	InGap  Coverage = "in_gap" // A signal gap or a break touches the pass, so it isn't served, whatever its lifts.
 )
 
 var coverages = map[C.streetmatch_Coverage]Coverage{
