@@ -12,7 +12,9 @@ pub data Gap { from: Moment, until: Moment }
 // A pass is `in_gap` if a gap touches any part of it, and then its lifts don't make it `served`.
 pub type Coverage = served | driven | in_gap
 
-// One drive along a block. `from` and `to` are intersections, in the order of travel.
+// One drive along a block. `from` and `to` are intersections, in the order of travel. A pass is
+// partial if the truck wasn't followed along the whole block, because its path began, ended or
+// turned back midway.
 pub data Pass {
   block: Int,
   direction: Direction,
@@ -20,6 +22,7 @@ pub data Pass {
   to: Int,
   entered: Moment,
   left: Moment,
+  is_partial: Bool,
   lifts: Size,
   coverage: Coverage,
 }
@@ -63,6 +66,7 @@ pub fn Ledger.add_leg(edit self, leg: Leg, edit settled: Settled) {
     to: leg.way.to,
     entered: leg.entered,
     left: leg.left,
+    is_partial: leg.is_partial,
     lifts,
     coverage: coverage(leg, lifts, @gaps),
   }))

@@ -61,9 +61,11 @@ pub fn Way.reversed(self) -> Way? {
 // A place where a truck could be, `offset` from the start of its way.
 pub data Spot { way: Way, offset: F64, point: Point }
 
+pub fn Spot.remaining(self) -> F64 { @way.length - @offset }
+
 // The same place, for a truck that faces the other direction.
 pub fn Spot.reversed(self) -> Spot? {
-  Spot { way: try @way.reversed(), offset: @way.length - @offset, point: @point }
+  Spot { way: try @way.reversed(), offset: @remaining(), point: @point }
 }
 
 // A straight part of a block, which begins `offset` along its forward way.

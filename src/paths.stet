@@ -1,10 +1,9 @@
 // The plausible paths of one truck. This is the Viterbi algorithm, run a report at a time. Its
 // states are the spots near each report, and it keeps the cheapest path to each. A cost is the
 // negative logarithm of a likelihood.
-//
-// A path never moves backward along a way, so noise can't make a standing truck seem to shuttle.
 
 import ./geometry { Point }
+import ./moves { Move, Reach, move_between }
 import ./network { Network, Spot }
 import ./routes { Routes }
 import ./trail { Leg, Trail }
@@ -15,13 +14,8 @@ const fit_radius = 4.0
 // A path is dropped once it costs this much more than the best one.
 const beam = 14.0
 
-const u_turn_cost = 5.0
-
-// Showing a break is better than inventing a detour that costs more than this.
-const max_detour_cost = 8.0
-
-// In meters a second, which is 126 km/h.
-const top_speed = 35.0
+// A place counts as a block's corner if it's within this many times the noise.
+const corner_margin = 2.0
 
 // What a path pays to ignore a report. It's the misfit at the edge of the radius.
 const stray_cost = fit_radius * fit_radius / 2.0
@@ -49,13 +43,16 @@ type Path { trail: Trail, spot: Spot, cost: F64 }
 fn Path.last_seen(self) -> Moment { @trail.current.left }
 
 // There's always at least one path. `latest` is the time of the last fix.
-pub type Paths { alive: List<Path>, latest: Moment }
+pub type Paths { alive: List<Path>, latest: Moment, noise: F64 }
 
 pub fn Paths.new(fix: Fix) -> Paths {
-  alive =
-    fix.spots.map(spot => Path { trail: Trail(spot.way, fix.at), spot, cost: fix.misfit(spot) })
+  alive = fix.spots.map(spot => {
+    var trail = Trail(spot.way, fix.at)
+    if is_far_from_corner(spot.offset, fix.noise) { trail.mark_partial() }
+    Path { trail, spot, cost: fix.misfit(spot) }
+  })
 
-  Paths { alive, latest: fix.at }
+  Paths { alive, latest: fix.at, noise: fix.noise }
 }
 
 // How long ago a path may have last been seen, if it's to move to a fix, or to ignore it as a
@@ -107,27 +104,9 @@ pub fn Paths.settle(edit self) -> List<Leg> {
 // Returns the rest of the likeliest path, for when no more evidence can come.
 pub fn Paths.end(self) -> List<Leg> {
   best = @alive.min_by(path => path.cost) else panic("there's always a path")
-  best.trail.end()
-}
-
-// What a truck could do in the time since it was last seen. `usual_detour` is how much farther than
-// a straight line it's likely to have gone.
-type Reach { distance: F64, usual_detour: F64 }
-
-// The detour goes by the interval since the latest fix and not by the time unseen. Otherwise a path
-// could ignore the reports that contradict it, and so earn the time to go around the block.
-fn Reach.new(unseen: Duration, interval: Duration, noise: F64) -> Reach {
-  Reach {
-    distance: top_speed * unseen.float_seconds() + 2.0 * noise,
-    usual_detour: 5.0 + 1.5 * interval.float_seconds(),
-  }
-}
-
-// Returns the cost of driving this far between two spots, or none if that isn't plausible.
-fn Reach.cost(self, from: Spot, to: Spot, driven: F64) -> F64? {
-  if driven > @distance { return none }
-  cost = (driven - from.point.distance(to.point)) / @usual_detour
-  if cost > max_detour_cost { none } else { cost }
+  var trail = best.trail
+  if is_far_from_corner(best.spot.remaining(), @noise) { trail.mark_partial() }
+  trail.end()
 }
 
 // Offers each spot the cheapest continuation of a group of paths, and keeps it if it beats that
@@ -137,31 +116,35 @@ fn offer(group: [Path], network: Network, fix: Fix, reach: Reach, edit arrivals:
   origin = group[0].trail.current.way
   farthest =
     group.map(path => path.spot.point.distance(fix.point)).max() else panic("a group has paths")
-  plausible = farthest + fix.radius() + max_detour_cost * reach.usual_detour
-  routes = Routes(network, origin, min(reach.distance, plausible))
+  routes = Routes(network, origin, reach.longest_drive(farthest + fix.radius()))
 
   for i, spot in fix.spots {
-    is_same_way = spot.way == origin
     route = routes.to(spot.way)
     for path in group {
-      stays = is_same_way and spot.offset >= path.spot.offset
-      var driven = spot.offset - path.spot.offset, u_turns = 0
-      if not stays {
-        onward = route else continue
-        driven += origin.length + onward.length
-        u_turns = onward.u_turns
-      }
-
-      driving_cost = reach.cost(path.spot, spot, driven) else continue
-      cost = path.cost + driving_cost + u_turn_cost * F64(u_turns)
+      move = move_between(path.spot, spot, route) else continue
+      cost = path.cost + (reach.cost(path.spot, spot, move) else continue)
       if arrivals[i] is some(rival) and rival.cost <= cost { continue }
-
-      var trail = path.trail
-      trail.extend(
-        if stays { [] } else { routes.ways_to(spot.way) else panic("it has a route") },
-        fix.at,
-      )
-      arrivals[i] = Path { trail, spot, cost }
+      arrivals[i] = Path { trail: path.trail_after(move, spot, routes, fix), spot, cost }
     }
   }
 }
+
+// Returns the path's trail once it has made a move to a spot.
+fn Path.trail_after(self, move: Move, to: Spot, routes: Routes, fix: Fix) -> Trail {
+  var trail = @trail
+  match move.kind {
+    :same_way => trail.extend([], fix.at)
+    :by_route => trail.extend(routes.ways_to(to.way) else panic("the move has a route"), fix.at)
+    :turn_back => {
+      back = trail.current.way.reversed() else panic("the spot is on the reverse way")
+      is_midway = is_far_from_corner(min(@spot.remaining(), to.offset), fix.noise)
+      if is_midway { trail.mark_partial() }
+      trail.extend([back], fix.at)
+      if is_midway { trail.mark_partial() }
+    }
+  }
+
+  trail
+}
+
+fn is_far_from_corner(distance: F64, noise: F64) -> Bool { distance > corner_margin * noise }

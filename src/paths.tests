@@ -99,3 +99,21 @@ test "reports that jump to another street and back are ignored" {
   paths = follow(village(), [(30.0, 0.0), (80.0, 0.0)] + strays + [(260.0, 0.0), (330.0, 0.0)])
   expect show(paths.end()) == "1>2 2>3"
 }
+
+fn show_extents(legs: [Leg]) -> Text {
+  legs
+    .map(leg => "{show_ways([leg.way])} {if leg.is_partial { "part" } else { "whole" }}")
+    .join(", ")
+}
+
+test "a truck can turn around in the middle of a block, or at a dead end" {
+  (turn, extent) = each((510.0, "part"), (595.0, "whole"))
+  places = [205.0, 280.0, 360.0, 440.0, turn, 440.0, 360.0, 280.0].map(east => (east, 0.0))
+  expect show_extents(follow(village(), places).end())
+    == "2>3 whole, 3>7 {extent}, 7>3 {extent}, 3>2 part"
+}
+
+test "a path that begins in the middle of a block has only part of it" {
+  expect show_extents(follow(village(), [(450.0, 0.0), (520.0, 0.0), (595.0, 0.0)]).end())
+    == "3>7 part"
+}

@@ -4,7 +4,7 @@ import ./network { Way }
 
 // One drive along a way. The reports don't say just when a truck turned a corner, so each moment
 // belongs to the way of the nearest report in time. A way that had no report takes no time.
-pub data Leg { way: Way, entered: Moment, left: Moment }
+pub data Leg { way: Way, entered: Moment, left: Moment, is_partial: Bool = false }
 
 // The truck is still on the `current` leg, whose `left` is the time of the last report that fit.
 pub type Trail { pub readonly finished: List<Leg>, pub readonly current: Leg }
@@ -23,6 +23,9 @@ pub fn Trail.extend(edit self, ways: [Way], now: Moment) {
 
   @current.left = now
 }
+
+// Records that the current leg begins or ends in the middle of its block.
+pub fn Trail.mark_partial(edit self) { @current.is_partial = true }
 
 // Returns how many finished legs the two trails begin with in common.
 pub fn Trail.shared_with(self, other: Trail) -> Size {

@@ -34,6 +34,7 @@ type Pass struct {
 	Direction     Direction
 	From, To      int64 // Intersections, in the order of travel.
 	Entered, Left time.Time
+	Partial       bool // The path began, ended or turned back in the middle of the block.
 	Lifts         int
 	Coverage      Coverage
 }
@@ -113,6 +114,7 @@ func goStep(step C.streetmatch_Step) Step {
 		To:        int64(pass.to),
 		Entered:   goTime(pass.entered),
 		Left:      goTime(pass.left),
+		Partial:   bool(pass.is_partial),
 		Lifts:     int(pass.lifts),
 		Coverage:  coverages[pass.coverage],
 	}
