@@ -55,14 +55,14 @@ fn shift(messages: [Message]) -> Text {
 test "blocks are settled while the truck is still out" {
   network = village()
   var tracker = Tracker(Settings {})
-  shown = [(0, 390, 4), (10, 310, -5), (20, 230, 7), (30, 150, 0), (40, 70, 2)].map(
+  shown = [(0, 390, 4), (10, 310, -5), (20, 230, 7), (30, 150, 0), (40, 90, 2), (50, 30, 0)].map(
     ((seconds, east, north)) => show(tracker.report(network, report_at(seconds, east, north)))
   )
 
   expect shown[..3].all(text => text.is_empty()) and shown[3..].join("") == "3>2"
-  [:pass(last)] = tracker.finish(second(40)).steps else panic("one pass is left")
+  [:pass(last)] = tracker.finish(second(50)).steps else panic("one pass is left")
   expect last.block == 12 and last.direction == :backward
-  expect last.entered == second(25) and last.left == second(40)
+  expect last.entered == second(25) and last.left == second(50)
 }
 
 test "a shift with no report near a street has no path" {

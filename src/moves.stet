@@ -3,12 +3,15 @@
 import ./network { Spot }
 import ./routes { Route }
 
-const u_turn_cost = 5.0
+// This is more than it costs to ignore a report, so that one wild report can't draw a truck into a
+// side street and back.
+const u_turn_cost = 9.0
 
 // Showing a break is better than inventing a detour that costs more than this.
 const max_detour_cost = 8.0
 
-// In meters a second, which is 126 km/h.
+// In meters a second. These are 54 and 126 km/h.
+const brisk_speed = 15.0
 const top_speed = 35.0
 
 pub type Kind = same_way | turn_back | by_route
@@ -36,13 +39,14 @@ pub fn move_between(from: Spot, to: Spot, route: Route?) -> Move? {
 
 // What a truck could do in the time since it was last seen. `usual_detour` is how much farther than
 // a straight line it's likely to have gone.
-pub type Reach { distance: F64, usual_detour: F64 }
+pub type Reach { distance: F64, brisk_distance: F64, usual_detour: F64 }
 
 // The detour goes by the interval since the latest fix and not by the time unseen. Otherwise a path
 // could ignore the reports that contradict it, and so earn the time to go around the block.
 pub fn Reach.new(unseen: Duration, interval: Duration, noise: F64) -> Reach {
   Reach {
     distance: top_speed * unseen.float_seconds() + 2.0 * noise,
+    brisk_distance: brisk_speed * unseen.float_seconds() + 2.0 * noise,
     usual_detour: 5.0 + 1.5 * interval.float_seconds(),
   }
 }
@@ -56,5 +60,7 @@ pub fn Reach.longest_drive(self, straight: F64) -> F64 {
 pub fn Reach.cost(self, from: Spot, to: Spot, move: Move) -> F64? {
   straight = from.point.distance(to.point)
   if move.distance > @longest_drive(straight) { return none }
-  (move.distance - straight) / @usual_detour + u_turn_cost * F64(move.u_turns)
+  haste = (move.distance / @brisk_distance).powi(2) / 2.0
+  detour = (move.distance - straight) / @usual_detour
+  haste + detour + u_turn_cost * F64(move.u_turns)
 }

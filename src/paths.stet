@@ -9,7 +9,7 @@ import ./routes { Routes }
 import ./trail { Leg, Trail }
 
 // A report fits the spots that are within this many times the noise.
-const fit_radius = 4.0
+const fit_radius = 3.5
 
 // A path is dropped once it costs this much more than the best one.
 const beam = 14.0

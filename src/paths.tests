@@ -25,8 +25,8 @@ test "a block is settled once the truck has clearly left it" {
   network = village()
   var paths = follow(network, [(50.0, 4.0), (120.0, -6.0), (195.0, 8.0)])
   expect paths.settle().is_empty()
-  for i in 1..=2 {
-    expect paths.advance(network, fix_at(network, 20 + 10 * i, 205.0, 70.0 * F64(i)), patience)
+  for i in 1..=3 {
+    expect paths.advance(network, fix_at(network, 20 + 10 * i, 205.0, 55.0 * F64(i)), patience)
   }
 
   expect show(paths.settle()) == "1>2"

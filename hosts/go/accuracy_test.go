@@ -1,0 +1,107 @@
+package streetmatch
+
+import (
+	"fmt"
+	"math/rand/v2"
+	"slices"
+	"testing"
+	"time"
+)
+
+const shiftSeconds = 8 * 60 * 60
+
+// matches says whether a pass is of this drive, give or take half a minute.
+func (d drive) matches(pass Pass) bool {
+	return d.way == way{pass.Block, pass.From, pass.To} &&
+		pass.Entered.Before(second(d.left+30)) && pass.Left.After(second(d.entered-30))
+}
+
+type score struct {
+	drives, missed, invented, breaks     int
+	served, servedMissed, servedInvented int
+}
+
+func (s *score) add(t trip, all Settled) {
+	found := passes(all)
+	s.breaks += len(all.Steps) - len(found)
+	for _, d := range t.drives {
+		s.drives++
+		if !slices.ContainsFunc(found, d.matches) {
+			s.missed++
+		}
+		if d.lifts > 0 {
+			s.served++
+			if !slices.ContainsFunc(found, func(p Pass) bool { return d.matches(p) && p.Coverage == Served }) {
+				s.servedMissed++
+			}
+		}
+	}
+
+	for _, p := range found {
+		if !slices.ContainsFunc(t.drives, func(d drive) bool { return d.matches(p) }) {
+			s.invented++
+		}
+		if p.Coverage == Served && !slices.ContainsFunc(t.drives, func(d drive) bool { return d.matches(p) && d.lifts > 0 }) {
+			s.servedInvented++
+		}
+	}
+}
+
+func TestSimulatedShiftsAreRecovered(t *testing.T) {
+	for _, interval := range []int{1, 5, 10} {
+		t.Run(fmt.Sprintf("a report every %d s", interval), func(t *testing.T) {
+			t.Parallel()
+			rng := rand.New(rand.NewPCG(1, 1))
+			var s score
+			var delays []time.Duration
+			for range 8 {
+				c := newCity(30, rng)
+				trip := c.wander(shiftSeconds, rng)
+				all, more := radio{interval, neverSilent}.play(c, trip, rng)
+				s.add(trip, all)
+				delays = append(delays, more...)
+			}
+
+			slices.Sort(delays)
+			usual := delays[len(delays)/2]
+			t.Logf("%+v, settled after %v as a rule and %v at most", s, usual, slices.Max(delays))
+			if s.missed > s.drives/100 || s.invented > s.drives/100 || s.breaks > s.drives/500 {
+				t.Error("too much of the route is wrong")
+			}
+			if s.servedMissed > s.served/100 || s.servedInvented > s.served/50 {
+				t.Error("too many blocks are wrongly served, or wrongly not")
+			}
+			if usual > time.Minute {
+				t.Error("blocks are settled too late")
+			}
+		})
+	}
+}
+
+// This goes by where the truck really was, and not by the times that the library gives.
+func TestBlocksReallyCrossedInAGapAreNotServed(t *testing.T) {
+	rng := rand.New(rand.NewPCG(2, 2))
+	c := newCity(30, rng)
+	for _, length := range []int{40, 100, 300} {
+		isSilent := func(now int) bool { return now%600 >= 600-length }
+		trip := c.wander(shiftSeconds, rng)
+		all, _ := radio{5, isSilent}.play(c, trip, rng)
+
+		served, lifts := 0, len(all.Unplaced)
+		for _, pass := range passes(all) {
+			lifts += pass.Lifts
+			if pass.Coverage != Served {
+				continue
+			}
+			served++
+			for _, d := range trip.drives {
+				if d.matches(pass) && isSilent(d.entered) && isSilent(d.left-1) && d.left-d.entered <= length {
+					t.Errorf("%+v was crossed in a gap of %d s, but is served: %+v", d, length, pass)
+				}
+			}
+		}
+		if served < 40 || lifts != len(trip.lifts) {
+			t.Errorf("with gaps of %d s, %d passes were served, and %d of %d lifts came out", length, served, lifts, len(trip.lifts))
+		}
+	}
+}
