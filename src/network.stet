@@ -58,6 +58,12 @@ pub fn Way.reversed(self) -> Way? {
   Way { ..self, direction, from: @to, to: @from }
 }
 
+// Whether a truck on `origin` could go on along these ways in turn.
+pub spec fn leads_on(origin: Way, ways: [Way]) -> Bool {
+  (ways.size == 0 or ways[0].from == origin.to)
+    and every i in 1..ways.size { ways[i].from == ways[i - 1].to }
+}
+
 // A place where a truck could be, `offset` from the start of its way.
 pub data Spot { way: Way, offset: F64, point: Point }
 
@@ -73,6 +79,9 @@ type Segment { way: Way, offset: F64, start: Point, end: Point }
 
 // It never changes once it's made, so any number of trucks can use it at once.
 pub type Network { exits: Map<Int, List<Way>>, segments: List<Segment>, grid: Grid }
+  claim every intersection, ways in @exits {
+    every way in ways { way.from == intersection }
+  }
 
 export fn Network.new(intersections: [Intersection], blocks: [Block]) -> Network
     fails NetworkError {
@@ -124,6 +133,8 @@ fn Network.add(edit self, block: Block, shape: [Point]) {
 
 // Returns the ways that a truck may leave an intersection by.
 pub fn Network.exits_from(self, intersection: Int) -> [Way] {
+  claim every way in result { way.from == intersection }
+
   if @exits.get(intersection) is some(ways) { ways } else { [] }
 }
 

@@ -1,6 +1,6 @@
 // The shortest permitted routes onward from a way, by Dijkstra's algorithm.
 
-import ./network { Direction, Network, Way }
+import ./network { Direction, Network, Way, leads_on }
 
 // A route with a U-turn is only chosen if it saves more than this distance.
 const u_turn_distance = 60.0
@@ -9,43 +9,68 @@ const u_turn_distance = 60.0
 // of the route that this one extends, or none if `way` follows the origin directly.
 pub type Route { way: Way, previous: Size?, pub readonly length: F64, pub readonly u_turns: Int }
 
-pub type Routes { origin: Way, found: List<Route>, by_way: Map<(Int, Direction), Size> }
+pub type Routes {
+  pub readonly origin: Way,
+  found: List<Route>,
+  by_way: Map<(Int, Direction), Size>,
+}
+  claim every route in @found { route.is_joined(@origin, @found) }
+
+spec fn Route.is_joined(self, origin: Way, found: [Route]) -> Bool {
+  match @previous {
+    some(previous) => previous < found.size and found[previous].way.to == @way.from
+    none => origin.to == @way.from
+  }
+}
 
 // Finds a route to each way that starts within `limit` of the origin's end.
 pub fn Routes.new(network: Network, origin: Way, limit: F64) -> Routes {
-  var routes = Routes { origin, found: [], by_way: Map() }, queue = Heap<Route>()
+  claim identical(result.origin, origin)
+
+  var found = List<Route>(), by_way = Map<(Int, Direction), Size>(), queue = Heap<Route>()
   for way in network.exits_from(origin.to) {
+    invariant every other in queue.items() { other.is_joined(origin, found) }
+
     queue.push(Route { way, previous: none, length: 0.0, u_turns: u_turns(origin, way) }, is_better)
   }
 
   while queue.pop(is_better) is some(route) {
-    if routes.to(route.way) is not none { continue }
-    previous = routes.found.size
-    routes.found.push(route)
-    routes.by_way[key(route.way)] = previous
+    invariant every other in found { other.is_joined(origin, found) }
+    invariant every other in queue.items() { other.is_joined(origin, found) }
+
+    if by_way.has(key(route.way)) { continue }
+    previous = found.size
+    found.push(route)
+    by_way[key(route.way)] = previous
 
     length = route.length + route.way.length
     if length > limit { continue }
     for way in network.exits_from(route.way.to) {
+      invariant every other in queue.items() { other.is_joined(origin, found) }
+
       turns = route.u_turns + u_turns(route.way, way)
       queue.push(Route { way, previous, length, u_turns: turns }, is_better)
     }
   }
 
-  routes
+  Routes { origin, found, by_way }
 }
 
 pub fn Routes.to(self, way: Way) -> Route? { @found[try @by_way.get(key(way))] }
 
 // Returns the ways that a truck enters on its route to `way`, ending with that one.
 pub fn Routes.ways_to(self, way: Way) -> List<Way>? {
+  claim if result is some(ways) { leads_on(@origin, ways) }
+
   var route = try @to(way), ways: List<Way> = [route.way]
   while route.previous is some(previous) {
+    invariant route.is_joined(@origin, @found) and ways.size > 0 and ways[0].from == route.way.from
+    invariant every i in 1..ways.size { ways[i].from == ways[i - 1].to }
+
     route = @found[previous]
-    ways.push(route.way)
+    ways.insert(0, route.way)
   }
 
-  ways.reverse()
   ways
 }
 
