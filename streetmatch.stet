@@ -5,7 +5,7 @@
 // settled.
 
 import ./src/geometry { Position }
-import ./src/ledger { Break, Cause, Gap, Ledger, Lift, Settled }
+import ./src/ledger { Break, Cause, Gap, Ledger, Lift, Settled, is_connected }
 import ./src/network { Network }
 import ./src/paths { Fix, Paths, Patience }
 
@@ -31,6 +31,10 @@ pub type ReportError = bad_position | out_of_order | off_network
 
 // `latest` and `paths` are none until the first report.
 pub type Tracker { settings: Settings, latest: Moment?, paths: Paths?, ledger: Ledger }
+  claim match @paths {
+    some(paths) => @latest == paths.latest and paths.settled == @ledger.end()
+    none => @latest is none and @ledger.history.size == 0
+  }
 
 export fn Tracker.new(settings: Settings) -> Tracker fails SettingsError {
   if not 1.0 <= settings.noise <= 100.0 { fail :bad_noise }
@@ -41,6 +45,11 @@ export fn Tracker.new(settings: Settings) -> Tracker fails SettingsError {
 
 // Each report has to be later than the one before, and every call has to pass the same network.
 export fn Tracker.report(edit self, network: Network, report: Report) -> Settled fails ReportError {
+  // The history is just what the caller has been told, and it's only ever added to.
+  claim if succeeds { @ledger.history == old @ledger.history + result.steps }
+  claim is_connected(@ledger.history)
+  claim if fails { identical(self, old self) }
+
   point = report.position.point() else fail :bad_position
   if @latest is some(latest) and report.at <= latest { fail :out_of_order }
   fix = Fix(network, point, report.at, @settings.noise) else fail :off_network
@@ -54,21 +63,18 @@ export fn Tracker.report(edit self, network: Network, report: Report) -> Settled
       to_ignore: @settings.longest_silence,
     }
 
-    if paths.advance(network, fix, patience) {
-      for leg in paths.settle() { @ledger.add_leg(leg, edit settled) }
-      return settled
-    }
+    if paths.advance(network, fix, patience) { return @ledger.add_legs(paths.settle()) }
 
     // No report has fit since the path was last seen, so that time is a gap even if reports came.
     legs = paths.end()
     last_seen = legs[legs.size - 1].left
     @ledger.add_gap(Gap { from: last_seen, until: report.at })
-    for leg in legs { @ledger.add_leg(leg, edit settled) }
+    settled = @ledger.add_legs(legs)
     cause: Cause = if follows_gap { :signal_gap } else { :no_fit }
-    settled.steps.push(:path_break(Break { last_seen, cause }))
+    settled.steps.push(@ledger.add_break(Break { last_seen, cause }))
   }
 
-  @paths = Paths(fix)
+  @paths = Paths(fix, proof_only(@ledger.end()))
   settled
 }
 
@@ -78,12 +84,10 @@ export fn Tracker.lift(edit self, lift: Lift) -> Bool { @ledger.add_lift(lift) }
 // Ends the shift, and settles the rest of the likeliest path. If the radio has been silent up to
 // `at`, that's a gap like any other.
 export fn Tracker.finish(take self, at: Moment) -> Settled {
-  _ = @note_gap(at)
-  var settled = Settled {}
-  if @paths is some(paths) {
-    for leg in paths.end() { @ledger.add_leg(leg, edit settled) }
-  }
+  claim is_connected(old @ledger.history + result.steps)
 
+  _ = @note_gap(at)
+  var settled = if @paths is some(paths) { @ledger.add_legs(paths.end()) } else { Settled {} }
   @ledger.close(edit settled)
   settled
 }

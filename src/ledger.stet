@@ -1,7 +1,7 @@
 // Turns a truck's settled legs and its bin lifts into what the office is told.
 
 import ./network { Direction }
-import ./trail { Leg }
+import ./trail { End, Leg, end_after, is_chain }
 
 // The id tells a lift from a repeat of it, so it has to be unique within the truck's shift.
 pub data Lift { id: Int, at: Moment }
@@ -39,10 +39,44 @@ pub type Step = pass(Pass) | path_break(Break)
 // never count, since the truck's place at the time isn't known, or was settled before they came.
 pub data Settled { steps: List<Step> = [], unplaced: List<Lift> = [] }
 
-// A lift waits until the path has been settled up to its time.
-pub type Ledger { lift_ids: Set<Int>, waiting: List<Lift>, gaps: List<Gap> }
+// A lift waits until the path has been settled up to its time. `history` is every step so far.
+pub type Ledger {
+  lift_ids: Set<Int>,
+  waiting: List<Lift>,
+  gaps: List<Gap>,
+  pub readonly history: ProofOnly<List<Step>>,
+}
+  claim is_connected(@history)
 
-pub fn Ledger.new() -> Ledger { Ledger { lift_ids: Set(), waiting: [], gaps: [] } }
+// Each pass begins where and when the one before it ended, unless there's a break between them.
+// Time never goes back, so no step is about a time that an earlier one has settled.
+pub spec fn is_connected(steps: [Step]) -> Bool {
+  (every i in 1..steps.size { may_follow(steps[i - 1], steps[i]) }) and every step in steps {
+    if step is :pass(pass) { pass.entered <= pass.left }
+  }
+}
+
+spec fn may_follow(before: Step, after: Step) -> Bool {
+  match (before, after) {
+    (:pass(first), :pass(second)) => first.to == second.from and first.left == second.entered
+    (:pass(pass), :path_break(at)) => pass.left == at.last_seen
+    (:path_break(at), :pass(pass)) => at.last_seen < pass.entered
+    (:path_break(_), :path_break(_)) => false
+  }
+}
+
+pub spec fn Ledger.end(self) -> End? {
+  match try @history.last() {
+    :pass(pass) => End { intersection: pass.to, at: pass.left }
+    :path_break(at) => End { intersection: none, at: at.last_seen }
+  }
+}
+
+pub fn Ledger.new() -> Ledger {
+  claim result.history.size == 0
+
+  Ledger { lift_ids: Set(), waiting: [], gaps: [], history: proof_only([]) }
+}
 
 // Returns false if the lift is a repeat.
 pub fn Ledger.add_lift(edit self, lift: Lift) -> Bool {
@@ -54,12 +88,41 @@ pub fn Ledger.add_lift(edit self, lift: Lift) -> Bool {
 
 pub fn Ledger.add_gap(edit self, gap: Gap) { @gaps.push(gap) }
 
-pub fn Ledger.add_leg(edit self, leg: Leg, edit settled: Settled) {
+pub fn Ledger.add_legs(edit self, legs: [Leg]) -> Settled {
+  proved require is_chain(@end(), legs)
+  claim @history == old @history + result.steps and @end() == end_after((old self).end(), legs)
+
+  var settled = Settled {}
+  for i, leg in legs {
+    invariant @history == old @history + settled.steps
+    invariant @end() == end_after((old self).end(), legs[..i])
+
+    settled.steps.push(:pass(@add_leg(leg, edit settled.unplaced)))
+  }
+
+  settled
+}
+
+pub fn Ledger.add_break(edit self, at: Break) -> Step {
+  proved require @end() is some(end) and end.intersection is not none and end.at == at.last_seen
+  claim @history == old @history + [result] and result == :path_break(at)
+
+  @history = proof_only(@history + [Step.path_break(at)])
+  :path_break(at)
+}
+
+fn Ledger.add_leg(edit self, leg: Leg, edit unplaced: List<Lift>) -> Pass {
+  proved require leg.follows(@end()) and leg.entered <= leg.left
+  claim @history == old @history + [Step.pass(result)]
+  claim result.block == leg.way.block and result.direction == leg.way.direction
+  claim result.from == leg.way.from and result.to == leg.way.to
+  claim result.entered == leg.entered and result.left == leg.left
+
   lifts = @waiting.count(lift => lift.at <= leg.left and belongs(lift, leg, @gaps))
-  settled.unplaced += @waiting.filter(lift => lift.at <= leg.left and not belongs(lift, leg, @gaps))
+  unplaced += @waiting.filter(lift => lift.at <= leg.left and not belongs(lift, leg, @gaps))
   @waiting.retain(lift => lift.at > leg.left)
 
-  settled.steps.push(:pass(Pass {
+  pass = Pass {
     block: leg.way.block,
     direction: leg.way.direction,
     from: leg.way.from,
@@ -69,7 +132,10 @@ pub fn Ledger.add_leg(edit self, leg: Leg, edit settled: Settled) {
     is_partial: leg.is_partial,
     lifts,
     coverage: coverage(leg, lifts, @gaps),
-  }))
+  }
+
+  @history = proof_only(@history + [Step.pass(pass)])
+  pass
 }
 
 // Gives up on the lifts that are still waiting, since no more legs will come.

@@ -6,7 +6,7 @@ import ./geometry { Point }
 import ./moves { Move, Reach, move_between }
 import ./network { Network, Spot }
 import ./routes { Routes }
-import ./trail { Leg, Trail }
+import ./trail { End, Leg, Trail, end_after, is_before, is_chain }
 
 // A report fits the spots that are within this many times the noise.
 const fit_radius = 3.5
@@ -42,17 +42,30 @@ type Path { trail: Trail, spot: Spot, cost: F64 }
 
 fn Path.last_seen(self) -> Moment { @trail.current.left }
 
-// There's always at least one path. `latest` is the time of the last fix.
-pub type Paths { alive: List<Path>, latest: Moment, noise: F64 }
+spec fn Path.is_between(self, settled: End?, latest: Moment) -> Bool {
+  @trail.follows(settled) and @trail.current.left <= latest
+}
 
-pub fn Paths.new(fix: Fix) -> Paths {
+// `latest` is the time of the last fix, and `settled` is where the settled path has got to.
+pub type Paths {
+  alive: List<Path>,
+  pub readonly latest: Moment,
+  noise: F64,
+  pub readonly settled: ProofOnly<End?>,
+}
+  claim @alive.size > 0 and every path in @alive { path.is_between(@settled, @latest) }
+
+pub fn Paths.new(fix: Fix, settled: ProofOnly<End?>) -> Paths {
+  proved require is_before(settled, fix.at) and settled?.intersection is none
+  claim result.latest == fix.at and result.settled == settled
+
   alive = fix.spots.map(spot => {
     var trail = Trail(spot.way, fix.at)
     if is_far_from_corner(spot.offset, fix.noise) { trail.mark_partial() }
     Path { trail, spot, cost: fix.misfit(spot) }
   })
 
-  Paths { alive, latest: fix.at, noise: fix.noise }
+  Paths { alive, latest: fix.at, noise: fix.noise, settled }
 }
 
 // How long ago a path may have last been seen, if it's to move to a fix, or to ignore it as a
@@ -61,48 +74,85 @@ pub data Patience { to_move: Duration, to_ignore: Duration }
 
 // Returns false, and changes nothing, if no path can go on.
 pub fn Paths.advance(edit self, network: Network, fix: Fix, patience: Patience) -> Bool {
+  proved require @latest < fix.at
+  claim if result {
+    @latest == fix.at and @settled == old @settled
+  } else {
+    identical(self, old self)
+  }
+
   interval = fix.at - @latest
   var arrivals = List<Path?>.filled(fix.spots.size, none)
   for group in @alive.chunks_by(
-    path => (path.spot.way.block, path.spot.way.direction, path.last_seen())
+    path => (path.spot.way.block, path.trail.current.way.to, path.last_seen())
   ) {
+    invariant are_between(arrivals, @settled, fix.at)
+
     unseen = fix.at - group[0].last_seen()
     if unseen > patience.to_move { continue }
-    offer(group, network, fix, Reach(unseen, interval, fix.noise), edit arrivals)
+    offer(group, network, fix, Reach(unseen, interval, fix.noise), edit arrivals, @settled)
   }
 
   weight = min(interval.float_seconds() / independent_seconds, 1.0)
-  var next = arrivals.filter_map(path => path)
-  for edit path in next { path.cost += weight * fix.misfit(path.spot) }
+  var next = List<Path>()
+  for arrival in take arrivals {
+    invariant every path in next { path.is_between(@settled, fix.at) }
+
+    var path = arrival else continue
+    path.cost += weight * fix.misfit(path.spot)
+    next.push(path)
+  }
 
   // A path within the radius can stay where it is, so only the others need to ignore the fix.
   for path in @alive {
+    invariant every other in next { other.is_between(@settled, fix.at) }
+
     is_far = path.spot.point.distance(fix.point) > fix.radius()
     if is_far and fix.at - path.last_seen() <= patience.to_ignore {
       next.push(Path { ..path, cost: path.cost + weight * stray_cost })
     }
   }
 
-  lowest = next.min_by(path => path.cost)?.cost else return false
-  next.retain(path => path.cost - lowest <= beam)
-  for edit path in next { path.cost -= lowest }
+  drop_unlikely(edit next)
+  if next.is_empty() { return false }
   @alive = next
   @latest = fix.at
   true
 }
 
+// Keeps the paths that are within the beam, and measures their costs from the best one's.
+fn drop_unlikely(edit paths: List<Path>) {
+  lowest = paths.min_by(path => path.cost)?.cost else return
+  paths.retain(path => path.cost - lowest <= beam)
+  for edit path in paths { path.cost -= lowest }
+}
+
 // Removes and returns the finished legs that every path begins with.
 pub fn Paths.settle(edit self) -> List<Leg> {
+  // Nothing is settled that any path disagrees with, and no path is lost by it.
+  claim @alive.size == old @alive.size and every path in old @alive {
+    result.size <= path.trail.finished.size
+      and every i, leg in result { path.trail.finished[i] == leg }
+  }
+
+  claim is_chain(old @settled, result) and @settled == end_after(old @settled, result)
+  claim @latest == old @latest
+
   var count = @alive[0].trail.finished.size
   for path in @alive { count = min(count, path.trail.shared_with(@alive[0].trail)) }
 
   legs = copy @alive[0].trail.finished[..count]
   for edit path in @alive { path.trail.drop_first(count) }
+  @settled = proof_only(end_after(@settled, legs))
   legs
 }
 
 // Returns the rest of the likeliest path, for when no more evidence can come.
 pub fn Paths.end(self) -> List<Leg> {
+  claim is_chain(@settled, result) and result.size > 0
+  claim is_before(@settled, result[result.size - 1].left)
+    and result[result.size - 1].left <= @latest
+
   best = @alive.min_by(path => path.cost) else panic("there's always a path")
   var trail = best.trail
   if is_far_from_corner(best.spot.remaining(), @noise) { trail.mark_partial() }
@@ -112,7 +162,19 @@ pub fn Paths.end(self) -> List<Leg> {
 // Offers each spot the cheapest continuation of a group of paths, and keeps it if it beats that
 // spot's arrival so far. The paths were all last seen on one way at one time, so they can share a
 // search for routes.
-fn offer(group: [Path], network: Network, fix: Fix, reach: Reach, edit arrivals: [Path?]) {
+fn offer(
+  group: [Path],
+  network: Network,
+  fix: Fix,
+  reach: Reach,
+  edit arrivals: [Path?],
+  settled: ProofOnly<End?>,
+) {
+  proved require every path in group { path.trail.follows(settled) and path.last_seen() < fix.at }
+  proved require every path in group { path.trail.current.way.to == group[0].trail.current.way.to }
+  proved require are_between(arrivals, settled, fix.at)
+  claim are_between(arrivals, settled, fix.at)
+
   origin = group[0].trail.current.way
   farthest =
     group.map(path => path.spot.point.distance(fix.point)).max() else panic("a group has paths")
@@ -131,6 +193,12 @@ fn offer(group: [Path], network: Network, fix: Fix, reach: Reach, edit arrivals:
 
 // Returns the path's trail once it has made a move to a spot.
 fn Path.trail_after(self, move: Move, to: Spot, routes: Routes, fix: Fix) -> Trail {
+  proved require routes.origin.to == @trail.current.way.to and @last_seen() < fix.at
+  claim result.current.left == fix.at
+  claim every settled: End? {
+    if @trail.follows(settled) { result.follows(settled) }
+  }
+
   var trail = @trail
   match move.kind {
     :same_way => trail.extend([], fix.at)
@@ -148,3 +216,9 @@ fn Path.trail_after(self, move: Move, to: Spot, routes: Routes, fix: Fix) -> Tra
 }
 
 fn is_far_from_corner(distance: F64, noise: F64) -> Bool { distance > corner_margin * noise }
+
+spec fn are_between(arrivals: [Path?], settled: End?, latest: Moment) -> Bool {
+  every arrival in arrivals {
+    if arrival is some(path) { path.is_between(settled, latest) }
+  }
+}

@@ -11,7 +11,7 @@ fn show(legs: [Leg]) -> Text { show_ways(legs.map(leg => leg.way)) }
 
 // Follows fixes that are 10 s apart.
 fn follow(network: Network, places: [(F64, F64)]) -> Paths {
-  var paths = Paths(fix_at(network, 0, places[0].0, places[0].1))
+  var paths = Paths(fix_at(network, 0, places[0].0, places[0].1), proof_only(none))
   for i in 1..places.size {
     if not paths.advance(network, fix_at(network, 10 * i, places[i].0, places[i].1), patience) {
       panic("lost")

@@ -1,13 +1,50 @@
 // The part of one plausible path that hasn't been settled yet.
 
-import ./network { Way }
+import ./network { Way, leads_on }
 
 // One drive along a way. The reports don't say just when a truck turned a corner, so each moment
 // belongs to the way of the nearest report in time. A way that had no report takes no time.
 pub data Leg { way: Way, entered: Moment, left: Moment, is_partial: Bool = false }
 
+// Where a path has got to. There's no intersection if it ended in a break.
+pub data End { intersection: Int?, at: Moment }
+
+pub spec fn Leg.end(self) -> End { End { intersection: @way.to, at: @left } }
+
+// A leg begins just where and when the path got to, or anywhere at a later time after a break.
+pub spec fn Leg.follows(self, before: End?) -> Bool {
+  end = before else return true
+  match end.intersection {
+    some(intersection) => @way.from == intersection and @entered == end.at
+    none => @entered > end.at
+  }
+}
+
+pub spec fn is_chain(before: End?, legs: [Leg]) -> Bool {
+  (legs.size == 0 or legs[0].follows(before))
+    and (every i in 1..legs.size { legs[i].follows(legs[i - 1].end()) })
+    and every leg in legs { leg.entered <= leg.left }
+}
+
+pub spec fn end_after(before: End?, legs: [Leg]) -> End? {
+  if legs.size == 0 { before } else { legs[legs.size - 1].end() }
+}
+
+pub spec fn is_before(before: End?, time: Moment) -> Bool {
+  end = before else return true
+  end.at < time
+}
+
 // The truck is still on the `current` leg, whose `left` is the time of the last report that fit.
 pub type Trail { pub readonly finished: List<Leg>, pub readonly current: Leg }
+  claim is_chain(none, @finished) and @current.follows(end_after(none, @finished))
+  claim @current.entered <= @current.left and every leg in @finished { leg.left < @current.left }
+
+// Whether the trail goes on from where the settled path got to.
+pub spec fn Trail.follows(self, before: End?) -> Bool {
+  first = if @finished.size == 0 { @current } else { @finished[0] }
+  first.follows(before) and is_before(before, @current.left)
+}
 
 pub fn Trail.new(way: Way, now: Moment) -> Trail {
   Trail { finished: [], current: Leg { way, entered: now, left: now } }
@@ -15,6 +52,12 @@ pub fn Trail.new(way: Way, now: Moment) -> Trail {
 
 // Records that the truck has entered these ways, if any, since it was last seen.
 pub fn Trail.extend(edit self, ways: [Way], now: Moment) {
+  proved require leads_on(@current.way, ways) and @current.left < now
+  claim @current.left == now
+  claim every before: End? {
+    if (old self).follows(before) { @follows(before) }
+  }
+
   halfway = @current.left + (now - @current.left) / 2
   for way in ways {
     @finished.push(Leg { ..@current, left: halfway })
@@ -29,6 +72,9 @@ pub fn Trail.mark_partial(edit self) { @current.is_partial = true }
 
 // Returns how many finished legs the two trails begin with in common.
 pub fn Trail.shared_with(self, other: Trail) -> Size {
+  claim result <= @finished.size and result <= other.finished.size
+  claim every i in 0..result { @finished[i] == other.finished[i] }
+
   most = min(@finished.size, other.finished.size)
   for i in 0..most {
     if @finished[i] != other.finished[i] { return i }
@@ -37,7 +83,19 @@ pub fn Trail.shared_with(self, other: Trail) -> Size {
   most
 }
 
-pub fn Trail.drop_first(edit self, count: Size) { @finished.remove_range(0, count) }
+pub fn Trail.drop_first(edit self, count: Size) {
+  claim identical(@current, old @current) and identical(@finished, (old @finished)[count..])
+
+  @finished.remove_range(0, count)
+}
 
 // Returns all the legs of a path that ends here.
-pub fn Trail.end(self) -> List<Leg> { @finished + [@current] }
+pub fn Trail.end(self) -> List<Leg> {
+  claim every before: End? {
+    if @follows(before) { is_chain(before, result) }
+  }
+
+  claim result.size > 0 and result[result.size - 1].left == @current.left
+
+  @finished + [@current]
+}
