@@ -5,7 +5,7 @@
 // settled.
 
 import ./src/geometry { Position }
-import ./src/ledger { Break, Cause, Gap, Ledger, Lift, Settled, is_connected }
+import ./src/ledger { Break, Cause, Gap, Ledger, Lift, Settled, is_connected, lifts_counted }
 import ./src/network { Network }
 import ./src/paths { Fix, Paths, Patience }
 
@@ -48,6 +48,12 @@ export fn Tracker.report(edit self, network: Network, report: Report) -> Settled
   // The history is just what the caller has been told, and it's only ever added to.
   claim if succeeds { @ledger.history == old @ledger.history + result.steps }
   claim is_connected(@ledger.history)
+  claim if succeeds {
+    result.lift_count() + @ledger.waiting.size == old @ledger.waiting.size
+  }
+
+  claim @ledger.lift_ids == old @ledger.lift_ids
+  claim lifts_counted(@ledger.history) <= @ledger.lift_ids.size
   claim if fails { identical(self, old self) }
 
   point = report.position.point() else fail :bad_position
@@ -79,12 +85,23 @@ export fn Tracker.report(edit self, network: Network, report: Report) -> Settled
 }
 
 // Returns false if the lift is a repeat. Lifts may come in any order, and ahead of the reports.
-export fn Tracker.lift(edit self, lift: Lift) -> Bool { @ledger.add_lift(lift) }
+export fn Tracker.lift(edit self, lift: Lift) -> Bool {
+  claim result == not (old @ledger.lift_ids).has(lift.id)
+  claim every id: Int {
+    @ledger.lift_ids.has(id) == (id == lift.id or (old @ledger.lift_ids).has(id))
+  }
+
+  claim @ledger.waiting == if result { old @ledger.waiting + [lift] } else { old @ledger.waiting }
+  claim @ledger.history == old @ledger.history
+
+  @ledger.add_lift(lift)
+}
 
 // Ends the shift, and settles the rest of the likeliest path. If the radio has been silent up to
 // `at`, that's a gap like any other.
 export fn Tracker.finish(take self, at: Moment) -> Settled {
   claim is_connected(old @ledger.history + result.steps)
+  claim result.lift_count() == old @ledger.waiting.size
 
   _ = @note_gap(at)
   var settled = if @paths is some(paths) { @ledger.add_legs(paths.end()) } else { Settled {} }

@@ -41,12 +41,13 @@ pub data Settled { steps: List<Step> = [], unplaced: List<Lift> = [] }
 
 // A lift waits until the path has been settled up to its time. `history` is every step so far.
 pub type Ledger {
-  lift_ids: Set<Int>,
-  waiting: List<Lift>,
+  pub readonly lift_ids: Set<Int>,
+  pub readonly waiting: List<Lift>,
   gaps: List<Gap>,
   pub readonly history: ProofOnly<List<Step>>,
 }
   claim is_connected(@history)
+  claim lifts_counted(@history) + @waiting.size <= @lift_ids.size
 
 // Each pass begins where and when the one before it ended, unless there's a break between them.
 // Time never goes back, so no step is about a time that an earlier one has settled.
@@ -65,6 +66,12 @@ spec fn may_follow(before: Step, after: Step) -> Bool {
   }
 }
 
+pub spec fn lifts_counted(steps: [Step]) -> Int {
+  steps.sum(step => if step is :pass(pass) { pass.lifts } else { 0 })
+}
+
+pub spec fn Settled.lift_count(self) -> Int { lifts_counted(@steps) + @unplaced.size }
+
 pub spec fn Ledger.end(self) -> End? {
   match try @history.last() {
     :pass(pass) => End { intersection: pass.to, at: pass.left }
@@ -73,7 +80,7 @@ pub spec fn Ledger.end(self) -> End? {
 }
 
 pub fn Ledger.new() -> Ledger {
-  claim result.history.size == 0
+  claim result.history.size == 0 and result.lift_ids.size == 0 and result.waiting.size == 0
 
   Ledger { lift_ids: Set(), waiting: [], gaps: [], history: proof_only([]) }
 }
@@ -91,11 +98,13 @@ pub fn Ledger.add_gap(edit self, gap: Gap) { @gaps.push(gap) }
 pub fn Ledger.add_legs(edit self, legs: [Leg]) -> Settled {
   proved require is_chain(@end(), legs)
   claim @history == old @history + result.steps and @end() == end_after((old self).end(), legs)
+  claim result.lift_count() + @waiting.size == old @waiting.size
 
   var settled = Settled {}
   for i, leg in legs {
     invariant @history == old @history + settled.steps
     invariant @end() == end_after((old self).end(), legs[..i])
+    invariant settled.lift_count() + @waiting.size == old @waiting.size
 
     settled.steps.push(:pass(@add_leg(leg, edit settled.unplaced)))
   }
@@ -118,9 +127,27 @@ fn Ledger.add_leg(edit self, leg: Leg, edit unplaced: List<Lift>) -> Pass {
   claim result.from == leg.way.from and result.to == leg.way.to
   claim result.entered == leg.entered and result.left == leg.left
 
-  lifts = @waiting.count(lift => lift.at <= leg.left and belongs(lift, leg, @gaps))
-  unplaced += @waiting.filter(lift => lift.at <= leg.left and not belongs(lift, leg, @gaps))
-  @waiting.retain(lift => lift.at > leg.left)
+  // Each lift whose time has come is counted or unplaced, and then stops waiting.
+  claim result.lifts + unplaced.size + @waiting.size == old unplaced.size + old @waiting.size
+  claim @waiting == (old @waiting).filter(lift => lift.at > leg.left)
+  claim result.lifts <= (old @waiting).count(lift => leg.entered <= lift.at <= leg.left)
+
+  var lifts = 0, later = List<Lift>()
+  for i, lift in @waiting {
+    invariant lifts + unplaced.size + later.size == old unplaced.size + i
+    invariant later == @waiting[..i].filter(other => other.at > leg.left)
+    invariant 0 <= lifts <= @waiting[..i].count(other => leg.entered <= other.at <= leg.left)
+
+    if lift.at > leg.left {
+      later.push(lift)
+    } else if belongs(lift, leg, @gaps) {
+      lifts += 1
+    } else {
+      unplaced.push(lift)
+    }
+  }
+
+  @waiting = later
 
   pass = Pass {
     block: leg.way.block,
