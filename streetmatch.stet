@@ -5,7 +5,9 @@
 // settled.
 
 import ./src/geometry { Position }
-import ./src/ledger { Break, Cause, Gap, Ledger, Lift, Settled, is_connected, lifts_counted }
+import ./src/ledger {
+  Break, Cause, Gap, Ledger, Lift, Settled, Step, is_connected, lifts_counted, none_served,
+}
 import ./src/network { Network }
 import ./src/paths { Fix, Paths, Patience }
 
@@ -29,8 +31,21 @@ pub data Report { at: Moment, position: Position }
 // signal, so like any refused report it counts as silence.
 pub type ReportError = bad_position | out_of_order | off_network
 
-// `latest` and `paths` are none until the first report.
-pub type Tracker { settings: Settings, latest: Moment?, paths: Paths?, ledger: Ledger }
+// `latest` and `paths` are none until the first report. `heard` has the time of each report that
+// was accepted.
+pub type Tracker {
+  settings: Settings,
+  latest: Moment?,
+  paths: Paths?,
+  ledger: Ledger,
+  heard: ProofOnly<List<Moment>>,
+}
+  claim @latest == @heard.last()
+  claim every i in 1..@heard.size {
+    if @heard[i] - @heard[i - 1] > @settings.longest_silence {
+      @ledger.gaps.has(Gap { from: @heard[i - 1], until: @heard[i] })
+    }
+  }
   claim match @paths {
     some(paths) => @latest == paths.latest and paths.settled == @ledger.end()
     none => @latest is none and @ledger.history.size == 0
@@ -40,7 +55,7 @@ export fn Tracker.new(settings: Settings) -> Tracker fails SettingsError {
   if not 1.0 <= settings.noise <= 100.0 { fail :bad_noise }
   if settings.longest_silence <= 0s { fail :bad_silence }
   if settings.longest_bridge < 0s { fail :bad_bridge }
-  Tracker { settings, latest: none, paths: none, ledger: Ledger() }
+  Tracker { settings, latest: none, paths: none, ledger: Ledger(), heard: proof_only([]) }
 }
 
 // Each report has to be later than the one before, and every call has to pass the same network.
@@ -54,6 +69,8 @@ export fn Tracker.report(edit self, network: Network, report: Report) -> Settled
 
   claim @ledger.lift_ids == old @ledger.lift_ids
   claim lifts_counted(@ledger.history) <= @ledger.lift_ids.size
+  claim if succeeds { @heard == old @heard + [report.at] }
+  claim none_served_in_silence(@ledger.history, @heard, @settings.longest_silence)
   claim if fails { identical(self, old self) }
 
   point = report.position.point() else fail :bad_position
@@ -61,6 +78,7 @@ export fn Tracker.report(edit self, network: Network, report: Report) -> Settled
   fix = Fix(network, point, report.at, @settings.noise) else fail :off_network
   follows_gap = @note_gap(report.at)
   @latest = report.at
+  @heard = proof_only(@heard + [report.at])
 
   var settled = Settled {}
   if edit @paths is some(paths) {
@@ -102,6 +120,11 @@ export fn Tracker.lift(edit self, lift: Lift) -> Bool {
 export fn Tracker.finish(take self, at: Moment) -> Settled {
   claim is_connected(old @ledger.history + result.steps)
   claim result.lift_count() == old @ledger.waiting.size
+  claim none_served_in_silence(
+    old @ledger.history + result.steps,
+    old @heard + [at],
+    old @settings.longest_silence,
+  )
 
   _ = @note_gap(at)
   var settled = if @paths is some(paths) { @ledger.add_legs(paths.end()) } else { Settled {} }
@@ -115,4 +138,11 @@ fn Tracker.note_gap(edit self, now: Moment) -> Bool {
   if now - latest <= @settings.longest_silence { return false }
   @ledger.add_gap(Gap { from: latest, until: now })
   true
+}
+
+// Whether no served pass touches a time in which the radio was silent for too long.
+spec fn none_served_in_silence(steps: [Step], heard: [Moment], longest: Duration) -> Bool {
+  every i in 1..heard.size {
+    if heard[i] - heard[i - 1] > longest { none_served(steps, heard[i - 1], heard[i]) }
+  }
 }

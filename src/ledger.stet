@@ -1,7 +1,7 @@
 // Turns a truck's settled legs and its bin lifts into what the office is told.
 
 import ./network { Direction }
-import ./trail { End, Leg, end_after, is_chain }
+import ./trail { End, Leg, end_after, is_before, is_chain }
 
 // The id tells a lift from a repeat of it, so it has to be unique within the truck's shift.
 pub data Lift { id: Int, at: Moment }
@@ -43,11 +43,15 @@ pub data Settled { steps: List<Step> = [], unplaced: List<Lift> = [] }
 pub type Ledger {
   pub readonly lift_ids: Set<Int>,
   pub readonly waiting: List<Lift>,
-  gaps: List<Gap>,
+  pub readonly gaps: List<Gap>,
   pub readonly history: ProofOnly<List<Step>>,
 }
   claim is_connected(@history)
   claim lifts_counted(@history) + @waiting.size <= @lift_ids.size
+  claim every gap in @gaps { none_served(@history, gap.from, gap.until) }
+  claim every step in @history {
+    if step is :pass(pass) { @end() is some(end) and pass.left <= end.at }
+  }
 
 // Each pass begins where and when the one before it ended, unless there's a break between them.
 // Time never goes back, so no step is about a time that an earlier one has settled.
@@ -63,6 +67,13 @@ spec fn may_follow(before: Step, after: Step) -> Bool {
     (:pass(pass), :path_break(at)) => pass.left == at.last_seen
     (:path_break(at), :pass(pass)) => at.last_seen < pass.entered
     (:path_break(_), :path_break(_)) => false
+  }
+}
+
+// Whether no served pass includes any moment from `from` to `until`.
+pub spec fn none_served(steps: [Step], from: Moment, until: Moment) -> Bool {
+  every step in steps {
+    if step is :pass(pass) and pass.coverage == :served { pass.left < from or until < pass.entered }
   }
 }
 
@@ -93,7 +104,12 @@ pub fn Ledger.add_lift(edit self, lift: Lift) -> Bool {
   true
 }
 
-pub fn Ledger.add_gap(edit self, gap: Gap) { @gaps.push(gap) }
+pub fn Ledger.add_gap(edit self, gap: Gap) {
+  // It would be too late to hear of a gap in a time that has been settled.
+  proved require is_before(@end(), gap.from)
+
+  @gaps.push(gap)
+}
 
 pub fn Ledger.add_legs(edit self, legs: [Leg]) -> Settled {
   proved require is_chain(@end(), legs)
@@ -131,6 +147,10 @@ fn Ledger.add_leg(edit self, leg: Leg, edit unplaced: List<Lift>) -> Pass {
   claim result.lifts + unplaced.size + @waiting.size == old unplaced.size + old @waiting.size
   claim @waiting == (old @waiting).filter(lift => lift.at > leg.left)
   claim result.lifts <= (old @waiting).count(lift => leg.entered <= lift.at <= leg.left)
+
+  // A pass is served only if it has a lift, and then always is unless a gap touches it.
+  claim (result.coverage == :served)
+    == (result.lifts > 0 and every gap in @gaps { leg.left < gap.from or gap.until < leg.entered })
 
   var lifts = 0, later = List<Lift>()
   for i, lift in @waiting {
