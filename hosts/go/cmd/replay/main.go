@@ -1,0 +1,142 @@
+// Replay stands in for the sanitation office's service. It reads a fleet's radio feed from standard
+// input, and prints each truck's blocks as they're settled.
+//
+//	replay NETWORK.json < FEED.jsonl
+package main
+
+import (
+	"encoding/json"
+	"errors"
+	"fmt"
+	"io"
+	"maps"
+	"os"
+	"slices"
+	"time"
+
+	"streetmatch"
+)
+
+// A message has either a position or the ID of a lift.
+type message struct {
+	Truck    string
+	At       time.Time
+	Position *streetmatch.Position
+	Lift     *int64
+}
+
+type truck struct {
+	tracker   *streetmatch.Tracker
+	lastHeard time.Time
+}
+
+func main() {
+	if len(os.Args) != 2 {
+		fmt.Fprintln(os.Stderr, "usage: replay NETWORK.json < FEED.jsonl")
+		os.Exit(2)
+	}
+
+	network, err := loadNetwork(os.Args[1])
+	if err == nil {
+		err = replay(network, os.Stdin, os.Stdout, os.Stderr)
+	}
+	if err != nil {
+		fmt.Fprintln(os.Stderr, err)
+		os.Exit(1)
+	}
+}
+
+func loadNetwork(path string) (*streetmatch.Network, error) {
+	file, err := os.Open(path)
+	if err != nil {
+		return nil, err
+	}
+	defer file.Close()
+
+	var city struct {
+		Intersections []streetmatch.Intersection
+		Blocks        []streetmatch.Block
+	}
+	decoder := json.NewDecoder(file)
+	decoder.DisallowUnknownFields() // A misspelled "oneWay" would open a street in both directions.
+	if err := decoder.Decode(&city); err != nil {
+		return nil, fmt.Errorf("%s: %w", path, err)
+	}
+	return streetmatch.NewNetwork(city.Intersections, city.Blocks)
+}
+
+// replay logs the messages that the library refuses, and carries on without them.
+func replay(network *streetmatch.Network, feed io.Reader, out, log io.Writer) error {
+	trucks := map[string]*truck{}
+	decoder := json.NewDecoder(feed)
+	for number := 1; ; number++ {
+		var m message
+		if err := decoder.Decode(&m); err == io.EOF {
+			break
+		} else if err != nil {
+			return fmt.Errorf("message %d: %w", number, err)
+		}
+
+		if trucks[m.Truck] == nil {
+			tracker, err := network.NewTracker(streetmatch.StandardSettings())
+			if err != nil {
+				return err
+			}
+			trucks[m.Truck] = &truck{tracker: tracker}
+		}
+
+		settled, err := trucks[m.Truck].push(m)
+		if errors.Is(err, streetmatch.ErrStopped) {
+			return err
+		} else if err != nil {
+			fmt.Fprintf(log, "message %d: %v\n", number, err)
+		}
+		show(out, m.Truck, settled)
+	}
+
+	for _, name := range slices.Sorted(maps.Keys(trucks)) {
+		if t := trucks[name]; !t.lastHeard.IsZero() {
+			settled, err := t.tracker.Finish(t.lastHeard)
+			if err != nil {
+				return err
+			}
+			show(out, name, settled)
+		}
+	}
+	return nil
+}
+
+func (t *truck) push(m message) (settled streetmatch.Settled, err error) {
+	switch {
+	case m.Position != nil && m.Lift == nil:
+		settled, err = t.tracker.Report(m.At, *m.Position)
+	case m.Lift != nil && m.Position == nil:
+		_, err = t.tracker.Lift(streetmatch.Lift{ID: *m.Lift, At: m.At})
+	default:
+		return settled, errors.New("it needs either a position or a lift")
+	}
+
+	if !errors.Is(err, streetmatch.ErrBadTime) && m.At.After(t.lastHeard) {
+		t.lastHeard = m.At
+	}
+	return settled, err
+}
+
+func show(out io.Writer, truck string, settled streetmatch.Settled) {
+	for _, step := range settled.Steps {
+		switch step := step.(type) {
+		case streetmatch.Pass:
+			extent := ""
+			if step.Partial {
+				extent = " (partial)"
+			}
+			fmt.Fprintf(out, "%s %s block %d %s: %s, lifts %d%s\n",
+				truck, step.Left.Format(time.TimeOnly), step.Block, step.Direction, step.Coverage, step.Lifts, extent)
+		case streetmatch.Break:
+			fmt.Fprintf(out, "%s %s break: %s\n", truck, step.LastSeen.Format(time.TimeOnly), step.Cause)
+		}
+	}
+	for _, lift := range settled.Unplaced {
+		fmt.Fprintf(out, "%s %s lift %d is unplaced\n", truck, lift.At.Format(time.TimeOnly), lift.ID)
+	}
+}

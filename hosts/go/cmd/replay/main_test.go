@@ -1,0 +1,67 @@
+package main
+
+import (
+	"os"
+	"strings"
+	"testing"
+)
+
+func replayed(t *testing.T, feed string) (out, log string, err error) {
+	t.Helper()
+	network, err := loadNetwork("testdata/network.json")
+	if err != nil {
+		t.Fatal(err)
+	}
+
+	var outText, logText strings.Builder
+	err = replay(network, strings.NewReader(feed), &outText, &logText)
+	return outText.String(), logText.String(), err
+}
+
+// T1 serves block 12, loses its signal for a minute, and serves block 23. T2 is silent for too long
+// to fill in its route.
+func TestTheSampleFeed(t *testing.T) {
+	feed, err := os.ReadFile("testdata/feed.jsonl")
+	if err != nil {
+		t.Fatal(err)
+	}
+
+	want := `T1 07:00:45 block 12 forward: served, lifts 2
+T1 07:01:05 block 25 forward: driven, lifts 0
+T1 07:01:50 block 56 forward: in_gap, lifts 0
+T1 07:01:40 lift 3 is unplaced
+T1 07:02:25 block 36 backward: in_gap, lifts 0
+T2 07:00:30 block 14 forward: driven, lifts 0
+T2 07:00:35 block 45 forward: in_gap, lifts 0 (partial)
+T2 07:00:35 break: signal_gap
+T1 07:02:50 block 23 backward: served, lifts 1
+T2 07:03:35 block 23 forward: in_gap, lifts 0 (partial)
+`
+	if out, log, err := replayed(t, string(feed)); out != want || log != "" || err != nil {
+		t.Errorf("got error %v, log %q and\n%s", err, log, out)
+	}
+}
+
+func TestRefusedMessagesAreLogged(t *testing.T) {
+	out, log, err := replayed(t, `
+		{"truck": "A", "at": "2027-01-08T07:00:00Z", "position": {"latitude": 0, "longitude": 0}}
+		{"truck": "A", "at": "2027-01-08T07:00:05Z"}
+		{"truck": "B", "lift": 1}
+		{"truck": "A", "at": "2027-01-08T07:00:09Z", "lift": 1}`)
+	want := `message 1: streetmatch: the report is near no street
+message 2: it needs either a position or a lift
+message 3: streetmatch: the time is unset, or too far from 1970
+`
+	if out != "A 07:00:09 lift 1 is unplaced\n" || log != want || err != nil {
+		t.Errorf("got error %v, output %q and\n%s", err, out, log)
+	}
+}
+
+func TestUnreadableInputIsAnError(t *testing.T) {
+	if _, _, err := replayed(t, `{"truck": `); err == nil {
+		t.Error("a feed that was cut short was accepted")
+	}
+	if _, err := loadNetwork("testdata/feed.jsonl"); err == nil {
+		t.Error("a feed was accepted as a network")
+	}
+}
