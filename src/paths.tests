@@ -117,3 +117,11 @@ test "a path that begins in the middle of a block has only part of it" {
   expect show_extents(follow(village(), [(450.0, 0.0), (520.0, 0.0), (595.0, 0.0)]).end())
     == "3>7 part"
 }
+
+test "a block that loops back to its own corner can be driven twice" {
+  bends = [place(100.0, 0.0), place(100.0, 100.0), place(0.0, 100.0)]
+  network = Network.new([corner(1, 0.0, 0.0)], [Block { ..street(1, 1), bends }])
+  lap: List<(F64, F64)> = [(50.0, 0.0), (100.0, 50.0), (50.0, 100.0), (0.0, 50.0)]
+  legs = follow(network, lap + lap).end()
+  expect legs.size == 2 and legs.all(leg => leg.way.direction == :forward)
+}
