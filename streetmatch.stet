@@ -52,6 +52,8 @@ pub type Tracker {
   }
 
 export fn Tracker.new(settings: Settings) -> Tracker fails SettingsError {
+  claim if succeeds { identical(result.settings, settings) }
+
   if not 1.0 <= settings.noise <= 100.0 { fail :bad_noise }
   if settings.longest_silence <= 0s { fail :bad_silence }
   if settings.longest_bridge < 0s { fail :bad_bridge }
@@ -63,14 +65,20 @@ export fn Tracker.report(edit self, network: Network, report: Report) -> Settled
   // The history is just what the caller has been told, and it's only ever added to.
   claim if succeeds { @ledger.history == old @ledger.history + result.steps }
   claim is_connected(@ledger.history)
+
+  // A lift that stops waiting comes out once, and its id is never forgotten.
   claim if succeeds {
     result.lift_count() + @ledger.waiting.size == old @ledger.waiting.size
   }
 
   claim @ledger.lift_ids == old @ledger.lift_ids
   claim lifts_counted(@ledger.history) <= @ledger.lift_ids.size
+
+  // No pass of the whole shift is served if it touches a signal gap.
   claim if succeeds { @heard == old @heard + [report.at] }
   claim none_served_in_silence(@ledger.history, @heard, @settings.longest_silence)
+
+  claim identical(@settings, old @settings)
   claim if fails { identical(self, old self) }
 
   point = report.position.point() else fail :bad_position
@@ -111,6 +119,7 @@ export fn Tracker.lift(edit self, lift: Lift) -> Bool {
 
   claim @ledger.waiting == if result { old @ledger.waiting + [lift] } else { old @ledger.waiting }
   claim @ledger.history == old @ledger.history
+  claim @heard == old @heard and identical(@settings, old @settings)
 
   @ledger.add_lift(lift)
 }
