@@ -1,4 +1,86 @@
 # streetmatch
 
-Matches a garbage truck's noisy positions to connected streets as they arrive. It's a library,
-written in Stet, that a Go program calls.
+Matches a garbage truck's noisy positions to connected streets as they arrive. It keeps several
+plausible paths alive, and settles the part that they share. Each settled block comes with its
+direction, its count of bin lifts, and whether it was served or only driven through.
+
+It's a library written in Stet, which a Go program calls through cgo.
+
+## Build it and try it
+You need Stet, Go 1.24 or later, and a C compiler. The sample caller replays two trucks' radio feed.
+
+    stet release streetmatch.stet --lib c -o hosts/go/lib
+    cd hosts/go
+    go run ./cmd/replay cmd/replay/testdata/network.json < cmd/replay/testdata/feed.jsonl
+
+It begins:
+
+    T1 07:00:45 block 12 forward: served, lifts 2
+    T1 07:01:05 block 25 forward: driven, lifts 0
+    T1 07:01:50 block 56 forward: in_gap, lifts 0
+    T1 07:01:40 lift 3 is unplaced
+
+`go test ./...` in that folder runs the Go tests.
+
+## Call it from Go
+Add the module with `go mod edit -require streetmatch@v0.0.0 -replace streetmatch=PATH/hosts/go`.
+[example_test.go](hosts/go/example_test.go) is a short, complete use.
+
+| Call | What it does |
+|-|-|
+| `NewNetwork(intersections, blocks)` | Checks and indexes the streets. Every truck can share one. |
+| `network.NewTracker(StandardSettings())` | Begins one truck's shift. Any goroutine may call a tracker. |
+| `tracker.Report(at, position)` | Adds a position, and returns what that has settled. It refuses one that's invalid, near no street, or not later than the one before. |
+| `tracker.Lift(Lift{ID, At})` | Adds a bin lift, unless its ID has been seen in this shift. |
+| `tracker.Finish(at)` | Ends the shift, and settles the rest of the likeliest path. |
+
+What's settled is a list of steps, each a `Pass` along a block or a `Break`, and a list of the lifts
+that couldn't be placed on any block. A pass is one of these:
+
+| Coverage | Meaning |
+|-|-|
+| `Served` | At least one bin was lifted. |
+| `Driven` | No lift was counted. |
+| `InGap` | A signal gap or a break touches the pass, so it isn't served, whatever its lifts. |
+
+| Setting | Standard | Meaning |
+|-|-|-|
+| `Noise` | 10 m | How far a report usually is from the middle of the street, from 1 to 100 m. |
+| `LongestSilence` | 30 s | Any longer time between reports is a signal gap. Allow about three reporting intervals. |
+| `LongestBridge` | 2 min | The route through a gap is filled in up to this long. A longer gap is a break. |
+
+[NOTES.md](NOTES.md) has the finer rules, and the questions that the spec leaves open.
+
+## What's proved
+These hold for the Stet library, for any network, reports and lifts, in every call that returns.
+- Each pass begins at the intersection and the time where the one before it ended, unless there's a
+  break between them.
+- The path is only added to. No new step goes back before the time that has been settled.
+- A block is settled in mid-path only if every path that's still alive has it. At a break, or at
+  the end of the shift, the likeliest path is taken.
+- The library can't describe driving a one-way block backward. That a pass's block and corners are
+  the ones in your network is only tested.
+- A lift whose ID has been seen is ignored. Every other lift adds one to a pass's count or to the
+  unplaced list, exactly once, by the end of the shift.
+- A served pass has a lift from between its `Entered` and `Left` times, and those times touch no
+  signal gap. That the times fit where the truck really was is only tested.
+- A refused report changes nothing.
+
+## What's only tested
+That the path is the one that the truck took, that good reports are accepted, that blocks are
+settled promptly, and all of the Go code. There has been no trial on real trucks. The tests simulate
+shifts on an uneven grid, with 8 m of noise, one wild report in 50, and bins at least 15 m from a
+corner. The delay runs from leaving a block to its being settled.
+
+| A report every | Passes missed or invented | Blocks wrongly served | Served blocks missed | Usual delay |
+|-|-|-|-|-|
+| 1 s | 0.2% | 0.3% | none | 21 s |
+| 5 s | 0.1% | 0.4% | none | 23 s |
+| 10 s | 0.3% | 1.1% | none | 35 s |
+
+A block is wrongly served when a lift near a corner lands on the wrong side of it, or a wild report
+is believed. In a city of 475,000 blocks, the network takes under a second and about 300 MB to load,
+and a report takes about 60 µs on a collection round, or 1 ms at highway speed.
+
+Indexes and arithmetic are checked at run time. If a check fails, or memory runs out, the call
+returns `ErrStopped` and only that tracker is lost.
