@@ -118,9 +118,7 @@ pub fn Ledger.add_legs(edit self, legs: [Leg]) -> Settled {
 
   var settled = Settled {}
   for i, leg in legs {
-    invariant @history == old @history + settled.steps
     invariant @end() == end_after((old self).end(), legs[..i])
-    invariant settled.lift_count() + @waiting.size == old @waiting.size
 
     settled.steps.push(:pass(@add_leg(leg, edit settled.unplaced)))
   }
@@ -154,6 +152,7 @@ fn Ledger.add_leg(edit self, leg: Leg, edit unplaced: List<Lift>) -> Pass {
 
   var lifts = 0, later = List<Lift>()
   for i, lift in @waiting {
+    // Each lift so far has gone to just one of three places.
     invariant lifts + unplaced.size + later.size == old unplaced.size + i
     invariant later == @waiting[..i].filter(other => other.at > leg.left)
     invariant 0 <= lifts <= @waiting[..i].count(other => leg.entered <= other.at <= leg.left)

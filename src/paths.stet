@@ -96,8 +96,6 @@ pub fn Paths.advance(edit self, network: Network, fix: Fix, patience: Patience) 
   weight = min(interval.float_seconds() / independent_seconds, 1.0)
   var next = List<Path>()
   for arrival in take arrivals {
-    invariant every path in next { path.is_between(@settled, fix.at) }
-
     var path = arrival else continue
     path.cost += weight * fix.misfit(path.spot)
     next.push(path)

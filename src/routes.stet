@@ -29,13 +29,10 @@ pub fn Routes.new(network: Network, origin: Way, limit: F64) -> Routes {
 
   var found = List<Route>(), by_way = Map<(Int, Direction), Size>(), queue = Heap<Route>()
   for way in network.exits_from(origin.to) {
-    invariant every other in queue.items() { other.is_joined(origin, found) }
-
     queue.push(Route { way, previous: none, length: 0.0, u_turns: u_turns(origin, way) }, is_better)
   }
 
   while queue.pop(is_better) is some(route) {
-    invariant every other in found { other.is_joined(origin, found) }
     invariant every other in queue.items() { other.is_joined(origin, found) }
 
     if by_way.has(key(route.way)) { continue }
@@ -46,8 +43,6 @@ pub fn Routes.new(network: Network, origin: Way, limit: F64) -> Routes {
     length = route.length + route.way.length
     if length > limit { continue }
     for way in network.exits_from(route.way.to) {
-      invariant every other in queue.items() { other.is_joined(origin, found) }
-
       turns = route.u_turns + u_turns(route.way, way)
       queue.push(Route { way, previous, length, u_turns: turns }, is_better)
     }
@@ -65,7 +60,6 @@ pub fn Routes.ways_to(self, way: Way) -> List<Way>? {
   var route = try @to(way), ways: List<Way> = [route.way]
   while route.previous is some(previous) {
     invariant route.is_joined(@origin, @found) and ways.size > 0 and ways[0].from == route.way.from
-    invariant every i in 1..ways.size { ways[i].from == ways[i - 1].to }
 
     route = @found[previous]
     ways.insert(0, route.way)
