@@ -31,6 +31,8 @@
 - A path may ignore reports that don't fit it, as wild ones. Once none has fit for the longest
   silence, it breaks. That's how a truck that goes the wrong way along a one-way block shows up.
 - A gap's break is only emitted when the next report is accepted. A shift's end has no break.
+- If no report has fit the path for more than the longest silence when the shift ends, that's a gap,
+  even if wild reports came in that time. So the last pass isn't served.
 - There's no limit on how long a decision waits for the paths to agree.
 - A lift belongs to the block of the nearest report in time that the path used. A block that had no
   report gets no lift.

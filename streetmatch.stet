@@ -40,6 +40,7 @@ pub type Tracker {
   ledger: Ledger,
   heard: ProofOnly<List<Moment>>,
 }
+  claim @settings.longest_silence > 0s
   claim @latest == @heard.last()
   claim every i in 1..@heard.size {
     if @heard[i] - @heard[i - 1] > @settings.longest_silence {
@@ -124,8 +125,8 @@ export fn Tracker.lift(edit self, lift: Lift) -> Bool {
   @ledger.add_lift(lift)
 }
 
-// Ends the shift, and settles the rest of the likeliest path. If the radio has been silent up to
-// `at`, that's a gap like any other.
+// Ends the shift, and settles the rest of the likeliest path. If the truck has been unseen for too
+// long by `at`, that's a gap like any other.
 export fn Tracker.finish(take self, at: Moment) -> Settled {
   claim is_connected(old @ledger.history + result.steps)
   claim result.lift_count() == old @ledger.waiting.size
@@ -135,8 +136,22 @@ export fn Tracker.finish(take self, at: Moment) -> Settled {
     old @settings.longest_silence,
   )
 
-  _ = @note_gap(at)
-  var settled = if @paths is some(paths) { @ledger.add_legs(paths.end()) } else { Settled {} }
+  // The block where the truck was lost isn't served, even if stray reports came afterward.
+  claim (result.steps.size == 0) == (old @heard.size == 0)
+  claim if result.steps.last() is some(step) {
+    step is :pass(last)
+      and if at - last.left > old @settings.longest_silence { last.coverage != :served }
+  }
+
+  var settled = Settled {}
+  if @paths is some(paths) {
+    // This goes by the last report that fit, since a receiver may send wild ones as it dies.
+    legs = paths.end()
+    unseen = Gap { from: legs[legs.size - 1].left, until: at }
+    if unseen.until - unseen.from > @settings.longest_silence { @ledger.add_gap(unseen) }
+    settled = @ledger.add_legs(legs)
+  }
+
   @ledger.close(edit settled)
   settled
 }

@@ -192,3 +192,15 @@ test "a truck that goes the wrong way down a one-way block gets a break, and no 
   expect shift(north + down + south)
     == "4>5 in_gap, no_fit at 30, 2>5 in_gap, no_fit at 80, 3>7 in_gap, unplaced 1"
 }
+
+test "a wild report just before the radio dies doesn't let the last block be served" {
+  network = village()
+  var tracker = Tracker(Settings {})
+  _ = tracker.lift(Lift { id: 1, at: second(5) })
+  for (seconds, east, north) in [(0, 50, 0), (10, 120, 0), (20, 900, 0)] {
+    _ = tracker.report(network, report_at(seconds, east, north))
+  }
+
+  (end, expected) = each((40, "1>2 served 1"), (41, "1>2 in_gap 1"), (3600, "1>2 in_gap 1"))
+  expect show(tracker.finish(second(end))) == expected
+}

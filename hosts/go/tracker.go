@@ -133,7 +133,7 @@ func (t *Tracker) Lift(lift Lift) (isNew bool, err error) {
 }
 
 // Finish ends the shift, settles the rest of the likeliest path, and frees the tracker's memory.
-// If the radio has been silent up to this time, that's a gap like any other.
+// If no report has fit the path for longer than LongestSilence by this time, that's a gap.
 func (t *Tracker) Finish(at time.Time) (Settled, error) {
 	moment, err := cMoment(at)
 	if err != nil {
