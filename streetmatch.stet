@@ -6,7 +6,8 @@
 
 import ./src/geometry { Position }
 import ./src/ledger {
-  Break, Cause, Gap, Ledger, Lift, Settled, Step, is_connected, lifts_counted, none_served,
+  Break, Cause, Gap, Ledger, Lift, Settled, Step, is_connected, is_permitted, lifts_counted,
+  none_served,
 }
 import ./src/network { Network }
 import ./src/paths { Fix, Paths, Patience }
@@ -52,8 +53,17 @@ pub type Tracker {
     none => @latest is none and @ledger.history.size == 0
   }
 
+// Whether all of the unsettled path is in the network. It's true of every network at first, and
+// stays true of one for as long as each report passes it.
+pub spec fn Tracker.keeps_to(self, network: Network) -> Bool {
+  if @paths is some(paths) { paths.keep_to(network) } else { true }
+}
+
 export fn Tracker.new(settings: Settings) -> Tracker fails SettingsError {
   claim if succeeds { identical(result.settings, settings) }
+  claim if succeeds {
+    every network: Network { result.keeps_to(network) }
+  }
 
   if not 1.0 <= settings.noise <= 100.0 { fail :bad_noise }
   if settings.longest_silence <= 0s { fail :bad_silence }
@@ -66,6 +76,11 @@ export fn Tracker.report(edit self, network: Network, report: Report) -> Settled
   // The history is just what the caller has been told, and it's only ever added to.
   claim if succeeds { @ledger.history == old @ledger.history + result.steps }
   claim is_connected(@ledger.history)
+
+  // Each pass is along a block that was supplied, in a direction that it permits.
+  claim if (old self).keeps_to(network) {
+    @keeps_to(network) and if succeeds { is_permitted(result.steps, network.supplied) }
+  }
 
   // A lift that stops waiting comes out once, and its id is never forgotten.
   claim if succeeds {
@@ -121,6 +136,7 @@ export fn Tracker.lift(edit self, lift: Lift) -> Bool {
   claim @ledger.waiting == if result { old @ledger.waiting + [lift] } else { old @ledger.waiting }
   claim @ledger.history == old @ledger.history
   claim @heard == old @heard and identical(@settings, old @settings)
+  claim identical(@paths, old @paths)
 
   @ledger.add_lift(lift)
 }
@@ -129,6 +145,10 @@ export fn Tracker.lift(edit self, lift: Lift) -> Bool {
 // long by `at`, that's a gap like any other.
 export fn Tracker.finish(take self, at: Moment) -> Settled {
   claim is_connected(old @ledger.history + result.steps)
+  claim every network: Network {
+    if (old self).keeps_to(network) { is_permitted(result.steps, network.supplied) }
+  }
+
   claim result.lift_count() == old @ledger.waiting.size
   claim none_served_in_silence(
     old @ledger.history + result.steps,

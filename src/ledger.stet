@@ -1,7 +1,7 @@
 // Turns a truck's settled legs and its bin lifts into what the office is told.
 
-import ./network { Direction }
-import ./trail { End, Leg, end_after, is_before, is_chain }
+import ./network { Block, Direction, Network }
+import ./trail { End, Leg, are_in, end_after, is_before, is_chain }
 
 // The id tells a lift from a repeat of it, so it has to be unique within the truck's shift.
 pub data Lift { id: Int, at: Moment }
@@ -70,6 +70,17 @@ spec fn may_follow(before: Step, after: Step) -> Bool {
   }
 }
 
+// Whether each pass is along one of these blocks, between its corners, in a permitted direction.
+pub spec fn is_permitted(steps: [Step], blocks: [Block]) -> Bool {
+  every step in steps {
+    if step is :pass(pass) {
+      any block in blocks {
+        block.id == pass.block and block.allows(pass.direction, pass.from, pass.to)
+      }
+    }
+  }
+}
+
 // Whether no served pass includes any moment from `from` to `until`.
 pub spec fn none_served(steps: [Step], from: Moment, until: Moment) -> Bool {
   every step in steps {
@@ -115,10 +126,16 @@ pub fn Ledger.add_legs(edit self, legs: [Leg]) -> Settled {
   proved require is_chain(@end(), legs)
   claim @history == old @history + result.steps and @end() == end_after((old self).end(), legs)
   claim result.lift_count() + @waiting.size == old @waiting.size
+  claim every network: Network {
+    if are_in(legs, network) { is_permitted(result.steps, network.supplied) }
+  }
 
   var settled = Settled {}
   for i, leg in legs {
     invariant @end() == end_after((old self).end(), legs[..i])
+    invariant every network: Network {
+      if are_in(legs, network) { is_permitted(settled.steps, network.supplied) }
+    }
 
     settled.steps.push(:pass(@add_leg(leg, edit settled.unplaced)))
   }

@@ -12,6 +12,14 @@ pub data Block { id: Int, from: Int, to: Int, is_one_way: Bool = false, bends: L
 // Forward is from a block's `from` to its `to`.
 pub type Direction = forward | backward
 
+// Whether a truck may drive along the block like this, from one intersection to the other.
+pub spec fn Block.allows(self, direction: Direction, from: Int, to: Int) -> Bool {
+  match direction {
+    :forward => from == @from and to == @to
+    :backward => from == @to and to == @from and not @is_one_way
+  }
+}
+
 // Each case holds the id of the intersection or the block that's at fault.
 pub type NetworkError =
   | repeated_intersection(Int)
@@ -32,6 +40,10 @@ pub type Way {
 }
   claim if @is_one_way { @direction == :forward }
 
+spec fn Way.is_on(self, block: Block) -> Bool {
+  @block == block.id and @is_one_way == block.is_one_way and block.allows(@direction, @from, @to)
+}
+
 fn Way.along(block: Block, length: F64) -> Way {
   claim result.block == block.id and result.is_one_way == block.is_one_way
   claim result.direction == :forward and result.from == block.from and result.to == block.to
@@ -51,6 +63,10 @@ pub fn Way.reversed(self) -> Way? {
   claim (result is none) == @is_one_way
   claim if result is some(back) {
     back.block == @block and back.direction != @direction and back.from == @to and back.to == @from
+  }
+
+  claim every network: Network {
+    if result is some(back) and network.has(self) { network.has(back) }
   }
 
   if @is_one_way { return none }
@@ -77,17 +93,40 @@ pub fn Spot.reversed(self) -> Spot? {
 // A straight part of a block, which begins `offset` along its forward way.
 type Segment { way: Way, offset: F64, start: Point, end: Point }
 
-// It never changes once it's made, so any number of trucks can use it at once.
-pub type Network { exits: Map<Int, List<Way>>, segments: List<Segment>, grid: Grid }
+// It never changes once it's made, so any number of trucks can use it at once. `supplied` is the
+// blocks that it was made from.
+pub type Network {
+  exits: Map<Int, List<Way>>,
+  segments: List<Segment>,
+  grid: Grid,
+  pub readonly supplied: ProofOnly<List<Block>>,
+}
   claim every intersection, ways in @exits {
-    every way in ways { way.from == intersection }
+    every way in ways { way.from == intersection and @has(way) }
   }
+  claim every segment in @segments { @has(segment.way) }
+
+// Whether the way is one of the supplied blocks, in a permitted direction.
+pub spec fn Network.has(self, way: Way) -> Bool {
+  any block in @supplied { way.is_on(block) }
+}
 
 export fn Network.new(intersections: [Intersection], blocks: [Block]) -> Network
     fails NetworkError {
+  claim if succeeds { identical(result.supplied, blocks) }
+  claim if succeeds {
+    every i, block in blocks {
+      every earlier in blocks[..i] { earlier.id != block.id }
+    }
+  }
+
   corners = locate(intersections)
-  var network = Network { exits: Map(), segments: [], grid: Grid() }, ids = Set<Int>()
-  for block in blocks {
+  var network = Network { exits: Map(), segments: [], grid: Grid(), supplied: proof_only(blocks) }
+  var ids = Set<Int>()
+  for i, block in blocks {
+    invariant identical(network.supplied, blocks)
+    invariant every earlier in blocks[..i] { ids.has(earlier.id) }
+
     if ids.has(block.id) { fail :repeated_block(block.id) }
     ids.add(block.id)
     network.add(block, shape_of(block, corners))
@@ -115,6 +154,9 @@ fn shape_of(block: Block, corners: Map<Int, Point>) -> List<Point> fails Network
 }
 
 fn Network.add(edit self, block: Block, shape: [Point]) {
+  proved require any other in @supplied { identical(other, block) }
+  claim identical(@supplied, old @supplied)
+
   var length = 0.0
   for i in 1..shape.size { length += shape[i - 1].distance(shape[i]) }
 
@@ -133,7 +175,7 @@ fn Network.add(edit self, block: Block, shape: [Point]) {
 
 // Returns the ways that a truck may leave an intersection by.
 pub fn Network.exits_from(self, intersection: Int) -> [Way] {
-  claim every way in result { way.from == intersection }
+  claim every way in result { way.from == intersection and @has(way) }
 
   if @exits.get(intersection) is some(ways) { ways } else { [] }
 }
@@ -142,6 +184,8 @@ pub fn Network.exits_from(self, intersection: Int) -> [Way] {
 // `spacing` apart along a block, and always in the same places for the same spacing. Those of one
 // way are next to each other in the list.
 pub fn Network.spots_near(self, center: Point, radius: F64, spacing: F64) -> List<Spot> {
+  claim every spot in result { @has(spot.way) }
+
   var spots = List<Spot>()
   for line in @grid.lines_near(center, radius) {
     segment = @segments[line]

@@ -6,7 +6,7 @@ import ./geometry { Point }
 import ./moves { Move, Reach, move_between }
 import ./network { Network, Spot }
 import ./routes { Routes }
-import ./trail { End, Leg, Trail, end_after, is_before, is_chain }
+import ./trail { End, Leg, Trail, are_in, end_after, is_before, is_chain }
 
 // A report fits the spots that are within this many times the noise.
 const fit_radius = 3.5
@@ -30,8 +30,14 @@ pub type Fix { point: Point, pub readonly at: Moment, noise: F64, spots: List<Sp
 
 // Returns none if there's no street near the point.
 pub fn Fix.new(network: Network, point: Point, at: Moment, noise: F64) -> Fix? {
+  claim if result is some(fix) { fix.at == at and fix.is_in(network) }
+
   spots = network.spots_near(point, fit_radius * noise, noise / 2.0)
   if spots.is_empty() { none } else { Fix { point, at, noise, spots } }
+}
+
+pub spec fn Fix.is_in(self, network: Network) -> Bool {
+  every spot in @spots { network.has(spot.way) }
 }
 
 fn Fix.radius(self) -> F64 { fit_radius * @noise }
@@ -55,9 +61,16 @@ pub type Paths {
 }
   claim @alive.size > 0 and every path in @alive { path.is_between(@settled, @latest) }
 
+pub spec fn Paths.keep_to(self, network: Network) -> Bool {
+  every path in @alive { path.trail.keeps_to(network) }
+}
+
 pub fn Paths.new(fix: Fix, settled: ProofOnly<End?>) -> Paths {
   proved require is_before(settled, fix.at) and settled?.intersection is none
   claim result.latest == fix.at and result.settled == settled
+  claim every network: Network {
+    if fix.is_in(network) { result.keep_to(network) }
+  }
 
   alive = fix.spots.map(spot => {
     var trail = Trail(spot.way, fix.at)
@@ -81,12 +94,15 @@ pub fn Paths.advance(edit self, network: Network, fix: Fix, patience: Patience) 
     identical(self, old self)
   }
 
+  claim if (old self).keep_to(network) { @keep_to(network) }
+
   interval = fix.at - @latest
   var arrivals = List<Path?>.filled(fix.spots.size, none)
   for group in @alive.chunks_by(
     path => (path.spot.way.block, path.trail.current.way.to, path.last_seen())
   ) {
     invariant are_between(arrivals, @settled, fix.at)
+    invariant if @keep_to(network) { all_keep_to(arrivals, network) }
 
     unseen = fix.at - group[0].last_seen()
     if unseen > patience.to_move { continue }
@@ -104,6 +120,9 @@ pub fn Paths.advance(edit self, network: Network, fix: Fix, patience: Patience) 
   // A path within the radius can stay where it is, so only the others need to ignore the fix.
   for path in @alive {
     invariant every other in next { other.is_between(@settled, fix.at) }
+    invariant if @keep_to(network) {
+      every other in next { other.trail.keeps_to(network) }
+    }
 
     is_far = path.spot.point.distance(fix.point) > fix.radius()
     if is_far and fix.at - path.last_seen() <= patience.to_ignore {
@@ -128,18 +147,20 @@ fn drop_unlikely(edit paths: List<Path>) {
 // Removes and returns the finished legs that every path begins with.
 pub fn Paths.settle(edit self) -> List<Leg> {
   // Nothing is settled that any path disagrees with, and no path is lost by it.
-  claim @alive.size == old @alive.size and every path in old @alive {
-    result.size <= path.trail.finished.size
-      and every i, leg in result { path.trail.finished[i] == leg }
-  }
+  claim @alive.size == old @alive.size
+    and every path in old @alive { path.trail.begins_with(result) }
 
   claim is_chain(old @settled, result) and @settled == end_after(old @settled, result)
   claim @latest == old @latest
+  claim every network: Network {
+    if (old self).keep_to(network) { @keep_to(network) and are_in(result, network) }
+  }
 
   var count = @alive[0].trail.finished.size
   for path in @alive { count = min(count, path.trail.shared_with(@alive[0].trail)) }
 
   legs = copy @alive[0].trail.finished[..count]
+  prove every path in @alive { path.trail.begins_with(legs) }
   for edit path in @alive { path.trail.drop_first(count) }
   @settled = proof_only(end_after(@settled, legs))
   legs
@@ -150,6 +171,9 @@ pub fn Paths.end(self) -> List<Leg> {
   claim is_chain(@settled, result) and result.size > 0
   claim is_before(@settled, result[result.size - 1].left)
     and result[result.size - 1].left <= @latest
+  claim every network: Network {
+    if @keep_to(network) { are_in(result, network) }
+  }
 
   best = @alive.min_by(path => path.cost) else panic("there's always a path")
   var trail = best.trail
@@ -172,6 +196,9 @@ fn offer(
   proved require every path in group { path.trail.current.way.to == group[0].trail.current.way.to }
   proved require are_between(arrivals, settled, fix.at)
   claim are_between(arrivals, settled, fix.at)
+  claim if all_keep_to(old arrivals, network) and group.all(path => path.trail.keeps_to(network)) {
+    all_keep_to(arrivals, network)
+  }
 
   origin = group[0].trail.current.way
   farthest =
@@ -197,6 +224,10 @@ fn Path.trail_after(self, move: Move, to: Spot, routes: Routes, fix: Fix) -> Tra
     if @trail.follows(settled) { result.follows(settled) }
   }
 
+  claim every network: Network {
+    if @trail.keeps_to(network) and routes.keeps_to(network) { result.keeps_to(network) }
+  }
+
   var trail = @trail
   match move.kind {
     :same_way => trail.extend([], fix.at)
@@ -214,6 +245,12 @@ fn Path.trail_after(self, move: Move, to: Spot, routes: Routes, fix: Fix) -> Tra
 }
 
 fn is_far_from_corner(distance: F64, noise: F64) -> Bool { distance > corner_margin * noise }
+
+spec fn all_keep_to(arrivals: [Path?], network: Network) -> Bool {
+  every arrival in arrivals {
+    if arrival is some(path) { path.trail.keeps_to(network) }
+  }
+}
 
 spec fn are_between(arrivals: [Path?], settled: End?, latest: Moment) -> Bool {
   every arrival in arrivals {

@@ -23,9 +23,13 @@ spec fn Route.is_joined(self, origin: Way, found: [Route]) -> Bool {
   }
 }
 
+pub spec fn Routes.keeps_to(self, network: Network) -> Bool {
+  every route in @found { network.has(route.way) }
+}
+
 // Finds a route to each way that starts within `limit` of the origin's end.
 pub fn Routes.new(network: Network, origin: Way, limit: F64) -> Routes {
-  claim identical(result.origin, origin)
+  claim identical(result.origin, origin) and result.keeps_to(network)
 
   var found = List<Route>(), by_way = Map<(Int, Direction), Size>(), queue = Heap<Route>()
   for way in network.exits_from(origin.to) {
@@ -34,6 +38,8 @@ pub fn Routes.new(network: Network, origin: Way, limit: F64) -> Routes {
 
   while queue.pop(is_better) is some(route) {
     invariant every other in queue.items() { other.is_joined(origin, found) }
+    invariant every other in queue.items() { network.has(other.way) }
+    invariant every other in found { network.has(other.way) }
 
     if by_way.has(key(route.way)) { continue }
     previous = found.size
@@ -56,10 +62,20 @@ pub fn Routes.to(self, way: Way) -> Route? { @found[try @by_way.get(key(way))] }
 // Returns the ways that a truck enters on its route to `way`, ending with that one.
 pub fn Routes.ways_to(self, way: Way) -> List<Way>? {
   claim if result is some(ways) { leads_on(@origin, ways) }
+  claim every network: Network {
+    if result is some(ways) and @keeps_to(network) {
+      every other in ways { network.has(other) }
+    }
+  }
 
   var route = try @to(way), ways: List<Way> = [route.way]
   while route.previous is some(previous) {
     invariant route.is_joined(@origin, @found) and ways.size > 0 and ways[0].from == route.way.from
+    invariant every network: Network {
+      if @keeps_to(network) {
+        every other in ways { network.has(other) }
+      }
+    }
 
     route = @found[previous]
     ways.insert(0, route.way)

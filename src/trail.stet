@@ -1,6 +1,6 @@
 // The part of one plausible path that hasn't been settled yet.
 
-import ./network { Way, leads_on }
+import ./network { Network, Way, leads_on }
 
 // One drive along a way. The reports don't say just when a truck turned a corner, so each moment
 // belongs to the way of the nearest report in time. A way that had no report takes no time.
@@ -26,6 +26,10 @@ pub spec fn is_chain(before: End?, legs: [Leg]) -> Bool {
     and every leg in legs { leg.entered <= leg.left }
 }
 
+pub spec fn are_in(legs: [Leg], network: Network) -> Bool {
+  every leg in legs { network.has(leg.way) }
+}
+
 pub spec fn end_after(before: End?, legs: [Leg]) -> End? {
   if legs.size == 0 { before } else { legs[legs.size - 1].end() }
 }
@@ -46,6 +50,14 @@ pub spec fn Trail.follows(self, before: End?) -> Bool {
   first.follows(before) and is_before(before, @current.left)
 }
 
+pub spec fn Trail.keeps_to(self, network: Network) -> Bool {
+  are_in(@finished, network) and network.has(@current.way)
+}
+
+pub spec fn Trail.begins_with(self, legs: [Leg]) -> Bool {
+  legs.size <= @finished.size and every i, leg in legs { @finished[i] == leg }
+}
+
 pub fn Trail.new(way: Way, now: Moment) -> Trail {
   Trail { finished: [], current: Leg { way, entered: now, left: now } }
 }
@@ -56,6 +68,10 @@ pub fn Trail.extend(edit self, ways: [Way], now: Moment) {
   claim @current.left == now
   claim every before: End? {
     if (old self).follows(before) { @follows(before) }
+  }
+
+  claim every network: Network {
+    if (old self).keeps_to(network) and ways.all(way => network.has(way)) { @keeps_to(network) }
   }
 
   halfway = @current.left + (now - @current.left) / 2
@@ -85,6 +101,9 @@ pub fn Trail.shared_with(self, other: Trail) -> Size {
 
 pub fn Trail.drop_first(edit self, count: Size) {
   claim identical(@current, old @current) and identical(@finished, (old @finished)[count..])
+  claim every before: End? {
+    if (old self).follows(before) { @follows(end_after(before, (old @finished)[..count])) }
+  }
 
   @finished.remove_range(0, count)
 }
@@ -95,6 +114,7 @@ pub fn Trail.end(self) -> List<Leg> {
     if @follows(before) { is_chain(before, result) }
   }
 
+  claim identical(result, @finished + [@current])
   claim result.size > 0 and result[result.size - 1].left == @current.left
 
   @finished + [@current]
