@@ -6,8 +6,8 @@
 
 import ./src/geometry { Position }
 import ./src/ledger {
-  Break, Cause, Gap, Ledger, Lift, Settled, Step, is_connected, is_permitted, lifts_counted,
-  none_served,
+  Break, Cause, Gap, Ledger, Lift, Settled, Step, are_along, is_connected, is_permitted,
+  lifts_counted, none_served,
 }
 import ./src/network { Network }
 import ./src/paths { Fix, Paths, Patience }
@@ -80,6 +80,42 @@ export fn Tracker.report(edit self, network: Network, report: Report) -> Settled
   // Each pass is along a block that was supplied, in a direction that it permits.
   claim if (old self).keeps_to(network) {
     @keeps_to(network) and if succeeds { is_permitted(result.steps, network.supplied) }
+  }
+
+  // A report that isn't a break settles just what every path agrees on, once they've all seen it.
+  claim if succeeds and result.path_break() is none and result.steps.size > 0 {
+    Paths.advance returned true
+  }
+
+  claim every Paths.advance(paths) returned went_on {
+    if went_on {
+      succeeds and every trail in paths.trails() { are_along(result.steps, trail.finished) }
+    }
+  }
+
+  claim if succeeds { @paths is some(paths) and not paths.can_settle() }
+
+  // The path only breaks if the truck has been unseen for too long on every path.
+  claim if succeeds and result.path_break() is some(at) {
+    old @paths is some(paths)
+      and paths.are_unseen(report.at, @settings.longest_silence)
+      and report.at - at.last_seen > @settings.longest_silence
+      and (at.cause == :signal_gap) == (report.at - paths.latest > @settings.longest_silence)
+  }
+
+  // It has to break then, unless that's in a signal gap that's short enough to be filled in.
+  claim if succeeds
+      and old @paths is some(paths)
+      and paths.are_unseen(report.at, @settings.longest_silence) {
+    result.path_break() is not none
+      or @settings.longest_silence < report.at - paths.latest <= @settings.longest_bridge
+  }
+
+  // So a signal gap that's longer than the longest bridge is always a break.
+  claim if succeeds
+      and old @latest is some(latest)
+      and report.at - latest > max(@settings.longest_silence, @settings.longest_bridge) {
+    result.path_break() is some(at) and at.cause == :signal_gap
   }
 
   // A lift that stops waiting comes out once, and its id is never forgotten.

@@ -27,6 +27,16 @@ pub data Pass {
   coverage: Coverage,
 }
 
+pub spec fn Pass.describes(self, leg: Leg) -> Bool {
+  @block == leg.way.block
+    and @direction == leg.way.direction
+    and @from == leg.way.from
+    and @to == leg.way.to
+    and @entered == leg.entered
+    and @left == leg.left
+    and @is_partial == leg.is_partial
+}
+
 // `no_fit` means that reports came, but no permitted route explains them.
 pub type Cause = signal_gap | no_fit
 
@@ -92,6 +102,17 @@ pub spec fn lifts_counted(steps: [Step]) -> Int {
   steps.sum(step => if step is :pass(pass) { pass.lifts } else { 0 })
 }
 
+// Whether these steps are passes along the first of these legs.
+pub spec fn are_along(steps: [Step], legs: [Leg]) -> Bool {
+  steps.size <= legs.size
+    and every i, step in steps { step is :pass(pass) and pass.describes(legs[i]) }
+}
+
+// The break that a call ends with, if any.
+pub spec fn Settled.path_break(self) -> Break? {
+  if @steps.last() is some(:path_break(at)) { at } else { none }
+}
+
 pub spec fn Settled.lift_count(self) -> Int { lifts_counted(@steps) + @unplaced.size }
 
 pub spec fn Ledger.end(self) -> End? {
@@ -125,6 +146,7 @@ pub fn Ledger.add_gap(edit self, gap: Gap) {
 pub fn Ledger.add_legs(edit self, legs: [Leg]) -> Settled {
   proved require is_chain(@end(), legs)
   claim @history == old @history + result.steps and @end() == end_after((old self).end(), legs)
+  claim result.steps.size == legs.size and are_along(result.steps, legs)
   claim result.lift_count() + @waiting.size == old @waiting.size
   claim every network: Network {
     if are_in(legs, network) { is_permitted(result.steps, network.supplied) }
@@ -133,6 +155,7 @@ pub fn Ledger.add_legs(edit self, legs: [Leg]) -> Settled {
   var settled = Settled {}
   for i, leg in legs {
     invariant @end() == end_after((old self).end(), legs[..i])
+    invariant settled.steps.size == i and are_along(settled.steps, legs)
     invariant every network: Network {
       if are_in(legs, network) { is_permitted(settled.steps, network.supplied) }
     }
@@ -154,9 +177,7 @@ pub fn Ledger.add_break(edit self, at: Break) -> Step {
 fn Ledger.add_leg(edit self, leg: Leg, edit unplaced: List<Lift>) -> Pass {
   proved require leg.follows(@end()) and leg.entered <= leg.left
   claim @history == old @history + [Step.pass(result)]
-  claim result.block == leg.way.block and result.direction == leg.way.direction
-  claim result.from == leg.way.from and result.to == leg.way.to
-  claim result.entered == leg.entered and result.left == leg.left
+  claim result.describes(leg)
 
   // Each lift whose time has come is counted or unplaced, and then stops waiting.
   claim result.lifts + unplaced.size + @waiting.size == old unplaced.size + old @waiting.size

@@ -65,6 +65,19 @@ pub spec fn Paths.keep_to(self, network: Network) -> Bool {
   every path in @alive { path.trail.keeps_to(network) }
 }
 
+// Whether no path has fit a report for longer than this.
+pub spec fn Paths.are_unseen(self, now: Moment, longest: Duration) -> Bool {
+  every path in @alive { now - path.last_seen() > longest }
+}
+
+pub spec fn Paths.trails(self) -> [Trail] { @alive.map(path => path.trail) }
+
+// Whether there's a finished leg that every path begins with.
+pub spec fn Paths.can_settle(self) -> Bool {
+  first = @alive[0].trail.finished
+  first.size > 0 and every path in @alive { path.trail.begins_with(first[..1]) }
+}
+
 pub fn Paths.new(fix: Fix, settled: ProofOnly<End?>) -> Paths {
   proved require is_before(settled, fix.at) and settled?.intersection is none
   claim result.latest == fix.at and result.settled == settled
@@ -96,6 +109,10 @@ pub fn Paths.advance(edit self, network: Network, fix: Fix, patience: Patience) 
 
   claim if (old self).keep_to(network) { @keep_to(network) }
 
+  // The paths never end while one of them may still ignore a fix, or go on once all are overdue.
+  claim result or (old self).are_unseen(fix.at, patience.to_ignore)
+  claim if (old self).are_unseen(fix.at, max(patience.to_move, patience.to_ignore)) { not result }
+
   interval = fix.at - @latest
   var arrivals = List<Path?>.filled(fix.spots.size, none)
   for group in @alive.chunks_by(
@@ -103,6 +120,7 @@ pub fn Paths.advance(edit self, network: Network, fix: Fix, patience: Patience) 
   ) {
     invariant are_between(arrivals, @settled, fix.at)
     invariant if @keep_to(network) { all_keep_to(arrivals, network) }
+    invariant if @are_unseen(fix.at, patience.to_move) { arrivals.all(arrival => arrival is none) }
 
     unseen = fix.at - group[0].last_seen()
     if unseen > patience.to_move { continue }
@@ -118,29 +136,39 @@ pub fn Paths.advance(edit self, network: Network, fix: Fix, patience: Patience) 
   }
 
   // A path within the radius can stay where it is, so only the others need to ignore the fix.
-  for path in @alive {
+  // If none has moved they all may, so that a fault in the geometry can't end the paths early.
+  has_moved = not next.is_empty()
+  for i, path in @alive {
+    invariant next.size > 0
+      or (not has_moved
+        and every other in @alive[..i] { fix.at - other.last_seen() > patience.to_ignore })
+    invariant if @are_unseen(fix.at, max(patience.to_move, patience.to_ignore)) { next.size == 0 }
     invariant every other in next { other.is_between(@settled, fix.at) }
     invariant if @keep_to(network) {
       every other in next { other.trail.keeps_to(network) }
     }
 
     is_far = path.spot.point.distance(fix.point) > fix.radius()
-    if is_far and fix.at - path.last_seen() <= patience.to_ignore {
+    if (is_far or not has_moved) and fix.at - path.last_seen() <= patience.to_ignore {
       next.push(Path { ..path, cost: path.cost + weight * stray_cost })
     }
   }
 
-  drop_unlikely(edit next)
   if next.is_empty() { return false }
+  drop_unlikely(edit next)
   @alive = next
   @latest = fix.at
   true
 }
 
-// Keeps the paths that are within the beam, and measures their costs from the best one's.
+// Drops the paths that are beyond the beam, and measures the others' costs from the best one's.
 fn drop_unlikely(edit paths: List<Path>) {
+  claim (paths.size > 0) == (old paths.size > 0)
+
   lowest = paths.min_by(path => path.cost)?.cost else return
-  paths.retain(path => path.cost - lowest <= beam)
+
+  // This is negated so that the best path stays even if its cost isn't a number.
+  paths.retain(path => not (path.cost - lowest > beam))
   for edit path in paths { path.cost -= lowest }
 }
 
@@ -150,6 +178,9 @@ pub fn Paths.settle(edit self) -> List<Leg> {
   claim @alive.size == old @alive.size
     and every path in old @alive { path.trail.begins_with(result) }
 
+  // And nothing that they all agree on is held back.
+  claim not @can_settle()
+
   claim is_chain(old @settled, result) and @settled == end_after(old @settled, result)
   claim @latest == old @latest
   claim every network: Network {
@@ -157,7 +188,20 @@ pub fn Paths.settle(edit self) -> List<Leg> {
   }
 
   var count = @alive[0].trail.finished.size
-  for path in @alive { count = min(count, path.trail.shared_with(@alive[0].trail)) }
+  for i, path in @alive {
+    invariant 0 <= count <= @alive[0].trail.finished.size
+    invariant every other in @alive[..i] {
+      other.trail.begins_with(@alive[0].trail.finished[..count])
+    }
+
+    invariant count == @alive[0].trail.finished.size or any other in @alive {
+      other.trail.finished.size == count
+        or (other.trail.finished.size > count
+          and other.trail.finished[count] != @alive[0].trail.finished[count])
+    }
+
+    count = min(count, path.trail.shared_with(@alive[0].trail))
+  }
 
   legs = copy @alive[0].trail.finished[..count]
   prove every path in @alive { path.trail.begins_with(legs) }
@@ -171,6 +215,7 @@ pub fn Paths.end(self) -> List<Leg> {
   claim is_chain(@settled, result) and result.size > 0
   claim is_before(@settled, result[result.size - 1].left)
     and result[result.size - 1].left <= @latest
+  claim any path in @alive { result[result.size - 1].left == path.last_seen() }
   claim every network: Network {
     if @keep_to(network) { are_in(result, network) }
   }

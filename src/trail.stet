@@ -90,6 +90,8 @@ pub fn Trail.mark_partial(edit self) { @current.is_partial = true }
 pub fn Trail.shared_with(self, other: Trail) -> Size {
   claim result <= @finished.size and result <= other.finished.size
   claim every i in 0..result { @finished[i] == other.finished[i] }
+  claim result == min(@finished.size, other.finished.size)
+    or @finished[result] != other.finished[result]
 
   most = min(@finished.size, other.finished.size)
   for i in 0..most {
