@@ -7,7 +7,7 @@
 import ./src/geometry { Position }
 import ./src/ledger {
   Break, Cause, Gap, Ledger, Lift, Settled, Step, are_along, is_connected, is_permitted,
-  lifts_counted, none_served,
+  lifts_counted, none_served, none_served_beside_breaks,
 }
 import ./src/network { Network }
 import ./src/paths { Fix, Paths, Patience }
@@ -126,7 +126,8 @@ export fn Tracker.report(edit self, network: Network, report: Report) -> Settled
   claim @ledger.lift_ids == old @ledger.lift_ids
   claim lifts_counted(@ledger.history) <= @ledger.lift_ids.size
 
-  // No pass of the whole shift is served if it touches a signal gap.
+  // No pass of the whole shift is served if it touches a signal gap or a break.
+  claim none_served_beside_breaks(@ledger.history)
   claim if succeeds { @heard == old @heard + [report.at] }
   claim none_served_in_silence(@ledger.history, @heard, @settings.longest_silence)
 
@@ -155,7 +156,7 @@ export fn Tracker.report(edit self, network: Network, report: Report) -> Settled
     @ledger.add_gap(Gap { from: last_seen, until: report.at })
     settled = @ledger.add_legs(legs)
     cause: Cause = if follows_gap { :signal_gap } else { :no_fit }
-    settled.steps.push(@ledger.add_break(Break { last_seen, cause }))
+    settled.steps.push(@ledger.add_break(Break { last_seen, cause }, report.at))
   }
 
   @paths = Paths(fix, proof_only(@ledger.end()))
@@ -181,6 +182,7 @@ export fn Tracker.lift(edit self, lift: Lift) -> Bool {
 // long by `at`, that's a gap like any other.
 export fn Tracker.finish(take self, at: Moment) -> Settled {
   claim is_connected(old @ledger.history + result.steps)
+  claim none_served_beside_breaks(old @ledger.history + result.steps)
   claim every network: Network {
     if (old self).keeps_to(network) { is_permitted(result.steps, network.supplied) }
   }

@@ -49,14 +49,19 @@ pub type Step = pass(Pass) | path_break(Break)
 // never count, since the truck's place at the time isn't known, or was settled before they came.
 pub data Settled { steps: List<Step> = [], unplaced: List<Lift> = [] }
 
-// A lift waits until the path has been settled up to its time. `history` is every step so far.
+// A lift waits until the path has been settled up to its time. `history` is every step so far, and
+// `resumed` is when the path began again after its latest break.
 pub type Ledger {
   pub readonly lift_ids: Set<Int>,
   pub readonly waiting: List<Lift>,
   pub readonly gaps: List<Gap>,
   pub readonly history: ProofOnly<List<Step>>,
+  resumed: ProofOnly<Moment>,
 }
-  claim is_connected(@history)
+  claim is_connected(@history) and none_served_beside_breaks(@history)
+  claim if @history.last() is some(:path_break(at)) {
+    at.last_seen < @resumed and @gaps.has(Gap { from: at.last_seen, until: @resumed })
+  }
   claim lifts_counted(@history) + @waiting.size <= @lift_ids.size
   claim every gap in @gaps { none_served(@history, gap.from, gap.until) }
   claim every step in @history {
@@ -98,6 +103,15 @@ pub spec fn none_served(steps: [Step], from: Moment, until: Moment) -> Bool {
   }
 }
 
+pub spec fn none_served_beside_breaks(steps: [Step]) -> Bool {
+  every i in 1..steps.size {
+    match (steps[i - 1], steps[i]) {
+      (:pass(pass), :path_break(_)) | (:path_break(_), :pass(pass)) => pass.coverage != :served
+      else => true
+    }
+  }
+}
+
 pub spec fn lifts_counted(steps: [Step]) -> Int {
   steps.sum(step => if step is :pass(pass) { pass.lifts } else { 0 })
 }
@@ -117,15 +131,21 @@ pub spec fn Settled.lift_count(self) -> Int { lifts_counted(@steps) + @unplaced.
 
 pub spec fn Ledger.end(self) -> End? {
   match try @history.last() {
-    :pass(pass) => End { intersection: pass.to, at: pass.left }
-    :path_break(at) => End { intersection: none, at: at.last_seen }
+    :pass(pass) => End { intersection: pass.to, at: pass.left, resumes: pass.left }
+    :path_break(at) => End { intersection: none, at: at.last_seen, resumes: @resumed }
   }
 }
 
 pub fn Ledger.new() -> Ledger {
   claim result.history.size == 0 and result.lift_ids.size == 0 and result.waiting.size == 0
 
-  Ledger { lift_ids: Set(), waiting: [], gaps: [], history: proof_only([]) }
+  Ledger {
+    lift_ids: Set(),
+    waiting: [],
+    gaps: [],
+    history: proof_only([]),
+    resumed: proof_only(Moment.epoch()),
+  }
 }
 
 // Returns false if the lift is a repeat.
@@ -166,11 +186,14 @@ pub fn Ledger.add_legs(edit self, legs: [Leg]) -> Settled {
   settled
 }
 
-pub fn Ledger.add_break(edit self, at: Break) -> Step {
+pub fn Ledger.add_break(edit self, at: Break, resumes: Moment) -> Step {
+  proved require at.last_seen < resumes and @gaps.has(Gap { from: at.last_seen, until: resumes })
   proved require @end() is some(end) and end.intersection is not none and end.at == at.last_seen
   claim @history == old @history + [result] and result == :path_break(at)
+  claim @end() == End { intersection: none, at: at.last_seen, resumes }
 
   @history = proof_only(@history + [Step.path_break(at)])
+  @resumed = proof_only(resumes)
   :path_break(at)
 }
 

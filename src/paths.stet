@@ -79,7 +79,10 @@ pub spec fn Paths.can_settle(self) -> Bool {
 }
 
 pub fn Paths.new(fix: Fix, settled: ProofOnly<End?>) -> Paths {
-  proved require is_before(settled, fix.at) and settled?.intersection is none
+  proved require if settled is some(end) {
+    end.intersection is none and end.at < fix.at and end.resumes == fix.at
+  }
+
   claim result.latest == fix.at and result.settled == settled
   claim every network: Network {
     if fix.is_in(network) { result.keep_to(network) }

@@ -6,18 +6,16 @@ import ./network { Network, Way, leads_on }
 // belongs to the way of the nearest report in time. A way that had no report takes no time.
 pub data Leg { way: Way, entered: Moment, left: Moment, is_partial: Bool = false }
 
-// Where a path has got to. There's no intersection if it ended in a break.
-pub data End { intersection: Int?, at: Moment }
+// Where a path has got to, and when it goes on from there. If it ended in a break, there's no
+// intersection, and it resumes at a later time.
+pub data End { intersection: Int?, at: Moment, resumes: Moment }
 
-pub spec fn Leg.end(self) -> End { End { intersection: @way.to, at: @left } }
+pub spec fn Leg.end(self) -> End { End { intersection: @way.to, at: @left, resumes: @left } }
 
-// A leg begins just where and when the path got to, or anywhere at a later time after a break.
+// A leg begins when the path resumes, and just where it got to unless that was a break.
 pub spec fn Leg.follows(self, before: End?) -> Bool {
   end = before else return true
-  match end.intersection {
-    some(intersection) => @way.from == intersection and @entered == end.at
-    none => @entered > end.at
-  }
+  @entered == end.resumes and (end.intersection is none or end.intersection == @way.from)
 }
 
 pub spec fn is_chain(before: End?, legs: [Leg]) -> Bool {
