@@ -6,8 +6,8 @@
 
 import ./src/geometry { Position }
 import ./src/ledger {
-  Break, Cause, Gap, Ledger, Lift, Settled, Step, are_along, is_connected, is_permitted,
-  lifts_counted, none_served, none_served_beside_breaks,
+  Break, Cause, Gap, Ledger, Lift, Settled, Step, are_along, are_counted, are_left_over,
+  is_connected, is_permitted, lifts_counted, none_served, none_served_beside_breaks,
 }
 import ./src/network { Network }
 import ./src/paths { Fix, Paths, Patience }
@@ -23,6 +23,15 @@ pub data Settings {
 }
 
 export fn Settings.standard() -> Settings { Settings {} }
+
+// The gap from a time until now, if that's long enough to be one.
+spec fn Settings.silence(self, since: Moment?, now: Moment) -> [Gap] {
+  if since is some(from) and now - from > @longest_silence {
+    [Gap { from, until: now }]
+  } else {
+    []
+  }
+}
 
 pub type SettingsError = bad_noise | bad_silence | bad_bridge
 
@@ -123,6 +132,29 @@ export fn Tracker.report(edit self, network: Network, report: Report) -> Settled
     result.lift_count() + @ledger.waiting.size == old @ledger.waiting.size
   }
 
+  // Each waiting lift is counted on the pass at its time, or is unplaced, or still waits.
+  claim if succeeds { are_counted(result.steps, old @ledger.waiting, @ledger.gaps) }
+  claim if succeeds {
+    are_left_over(
+      result.unplaced + @ledger.waiting,
+      result.steps,
+      old @ledger.waiting,
+      @ledger.gaps,
+    )
+  }
+
+  claim if succeeds {
+    every lift in old @ledger.waiting { @ledger.waiting.has(lift) == lift.is_after(result.steps) }
+  }
+
+  // The gaps are just the long silences and the breaks.
+  claim if succeeds {
+    @ledger.gaps
+      == old @ledger.gaps
+        + @settings.silence(old @latest, report.at)
+        + @settings.silence(result.path_break()?.last_seen, report.at)
+  }
+
   claim @ledger.lift_ids == old @ledger.lift_ids
   claim lifts_counted(@ledger.history) <= @ledger.lift_ids.size
 
@@ -200,6 +232,12 @@ export fn Tracker.finish(take self, at: Moment) -> Settled {
     step is :pass(last)
       and if at - last.left > old @settings.longest_silence { last.coverage != :served }
   }
+
+  // Each waiting lift is counted on the pass at its time, or else is unplaced.
+  spec last_seen = if result.steps.last() is some(:pass(last)) { some(last.left) } else { none }
+  spec gaps = old @ledger.gaps + (old @settings).silence(last_seen, at)
+  claim are_counted(result.steps, old @ledger.waiting, gaps)
+  claim are_left_over(result.unplaced, result.steps, old @ledger.waiting, gaps)
 
   var settled = Settled {}
   if @paths is some(paths) {

@@ -1,5 +1,7 @@
 // Turns a truck's settled legs and its bin lifts into what the office is told.
 
+part proofs/ledger
+
 import ./network { Block, Direction, Network }
 import ./trail { End, Leg, are_in, end_after, is_before, is_chain }
 
@@ -129,6 +131,55 @@ pub spec fn Settled.path_break(self) -> Break? {
 
 pub spec fn Settled.lift_count(self) -> Int { lifts_counted(@steps) + @unplaced.size }
 
+pub spec fn Lift.is_in(self, gaps: [Gap]) -> Bool {
+  any gap in gaps { gap.from < @at < gap.until }
+}
+
+pub spec fn Lift.is_after(self, steps: [Step]) -> Bool {
+  every step in steps {
+    if step is :pass(pass) { pass.left < @at }
+  }
+}
+
+// Whether a lift counts on this pass. One at the very moment of a corner goes to the earlier pass,
+// unless that was settled by an earlier call, which makes this pass the first.
+spec fn Pass.takes(self, lift: Lift, is_first: Bool, gaps: [Gap]) -> Bool {
+  @entered < @left
+    and (@entered < lift.at or (is_first and @entered == lift.at))
+    and lift.at <= @left
+    and not lift.is_in(gaps)
+}
+
+spec fn Lift.is_counted(self, steps: [Step], gaps: [Gap]) -> Bool {
+  any i, step in steps { step is :pass(pass) and pass.takes(self, i == 0, gaps) }
+}
+
+spec fn Pass.is_judged_by(self, gaps: [Gap]) -> Bool {
+  is_clear = every gap in gaps { @left < gap.from or gap.until < @entered }
+  match @coverage {
+    :served => is_clear and @lifts > 0
+    :driven => is_clear and @lifts == 0
+    :in_gap => not is_clear
+  }
+}
+
+// Whether each pass counts just the lifts that it takes, and its coverage follows from them and the
+// gaps.
+pub spec fn are_counted(steps: [Step], lifts: [Lift], gaps: [Gap]) -> Bool {
+  every i, step in steps {
+    if step is :pass(pass) {
+      pass.lifts == lifts.count(lift => pass.takes(lift, i == 0, gaps)) and pass.is_judged_by(gaps)
+    }
+  }
+}
+
+// Whether `rest` has just the lifts that no pass takes, in any order.
+pub spec fn are_left_over(rest: [Lift], steps: [Step], lifts: [Lift], gaps: [Gap]) -> Bool {
+  every lift: Lift {
+    rest.count_of(lift) == if lift.is_counted(steps, gaps) { 0 } else { lifts.count_of(lift) }
+  }
+}
+
 pub spec fn Ledger.end(self) -> End? {
   match try @history.last() {
     :pass(pass) => End { intersection: pass.to, at: pass.left, resumes: pass.left }
@@ -168,6 +219,9 @@ pub fn Ledger.add_legs(edit self, legs: [Leg]) -> Settled {
   claim @history == old @history + result.steps and @end() == end_after((old self).end(), legs)
   claim result.steps.size == legs.size and are_along(result.steps, legs)
   claim result.lift_count() + @waiting.size == old @waiting.size
+  claim are_counted(result.steps, old @waiting, @gaps)
+  claim are_left_over(result.unplaced + @waiting, result.steps, old @waiting, @gaps)
+  claim every lift in old @waiting { @waiting.has(lift) == lift.is_after(result.steps) }
   claim every network: Network {
     if are_in(legs, network) { is_permitted(result.steps, network.supplied) }
   }
@@ -176,11 +230,18 @@ pub fn Ledger.add_legs(edit self, legs: [Leg]) -> Settled {
   for i, leg in legs {
     invariant @end() == end_after((old self).end(), legs[..i])
     invariant settled.steps.size == i and are_along(settled.steps, legs)
+    invariant every step in settled.steps { step is :pass(pass) and pass.left <= legs[i - 1].left }
+    invariant are_counted(settled.steps, old @waiting, @gaps)
+    invariant are_left_over(settled.unplaced + @waiting, settled.steps, old @waiting, @gaps)
+    invariant @waiting == (old @waiting).filter(lift => lift.is_after(settled.steps))
     invariant every network: Network {
       if are_in(legs, network) { is_permitted(settled.steps, network.supplied) }
     }
 
-    settled.steps.push(:pass(@add_leg(leg, edit settled.unplaced)))
+    spec unplaced = settled.unplaced
+    pass = @add_leg(leg, edit settled.unplaced)
+    proof one_more_pass(settled.steps, pass, old @waiting, @gaps, unplaced)
+    settled.steps.push(:pass(pass))
   }
 
   settled
@@ -205,18 +266,21 @@ fn Ledger.add_leg(edit self, leg: Leg, edit unplaced: List<Lift>) -> Pass {
   // Each lift whose time has come is counted or unplaced, and then stops waiting.
   claim result.lifts + unplaced.size + @waiting.size == old unplaced.size + old @waiting.size
   claim @waiting == (old @waiting).filter(lift => lift.at > leg.left)
-  claim result.lifts <= (old @waiting).count(lift => leg.entered <= lift.at <= leg.left)
-
-  // A pass is served only if it has a lift, and then always is unless a gap touches it.
-  claim (result.coverage == :served)
-    == (result.lifts > 0 and every gap in @gaps { leg.left < gap.from or gap.until < leg.entered })
+  claim result.lifts == (old @waiting).count(lift => result.takes(lift, true, @gaps))
+  claim unplaced
+    == old unplaced
+      + (old @waiting).filter(lift => lift.at <= leg.left and not result.takes(lift, true, @gaps))
+  claim result.is_judged_by(@gaps)
 
   var lifts = 0, later = List<Lift>()
   for i, lift in @waiting {
     // Each lift so far has gone to just one of three places.
     invariant lifts + unplaced.size + later.size == old unplaced.size + i
     invariant later == @waiting[..i].filter(other => other.at > leg.left)
-    invariant 0 <= lifts <= @waiting[..i].count(other => leg.entered <= other.at <= leg.left)
+    invariant lifts == @waiting[..i].count(other => belongs(other, leg, @gaps))
+    invariant unplaced
+      == old unplaced
+        + @waiting[..i].filter(other => other.at <= leg.left and not belongs(other, leg, @gaps))
 
     if lift.at > leg.left {
       later.push(lift)

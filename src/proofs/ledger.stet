@@ -1,0 +1,71 @@
+// Lemmas about how a ledger shares out its lifts.
+
+part of ledger
+
+// A pass only looks at the lifts that are still waiting, but those are all that it could take.
+proof fn one_more_pass(steps: [Step], next: Pass, lifts: [Lift], gaps: [Gap], unplaced: [Lift]) {
+  spec waiting = lifts.filter(lift => lift.is_after(steps))
+  spec more = steps + [Step.pass(next)]
+  spec later = waiting.filter(lift => lift.at > next.left)
+  spec missed = waiting.filter(lift => lift.at <= next.left and not next.takes(lift, true, gaps))
+
+  require every step in steps { step is :pass(pass) and pass.left <= next.entered }
+  require steps.size == 0 or (steps[steps.size - 1] is :pass(last) and last.left == next.entered)
+  require next.entered <= next.left
+  require are_counted(steps, lifts, gaps) and are_left_over(unplaced + waiting, steps, lifts, gaps)
+  require next.lifts == waiting.count(lift => next.takes(lift, true, gaps))
+    and next.is_judged_by(gaps)
+
+  claim are_counted(more, lifts, gaps)
+  claim are_left_over(unplaced + missed + later, more, lifts, gaps)
+  claim later == lifts.filter(lift => lift.is_after(more))
+
+  prove every lift: Lift {
+    lift.is_after(more) == (lift.is_after(steps) and lift.at > next.left)
+  }
+
+  prove every lift: Lift {
+    next.takes(lift, steps.size == 0, gaps)
+      == (lift.is_after(steps) and next.takes(lift, true, gaps))
+  }
+
+  filter_twice(
+    lifts,
+    lift => lift.is_after(steps),
+    lift => lift.at > next.left,
+    lift => lift.is_after(more),
+  )
+  prove next.lifts == lifts.count(lift => next.takes(lift, steps.size == 0, gaps))
+  prove every lift: Lift {
+    lift.is_counted(more, gaps)
+      == (lift.is_counted(steps, gaps) or next.takes(lift, steps.size == 0, gaps))
+  } by {
+    prove more[steps.size] == Step.pass(next)
+    prove every i, step in steps { more[i] == step }
+  }
+
+  prove every lift: Lift {
+    waiting.count_of(lift) == if lift.is_after(steps) { lifts.count_of(lift) } else { 0 }
+  }
+
+  prove every lift: Lift {
+    missed.count_of(lift) + later.count_of(lift)
+      == if next.takes(lift, true, gaps) { 0 } else { waiting.count_of(lift) }
+  }
+
+  prove every lift: Lift {
+    if lift.is_after(steps) { not lift.is_counted(steps, gaps) }
+  }
+}
+
+proof fn filter_twice(
+  lifts: [Lift],
+  first: fn(Lift) -> Bool,
+  second: fn(Lift) -> Bool,
+  both: fn(Lift) -> Bool,
+) {
+  require every lift: Lift { both(lift) == (first(lift) and second(lift)) }
+  claim lifts.filter(first).filter(second) == lifts.filter(both)
+
+  if lifts.size > 0 { filter_twice(lifts[..lifts.size - 1], first, second, both) }
+}
