@@ -8,6 +8,7 @@ import ./src/geometry { Position }
 import ./src/ledger {
   Break, Cause, Gap, Ledger, Lift, Settled, Step, are_along, are_counted, are_left_over,
   is_connected, is_permitted, lifts_counted, none_served, none_served_beside_breaks,
+  served_have_lifts,
 }
 import ./src/network { Network }
 import ./src/paths { Fix, Paths, Patience }
@@ -67,6 +68,13 @@ pub type Tracker {
 pub spec fn Tracker.keeps_to(self, network: Network) -> Bool {
   if @paths is some(paths) { paths.keep_to(network) } else { true }
 }
+
+// Whether the tracker has these settings, and has accepted reports at just these times.
+pub spec fn Tracker.has_heard(self, times: [Moment], settings: Settings) -> Bool {
+  @heard == times and identical(@settings, settings)
+}
+
+pub spec fn Tracker.records(self) -> Ledger { @ledger }
 
 export fn Tracker.new(settings: Settings) -> Tracker fails SettingsError {
   claim if succeeds { identical(result.settings, settings) }
@@ -147,6 +155,14 @@ export fn Tracker.report(edit self, network: Network, report: Report) -> Settled
     every lift in old @ledger.waiting { @ledger.waiting.has(lift) == lift.is_after(result.steps) }
   }
 
+  // So a served pass has a lift from its own time, and no lift that was made in a gap is counted.
+  claim if succeeds { served_have_lifts(result.steps, old @ledger.waiting) }
+  claim if succeeds {
+    every lift in old @ledger.waiting {
+      if lift.is_in(@ledger.gaps) { result.unplaced.has(lift) or @ledger.waiting.has(lift) }
+    }
+  }
+
   // The gaps are just the long silences and the breaks.
   claim if succeeds {
     @ledger.gaps
@@ -163,6 +179,11 @@ export fn Tracker.report(edit self, network: Network, report: Report) -> Settled
   claim if succeeds { @heard == old @heard + [report.at] }
   claim none_served_in_silence(@ledger.history, @heard, @settings.longest_silence)
 
+  // A report is refused for just three reasons, and then changes nothing.
+  claim succeeds
+    == (report.position.point() is some(place)
+      and not (old @latest is some(before) and report.at <= before)
+      and Fix(network, place, report.at, @settings.noise) is not none)
   claim identical(@settings, old @settings)
   claim if fails { identical(self, old self) }
 
@@ -238,6 +259,10 @@ export fn Tracker.finish(take self, at: Moment) -> Settled {
   spec gaps = old @ledger.gaps + (old @settings).silence(last_seen, at)
   claim are_counted(result.steps, old @ledger.waiting, gaps)
   claim are_left_over(result.unplaced, result.steps, old @ledger.waiting, gaps)
+  claim served_have_lifts(result.steps, old @ledger.waiting)
+  claim every lift in old @ledger.waiting {
+    if lift.is_in(old @ledger.gaps) { result.unplaced.has(lift) }
+  }
 
   var settled = Settled {}
   if @paths is some(paths) {
@@ -261,7 +286,7 @@ fn Tracker.note_gap(edit self, now: Moment) -> Bool {
 }
 
 // Whether no served pass touches a time in which the radio was silent for too long.
-spec fn none_served_in_silence(steps: [Step], heard: [Moment], longest: Duration) -> Bool {
+pub spec fn none_served_in_silence(steps: [Step], heard: [Moment], longest: Duration) -> Bool {
   every i in 1..heard.size {
     if heard[i] - heard[i - 1] > longest { none_served(steps, heard[i - 1], heard[i]) }
   }

@@ -173,6 +173,15 @@ pub spec fn are_counted(steps: [Step], lifts: [Lift], gaps: [Gap]) -> Bool {
   }
 }
 
+// Whether each served pass has one of these lifts between its own times.
+pub spec fn served_have_lifts(steps: [Step], lifts: [Lift]) -> Bool {
+  every step in steps {
+    if step is :pass(pass) and pass.coverage == :served {
+      any lift in lifts { pass.entered <= lift.at <= pass.left }
+    }
+  }
+}
+
 // Whether `rest` has just the lifts that no pass takes, in any order.
 pub spec fn are_left_over(rest: [Lift], steps: [Step], lifts: [Lift], gaps: [Gap]) -> Bool {
   every lift: Lift {
@@ -220,6 +229,7 @@ pub fn Ledger.add_legs(edit self, legs: [Leg]) -> Settled {
   claim result.steps.size == legs.size and are_along(result.steps, legs)
   claim result.lift_count() + @waiting.size == old @waiting.size
   claim are_counted(result.steps, old @waiting, @gaps)
+  claim served_have_lifts(result.steps, old @waiting)
   claim are_left_over(result.unplaced + @waiting, result.steps, old @waiting, @gaps)
   claim every lift in old @waiting { @waiting.has(lift) == lift.is_after(result.steps) }
   claim every network: Network {
