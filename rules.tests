@@ -1,22 +1,30 @@
-// Tries the rules in NOTES.md on disorderly feeds. It judges by the feed and the village's map, and
-// calls none of the matcher's own helpers.
+// Tries the rules in NOTES.md on disorderly feeds. It judges by the feed and the supplied blocks,
+// and calls none of the matcher's own helpers.
 
 import random
 import ./src/ledger { Lift, Pass, Settled, Step }
-import ./src/towns { place, village }
+import ./src/network { Block }
+import ./src/towns { odd_town, place, village, village_blocks }
 import ./streetmatch { Report, Settings, Tracker }
 
 // `heard` has the times of the reports that were accepted, and then the end of the shift.
-data Shift { heard: List<Moment> = [], lifts: List<Lift> = [], settled: List<Settled> = [] }
+data Shift {
+  blocks: List<Block>,
+  settings: Settings,
+  heard: List<Moment> = [],
+  lifts: List<Lift> = [],
+  settled: List<Settled> = [],
+}
 
 // The truck mostly drifts along the village's rows and columns, but it also jumps, falls silent
 // and goes back in time. Its lifts are early, late and repeated.
 fn disorderly_shift(seed: u32) -> Shift {
   network = village()
-  var rng = random.new(seed), tracker = Tracker(Settings { noise: 15.0 }), shift = Shift {}
+  var shift = Shift { blocks: village_blocks(), settings: Settings { noise: 15.0 } }
+  var rng = random.new(seed), tracker = Tracker(shift.settings)
   var now = Moment.epoch(), east = 200, north = 0, heading = (1, 0)
   for _ in 0..60 {
-    now += if rng.chance(0.8) { 10s } else { [-15s, 0s, 1us, 30s, 30s + 1us, 2m, 1h][rng.below(7)] }
+    now += any_interval(edit rng)
     if east % 200 == 0 and north % 200 == 0 {
       headings = [(1, 0), (-1, 0), (0, if north == 0 { 1 } else { -1 })]
       heading = headings[if east == 0 { 0 } else if east >= 600 { 1 } else { rng.below(3) }]
@@ -25,12 +33,7 @@ fn disorderly_shift(seed: u32) -> Shift {
     (east, north) = (east + 50 * heading.0, north + 50 * heading.1)
     if rng.chance(0.03) { (east, north) = (200 * rng.below(6), 0) }
 
-    if rng.chance(0.5) {
-      lift = Lift { id: rng.below(40), at: now + 5s * rng.between(-8, 4) }
-      is_new = not shift.lifts.any(earlier => earlier.id == lift.id)
-      if tracker.lift(lift) != is_new { panic("a repeat was misjudged") }
-      if is_new { shift.lifts.push(lift) }
-    }
+    if rng.chance(0.5) { shift.add_lift(edit tracker, now, edit rng) }
 
     position = place(F64(east) + 10.0 * rng.normal(), F64(north) + 10.0 * rng.normal())
     shift.settled.push(tracker.report(network, Report { at: now, position }) catch _ { continue })
@@ -42,52 +45,144 @@ fn disorderly_shift(seed: u32) -> Shift {
   shift
 }
 
+// The same, with any settings, in a town whose blocks are joined at random. The truck goes from
+// bend to bend, takes no notice of one-way signs, and jumps if there's no block to go on to.
+fn shift_in_odd_town(seed: u32) -> Shift {
+  var rng = random.new(seed), now = Moment.epoch()
+  town = odd_town(edit rng)
+  settings = Settings {
+    noise: [4.0, 15.0, 100.0][rng.below(3)],
+    longest_silence: [10s, 30s, 5m][rng.below(3)],
+    longest_bridge: [0s, 30s, 2m][rng.below(3)],
+  }
+
+  var tracker = Tracker(settings), shift = Shift { blocks: town.blocks, settings }
+  shapes = town.shapes + town.shapes.map(shape => shape.reversed())
+  var places = copy shapes[0]
+  while places.size < 15 {
+    onward = shapes.filter(shape => shape[0] == places[places.size - 1] or rng.chance(0.05))
+    places += onward[rng.below(onward.size)][1..]
+  }
+
+  for i in 0..28 {
+    now += any_interval(edit rng)
+    if rng.chance(0.5) { shift.add_lift(edit tracker, now, edit rng) }
+
+    (a, b) = (places[i / 2], places[(i + 1) / 2])
+    error = if rng.chance(0.1) { 100.0 } else { 3.0 }
+    position =
+      place((a.0 + b.0) / 2.0 + error * rng.normal(), (a.1 + b.1) / 2.0 + error * rng.normal())
+    shift.settled.push(tracker.report(town.network, Report { at: now, position }) catch _ {
+      continue
+    })
+
+    shift.heard.push(now)
+  }
+
+  shift.heard.push(now + 10s * rng.below(8))
+  shift.settled.push(tracker.finish(shift.heard[shift.heard.size - 1]))
+  shift
+}
+
+fn any_interval(edit rng: random.Rng) -> Duration {
+  if rng.chance(0.8) { 10s } else { [-15s, 0s, 1us, 30s, 30s + 1us, 2m, 1h][rng.below(7)] }
+}
+
+fn Shift.add_lift(edit self, edit tracker: Tracker, now: Moment, edit rng: random.Rng) {
+  lift = Lift { id: rng.below(40), at: now + 5s * rng.between(-8, 4) }
+  is_new = not @lifts.any(earlier => earlier.id == lift.id)
+  if tracker.lift(lift) != is_new { panic("a repeat was misjudged") }
+  if is_new { @lifts.push(lift) }
+}
+
 fn Shift.steps(self) -> List<Step> { @settled.flat_map(settled => settled.steps) }
 
 fn Shift.passes(self) -> List<Pass> {
   @steps().filter_map(step => if step is :pass(pass) { pass } else { none })
 }
 
-test "the path is connected or broken, goes forward in time and keeps to the map" (seed: u32) {
-  shift = disorderly_shift(seed)
-  steps = shift.steps()
+// Returns each time between two accepted reports, or up to the shift's end, that's a signal gap.
+fn Shift.gaps(self) -> List<(Moment, Moment)> {
+  List
+    .filled_by(@heard.size - 1, i => (@heard[i], @heard[i + 1]))
+    .filter(((from, until)) => until - from > @settings.longest_silence)
+}
+
+fn Shift.expect_a_permitted_path(self) {
+  steps = @steps()
   for i in 1..steps.size {
     match (steps[i - 1], steps[i]) {
       (:pass(before), :pass(after)) =>
         expect before.to == after.from and before.left == after.entered
-      (:pass(before), :path_break(at)) => expect before.left == at.last_seen
-      (:path_break(at), :pass(after)) => expect at.last_seen < after.entered
+      (:pass(before), :path_break(at)) =>
+        expect before.left == at.last_seen and before.coverage == :in_gap
+      (:path_break(at), :pass(after)) => expect after.entered - at.last_seen
+          > @settings.longest_silence
+        and after.coverage == :in_gap
       (:path_break(_), :path_break(_)) => panic("two breaks in a row")
     }
   }
 
-  expect shift.passes().size > 0
-  for pass in shift.passes() {
+  expect @passes().size > 0
+  for pass in @passes() {
+    block = @blocks.first_where(block => block.id == pass.block) else panic("no such block")
     ends = if pass.direction == :forward { (pass.from, pass.to) } else { (pass.to, pass.from) }
-    expect pass.block == 10 * ends.0 + ends.1
-      and [12, 23, 37, 45, 56, 14, 36, 89, 25].has(pass.block)
-    expect (pass.from, pass.to) != (5, 2) and pass.entered <= pass.left
+    expect ends == (block.from, block.to) and pass.entered <= pass.left
+    expect pass.direction == :forward or not block.is_one_way
   }
+}
+
+fn Shift.expect_each_lift_once(self) {
+  unplaced = @settled.flat_map(settled => settled.unplaced)
+  counted = @lifts.filter(lift => not unplaced.has(lift))
+  expect counted.size + unplaced.size == @lifts.size
+  expect @passes().sum(pass => pass.lifts) == counted.size
+  for pass in @passes() {
+    expect pass.lifts <= counted.count(lift => pass.entered <= lift.at <= pass.left)
+  }
+
+  for (from, until) in @gaps() { expect not counted.any(lift => from < lift.at < until) }
+}
+
+fn Shift.expect_no_gap_served(self) {
+  for pass in @passes().filter(pass => pass.coverage == :served) {
+    expect pass.lifts > 0 and @heard.any(at => pass.entered <= at <= pass.left)
+    for (from, until) in @gaps() { expect pass.left < from or until < pass.entered }
+  }
+}
+
+test "the path is connected or broken, goes forward in time and keeps to the map" (seed: u32) {
+  disorderly_shift(seed).expect_a_permitted_path()
 }
 
 test "each lift comes out once, and only counts on a pass at its own time" (seed: u32) {
-  shift = disorderly_shift(seed)
-  unplaced = shift.settled.flat_map(settled => settled.unplaced)
-  counted = shift.lifts.filter(lift => not unplaced.has(lift))
-  expect counted.size + unplaced.size == shift.lifts.size
-  expect shift.passes().sum(pass => pass.lifts) == counted.size
-  for pass in shift.passes() {
-    expect pass.lifts <= counted.count(lift => pass.entered <= lift.at <= pass.left)
-  }
+  disorderly_shift(seed).expect_each_lift_once()
 }
 
 test "a served pass has a lift, and was heard from throughout" (seed: u32) {
-  shift = disorderly_shift(seed)
-  for pass in shift.passes().filter(pass => pass.coverage == :served) {
-    expect pass.lifts > 0 and shift.heard.any(at => pass.entered <= at <= pass.left)
-    for i in 1..shift.heard.size {
-      (from, until) = (shift.heard[i - 1], shift.heard[i])
-      expect until - from <= 30s or pass.left < from or until < pass.entered
+  disorderly_shift(seed).expect_no_gap_served()
+}
+
+// The proofs only cover calls that return, so this is also the search for one that panics.
+test "every rule holds in an odd town, with any settings" (seed: u32) {
+  set_time_limit(120s)
+  shift = shift_in_odd_town(seed)
+  shift.expect_a_permitted_path()
+  shift.expect_each_lift_once()
+  shift.expect_no_gap_served()
+}
+
+test "the odd towns reach every kind of step" {
+  set_time_limit(120s)
+  var kinds = Set<Text>()
+  for seed in 0..30 {
+    for step in shift_in_odd_town(u32(seed)).steps() {
+      kinds.add(match step {
+        :pass(pass) => "{pass.direction} {pass.coverage}"
+        :path_break(at) => "{at.cause}"
+      })
     }
   }
+
+  expect kinds.size == 8
 }

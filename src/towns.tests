@@ -1,5 +1,6 @@
 // Small street networks for the tests, laid out in meters east and north of a corner at 0° 0°.
 
+import random
 import ./geometry { Point, Position }
 import ./network { Block, Intersection, Network, Way }
 
@@ -40,8 +41,41 @@ pub fn village() -> Network {
     corner(9, 1000.0, 0.0),
   ]
 
+  Network.new(corners, village_blocks())
+}
+
+pub fn village_blocks() -> List<Block> {
   streets = [(1, 2), (2, 3), (3, 7), (4, 5), (5, 6), (1, 4), (3, 6), (8, 9)]
-  Network.new(corners, streets.map(((from, to)) => street(from, to)) + [one_way(2, 5)])
+  streets.map(((from, to)) => street(from, to)) + [one_way(2, 5)]
+}
+
+// A network, with what it was made from. Each block has a shape: its corners and bends, in order.
+pub data Town { network: Network, blocks: List<Block>, shapes: List<List<(F64, F64)>> }
+
+// Joins a few corners at random. So blocks cross, overlap, loop, share both corners, have no length
+// and lead nowhere, and the ids of blocks and corners overlap.
+pub fn odd_town(edit rng: random.Rng) -> Town {
+  places = List.filled_by(rng.between(1, 7), _ => any_place(edit rng))
+  var blocks = List<Block>(), shapes = List<List<(F64, F64)>>()
+  for id in -3..rng.between(-2, 7) {
+    (from, to) = (rng.below(places.size), rng.below(places.size))
+    bends = List.filled_by(rng.below(3), _ => any_place(edit rng))
+    shapes.push([places[from]] + bends + [places[to]])
+    blocks.push(Block {
+      id,
+      from,
+      to,
+      is_one_way: rng.chance(0.4),
+      bends: bends.map(((east, north)) => place(east, north)),
+    })
+  }
+
+  corners = List.filled_by(places.size, id => corner(id, places[id].0, places[id].1))
+  Town { network: Network.new(corners, blocks), blocks, shapes }
+}
+
+fn any_place(edit rng: random.Rng) -> (F64, F64) {
+  (90.0 * F64(rng.between(-2, 2)), 70.0 * F64(rng.between(-2, 2)))
 }
 
 // Describes ways by their ends, as in "1>2 2>5".
