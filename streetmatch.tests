@@ -204,3 +204,9 @@ test "a wild report just before the radio dies doesn't let the last block be ser
   (end, expected) = each((40, "1>2 served 1"), (41, "1>2 in_gap 1"), (3600, "1>2 in_gap 1"))
   expect show(tracker.finish(second(end))) == expected
 }
+
+test "a report is accepted up to 3.5 times the noise from a street" {
+  var tracker = Tracker(Settings { noise: 20.0 })
+  expect tracker.report(village(), report_at(0, 100, -71)) fails :off_network
+  expect tracker.report(village(), report_at(0, 100, -69)) succeeds
+}

@@ -1,4 +1,5 @@
-import ./towns { corner, place, point, show_ways, street, village }
+import random
+import ./towns { corner, odd_town, place, point, show_ways, street, village }
 
 test "a one-way block can only be entered at its start" {
   expect show_ways(village().exits_from(2)) == "2>1 2>3 2>5"
@@ -48,4 +49,51 @@ test "a spot's offset counts the bends before it" {
 test "a block with no length still has a spot" {
   network = Network.new([corner(1, 0.0, 0.0), corner(2, 0.0, 0.0)], [street(1, 2)])
   expect show_spots(network.spots_near(point(1.0, 1.0), 9.0, 10.0)) == "1>2@0 2>1@0"
+}
+
+test "every supplied block can be driven in each direction that it permits" (seed: u32) {
+  var rng = random.new(seed)
+  town = odd_town(edit rng)
+  for block in town.blocks {
+    for (from, direction) in [(block.from, Direction.forward), (block.to, Direction.backward)] {
+      exits = town.network.exits_from(from)
+      expect exits.count(way => way.block == block.id and way.direction == direction)
+        == Int(direction == :forward or not block.is_one_way)
+    }
+  }
+}
+
+// The distance from a place to a block's shape, on a flat map.
+fn meters_from(shape: [(F64, F64)], east: F64, north: F64) -> F64 {
+  var least = F64.infinity()
+  for i in 1..shape.size {
+    (x, y) = (east - shape[i - 1].0, north - shape[i - 1].1)
+    (dx, dy) = (shape[i].0 - shape[i - 1].0, shape[i].1 - shape[i - 1].1)
+    along = if dx == 0.0 and dy == 0.0 {
+      0.0
+    } else {
+      ((x * dx + y * dy) / (dx * dx + dy * dy)).clamp(0.0, 1.0)
+    }
+
+    least = min(least, ((x - along * dx).powi(2) + (y - along * dy).powi(2)).sqrt())
+  }
+
+  least
+}
+
+// A block at the very edge of the radius may have no spot inside it, by up to half of the spacing.
+test "a block has spots near a point just if it passes near it" (seed: u32) {
+  var rng = random.new(seed)
+  town = odd_town(edit rng)
+  for _ in 0..20 {
+    (east, north) = (100.0 * rng.normal(), 100.0 * rng.normal())
+    spots = town.network.spots_near(point(east, north), 35.0, 5.0)
+    for i, block in town.blocks {
+      distance = meters_from(town.shapes[i], east, north)
+      forward = spots.count(spot => spot.way.block == block.id and spot.way.direction == :forward)
+      backward = spots.count(spot => spot.way.block == block.id) - forward
+      expect if forward > 0 { distance < 35.01 } else { distance > 32.49 }
+      expect backward == if block.is_one_way { 0 } else { forward }
+    }
+  }
 }

@@ -125,3 +125,10 @@ test "a block that loops back to its own corner can be driven twice" {
   legs = follow(network, lap + lap).end()
   expect legs.size == 2 and legs.all(leg => leg.way.direction == :forward)
 }
+
+test "a path is only dropped once it's far less likely than the best" {
+  path = follow(village(), [(50.0, 0.0)]).alive[0]
+  var paths = [17.0, 3.0, 17.1, 3.0, 9.0].map(cost => Path { ..path, cost })
+  drop_unlikely(edit paths)
+  expect paths.map(kept => kept.cost) == [14.0, 0.0, 0.0, 6.0]
+}

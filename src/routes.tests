@@ -1,4 +1,5 @@
-import ./towns { corner, one_way, show_ways, village, way }
+import random
+import ./towns { corner, odd_town, one_way, show_ways, village, way }
 
 fn village_route(origin: (Int, Int), goal: (Int, Int), limit: F64) -> Text {
   network = village()
@@ -24,4 +25,42 @@ test "a route can lead back to its origin" {
   origin = way(ring, 1, 2)
   expect Routes.new(ring, origin, 100.0).ways_to(origin).map(ways => show_ways(ways))
     == "2>3 3>1 1>2"
+}
+
+// The least cost from the end of one way to the start of each, by trying every turn again and
+// again.
+fn plain_costs(ways: [Way], origin: Way) -> List<F64> {
+  var costs = ways.map(way => turn_cost(origin, way))
+  for _ in ways {
+    for i, from in ways {
+      for j, to in ways {
+        costs[j] = min(costs[j], costs[i] + from.length + turn_cost(from, to))
+      }
+    }
+  }
+
+  costs
+}
+
+fn turn_cost(from: Way, to: Way) -> F64 {
+  if from.to != to.from { return F64.infinity() }
+  if from.block == to.block and from.direction != to.direction { 60.0 } else { 0.0 }
+}
+
+test "a route is found if there is one, and it's the best" (seed: u32) {
+  var rng = random.new(seed)
+  network = odd_town(edit rng).network
+  ways = List.filled_by(7, corner => copy network.exits_from(corner)).flat_map(exits => exits)
+  origin = ways[rng.below(ways.size)]
+  routes = Routes.new(network, origin, F64.infinity())
+  for i, best in plain_costs(ways, origin) {
+    if routes.to(ways[i]) is some(route) {
+      driven = [origin] + (routes.ways_to(ways[i]) else panic("a route has ways"))
+      expect driven.last() == ways[i]
+      expect (route.length + 60.0 * F64(route.u_turns) - best).abs() < 0.001
+      expect (driven[1..driven.size - 1].sum(way => way.length) - route.length).abs() < 0.001
+    } else {
+      expect best == F64.infinity()
+    }
+  }
 }
