@@ -5,7 +5,9 @@
   served, even if bins were lifted on it before or after the gap, since a block that's wrongly shown
   as collected does more harm than one that's wrongly shown as waiting.
 - **How many lifts make a block served?** We say one, on any part of the block. Each pass gives its
-  count and says whether it was partial, so the office can ask for more.
+  count and says whether it was partial, so the office can ask for more. A lift near a corner can be
+  counted on the next or the previous block, which is then served against rule 7. README.md says how
+  often. Asking for two lifts mostly cures that, but would never serve a block with one bin.
 - **How long a silence is a signal gap?** We say more than 30 seconds. It's a setting.
 - **Can the feed's times be trusted?** We say yes, since the library has no clock. After a report
   that's dated far in the future, the truck's true reports are refused as out of order until the

@@ -78,8 +78,25 @@ corner. The delay runs from leaving a block to its being settled.
 | 5 s | 0.1% | 0.4% | none | 23 s |
 | 10 s | 0.3% | 1.1% | none | 35 s |
 
-A block is wrongly served when a lift near a corner lands on the wrong side of it, or a wild report
-is believed. In a city of 475,000 blocks, the network takes under a second and about 300 MB to load,
+**Those are the easy cases.** A block is wrongly served when a lift near a corner lands on the wrong
+side of it, or when a wild report or the wrong one of two close streets is believed. These shifts
+have a report every 5 s. The figures for blocks are per 100 that were truly served, of about 1,800.
+
+| Streets | Bins from a corner | Passes missed or invented | Blocks wrongly served | Served blocks missed |
+|-|-|-|-|-|
+| Straight | 15 m | 0.1% | 0.4% | none |
+| Straight | 8 m | 0.1% | 3.6% | none |
+| Straight | 3 m | 0.3% | 7.3% | none |
+| Curved | 15 m | 0.2% | 0.3% | none |
+| Curved, with parallels 30 m apart | 15 m | 0.4% | 0.5% | none |
+| Curved, with parallels 15 m apart | 15 m | 3.6% | 1.3% | 0.5% |
+| Curved, with parallels 15 m apart | 3 m | 3.1% | 11.5% | 3.2% |
+
+Most wrongly served passes have just one lift. An office that asks for `Lifts >= 2` would see at
+most 0.6% wrongly served in any of these rows. It would miss every block that has just one bin, which
+is rare in these cities: under 1% were missed, or 8.5% in the last row.
+
+In a city of 475,000 blocks, the network takes under a second and about 300 MB to load,
 and a report takes about 60 µs on a collection round, or 1 ms at highway speed.
 
 Indexes and arithmetic are checked at run time. If a check fails, or memory runs out, the call

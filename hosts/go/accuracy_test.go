@@ -21,6 +21,13 @@ type score struct {
 	served, servedMissed, servedInvented int
 }
 
+func (s score) String() string {
+	percent := func(part, whole int) float64 { return 100 * float64(part) / float64(whole) }
+	return fmt.Sprintf("%.1f%% of %d passes wrong, %d breaks, and for %d served blocks %.1f%% wrongly served and %.1f%% missed",
+		percent(s.missed+s.invented, s.drives), s.drives, s.breaks,
+		s.served, percent(s.servedInvented, s.served), percent(s.servedMissed, s.served))
+}
+
 func (s *score) add(t trip, all Settled) {
 	found := passes(all)
 	s.breaks += len(all.Steps) - len(found)
@@ -55,7 +62,7 @@ func TestSimulatedShiftsAreRecovered(t *testing.T) {
 			var s score
 			var delays []time.Duration
 			for range 8 {
-				c := newCity(30, rng)
+				c := newCity(30, plainGrid, rng)
 				trip := c.wander(shiftSeconds, rng)
 				all, more := radio{interval, neverSilent}.play(c, trip, rng)
 				s.add(trip, all)
@@ -78,10 +85,61 @@ func TestSimulatedShiftsAreRecovered(t *testing.T) {
 	}
 }
 
+// README.md gives these figures. The limits are in tenths of a percent, and a little above them.
+func TestBinsNearCornersAndCloseStreets(t *testing.T) {
+	for _, row := range []struct {
+		layout
+		wrongPasses, wronglyServed, servedMissed int
+	}{
+		{layout{binsToCorner: 8}, 3, 45, 2},
+		{layout{binsToCorner: 3}, 5, 85, 2},
+		{layout{curves: true, binsToCorner: 15}, 4, 6, 2},
+		{layout{curves: true, parallel: 30, binsToCorner: 15}, 7, 8, 2},
+		{layout{curves: true, parallel: 15, binsToCorner: 15}, 45, 18, 9},
+		{layout{curves: true, parallel: 15, binsToCorner: 3}, 40, 130, 40},
+	} {
+		t.Run(fmt.Sprintf("%+v", row.layout), func(t *testing.T) {
+			t.Parallel()
+			rng := rand.New(rand.NewPCG(1, 1))
+			var s, strict score
+			for range 8 {
+				c := newCity(30, row.layout, rng)
+				trip := c.wander(shiftSeconds, rng)
+				all, _ := radio{5, neverSilent}.play(c, trip, rng)
+				s.add(trip, all)
+				strict.add(trip, askingForTwoLifts(all))
+			}
+
+			t.Logf("%v; asking for two lifts, %v", s, strict)
+			if 1000*(s.missed+s.invented) > row.wrongPasses*s.drives || s.breaks > s.drives/500 {
+				t.Error("too much of the route is wrong")
+			}
+			if 1000*s.servedInvented > row.wronglyServed*s.served || 1000*s.servedMissed > row.servedMissed*s.served {
+				t.Error("too many blocks are wrongly served, or wrongly not")
+			}
+			if strict.servedInvented > strict.served/100 {
+				t.Error("too many blocks are wrongly served with two lifts")
+			}
+		})
+	}
+}
+
+// askingForTwoLifts is what an office would see if it didn't believe a single lift.
+func askingForTwoLifts(all Settled) (strict Settled) {
+	for _, step := range all.Steps {
+		if pass, ok := step.(Pass); ok && pass.Coverage == Served && pass.Lifts < 2 {
+			pass.Coverage = Driven
+			step = pass
+		}
+		strict.Steps = append(strict.Steps, step)
+	}
+	return strict
+}
+
 // This goes by where the truck really was, and not by the times that the library gives.
 func TestBlocksReallyCrossedInAGapAreNotServed(t *testing.T) {
 	rng := rand.New(rand.NewPCG(2, 2))
-	c := newCity(30, rng)
+	c := newCity(30, plainGrid, rng)
 	for _, length := range []int{40, 100, 300} {
 		isSilent := func(now int) bool { return now%600 >= 600-length }
 		trip := c.wander(shiftSeconds, rng)

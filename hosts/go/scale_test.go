@@ -9,7 +9,7 @@ import (
 // The city is 50 km across, and has about 475,000 blocks.
 func TestAFleetInALargeCity(t *testing.T) {
 	start := time.Now()
-	c := newCity(500, rand.New(rand.NewPCG(3, 3)))
+	c := newCity(500, plainGrid, rand.New(rand.NewPCG(3, 3)))
 	t.Logf("the city was made in %v", time.Since(start))
 
 	for truck := range uint64(8) {
