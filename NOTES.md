@@ -4,6 +4,9 @@
 - **Is the block where a signal gap begins or ends "crossed during" it?** We say yes. It isn't
   served, even if bins were lifted on it before or after the gap, since a block that's wrongly shown
   as collected does more harm than one that's wrongly shown as waiting.
+- **Should the passes next to those be withheld too?** We say no, so rule 6 goes by the matched times.
+  Near a corner those can be wrong, and a block that the truck was really on during a gap is then
+  served. README.md says how often. Withholding more would delay every pass, and hide served blocks.
 - **How many lifts make a block served?** We say one, on any part of the block. Each pass gives its
   count and says whether it was partial, so the office can ask for more. A lift near a corner can be
   counted on the next or the previous block, which is then served against rule 7. README.md says how

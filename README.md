@@ -96,8 +96,12 @@ Most wrongly served passes have just one lift. An office that asks for `Lifts >=
 most 0.6% wrongly served in any of these rows. It would miss every block that has just one bin, which
 is rare in these cities: under 1% were missed, or 8.5% in the last row.
 
-In a city of 475,000 blocks, the network takes under a second and about 300 MB to load,
-and a report takes about 60 µs on a collection round, or 1 ms at highway speed.
+A truck can also be put on the wrong side of a corner just as a signal gap begins or ends. With a gap
+every ten minutes, the true times of 1.3% of served passes reached into a gap in the first row's city,
+and 2.8% in the last row's. There, one served pass in 1,867 lay wholly in a gap, on a 15 m block.
+
+In a city of 475,000 blocks, the network takes under a second and about 300 MB to load, and a report
+takes about 60 µs on a collection round, or 1 ms at highway speed.
 
 Indexes and arithmetic are checked at run time. If a check fails, or memory runs out, the call
 returns `ErrStopped` and only that tracker is lost.

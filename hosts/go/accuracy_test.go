@@ -163,3 +163,56 @@ func TestBlocksReallyCrossedInAGapAreNotServed(t *testing.T) {
 		}
 	}
 }
+
+// A truck that's near a corner as a gap begins or ends can be placed on the wrong side of it. Then
+// a pass is served although its true times reach into the gap. README.md gives these figures.
+func TestFewServedPassesReallyReachIntoAGap(t *testing.T) {
+	for _, row := range []struct {
+		layout
+		mostPercent, mostInside int
+	}{
+		{plainGrid, 2, 0},
+		{layout{curves: true, parallel: 15, binsToCorner: 3}, 4, 2},
+	} {
+		t.Run(fmt.Sprintf("%+v", row.layout), func(t *testing.T) {
+			t.Parallel()
+			served, reaching, inside := 0, 0, 0
+			for _, length := range []int{40, 300} {
+				isSilent := func(now int) bool { return now%600 >= 600-length }
+				for seed := range uint64(8) {
+					rng := rand.New(rand.NewPCG(2, seed))
+					c := newCity(30, row.layout, rng)
+					trip := c.wander(shiftSeconds, rng)
+					all, _ := radio{5, isSilent}.play(c, trip, rng)
+					for _, pass := range passes(all) {
+						if pass.Coverage != Served {
+							continue
+						}
+						served++
+						if i := slices.IndexFunc(trip.drives, func(d drive) bool { return d.matches(pass) }); i >= 0 {
+							silent := trip.drives[i].silentSeconds(isSilent)
+							reaching += min(silent, 1)
+							if silent == trip.drives[i].left-trip.drives[i].entered {
+								inside++
+							}
+						}
+					}
+				}
+			}
+
+			t.Logf("of %d served passes, %d reach into a gap, and %d lie wholly in one", served, reaching, inside)
+			if served < 1500 || 100*reaching > row.mostPercent*served || inside > row.mostInside {
+				t.Error("too few passes are served, or too many that a gap touches")
+			}
+		})
+	}
+}
+
+func (d drive) silentSeconds(isSilent func(second int) bool) (count int) {
+	for now := d.entered; now < d.left; now++ {
+		if isSilent(now) {
+			count++
+		}
+	}
+	return count
+}
