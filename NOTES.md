@@ -43,6 +43,8 @@
   report gets no lift.
 - A lift is unplaced if it happened during a gap or outside the path, or if it arrives after its
   time was settled. It's returned when the next pass is settled, or at the end of the shift.
+- A lift at the very moment between two passes counts on the earlier one, or on the later one if it
+  arrives when just the earlier has been settled.
 - If two lifts have one ID, the first to arrive stands, even if their times differ.
 - A truck may turn around anywhere on a two-way block. That shows as a pass in each direction, both
   partial unless it turned at the corner. Their `From` and `To` are still the block's corners.

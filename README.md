@@ -52,24 +52,49 @@ that couldn't be placed on any block. A pass is one of these:
 [NOTES.md](NOTES.md) has the finer rules, and the questions that the spec leaves open.
 
 ## What's proved
-These hold for the Stet library, for any network, reports and lifts, in every call that returns.
+These hold for the Stet library, for any network, settings, reports and lifts, in every call that
+returns. A tracker has to be given the same network each time, which the Go package sees to.
+[proved.stet](proved.stet) states the main ones for a whole shift, and the rest are claims in
+[streetmatch.stet](streetmatch.stet).
+
+**The path**
+- Each pass is along a block that you supplied, between that block's corners, and never backward on
+  one that you supplied as one-way.
 - Each pass begins at the intersection and the time where the one before it ended, unless there's a
   break between them.
 - The path is only added to. No new step goes back before the time that has been settled.
-- A block is settled in mid-path only if every path that's still alive has it. At a break, or at
-  the end of the shift, the likeliest path is taken.
-- The library can't describe driving a one-way block backward. That a pass's block and corners are
-  the ones in your network is only tested.
+- Unless it breaks the path, a report settles just the finished passes that every live path begins
+  with. Which paths stay alive, and that the likeliest is taken at a break or at the end of the
+  shift, is only tested.
+- The path only breaks once no live path has fit a report for longer than `LongestSilence`. It always
+  breaks then, except after a signal gap that's no longer than `LongestBridge`. That such a gap is
+  filled in when a route crosses it is only tested.
+
+**Lifts**
 - A lift whose ID has been seen is ignored. Every other lift adds one to a pass's count or to the
   unplaced list, exactly once, by the end of the shift.
-- A served pass has a lift from between its `Entered` and `Left` times, and those times touch no
-  signal gap. That the times fit where the truck really was is only tested.
-- A refused report changes nothing.
+- A lift only counts on a pass whose `Entered` and `Left` times include it. If it arrives before that
+  pass is settled it does count, unless it was made in a gap or the pass takes no time.
+- A lift that was made during a signal gap or a break is unplaced.
+
+**Coverage**
+- A pass is served just if it counts a lift, and its times touch no signal gap and no break. So the
+  passes on both sides of a break aren't served.
+- Nor is the last pass, if the shift ends more than `LongestSilence` after it.
+- All of that goes by the times that the library gives a pass. That those fit where the truck really
+  was is only tested, and the figures below show how often they don't.
+
+**Refusals**
+- A report is only refused if its position is invalid, it isn't later than the one before, or no
+  street is found near it, and then it changes nothing. Finding the streets is only tested.
 
 ## What's only tested
-That the path is the one that the truck took, that good reports are accepted, that blocks are
-settled promptly, and all of the Go code. There has been no trial on real trucks. The tests simulate
-shifts on an uneven grid, with 8 m of noise, one wild report in 50, and bins at least 15 m from a
+That the path is the one that the truck took, that the paths soon agree, that no call panics, and all
+of the Go code. The search for streets and for routes is compared with plain models in generated
+towns, and exact reports have to give a shift's exact route and lifts.
+
+There has been no trial on real trucks. The tests simulate shifts on an uneven grid, with 8 m of noise
+and one wild report in 50. In this table the blocks are straight, and bins are at least 15 m from a
 corner. The delay runs from leaving a block to its being settled.
 
 | A report every | Passes missed or invented | Blocks wrongly served | Served blocks missed | Usual delay |
