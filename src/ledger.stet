@@ -238,10 +238,7 @@ pub fn Ledger.add_legs(edit self, legs: [Leg]) -> Settled {
 
   var settled = Settled {}
   for i, leg in legs {
-    invariant @end() == end_after((old self).end(), legs[..i])
     invariant settled.steps.size == i and are_along(settled.steps, legs)
-    invariant every step in settled.steps { step is :pass(pass) and pass.left <= legs[i - 1].left }
-    invariant are_counted(settled.steps, old @waiting, @gaps)
     invariant are_left_over(settled.unplaced + @waiting, settled.steps, old @waiting, @gaps)
     invariant @waiting == (old @waiting).filter(lift => lift.is_after(settled.steps))
     invariant every network: Network {
@@ -286,7 +283,6 @@ fn Ledger.add_leg(edit self, leg: Leg, edit unplaced: List<Lift>) -> Pass {
   for i, lift in @waiting {
     // Each lift so far has gone to just one of three places.
     invariant lifts + unplaced.size + later.size == old unplaced.size + i
-    invariant later == @waiting[..i].filter(other => other.at > leg.left)
     invariant lifts == @waiting[..i].count(other => belongs(other, leg, @gaps))
     invariant unplaced
       == old unplaced

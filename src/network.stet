@@ -124,7 +124,6 @@ export fn Network.new(intersections: [Intersection], blocks: [Block]) -> Network
   var network = Network { exits: Map(), segments: [], grid: Grid(), supplied: proof_only(blocks) }
   var ids = Set<Int>()
   for i, block in blocks {
-    invariant identical(network.supplied, blocks)
     invariant every earlier in blocks[..i] { ids.has(earlier.id) }
 
     if ids.has(block.id) { fail :repeated_block(block.id) }

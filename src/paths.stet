@@ -141,10 +141,7 @@ pub fn Paths.advance(edit self, network: Network, fix: Fix, patience: Patience) 
   // A path within the radius can stay where it is, so only the others need to ignore the fix.
   // If none has moved they all may, so that a fault in the geometry can't end the paths early.
   has_moved = not next.is_empty()
-  for i, path in @alive {
-    invariant next.size > 0
-      or (not has_moved
-        and every other in @alive[..i] { fix.at - other.last_seen() > patience.to_ignore })
+  for path in @alive {
     invariant if @are_unseen(fix.at, max(patience.to_move, patience.to_ignore)) { next.size == 0 }
     invariant every other in next { other.is_between(@settled, fix.at) }
     invariant if @keep_to(network) {
@@ -207,7 +204,6 @@ pub fn Paths.settle(edit self) -> List<Leg> {
   }
 
   legs = copy @alive[0].trail.finished[..count]
-  prove every path in @alive { path.trail.begins_with(legs) }
   for edit path in @alive { path.trail.drop_first(count) }
   @settled = proof_only(end_after(@settled, legs))
   legs

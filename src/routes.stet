@@ -39,7 +39,6 @@ pub fn Routes.new(network: Network, origin: Way, limit: F64) -> Routes {
   while queue.pop(is_better) is some(route) {
     invariant every other in queue.items() { other.is_joined(origin, found) }
     invariant every other in queue.items() { network.has(other.way) }
-    invariant every other in found { network.has(other.way) }
 
     if by_way.has(key(route.way)) { continue }
     previous = found.size
@@ -71,11 +70,6 @@ pub fn Routes.ways_to(self, way: Way) -> List<Way>? {
   var route = try @to(way), ways: List<Way> = [route.way]
   while route.previous is some(previous) {
     invariant route.is_joined(@origin, @found) and ways.size > 0 and ways[0].from == route.way.from
-    invariant every network: Network {
-      if @keeps_to(network) {
-        every other in ways { network.has(other) }
-      }
-    }
 
     route = @found[previous]
     ways.insert(0, route.way)

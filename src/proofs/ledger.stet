@@ -36,26 +36,6 @@ proof fn one_more_pass(steps: [Step], next: Pass, lifts: [Lift], gaps: [Gap], un
     lift => lift.is_after(more),
   )
   prove next.lifts == lifts.count(lift => next.takes(lift, steps.size == 0, gaps))
-  prove every lift: Lift {
-    lift.is_counted(more, gaps)
-      == (lift.is_counted(steps, gaps) or next.takes(lift, steps.size == 0, gaps))
-  } by {
-    prove more[steps.size] == Step.pass(next)
-    prove every i, step in steps { more[i] == step }
-  }
-
-  prove every lift: Lift {
-    waiting.count_of(lift) == if lift.is_after(steps) { lifts.count_of(lift) } else { 0 }
-  }
-
-  prove every lift: Lift {
-    missed.count_of(lift) + later.count_of(lift)
-      == if next.takes(lift, true, gaps) { 0 } else { waiting.count_of(lift) }
-  }
-
-  prove every lift: Lift {
-    if lift.is_after(steps) { not lift.is_counted(steps, gaps) }
-  }
 }
 
 proof fn filter_twice(
