@@ -73,14 +73,14 @@ returns. A tracker has to be given the same network each time, which the Go pack
 **Lifts**
 - A lift whose ID has been seen is ignored. Every other lift adds one to a pass's count or to the
   unplaced list, exactly once, by the end of the shift.
-- A lift only counts on a pass whose `Entered` and `Left` times include it. If it arrives before that
-  pass is settled it does count, unless it was made in a gap or the pass takes no time.
+- A lift only counts on a pass whose `Entered` and `Left` times include it. One that's strictly
+  between them, and arrives before that pass is settled, does count unless it was made in a gap.
 - A lift that was made during a signal gap or a break is unplaced.
 
 **Coverage**
 - A pass is served just if it counts a lift, and its times touch no signal gap and no break. So the
   passes on both sides of a break aren't served.
-- Nor is the last pass, if the shift ends more than `LongestSilence` after it.
+- If the shift ends more than `LongestSilence` after the last pass, that's a gap which touches it.
 - All of that goes by the times that the library gives a pass. That those fit where the truck really
   was is only tested, and the figures below show how often they don't.
 
