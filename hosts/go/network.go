@@ -57,9 +57,8 @@ func NewNetwork(intersections []Intersection, blocks []Block) (*Network, error) 
 	}
 
 	handle := member[C.streetmatch_Network](&result.anon0)
-	network := &Network{handle: &handle}
-	runtime.AddCleanup(network, freeHeap, heap)
-	return network, nil
+	runtime.AddCleanup(&handle, freeHeap, heap) // Every copy of the Network points to the handle.
+	return &Network{handle: &handle}, nil
 }
 
 func cPosition(position Position) C.streetmatch_Position {

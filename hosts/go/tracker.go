@@ -55,9 +55,12 @@ func StandardSettings() Settings {
 
 // A Tracker follows one truck through one shift. Several goroutines may call it, and different
 // trackers run in parallel.
-type Tracker struct {
+type Tracker struct{ *tracking }
+
+// Every copy of a Tracker points to the same tracking, which owns the heap.
+type tracking struct {
 	mutex   sync.Mutex
-	network *Network // This keeps the network's memory alive.
+	network Network // This keeps the network's memory alive.
 	heap    *C.streetmatch_Heap
 	handle  *C.streetmatch_Tracker
 	cleanup runtime.Cleanup
@@ -83,9 +86,9 @@ func (network *Network) NewTracker(settings Settings) (*Tracker, error) {
 	}
 
 	handle := member[C.streetmatch_Tracker](&result.anon0)
-	tracker := &Tracker{network: network, heap: heap, handle: &handle}
-	tracker.cleanup = runtime.AddCleanup(tracker, freeHeap, heap)
-	return tracker, nil
+	t := &tracking{network: *network, heap: heap, handle: &handle}
+	t.cleanup = runtime.AddCleanup(t, freeHeap, heap)
+	return &Tracker{t}, nil
 }
 
 // Report adds a position, and returns what that has settled, which is often nothing. Each report
@@ -158,7 +161,7 @@ func (t *Tracker) Finish(at time.Time) (Settled, error) {
 }
 
 // call needs the mutex to be held.
-func (t *Tracker) call(call func() C.streetmatch_TryStatus) error {
+func (t *tracking) call(call func() C.streetmatch_TryStatus) error {
 	if t.ended == nil {
 		if err := try(call); err != nil {
 			t.end(err)
@@ -167,7 +170,7 @@ func (t *Tracker) call(call func() C.streetmatch_TryStatus) error {
 	return t.ended
 }
 
-func (t *Tracker) end(why error) {
+func (t *tracking) end(why error) {
 	t.ended = why
 	t.cleanup.Stop()
 	freeHeap(t.heap)
