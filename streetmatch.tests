@@ -210,3 +210,18 @@ test "a report is accepted up to 3.5 times the noise from a street" {
   expect tracker.report(village(), report_at(0, 100, -71)) fails :off_network
   expect tracker.report(village(), report_at(0, 100, -69)) succeeds
 }
+
+test "a wild report at the start of a shift doesn't serve a block that the truck was never on" {
+  wild: List<Message> = [:lift(-6, 1), :seen(-10, 100, 200)]
+  expect shift(wild + eastward()) == "1>2 served 1, 2>3, 3>7"
+}
+
+test "a wild report after a break doesn't serve the block where the signal came back" {
+  lost: List<Message> = [
+    :lift(3, 1),
+    :seen(-400, 900, 0),
+    :seen(-390, 950, 0),
+    :seen(-10, 100, 200),
+  ]
+  expect shift(lost + eastward()) == "8>9 in_gap, signal_gap at -390, 1>2 in_gap 1, 2>3, 3>7"
+}
