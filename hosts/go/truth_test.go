@@ -1,6 +1,7 @@
 package streetmatch
 
 import (
+	"fmt"
 	"math/rand/v2"
 	"slices"
 	"testing"
@@ -92,4 +93,40 @@ func TestATruckThatBreaksTheRulesIsNeverShownBreakingThem(t *testing.T) {
 			}
 		}
 	}
+}
+
+// The wild report is too far from the truck to be true, and is tried in the place of each of the
+// first reports of the shift, and of each report around a gap.
+func TestOneWildReportDoesNoMoreHarmThanALostOne(t *testing.T) {
+	rng := rand.New(rand.NewPCG(10, 10))
+	c := newCity(30, curvedCity, rng)
+	for range 40 {
+		trip := c.wander(900, rng)
+		for _, length := range []int{300} {
+			isSilent := func(now int) bool { return 200 < now && now < 200+length }
+			for _, at := range []int{0, 5, 10, 190, 195, 200, 200 + length, 205 + length, 210 + length} {
+				wild := trip
+				wild.places = slices.Clone(trip.places)
+				for wild.places[at].distance(trip.places[at]) < 300 || wild.places[at].distance(trip.places[at]) > 900 {
+					wild.places[at] = c.corners[rng.IntN(len(c.corners))]
+				}
+
+				got := outsideGaps(playExactly(c, wild, isSilent))
+				want := outsideGaps(playExactly(c, trip, func(now int) bool { return now == at || isSilent(now) }))
+				if !slices.Equal(got, want) {
+					t.Fatalf("with a gap of %d s and a wild report at %d s, got %v\nwant %v", length, at, got, want)
+				}
+			}
+		}
+	}
+}
+
+// outsideGaps describes the passes that are served or driven.
+func outsideGaps(all Settled) (shown []string) {
+	for _, pass := range passes(all) {
+		if pass.Coverage != InGap {
+			shown = append(shown, fmt.Sprint(pass.Block, " ", pass.Direction, " ", pass.Coverage))
+		}
+	}
+	return shown
 }
