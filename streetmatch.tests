@@ -189,8 +189,7 @@ test "a truck that goes the wrong way down a one-way block gets a break, and no 
   north: List<Message> = [:lift(50, 1), :seen(0, 50, 200), :seen(10, 130, 200), :seen(20, 195, 200)]
   down = List.filled_by(6, i => Message.seen(30 + 10 * i, 200, 170 - 30 * i))
   south = List.filled_by(4, i => Message.seen(90 + 10 * i, 250 + 70 * i, 0))
-  expect shift(north + down + south)
-    == "4>5 in_gap, no_fit at 30, 2>5 in_gap, no_fit at 80, 3>7 in_gap, unplaced 1"
+  expect shift(north + down + south) == "4>5 in_gap, no_fit at 30, 2>3 in_gap, 3>7, unplaced 1"
 }
 
 test "a wild report just before the radio dies doesn't let the last block be served" {

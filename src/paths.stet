@@ -20,6 +20,10 @@ const corner_margin = 2.0
 // What a path pays to ignore a report. It's the misfit at the edge of the radius.
 const stray_cost = fit_radius * fit_radius / 2.0
 
+// What it pays to ignore its first report. That's less, since believing a wild one takes just a
+// move back from it, and not a move there as well.
+const first_stray_cost = stray_cost / 2.0
+
 // Reports that are closer together than this mostly repeat the same error, so they count for less.
 const independent_seconds = 5.0
 
@@ -60,6 +64,7 @@ pub type Paths {
   pub readonly settled: ProofOnly<End?>,
 }
   claim @alive.size > 0 and every path in @alive { path.is_between(@settled, @latest) }
+  claim if @settled is some(end) { end.intersection is none or end.resumes == end.at }
 
 pub spec fn Paths.keep_to(self, network: Network) -> Bool {
   every path in @alive { path.trail.keeps_to(network) }
@@ -88,13 +93,17 @@ pub fn Paths.new(fix: Fix, settled: ProofOnly<End?>) -> Paths {
     if fix.is_in(network) { result.keep_to(network) }
   }
 
-  alive = fix.spots.map(spot => {
-    var trail = Trail(spot.way, fix.at)
-    if is_far_from_corner(spot.offset, fix.noise) { trail.mark_partial() }
-    Path { trail, spot, cost: fix.misfit(spot) }
-  })
-
+  alive = fix.spots.map(spot => fix.path_from(spot, fix.at, fix.misfit(spot)))
   Paths { alive, latest: fix.at, noise: fix.noise, settled }
+}
+
+// Returns a path that's first seen at one of the fix's spots, and covers the time from `began`.
+fn Fix.path_from(self, spot: Spot, began: Moment, cost: F64) -> Path {
+  proved require began <= @at
+
+  var trail = Trail(spot.way, began, @at)
+  if is_far_from_corner(spot.offset, @noise) { trail.mark_partial() }
+  Path { trail, spot, cost }
 }
 
 // How long ago a path may have last been seen, if it's to move to a fix, or to ignore it as a
@@ -110,7 +119,7 @@ pub fn Paths.advance(edit self, network: Network, fix: Fix, patience: Patience) 
     identical(self, old self)
   }
 
-  claim if (old self).keep_to(network) { @keep_to(network) }
+  claim if (old self).keep_to(network) and fix.is_in(network) { @keep_to(network) }
 
   // The paths never end while one of them may still ignore a fix, or go on once all are overdue.
   claim result or (old self).are_unseen(fix.at, patience.to_ignore)
@@ -118,12 +127,20 @@ pub fn Paths.advance(edit self, network: Network, fix: Fix, patience: Patience) 
 
   interval = fix.at - @latest
   var arrivals = List<Path?>.filled(fix.spots.size, none)
+
+  // The fix that the paths began with may have been a stray, so they may begin at the second too.
+  if @alive[0].trail.begins_at(@latest) and interval <= patience.to_ignore {
+    arrivals = fix.spots.map(spot => some(fix.path_from(spot, @latest, first_stray_cost)))
+  }
+
   for group in @alive.chunks_by(
     path => (path.spot.way.block, path.trail.current.way.to, path.last_seen())
   ) {
     invariant are_between(arrivals, @settled, fix.at)
-    invariant if @keep_to(network) { all_keep_to(arrivals, network) }
-    invariant if @are_unseen(fix.at, patience.to_move) { arrivals.all(arrival => arrival is none) }
+    invariant if @keep_to(network) and fix.is_in(network) { all_keep_to(arrivals, network) }
+    invariant if @are_unseen(fix.at, max(patience.to_move, patience.to_ignore)) {
+      arrivals.all(arrival => arrival is none)
+    }
 
     unseen = fix.at - group[0].last_seen()
     if unseen > patience.to_move { continue }
@@ -144,7 +161,7 @@ pub fn Paths.advance(edit self, network: Network, fix: Fix, patience: Patience) 
   for path in @alive {
     invariant if @are_unseen(fix.at, max(patience.to_move, patience.to_ignore)) { next.size == 0 }
     invariant every other in next { other.is_between(@settled, fix.at) }
-    invariant if @keep_to(network) {
+    invariant if @keep_to(network) and fix.is_in(network) {
       every other in next { other.trail.keeps_to(network) }
     }
 

@@ -56,8 +56,14 @@ pub spec fn Trail.begins_with(self, legs: [Leg]) -> Bool {
   legs.size <= @finished.size and every i, leg in legs { @finished[i] == leg }
 }
 
-pub fn Trail.new(way: Way, now: Moment) -> Trail {
-  Trail { finished: [], current: Leg { way, entered: now, left: now } }
+pub fn Trail.new(way: Way, entered: Moment, now: Moment) -> Trail {
+  proved require entered <= now
+
+  Trail { finished: [], current: Leg { way, entered, left: now } }
+}
+
+pub fn Trail.begins_at(self, time: Moment) -> Bool {
+  @finished.is_empty() and @current.entered == time
 }
 
 // Records that the truck has entered these ways, if any, since it was last seen.
