@@ -224,3 +224,10 @@ test "a wild report after a break doesn't serve the block where the signal came 
   ]
   expect shift(lost + eastward()) == "8>9 in_gap, signal_gap at -390, 1>2 in_gap 1, 2>3, 3>7"
 }
+
+// The signal is lost on block 14 and comes back on block 23, but the first report is on block 14.
+test "a wild report after a short gap doesn't serve the block where the signal came back" {
+  lost: List<Message> = [:lift(95, 1), :seen(0, 0, 190), :seen(10, 0, 130), :seen(80, 0, 70)]
+  back = List.filled_by(5, i => Message.seen(90 + 10 * i, 280 + 50 * i, 0))
+  expect shift(lost + back) == "4>1 in_gap, 1>2 in_gap, 2>3 in_gap 1, 3>7"
+}
