@@ -102,7 +102,7 @@ func TestOneWildReportDoesNoMoreHarmThanALostOne(t *testing.T) {
 	c := newCity(30, curvedCity, rng)
 	for range 40 {
 		trip := c.wander(900, rng)
-		for _, length := range []int{300} {
+		for _, length := range []int{60, 300} {
 			isSilent := func(now int) bool { return 200 < now && now < 200+length }
 			for _, at := range []int{0, 5, 10, 190, 195, 200, 200 + length, 205 + length, 210 + length} {
 				wild := trip
