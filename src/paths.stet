@@ -20,8 +20,8 @@ const corner_margin = 2.0
 // What a path pays to ignore a report. It's the misfit at the edge of the radius.
 const stray_cost = fit_radius * fit_radius / 2.0
 
-// What it pays to ignore its first report. That's less, since believing a wild one takes just a
-// move back from it, and not a move there as well.
+// What it pays to ignore its first report, or the first after a gap. That's less, since believing a
+// wild one there costs just the move back from it.
 const first_stray_cost = stray_cost / 2.0
 
 // Reports that are closer together than this mostly repeat the same error, so they count for less.
@@ -133,6 +133,7 @@ pub fn Paths.advance(edit self, network: Network, fix: Fix, patience: Patience) 
     arrivals = fix.spots.map(spot => some(fix.path_from(spot, @latest, first_stray_cost)))
   }
 
+  is_in_sight = @alive.any(path => fix.at - path.last_seen() <= patience.to_ignore)
   for group in @alive.chunks_by(
     path => (path.spot.way.block, path.trail.current.way.to, path.last_seen())
   ) {
@@ -143,8 +144,13 @@ pub fn Paths.advance(edit self, network: Network, fix: Fix, patience: Patience) 
     }
 
     unseen = fix.at - group[0].last_seen()
-    if unseen > patience.to_move { continue }
-    offer(group, network, fix, Reach(unseen, interval, fix.noise), edit arrivals, @settled)
+
+    // A path that ignored the first fix after a gap is still crossing it, unless all of them are
+    // lost.
+    is_crossing = is_in_sight and @latest - group[0].last_seen() > patience.to_ignore
+    if unseen > patience.to_move and not is_crossing { continue }
+    reach = Reach(unseen, if is_crossing { unseen } else { interval }, fix.noise)
+    offer(group, network, fix, reach, edit arrivals, @settled)
   }
 
   weight = min(interval.float_seconds() / independent_seconds, 1.0)
@@ -166,8 +172,12 @@ pub fn Paths.advance(edit self, network: Network, fix: Fix, patience: Patience) 
     }
 
     is_far = path.spot.point.distance(fix.point) > fix.radius()
-    if (is_far or not has_moved) and fix.at - path.last_seen() <= patience.to_ignore {
+    unseen = fix.at - path.last_seen()
+    if (is_far or not has_moved) and unseen <= patience.to_ignore {
       next.push(Path { ..path, cost: path.cost + weight * stray_cost })
+    } else if has_moved and interval > patience.to_ignore and unseen <= patience.to_move {
+      // This is the first fix after a gap, which may be crossed to the second instead.
+      next.push(Path { ..path, cost: path.cost + first_stray_cost })
     }
   }
 
