@@ -1,4 +1,4 @@
-import ./network { Block }
+import ./network { Block, Direction }
 import ./towns { corner, one_way, place, point, show_ways, street, village }
 
 const patience = Patience { to_move: 30s, to_ignore: 30s }
@@ -131,4 +131,14 @@ test "a path is only dropped once it's far less likely than the best" {
   var paths = [17.0, 3.0, 17.1, 3.0, 9.0].map(cost => Path { ..path, cost })
   drop_unlikely(edit paths)
   expect paths.map(kept => kept.cost) == [14.0, 0.0, 0.0, 6.0]
+}
+
+test "a block that loops is followed alike in both directions" {
+  bends = [place(100.0, 0.0), place(100.0, 100.0), place(0.0, 100.0)]
+  network = Network.new([corner(1, 0.0, 0.0)], [Block { ..street(1, 1), bends }])
+  lap: List<(F64, F64)> = [(50.0, 0.0), (100.0, 50.0), (50.0, 100.0), (0.0, 50.0)]
+  places = lap + lap[..1]
+  for (direction, route) in [(Direction.forward, places), (Direction.backward, places.reversed())] {
+    expect follow(network, route).end().map(leg => leg.way.direction) == [direction, direction]
+  }
 }
