@@ -44,6 +44,11 @@ spec fn Way.is_on(self, block: Block) -> Bool {
   @block == block.id and @is_one_way == block.is_one_way and block.allows(@direction, @from, @to)
 }
 
+// The corner isn't enough, since both ways around a loop end at the same one.
+pub spec fn Way.is_same(self, other: Way) -> Bool {
+  @block == other.block and @direction == other.direction and @to == other.to
+}
+
 fn Way.along(block: Block, length: F64) -> Way {
   claim result.block == block.id and result.is_one_way == block.is_one_way
   claim result.direction == :forward and result.from == block.from and result.to == block.to

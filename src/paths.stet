@@ -264,7 +264,7 @@ fn offer(
   settled: ProofOnly<End?>,
 ) {
   proved require every path in group { path.trail.follows(settled) and path.last_seen() < fix.at }
-  proved require every path in group { path.trail.current.way.to == group[0].trail.current.way.to }
+  proved require every path in group { path.trail.current.way.is_same(group[0].trail.current.way) }
   proved require are_between(arrivals, settled, fix.at)
   claim are_between(arrivals, settled, fix.at)
   claim if all_keep_to(old arrivals, network) and group.all(path => path.trail.keeps_to(network)) {
@@ -289,7 +289,7 @@ fn offer(
 
 // Returns the path's trail once it has made a move to a spot.
 fn Path.trail_after(self, move: Move, to: Spot, routes: Routes, fix: Fix) -> Trail {
-  proved require routes.origin.to == @trail.current.way.to and @last_seen() < fix.at
+  proved require routes.origin.is_same(@trail.current.way) and @last_seen() < fix.at
   claim result.current.left == fix.at
   claim every settled: End? {
     if @trail.follows(settled) { result.follows(settled) }
