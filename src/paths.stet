@@ -4,7 +4,7 @@
 
 import ./geometry { Point }
 import ./moves { Move, Reach, move_between }
-import ./network { Network, Spot }
+import ./network { Direction, Network, Spot }
 import ./routes { Routes }
 import ./trail { End, Leg, Trail, are_in, end_after, is_before, is_chain }
 
@@ -51,6 +51,12 @@ fn Fix.misfit(self, spot: Spot) -> F64 { (spot.point.distance(@point) / @noise).
 type Path { trail: Trail, spot: Spot, cost: F64 }
 
 fn Path.last_seen(self) -> Moment { @trail.current.left }
+
+// Paths with the same key can share a search for routes.
+fn Path.search_key(self) -> (Int, Direction, Int, Moment) {
+  way = @trail.current.way
+  (way.block, way.direction, way.to, @last_seen())
+}
 
 spec fn Path.is_between(self, settled: End?, latest: Moment) -> Bool {
   @trail.follows(settled) and @trail.current.left <= latest
@@ -126,34 +132,8 @@ pub fn Paths.advance(edit self, network: Network, fix: Fix, patience: Patience) 
   claim if (old self).are_unseen(fix.at, max(patience.to_move, patience.to_ignore)) { not result }
 
   interval = fix.at - @latest
-  var arrivals = List<Path?>.filled(fix.spots.size, none)
-
-  // The fix that the paths began with may have been a stray, so they may begin at the second too.
-  if @alive[0].trail.begins_at(@latest) and interval <= patience.to_ignore {
-    arrivals = fix.spots.map(spot => some(fix.path_from(spot, @latest, first_stray_cost)))
-  }
-
-  is_in_sight = @alive.any(path => fix.at - path.last_seen() <= patience.to_ignore)
-  for group in @alive.chunks_by(
-    path => (path.spot.way.block, path.trail.current.way.to, path.last_seen())
-  ) {
-    invariant are_between(arrivals, @settled, fix.at)
-    invariant if @keep_to(network) and fix.is_in(network) { all_keep_to(arrivals, network) }
-    invariant if @are_unseen(fix.at, max(patience.to_move, patience.to_ignore)) {
-      arrivals.all(arrival => arrival is none)
-    }
-
-    unseen = fix.at - group[0].last_seen()
-
-    // A path that ignored the first fix after a gap is still crossing it, unless all of them are
-    // lost.
-    is_crossing = is_in_sight and @latest - group[0].last_seen() > patience.to_ignore
-    if unseen > patience.to_move and not is_crossing { continue }
-    reach = Reach(unseen, if is_crossing { unseen } else { interval }, fix.noise)
-    offer(group, network, fix, reach, edit arrivals, @settled)
-  }
-
   weight = min(interval.float_seconds() / independent_seconds, 1.0)
+  arrivals = @arrivals(network, fix, patience)
   var next = List<Path>()
   for arrival in take arrivals {
     var path = arrival else continue
@@ -186,6 +166,43 @@ pub fn Paths.advance(edit self, network: Network, fix: Fix, patience: Patience) 
   @alive = next
   @latest = fix.at
   true
+}
+
+// Returns the cheapest path to each of the fix's spots that can be reached, without its misfit.
+fn Paths.arrivals(self, network: Network, fix: Fix, patience: Patience) -> List<Path?> {
+  proved require @latest < fix.at
+  claim are_between(result, @settled, fix.at)
+  claim if @keep_to(network) and fix.is_in(network) { all_keep_to(result, network) }
+  claim if @are_unseen(fix.at, max(patience.to_move, patience.to_ignore)) {
+    result.all(arrival => arrival is none)
+  }
+
+  interval = fix.at - @latest
+  var arrivals = List<Path?>.filled(fix.spots.size, none)
+
+  // The fix that the paths began with may have been a stray, so they may begin at the second too.
+  if @alive[0].trail.begins_at(@latest) and interval <= patience.to_ignore {
+    arrivals = fix.spots.map(spot => some(fix.path_from(spot, @latest, first_stray_cost)))
+  }
+
+  is_in_sight = @alive.any(path => fix.at - path.last_seen() <= patience.to_ignore)
+  for group in @alive.chunks_by(path => path.search_key()) {
+    invariant are_between(arrivals, @settled, fix.at)
+    invariant if @keep_to(network) and fix.is_in(network) { all_keep_to(arrivals, network) }
+    invariant if @are_unseen(fix.at, max(patience.to_move, patience.to_ignore)) {
+      arrivals.all(arrival => arrival is none)
+    }
+
+    unseen = fix.at - group[0].last_seen()
+
+    // A path that ignored the first fix after a gap is still crossing it, unless all are lost.
+    is_crossing = is_in_sight and @latest - group[0].last_seen() > patience.to_ignore
+    if unseen > patience.to_move and not is_crossing { continue }
+    reach = Reach(unseen, if is_crossing { unseen } else { interval }, fix.noise)
+    offer(group, network, fix, reach, edit arrivals, @settled)
+  }
+
+  arrivals
 }
 
 // Drops the paths that are beyond the beam, and measures the others' costs from the best one's.

@@ -1,4 +1,4 @@
-import ./network { Block, Direction }
+import ./network { Block }
 import ./towns { corner, one_way, place, point, show_ways, street, village }
 
 const patience = Patience { to_move: 30s, to_ignore: 30s }
