@@ -1,6 +1,7 @@
 package streetmatch
 
 import (
+	"math"
 	"testing"
 	"time"
 )
@@ -27,5 +28,25 @@ func driveEast(noise float64, interval time.Duration, metersPerSecond float64) (
 func TestAGoodReceiverIsFollowedOnTheHighway(t *testing.T) {
 	if found := passes(driveEast(1, time.Second, 28)); len(found) != 21 {
 		t.Errorf("21 blocks came out as %d passes", len(found))
+	}
+}
+
+func TestExactReportsGiveTrueTimesAtAnySpeedRateAndNoise(t *testing.T) {
+	for _, noise := range []float64{1, 2, 4, 10} {
+		for _, interval := range []time.Duration{time.Second / 10, time.Second / 2, time.Second, 2 * time.Second} {
+			for _, speed := range []float64{5, 15, 25, 33} {
+				found := passes(driveEast(noise, interval, speed))
+				isRight := len(found) == 21
+				for id := 1; isRight && id < len(found); id++ {
+					// A corner is known to within one interval, and the distance that the noise hides.
+					entered := found[id].Entered.Sub(second(0)).Seconds()
+					mistake := math.Abs(entered - (100*float64(id)-50)/speed)
+					isRight = found[id].Block == int64(id) && mistake <= interval.Seconds()+noise/speed
+				}
+				if !isRight {
+					t.Errorf("at %v m/s, with a noise of %v m and a report every %v, got %+v", speed, noise, interval, found)
+				}
+			}
+		}
 	}
 }
