@@ -14,6 +14,14 @@ const max_detour_cost = 8.0
 const brisk_speed = 15.0
 const top_speed = 35.0
 
+// Reports that are closer together than this mostly repeat the same error and the same speed.
+const independent_seconds = 5.0
+
+// How much a report counts for, if it comes this long after another.
+pub fn weight_of(interval: Duration) -> F64 {
+  min(interval.float_seconds() / independent_seconds, 1.0)
+}
+
 pub type Kind = same_way | turn_back | by_route
 
 pub data Move { kind: Kind, distance: F64, u_turns: Int }
@@ -39,7 +47,7 @@ pub fn move_between(from: Spot, to: Spot, route: Route?) -> Move? {
 
 // What a truck could do in the time since it was last seen. `usual_detour` is how much farther than
 // a straight line it's likely to have gone.
-pub type Reach { distance: F64, brisk_distance: F64, usual_detour: F64 }
+pub type Reach { distance: F64, brisk_distance: F64, usual_detour: F64, weight: F64 }
 
 // The detour goes by the interval since the latest fix and not by the time unseen. Otherwise a path
 // could ignore the reports that contradict it, and so earn the time to go around the block.
@@ -48,6 +56,7 @@ pub fn Reach.new(unseen: Duration, interval: Duration, noise: F64) -> Reach {
     distance: top_speed * unseen.float_seconds() + 2.0 * noise,
     brisk_distance: brisk_speed * unseen.float_seconds() + 2.0 * noise,
     usual_detour: 5.0 + 1.5 * interval.float_seconds(),
+    weight: weight_of(unseen),
   }
 }
 
@@ -60,7 +69,7 @@ pub fn Reach.longest_drive(self, straight: F64) -> F64 {
 pub fn Reach.cost(self, from: Spot, to: Spot, move: Move) -> F64? {
   straight = from.point.distance(to.point)
   if move.distance > @longest_drive(straight) { return none }
-  haste = (move.distance / @brisk_distance).powi(2) / 2.0
+  haste = @weight * (move.distance / @brisk_distance).powi(2) / 2.0
   detour = (move.distance - straight) / @usual_detour
   haste + detour + u_turn_cost * F64(move.u_turns)
 }

@@ -3,7 +3,7 @@
 // negative logarithm of a likelihood.
 
 import ./geometry { Point }
-import ./moves { Move, Reach, move_between }
+import ./moves { Move, Reach, move_between, weight_of }
 import ./network { Direction, Network, Spot }
 import ./routes { Routes }
 import ./trail { End, Leg, Trail, are_in, end_after, is_before, is_chain }
@@ -23,9 +23,6 @@ const stray_cost = fit_radius * fit_radius / 2.0
 // What it pays to ignore its first report, or the first after a gap. That's less, since believing a
 // wild one there costs just the move back from it.
 const first_stray_cost = stray_cost / 2.0
-
-// Reports that are closer together than this mostly repeat the same error, so they count for less.
-const independent_seconds = 5.0
 
 // A report, with the spots that it fits. `noise` is the standard deviation of the point's error
 // along each axis.
@@ -132,7 +129,7 @@ pub fn Paths.advance(edit self, network: Network, fix: Fix, patience: Patience) 
   claim if (old self).are_unseen(fix.at, max(patience.to_move, patience.to_ignore)) { not result }
 
   interval = fix.at - @latest
-  weight = min(interval.float_seconds() / independent_seconds, 1.0)
+  weight = weight_of(interval)
   arrivals = @arrivals(network, fix, patience)
   var next = List<Path>()
   for arrival in take arrivals {
