@@ -2,6 +2,7 @@ package main
 
 import (
 	"os"
+	"slices"
 	"strings"
 	"testing"
 )
@@ -63,5 +64,26 @@ func TestUnreadableInputIsAnError(t *testing.T) {
 	}
 	if _, err := loadNetwork("testdata/feed.jsonl"); err == nil {
 		t.Error("a feed was accepted as a network")
+	}
+}
+
+func sampleLines(t *testing.T) []string {
+	t.Helper()
+	feed, err := os.ReadFile("testdata/feed.jsonl")
+	if err != nil {
+		t.Fatal(err)
+	}
+	return slices.Collect(strings.Lines(string(feed)))
+}
+
+// anHourLater is a report from this truck, long after the sample feed.
+func anHourLater(truck string) string {
+	return `{"truck": "` + truck + `", "at": "2027-01-08T08:00:00Z", "position": {"latitude": 44.95, "longitude": -93.247}}`
+}
+
+func TestTheBlockWhereARadioDiedIsNotServed(t *testing.T) {
+	out, _, err := replayed(t, strings.Join(sampleLines(t)[:6], "")+anHourLater("T2"))
+	if !strings.Contains(out, "T1 07:00:20 block 12 forward: in_gap, lifts 1 (partial)\n") || err != nil {
+		t.Errorf("got error %v and\n%s", err, out)
 	}
 }
