@@ -87,3 +87,23 @@ func TestTheBlockWhereARadioDiedIsNotServed(t *testing.T) {
 		t.Errorf("got error %v and\n%s", err, out)
 	}
 }
+
+func TestARadioThatStaysDeadServesTheSameAsOneThatComesBack(t *testing.T) {
+	served := func(feed string) []string {
+		out, _, err := replayed(t, feed)
+		if err != nil {
+			t.Fatal(err)
+		}
+		return slices.DeleteFunc(slices.Sorted(strings.Lines(out)), func(line string) bool {
+			return !strings.Contains(line, "served")
+		})
+	}
+
+	lines := sampleLines(t)
+	for cut := range len(lines) + 1 {
+		feed := strings.Join(lines[:cut], "")
+		if dead, back := served(feed+anHourLater("T3")), served(feed+anHourLater("T1")); !slices.Equal(dead, back) {
+			t.Errorf("after message %d, a dead radio serves %q, and one that comes back %q", cut, dead, back)
+		}
+	}
+}
