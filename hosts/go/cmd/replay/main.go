@@ -25,11 +25,6 @@ type message struct {
 	Lift     *int64
 }
 
-type truck struct {
-	tracker   *streetmatch.Tracker
-	lastHeard time.Time
-}
-
 func main() {
 	if len(os.Args) != 2 {
 		fmt.Fprintln(os.Stderr, "usage: replay NETWORK.json < FEED.jsonl")
@@ -67,7 +62,8 @@ func loadNetwork(path string) (*streetmatch.Network, error) {
 
 // replay logs the messages that the library refuses, and carries on without them.
 func replay(network *streetmatch.Network, feed io.Reader, out, log io.Writer) error {
-	trucks := map[string]*truck{}
+	trucks := map[string]*streetmatch.Tracker{}
+	var end time.Time
 	decoder := json.NewDecoder(feed)
 	for number := 1; ; number++ {
 		var m message
@@ -82,10 +78,14 @@ func replay(network *streetmatch.Network, feed io.Reader, out, log io.Writer) er
 			if err != nil {
 				return err
 			}
-			trucks[m.Truck] = &truck{tracker: tracker}
+			trucks[m.Truck] = tracker
 		}
 
-		settled, err := trucks[m.Truck].push(m)
+		if m.At.After(end) {
+			end = m.At
+		}
+
+		settled, err := push(trucks[m.Truck], m)
 		if errors.Is(err, streetmatch.ErrStopped) {
 			return err
 		} else if err != nil {
@@ -94,30 +94,29 @@ func replay(network *streetmatch.Network, feed io.Reader, out, log io.Writer) er
 		show(out, m.Truck, settled)
 	}
 
+	if end.IsZero() {
+		return nil // No message had a time, so none was accepted.
+	}
+
+	// Every shift ends with the feed, so a truck that fell silent before then is in a signal gap.
 	for _, name := range slices.Sorted(maps.Keys(trucks)) {
-		if t := trucks[name]; !t.lastHeard.IsZero() {
-			settled, err := t.tracker.Finish(t.lastHeard)
-			if err != nil {
-				return err
-			}
-			show(out, name, settled)
+		settled, err := trucks[name].Finish(end)
+		if err != nil {
+			return err
 		}
+		show(out, name, settled)
 	}
 	return nil
 }
 
-func (t *truck) push(m message) (settled streetmatch.Settled, err error) {
+func push(tracker *streetmatch.Tracker, m message) (settled streetmatch.Settled, err error) {
 	switch {
 	case m.Position != nil && m.Lift == nil:
-		settled, err = t.tracker.Report(m.At, *m.Position)
+		settled, err = tracker.Report(m.At, *m.Position)
 	case m.Lift != nil && m.Position == nil:
-		_, err = t.tracker.Lift(streetmatch.Lift{ID: *m.Lift, At: m.At})
+		_, err = tracker.Lift(streetmatch.Lift{ID: *m.Lift, At: m.At})
 	default:
-		return settled, errors.New("it needs either a position or a lift")
-	}
-
-	if !errors.Is(err, streetmatch.ErrBadTime) && m.At.After(t.lastHeard) {
-		t.lastHeard = m.At
+		err = errors.New("it needs either a position or a lift")
 	}
 	return settled, err
 }

@@ -35,7 +35,7 @@ T1 07:02:25 block 36 backward: in_gap, lifts 0
 T2 07:00:30 block 14 forward: driven, lifts 0
 T2 07:00:35 block 45 forward: in_gap, lifts 0 (partial)
 T2 07:00:35 break: signal_gap
-T1 07:02:50 block 23 backward: served, lifts 1
+T1 07:03:10 block 23 backward: served, lifts 1
 T2 07:03:35 block 23 forward: in_gap, lifts 0 (partial)
 `
 	if out, log, err := replayed(t, string(feed)); out != want || log != "" || err != nil {

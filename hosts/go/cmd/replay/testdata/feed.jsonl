@@ -20,5 +20,6 @@
 {"truck": "T1", "at": "2027-01-08T07:02:38Z", "lift": 4}
 {"truck": "T1", "at": "2027-01-08T07:02:40Z", "position": {"latitude": 44.949912, "longitude": -93.247346}}
 {"truck": "T1", "at": "2027-01-08T07:02:50Z", "position": {"latitude": 44.949987, "longitude": -93.247947}}
+{"truck": "T1", "at": "2027-01-08T07:03:10Z", "position": {"latitude": 44.950012, "longitude": -93.247991}}
 {"truck": "T2", "at": "2027-01-08T07:03:25Z", "position": {"latitude": 44.949989, "longitude": -93.247002}}
 {"truck": "T2", "at": "2027-01-08T07:03:35Z", "position": {"latitude": 44.949968, "longitude": -93.246182}}
