@@ -1,6 +1,8 @@
 package main
 
 import (
+	"errors"
+	"io"
 	"os"
 	"slices"
 	"strings"
@@ -104,6 +106,34 @@ func TestARadioThatStaysDeadServesTheSameAsOneThatComesBack(t *testing.T) {
 		feed := strings.Join(lines[:cut], "")
 		if dead, back := served(feed+anHourLater("T3")), served(feed+anHourLater("T1")); !slices.Equal(dead, back) {
 			t.Errorf("after message %d, a dead radio serves %q, and one that comes back %q", cut, dead, back)
+		}
+	}
+}
+
+// A fullDisk has room for this many more lines.
+type fullDisk struct{ room int }
+
+var errFull = errors.New("the disk is full")
+
+func (d *fullDisk) Write(line []byte) (int, error) {
+	if d.room == 0 {
+		return 0, errFull
+	}
+	d.room--
+	return len(line), nil
+}
+
+func TestOutputThatCannotBeWrittenIsAnError(t *testing.T) {
+	network, err := loadNetwork("testdata/network.json")
+	if err != nil {
+		t.Fatal(err)
+	}
+
+	feed := strings.Join(sampleLines(t), "")
+	out, _, _ := replayed(t, feed)
+	for room := range strings.Count(out, "\n") {
+		if err := replay(network, strings.NewReader(feed), &fullDisk{room}, io.Discard); !errors.Is(err, errFull) {
+			t.Errorf("with room for %d lines, got %v", room, err)
 		}
 	}
 }
