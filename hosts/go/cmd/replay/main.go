@@ -91,7 +91,9 @@ func replay(network *streetmatch.Network, feed io.Reader, out, log io.Writer) er
 		} else if err != nil {
 			fmt.Fprintf(log, "message %d: %v\n", number, err)
 		}
-		show(out, m.Truck, settled)
+		if err := show(out, m.Truck, settled); err != nil {
+			return err
+		}
 	}
 
 	if end.IsZero() {
@@ -104,7 +106,9 @@ func replay(network *streetmatch.Network, feed io.Reader, out, log io.Writer) er
 		if err != nil {
 			return err
 		}
-		show(out, name, settled)
+		if err := show(out, name, settled); err != nil {
+			return err
+		}
 	}
 	return nil
 }
@@ -121,7 +125,8 @@ func push(tracker *streetmatch.Tracker, m message) (settled streetmatch.Settled,
 	return settled, err
 }
 
-func show(out io.Writer, truck string, settled streetmatch.Settled) {
+func show(out io.Writer, truck string, settled streetmatch.Settled) error {
+	var lines []string
 	for _, step := range settled.Steps {
 		switch step := step.(type) {
 		case streetmatch.Pass:
@@ -129,13 +134,20 @@ func show(out io.Writer, truck string, settled streetmatch.Settled) {
 			if step.Partial {
 				extent = " (partial)"
 			}
-			fmt.Fprintf(out, "%s %s block %d %s: %s, lifts %d%s\n",
-				truck, step.Left.Format(time.TimeOnly), step.Block, step.Direction, step.Coverage, step.Lifts, extent)
+			lines = append(lines, fmt.Sprintf("%s block %d %s: %s, lifts %d%s",
+				step.Left.Format(time.TimeOnly), step.Block, step.Direction, step.Coverage, step.Lifts, extent))
 		case streetmatch.Break:
-			fmt.Fprintf(out, "%s %s break: %s\n", truck, step.LastSeen.Format(time.TimeOnly), step.Cause)
+			lines = append(lines, fmt.Sprintf("%s break: %s", step.LastSeen.Format(time.TimeOnly), step.Cause))
 		}
 	}
 	for _, lift := range settled.Unplaced {
-		fmt.Fprintf(out, "%s %s lift %d is unplaced\n", truck, lift.At.Format(time.TimeOnly), lift.ID)
+		lines = append(lines, fmt.Sprintf("%s lift %d is unplaced", lift.At.Format(time.TimeOnly), lift.ID))
 	}
+
+	for _, line := range lines {
+		if _, err := fmt.Fprintln(out, truck, line); err != nil {
+			return err
+		}
+	}
+	return nil
 }
