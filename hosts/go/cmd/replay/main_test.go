@@ -4,6 +4,7 @@ import (
 	"errors"
 	"io"
 	"os"
+	"path/filepath"
 	"slices"
 	"strings"
 	"testing"
@@ -135,5 +136,29 @@ func TestOutputThatCannotBeWrittenIsAnError(t *testing.T) {
 		if err := replay(network, strings.NewReader(feed), &fullDisk{room}, io.Discard); !errors.Is(err, errFull) {
 			t.Errorf("with room for %d lines, got %v", room, err)
 		}
+	}
+}
+
+func TestMessagesWithNoTruckAreNotTakenForOneTruck(t *testing.T) {
+	lines := sampleLines(t)
+	out, log, err := replayed(t, strings.ReplaceAll(strings.Join(lines, ""), `"truck"`, `"vehicle"`))
+	if out != "" || strings.Count(log, "it needs a truck\n") != len(lines) || err != nil {
+		t.Errorf("got error %v, log %q and\n%s", err, log, out)
+	}
+}
+
+func loadText(t *testing.T, network string) error {
+	t.Helper()
+	path := filepath.Join(t.TempDir(), "network.json")
+	if err := os.WriteFile(path, []byte(network), 0o600); err != nil {
+		t.Fatal(err)
+	}
+	_, err := loadNetwork(path)
+	return err
+}
+
+func TestAnIntersectionWithNoLatitudeIsRefused(t *testing.T) {
+	if loadText(t, `{"intersections": [{"id": 1, "longitude": -93.25}], "blocks": []}`) == nil {
+		t.Error("it was accepted")
 	}
 }
