@@ -162,3 +162,17 @@ func TestAnIntersectionWithNoLatitudeIsRefused(t *testing.T) {
 		t.Error("it was accepted")
 	}
 }
+
+func TestEveryNumberOfANetworkHasToBeGiven(t *testing.T) {
+	const whole = `{"intersections": [{"id": 0, "latitude": 0, "longitude": 0}],
+		"blocks": [{"id": 0, "from": 0, "to": 0, "bends": [{"latitude": 0, "longitude": 0}]}]}`
+	if err := loadText(t, whole); err != nil {
+		t.Fatal(err)
+	}
+
+	for at := range whole {
+		if whole[at] == '0' && loadText(t, whole[:at]+"null"+whole[at+1:]) == nil {
+			t.Errorf("null was accepted after %s", whole[:at])
+		}
+	}
+}
