@@ -41,25 +41,6 @@ func main() {
 	}
 }
 
-func loadNetwork(path string) (*streetmatch.Network, error) {
-	file, err := os.Open(path)
-	if err != nil {
-		return nil, err
-	}
-	defer file.Close()
-
-	var city struct {
-		Intersections []streetmatch.Intersection
-		Blocks        []streetmatch.Block
-	}
-	decoder := json.NewDecoder(file)
-	decoder.DisallowUnknownFields() // A misspelled "oneWay" would open a street in both directions.
-	if err := decoder.Decode(&city); err != nil {
-		return nil, fmt.Errorf("%s: %w", path, err)
-	}
-	return streetmatch.NewNetwork(city.Intersections, city.Blocks)
-}
-
 // replay logs the messages that the library refuses, and carries on without them.
 func replay(network *streetmatch.Network, feed io.Reader, out, log io.Writer) error {
 	trucks := map[string]*streetmatch.Tracker{}
@@ -115,6 +96,8 @@ func replay(network *streetmatch.Network, feed io.Reader, out, log io.Writer) er
 
 func push(tracker *streetmatch.Tracker, m message) (settled streetmatch.Settled, err error) {
 	switch {
+	case m.Truck == "":
+		err = errors.New("it needs a truck")
 	case m.Position != nil && m.Lift == nil:
 		settled, err = tracker.Report(m.At, *m.Position)
 	case m.Lift != nil && m.Position == nil:
