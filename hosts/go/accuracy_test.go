@@ -124,6 +124,44 @@ func TestBinsNearCornersAndCloseStreets(t *testing.T) {
 	}
 }
 
+// These radios go wrong without ever falling silent for long enough to make a signal gap.
+// README.md gives these figures. The limits are in percent, and a little above them.
+func TestRadiosThatFailWithoutAGap(t *testing.T) {
+	for _, row := range []struct {
+		name                        string
+		isSilent                    func(second int) bool
+		scatter                     float64 // The added error for 2 minutes in every 10, in meters.
+		wronglyServed, withTwoLifts int
+	}{
+		{"30 s between two reports, every 2 minutes", func(now int) bool { return now%120 >= 95 }, 0, 4, 1},
+		{"guessing its place", neverSilent, 100, 45, 5},
+	} {
+		t.Run(row.name, func(t *testing.T) {
+			t.Parallel()
+			rng := rand.New(rand.NewPCG(1, 1))
+			var s, strict score
+			for range 8 {
+				c := newCity(30, plainGrid, rng)
+				trip := c.wander(shiftSeconds, rng)
+				for now := range trip.places {
+					if now%600 >= 480 {
+						trip.places[now].east += row.scatter * rng.NormFloat64()
+						trip.places[now].north += row.scatter * rng.NormFloat64()
+					}
+				}
+				all, _ := radio{5, row.isSilent}.play(c, trip, rng)
+				s.add(trip, all)
+				strict.add(trip, askingForTwoLifts(all))
+			}
+
+			t.Logf("%v; asking for two lifts, %v", s, strict)
+			if 100*s.servedInvented > row.wronglyServed*s.served || 100*strict.servedInvented > row.withTwoLifts*s.served {
+				t.Error("too many blocks are wrongly served")
+			}
+		})
+	}
+}
+
 // askingForTwoLifts is what an office would see if it didn't believe a single lift.
 func askingForTwoLifts(all Settled) (strict Settled) {
 	for _, step := range all.Steps {
