@@ -20,7 +20,7 @@ It begins:
     T1 07:01:50 block 56 forward: in_gap, lifts 0
     T1 07:01:40 lift 3 is unplaced
 
-`go test ./...` in that folder runs the Go tests.
+It ends every shift when the feed ends. `go test ./...` in that folder runs the Go tests.
 
 ## Call it from Go
 Add the module with `go mod edit -require streetmatch@v0.0.0 -replace streetmatch=PATH/hosts/go`.
@@ -80,7 +80,10 @@ returns. A tracker has to be given the same network each time, which the Go pack
 **Coverage**
 - A pass is served just if it counts a lift, and its times touch no signal gap and no break. So the
   passes on both sides of a break aren't served.
-- If the shift ends more than `LongestSilence` after the last pass, that's a gap which touches it.
+- If the time that you give `Finish` is more than `LongestSilence` after the last pass, that's a gap
+  which touches it.
+- A signal gap is a silence between accepted reports. Any report near a street is accepted, however
+  wrong it is.
 - All of that goes by the times that the library gives a pass. That those fit where the truck really
   was is only tested, and the figures below show how often they don't.
 
@@ -89,9 +92,10 @@ returns. A tracker has to be given the same network each time, which the Go pack
   street is found near it, and then it changes nothing. Finding the streets is only tested.
 
 ## What's only tested
-That the path is the one that the truck took, that the paths soon agree, that no call panics, and all
-of the Go code. The search for streets and for routes is compared with plain models in generated
-towns, and exact reports have to give a shift's exact route and lifts.
+That the path is the one that the truck took, that the paths soon agree, which passes are partial,
+that no call panics, and all of the Go code. The search for streets and for routes is compared with
+plain models in generated towns. Exact reports have to give a shift's exact route and lifts, and one
+far-off report at its start or beside a gap has to serve the same blocks as a lost one.
 
 There has been no trial on real trucks. The tests simulate shifts on an uneven grid, with 8 m of noise
 and one wild report in 50. In this table the blocks are straight, and bins are at least 15 m from a
@@ -99,7 +103,7 @@ corner. The delay runs from leaving a block to its being settled.
 
 | A report every | Passes missed or invented | Blocks wrongly served | Served blocks missed | Usual delay |
 |-|-|-|-|-|
-| 1 s | 0.2% | 0.3% | none | 21 s |
+| 1 s | 0.2% | 0.3% | none | 20 s |
 | 5 s | 0.1% | 0.4% | none | 23 s |
 | 10 s | 0.3% | 1.1% | none | 35 s |
 
@@ -121,9 +125,18 @@ Most wrongly served passes have just one lift. An office that asks for `Lifts >=
 most 0.6% wrongly served in any of these rows. It would miss every block that has just one bin, which
 is rare in these cities: under 1% were missed, or 8.5% in the last row.
 
-A truck can also be put on the wrong side of a corner just as a signal gap begins or ends. With a gap
-every ten minutes, the true times of 1.3% of served passes reached into a gap in the first row's city,
-and 2.8% in the last row's. There, one served pass in 1,867 lay wholly in a gap, on a 15 m block.
+A truck can also be put on the wrong block just as a signal gap begins or ends, if it's near a corner
+or a wild report is close enough to be believed. With a gap every ten minutes, the true times of 1.1%
+of served passes reached into a gap in the first row's city, and 2.7% in the last row's. There, one
+served pass in 1,863 lay wholly in a gap.
+
+**Drop the positions that a receiver marks as having no fix.** The library follows a run of bad
+positions as long as they're near streets, and sees no gap. These radios are in the first row's city.
+
+| The radio | Passes missed or invented | Blocks wrongly served | With `Lifts >= 2` |
+|-|-|-|-|
+| Leaves 30 s between two reports, every 2 minutes | 4.3% | 2.6% | none |
+| Is 100 m out at random, for 2 minutes in every 10 | 73% | 40% | 4% |
 
 In a city of 475,000 blocks, the network takes under a second and about 300 MB to load, and a report
 takes about 60 µs on a collection round, or 1 ms at highway speed.
