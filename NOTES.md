@@ -46,8 +46,8 @@
   counts as silence, so a long visit to a depot that's off the map is a signal gap.
 - A path may ignore reports that don't fit it, as wild ones. Once none has fit for the longest
   silence, it breaks. That's how a truck that goes the wrong way along a one-way block shows up.
-- The first report of a path, or the first after a gap, may be ignored too, but not the first two. A
-  gap that's short enough to fill in is then filled in as far as the second.
+- The first report of a path, or the first after a gap, may be ignored too, but then the second has to
+  fit. A gap that's short enough to fill in is then filled in as far as the second.
 - A gap's break is only emitted when the next report is accepted. A shift's end has no break.
 - If no report has fit the path for more than the longest silence when the shift ends, that's a gap,
   even if wild reports came in that time. So the last pass isn't served.
