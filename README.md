@@ -95,7 +95,7 @@ returns. A tracker has to be given the same network each time, which the Go pack
 That the path is the one that the truck took, that the paths soon agree, which passes are partial,
 that no call panics, and all of the Go code. The search for streets and for routes is compared with
 plain models in generated towns. Exact reports have to give a shift's exact route and lifts, and one
-far-off report at its start or beside a gap has to serve the same blocks as a lost one.
+far-off report at its start or beside a gap may serve no block that a lost one wouldn't.
 
 There has been no trial on real trucks. The tests simulate shifts on an uneven grid, with 8 m of noise
 and one wild report in 50. In this table the blocks are straight, and bins are at least 15 m from a

@@ -32,6 +32,7 @@ func TestAGoodReceiverIsFollowedOnTheHighway(t *testing.T) {
 }
 
 func TestExactReportsGiveTrueTimesAtAnySpeedRateAndNoise(t *testing.T) {
+	t.Parallel()
 	for _, noise := range []float64{1, 2, 4, 10} {
 		for _, interval := range []time.Duration{time.Second / 10, time.Second / 2, time.Second, 2 * time.Second} {
 			for _, speed := range []float64{5, 15, 25, 33} {
