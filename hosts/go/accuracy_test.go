@@ -55,6 +55,7 @@ func (s *score) add(t trip, all Settled) {
 }
 
 func TestSimulatedShiftsAreRecovered(t *testing.T) {
+	t.Parallel()
 	for _, interval := range []int{1, 5, 10} {
 		t.Run(fmt.Sprintf("a report every %d s", interval), func(t *testing.T) {
 			t.Parallel()
@@ -87,6 +88,7 @@ func TestSimulatedShiftsAreRecovered(t *testing.T) {
 
 // README.md gives these figures. The limits are in tenths of a percent, and a little above them.
 func TestBinsNearCornersAndCloseStreets(t *testing.T) {
+	t.Parallel()
 	for _, row := range []struct {
 		layout
 		wrongPasses, wronglyServed, servedMissed int
@@ -127,6 +129,7 @@ func TestBinsNearCornersAndCloseStreets(t *testing.T) {
 // These radios go wrong without ever falling silent for long enough to make a signal gap.
 // README.md gives these figures. The limits are in percent, and a little above them.
 func TestRadiosThatFailWithoutAGap(t *testing.T) {
+	t.Parallel()
 	for _, row := range []struct {
 		name                        string
 		isSilent                    func(second int) bool
@@ -176,6 +179,7 @@ func askingForTwoLifts(all Settled) (strict Settled) {
 
 // This goes by where the truck really was, and not by the times that the library gives.
 func TestBlocksReallyCrossedInAGapAreNotServed(t *testing.T) {
+	t.Parallel()
 	rng := rand.New(rand.NewPCG(2, 2))
 	c := newCity(30, plainGrid, rng)
 	for _, length := range []int{40, 100, 300} {
@@ -205,6 +209,7 @@ func TestBlocksReallyCrossedInAGapAreNotServed(t *testing.T) {
 // A truck that's near a corner as a gap begins or ends can be placed on the wrong side of it. Then
 // a pass is served although its true times reach into the gap. README.md gives these figures.
 func TestFewServedPassesReallyReachIntoAGap(t *testing.T) {
+	t.Parallel()
 	for _, row := range []struct {
 		layout
 		mostPercent, mostInside int
