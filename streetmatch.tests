@@ -1,5 +1,5 @@
 import ./src/ledger { Step }
-import ./src/towns { place, village }
+import ./src/towns { corner, one_way, place, street, village }
 
 // What the radio delivers: a report's time in seconds and its meters east and north, or a lift's
 // time and id.
@@ -31,9 +31,10 @@ fn Settled.add(edit self, more: Settled) {
   @unplaced += more.unplaced
 }
 
-// Describes all that's settled in a shift in the village, which ends with its last report.
-fn shift(messages: [Message]) -> Text {
-  network = village()
+fn shift(messages: [Message]) -> Text { shift_in(village(), messages) }
+
+// Describes all that's settled in a shift, which ends with its last report.
+fn shift_in(network: Network, messages: [Message]) -> Text {
   var tracker = Tracker(Settings {}), all = Settled {}, end = 0
   for message in messages {
     match message {
@@ -230,4 +231,91 @@ test "a wild report after a short gap doesn't serve the block where the signal c
   lost: List<Message> = [:lift(95, 1), :seen(0, 0, 190), :seen(10, 0, 130), :seen(80, 0, 70)]
   back = List.filled_by(5, i => Message.seen(90 + 10 * i, 280 + 50 * i, 0))
   expect shift(lost + back) == "4>1 in_gap, 1>2 in_gap, 2>3 in_gap 1, 3>7"
+}
+
+// Block 23 is 60 m long, and block 67 is 60 m from block 12. Block 52 is one-way, to the south.
+//
+//                5
+//     6 --- 7    v
+//     1 -------- 2 - 3 -------- 4
+fn main_road() -> Network {
+  corners = [
+    corner(1, 0.0, 0.0),
+    corner(2, 200.0, 0.0),
+    corner(3, 260.0, 0.0),
+    corner(4, 460.0, 0.0),
+    corner(5, 200.0, 200.0),
+    corner(6, 0.0, 60.0),
+    corner(7, 140.0, 60.0),
+  ]
+
+  Network.new(corners, [street(1, 2), street(2, 3), street(3, 4), one_way(5, 2), street(6, 7)])
+}
+
+fn every_5_seconds(places: [(Int, Int)]) -> List<Message> {
+  List.filled_by(places.size, i => :seen(5 * i, places[i].0, places[i].1))
+}
+
+// The bin is on block 12, where the truck stands from 10 s to 25 s.
+test "a receiver that guesses its place doesn't serve the next block" {
+  guesses: List<(Int, Int)> = [(205, 90), (240, 10), (200, 70)]
+  reports =
+    every_5_seconds([(100, 0), (140, 0), (160, 0)] + guesses + [(220, 0), (280, 0), (340, 0)])
+  expect shift_in(main_road(), [:lift(20, 1)] + reports) == "1>2, 2>3, 3>4, unplaced 1"
+}
+
+test "a bin up a one-way side street doesn't serve the main road" {
+  side: List<(Int, Int)> = [(200, 20), (200, 55), (200, 55), (200, 55), (200, 20)]
+  reports = every_5_seconds(
+    [(100, 0), (140, 0), (180, 0)] + side + [(230, 0), (280, 0), (320, 0), (360, 0)]
+  )
+  expect shift_in(main_road(), reports[..5] + [:lift(22, 1)] + reports[5..])
+    == "1>2, 2>3, 3>4, unplaced 1"
+}
+
+test "a short block that's collected in a silence doesn't serve the blocks on both sides" {
+  before: List<Message> = [:seen(0, 100, 0), :seen(5, 140, 0), :seen(10, 180, 0)]
+  after: List<Message> = [:seen(40, 300, 0), :seen(45, 340, 0), :seen(50, 380, 0)]
+  expect shift_in(main_road(), before + [:lift(20, 1), :lift(30, 2)] + after)
+    == "1>2, 2>3, 3>4, unplaced 1, unplaced 2"
+}
+
+// The truck stands on block 12 and reports every 5 s for a minute, but at the `wild` times it says
+// that it's this far north. Lifts arrive on time, and each one's id is its time.
+fn standing(wild: [Int], north: Int, lifts: [Int]) -> List<Message> {
+  var messages = List<Message>()
+  for now in 0..=60 {
+    if lifts.has(now) { messages.push(:lift(now, now)) }
+    if now % 5 == 0 {
+      messages.push(:seen(now, 70, if wild.has(now) { north } else { 0 }))
+    }
+  }
+
+  messages
+}
+
+fn standing_shift(wild: [Int], north: Int, lifts: [Int]) -> Text {
+  shift_in(main_road(), standing(wild, north, lifts))
+}
+
+test standing_shift {
+  [25, 35], 60, [32]             => "1>2, unplaced 32"
+  [30], 60, [32]                 => "1>2 served 1"
+  [25, 35], 34, [32]             => "1>2 served 1"
+  [25, 35], 36, [32]             => "1>2, unplaced 32"
+  [25, 35], 60, [24, 25, 34, 35] => "1>2 served 2, unplaced 25, unplaced 34"
+}
+
+test "a late lift is judged by the reports around its own time, and its repeat is ignored" {
+  expect shift_in(main_road(), standing([25, 35], 60, []) + [:lift(32, 1), :lift(32, 1)])
+    == "1>2, unplaced 1"
+}
+
+// A report that's 60 m south of block 12 is near no street.
+test "a refused report isn't one of those around a lift" {
+  expect standing_shift([30, 35], -60, [32]) == "1>2 served 1"
+
+  var messages = standing([20, 35], 60, [])
+  messages[6] = :seen(30, 70, -60)
+  expect shift_in(main_road(), messages + [:lift(32, 1)]) == "1>2, unplaced 1"
 }
