@@ -3,24 +3,35 @@
 
 import random
 import ./src/ledger { Lift, Pass, Settled, Step }
-import ./src/network { Block }
-import ./src/towns { odd_town, place, village, village_blocks }
+import ./src/network { Block, Network }
+import ./src/towns { meters_from, odd_town, place, village, village_blocks, village_shapes }
 import ./streetmatch { Report, Settings, Tracker }
 
-// `heard` has the times of the reports that were accepted, and then the end of the shift.
+// What a call settled, and how many reports and lifts had been accepted when it returned.
+data Call { settled: Settled, reports: Size, lifts: Size }
+
+// `heard` has the times of the reports that were accepted, and then the end of the shift. `places`
+// has where those reports were.
 data Shift {
   blocks: List<Block>,
+  shapes: List<List<(F64, F64)>>,
   settings: Settings,
   heard: List<Moment> = [],
+  places: List<(F64, F64)> = [],
   lifts: List<Lift> = [],
-  settled: List<Settled> = [],
+  calls: List<Call> = [],
 }
 
 // The truck mostly drifts along the village's rows and columns, but it also jumps, falls silent
 // and goes back in time. Its lifts are early, late and repeated.
 fn disorderly_shift(seed: u32) -> Shift {
   network = village()
-  var shift = Shift { blocks: village_blocks(), settings: Settings { noise: 15.0 } }
+  var shift = Shift {
+    blocks: village_blocks(),
+    shapes: village_shapes(),
+    settings: Settings { noise: 15.0 },
+  }
+
   var rng = random.new(seed), tracker = Tracker(shift.settings)
   var now = Moment.epoch(), east = 200, north = 0, heading = (1, 0)
   for _ in 0..60 {
@@ -35,13 +46,12 @@ fn disorderly_shift(seed: u32) -> Shift {
 
     if rng.chance(0.5) { shift.add_lift(edit tracker, now, edit rng) }
 
-    position = place(F64(east) + 10.0 * rng.normal(), F64(north) + 10.0 * rng.normal())
-    shift.settled.push(tracker.report(network, Report { at: now, position }) catch _ { continue })
-    shift.heard.push(now)
+    said = (F64(east) + 10.0 * rng.normal(), F64(north) + 10.0 * rng.normal())
+    shift.add_report(edit tracker, network, now, said)
   }
 
   shift.heard.push(now + 10s * rng.below(8))
-  shift.settled.push(tracker.finish(shift.heard[shift.heard.size - 1]))
+  shift.add_call(tracker.finish(shift.heard[shift.heard.size - 1]))
   shift
 }
 
@@ -56,7 +66,8 @@ fn shift_in_odd_town(seed: u32) -> Shift {
     longest_bridge: [0s, 30s, 2m][rng.below(3)],
   }
 
-  var tracker = Tracker(settings), shift = Shift { blocks: town.blocks, settings }
+  var tracker = Tracker(settings)
+  var shift = Shift { blocks: town.blocks, shapes: town.shapes, settings }
   shapes = town.shapes + town.shapes.map(shape => shape.reversed())
   var places = copy shapes[0]
   while places.size < 15 {
@@ -70,17 +81,12 @@ fn shift_in_odd_town(seed: u32) -> Shift {
 
     (a, b) = (places[i / 2], places[(i + 1) / 2])
     error = if rng.chance(0.1) { 100.0 } else { 3.0 }
-    position =
-      place((a.0 + b.0) / 2.0 + error * rng.normal(), (a.1 + b.1) / 2.0 + error * rng.normal())
-    shift.settled.push(tracker.report(town.network, Report { at: now, position }) catch _ {
-      continue
-    })
-
-    shift.heard.push(now)
+    said = ((a.0 + b.0) / 2.0 + error * rng.normal(), (a.1 + b.1) / 2.0 + error * rng.normal())
+    shift.add_report(edit tracker, town.network, now, said)
   }
 
   shift.heard.push(now + 10s * rng.below(8))
-  shift.settled.push(tracker.finish(shift.heard[shift.heard.size - 1]))
+  shift.add_call(tracker.finish(shift.heard[shift.heard.size - 1]))
   shift
 }
 
@@ -95,7 +101,27 @@ fn Shift.add_lift(edit self, edit tracker: Tracker, now: Moment, edit rng: rando
   if is_new { @lifts.push(lift) }
 }
 
-fn Shift.steps(self) -> List<Step> { @settled.flat_map(settled => settled.steps) }
+fn Shift.add_report(
+  edit self,
+  edit tracker: Tracker,
+  network: Network,
+  at: Moment,
+  said: (F64, F64),
+) {
+  settled = tracker.report(network, Report { at, position: place(said.0, said.1) }) catch _ {
+    return
+  }
+
+  @heard.push(at)
+  @places.push(said)
+  @add_call(settled)
+}
+
+fn Shift.add_call(edit self, take settled: Settled) {
+  @calls.push(Call { settled, reports: @places.size, lifts: @lifts.size })
+}
+
+fn Shift.steps(self) -> List<Step> { @calls.flat_map(call => call.settled.steps) }
 
 fn Shift.passes(self) -> List<Pass> {
   @steps().filter_map(step => if step is :pass(pass) { pass } else { none })
@@ -133,7 +159,7 @@ fn Shift.expect_a_permitted_path(self) {
 }
 
 fn Shift.expect_each_lift_once(self) {
-  unplaced = @settled.flat_map(settled => settled.unplaced)
+  unplaced = @calls.flat_map(call => call.settled.unplaced)
   counted = @lifts.filter(lift => not unplaced.has(lift))
   expect counted.size + unplaced.size == @lifts.size
   expect @passes().sum(pass => pass.lifts) == counted.size
@@ -151,12 +177,69 @@ fn Shift.expect_no_gap_served(self) {
   }
 }
 
+// Returns the signal gaps, and the times between the passes on the two sides of each break.
+fn Shift.gaps_and_breaks(self) -> List<(Moment, Moment)> {
+  steps = @steps()
+  var gaps = @gaps()
+  for i in 1..steps.size {
+    if steps[i - 1] is :path_break(at) and steps[i] is :pass(next) {
+      gaps.push((at.last_seen, next.entered))
+    }
+  }
+
+  gaps
+}
+
+// Counts the reports around a lift that are far from a pass's block, of those that a call knew of.
+fn Shift.far_reports(self, lift: Lift, pass: Pass, call: Call) -> Int {
+  shape = @shapes[@blocks.find_where(block => block.id == pass.block) else panic("no such block")]
+  known = List.filled_by(call.reports, i => i)
+  before = known.filter(i => @heard[i] <= lift.at)
+  after = known.filter(i => @heard[i] > lift.at)
+  around = before.last_items(2) + after.first_items(2)
+  around.count(i => meters_from(shape, @places[i].0, @places[i].1) > 3.5 * @settings.noise)
+}
+
+// Takes the passes and their times as given, and works out what each call has to do with each lift.
+fn Shift.expect_each_lift_in_its_place(self) {
+  gaps = @gaps_and_breaks()
+  var decided = Set<Int>()
+  for i, call in @calls {
+    arrived = @lifts[..call.lifts]
+    var unplaced = List<Lift>()
+    for step in call.settled.steps {
+      :pass(pass) = step else continue
+      due = arrived.filter(lift => lift.at <= pass.left and not decided.has(lift.id))
+      counted = due.filter(lift => {
+        pass.entered < pass.left
+          and pass.entered <= lift.at
+          and not gaps.any(((from, until)) => from < lift.at < until)
+          and @far_reports(lift, pass, call) < 2
+      })
+
+      expect pass.lifts == counted.size
+      expect pass.coverage == :in_gap or (pass.coverage == :served) == (counted.size > 0)
+      unplaced += due.filter(lift => not counted.has(lift))
+      decided.extend(due.map(lift => lift.id))
+    }
+
+    if i == @calls.size - 1 { unplaced += arrived.filter(lift => not decided.has(lift.id)) }
+    expect call.settled.unplaced == unplaced
+  }
+}
+
 test "the path is connected or broken, goes forward in time and keeps to the map" (seed: u32) {
   disorderly_shift(seed).expect_a_permitted_path()
 }
 
 test "each lift comes out once, and only counts on a pass at its own time" (seed: u32) {
   disorderly_shift(seed).expect_each_lift_once()
+}
+
+test "a lift counts on the pass at its time, unless two reports around it are far away" (
+  seed: u32,
+) {
+  disorderly_shift(seed).expect_each_lift_in_its_place()
 }
 
 test "a served pass has a lift, and was heard from throughout" (seed: u32) {
@@ -169,6 +252,7 @@ test "every rule holds in an odd town, with any settings" (seed: u32) {
   shift = shift_in_odd_town(seed)
   shift.expect_a_permitted_path()
   shift.expect_each_lift_once()
+  shift.expect_each_lift_in_its_place()
   shift.expect_no_gap_served()
 }
 

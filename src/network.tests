@@ -1,5 +1,5 @@
 import random
-import ./towns { corner, odd_town, place, point, show_ways, street, village }
+import ./towns { corner, meters_from, odd_town, place, point, show_ways, street, village }
 
 test "a one-way block can only be entered at its start" {
   expect show_ways(village().exits_from(2)) == "2>1 2>3 2>5"
@@ -61,24 +61,6 @@ test "every supplied block can be driven in each direction that it permits" (see
         == Int(direction == :forward or not block.is_one_way)
     }
   }
-}
-
-// The distance from a place to a block's shape, on a flat map.
-fn meters_from(shape: [(F64, F64)], east: F64, north: F64) -> F64 {
-  var least = F64.infinity()
-  for i in 1..shape.size {
-    (x, y) = (east - shape[i - 1].0, north - shape[i - 1].1)
-    (dx, dy) = (shape[i].0 - shape[i - 1].0, shape[i].1 - shape[i - 1].1)
-    along = if dx == 0.0 and dy == 0.0 {
-      0.0
-    } else {
-      ((x * dx + y * dy) / (dx * dx + dy * dy)).clamp(0.0, 1.0)
-    }
-
-    least = min(least, ((x - along * dx).powi(2) + (y - along * dy).powi(2)).sqrt())
-  }
-
-  least
 }
 
 // A block at the very edge of the radius may have no spot inside it, by up to half of the spacing.

@@ -28,20 +28,28 @@ pub fn one_way(from: Int, to: Int) -> Block { Block { ..street(from, to), is_one
 //     4 ---- 5 ---- 6
 //     |      ^      |
 //     1 ---- 2 ---- 3 ---- 7        8 ---- 9
-pub fn village() -> Network {
-  corners = [
-    corner(1, 0.0, 0.0),
-    corner(2, 200.0, 0.0),
-    corner(3, 400.0, 0.0),
-    corner(4, 0.0, 200.0),
-    corner(5, 200.0, 200.0),
-    corner(6, 400.0, 200.0),
-    corner(7, 600.0, 0.0),
-    corner(8, 800.0, 0.0),
-    corner(9, 1000.0, 0.0),
-  ]
+const village_places: List<(F64, F64)> = [
+  (0.0, 0.0),
+  (200.0, 0.0),
+  (400.0, 0.0),
+  (0.0, 200.0),
+  (200.0, 200.0),
+  (400.0, 200.0),
+  (600.0, 0.0),
+  (800.0, 0.0),
+  (1000.0, 0.0),
+]
 
+pub fn village() -> Network {
+  corners = List.filled_by(
+    village_places.size,
+    i => corner(i + 1, village_places[i].0, village_places[i].1),
+  )
   Network.new(corners, village_blocks())
+}
+
+pub fn village_shapes() -> List<List<(F64, F64)>> {
+  village_blocks().map(block => [village_places[block.from - 1], village_places[block.to - 1]])
 }
 
 pub fn village_blocks() -> List<Block> {
@@ -76,6 +84,24 @@ pub fn odd_town(edit rng: random.Rng) -> Town {
 
 fn any_place(edit rng: random.Rng) -> (F64, F64) {
   (90.0 * F64(rng.between(-2, 2)), 70.0 * F64(rng.between(-2, 2)))
+}
+
+// The distance from a place to a block's shape, on a flat map.
+pub fn meters_from(shape: [(F64, F64)], east: F64, north: F64) -> F64 {
+  var least = F64.infinity()
+  for i in 1..shape.size {
+    (x, y) = (east - shape[i - 1].0, north - shape[i - 1].1)
+    (dx, dy) = (shape[i].0 - shape[i - 1].0, shape[i].1 - shape[i - 1].1)
+    along = if dx == 0.0 and dy == 0.0 {
+      0.0
+    } else {
+      ((x * dx + y * dy) / (dx * dx + dy * dy)).clamp(0.0, 1.0)
+    }
+
+    least = min(least, ((x - along * dx).powi(2) + (y - along * dy).powi(2)).sqrt())
+  }
+
+  least
 }
 
 // Describes ways by their ends, as in "1>2 2>5".
