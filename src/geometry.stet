@@ -35,3 +35,13 @@ pub fn Point.toward(self, other: Point, fraction: F64) -> Point {
     z: @z + (other.z - @z) * fraction,
   }
 }
+
+// Returns the distance to the nearest point of a straight line, which may be one of its ends.
+pub fn Point.distance_to_line(self, start: Point, end: Point) -> F64 {
+  (x, y, z) = (end.x - start.x, end.y - start.y, end.z - start.z)
+  along = (@x - start.x) * x + (@y - start.y) * y + (@z - start.z) * z
+
+  // This also covers a line that has no length.
+  if along <= 0.0 { return @distance(start) }
+  @distance(start.toward(end, min(along / (x * x + y * y + z * z), 1.0)))
+}

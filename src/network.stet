@@ -207,3 +207,19 @@ pub fn Network.spots_near(self, center: Point, radius: F64, spacing: F64) -> Lis
 
   spots + spots.filter_map(spot => spot.reversed())
 }
+
+// Returns the ids of the blocks that come within `radius` of a point, once each. That's more exact
+// than their spots, which are spaced apart and leave out a block's ends.
+pub fn Network.blocks_near(self, center: Point, radius: F64) -> List<Int> {
+  var blocks = List<Int>()
+  for line in @grid.lines_near(center, radius) {
+    // A block's segments are next to each other.
+    segment = @segments[line]
+    if blocks.last() == segment.way.block { continue }
+    if center.distance_to_line(segment.start, segment.end) <= radius {
+      blocks.push(segment.way.block)
+    }
+  }
+
+  blocks
+}

@@ -79,3 +79,35 @@ test "a block has spots near a point just if it passes near it" (seed: u32) {
     }
   }
 }
+
+fn is_near_bent_block(east: F64, north: F64) -> Bool {
+  bent = Block { ..street(1, 2), bends: [place(0.0, 100.0), place(200.0, 100.0)] }
+  network = Network.new([corner(1, 0.0, 0.0), corner(2, 200.0, 0.0)], [bent])
+  network.blocks_near(point(east, north), 35.0) == [12]
+}
+
+test is_near_bent_block {
+  100.0, 134.99 => true
+  100.0, 135.01 => false
+  100.0, 0.0    => false
+  -21.0, 127.99 => true
+  -21.0, 128.01 => false
+  0.0, -34.99   => true
+  0.0, -35.01   => false
+  200.0, -34.99 => true
+  200.0, -35.01 => false
+}
+
+test "the blocks near a point are those that a flat map gives" (seed: u32) {
+  var rng = random.new(seed)
+  town = odd_town(edit rng)
+  for _ in 0..20 {
+    (east, north) = (100.0 * rng.normal(), 100.0 * rng.normal())
+    radius = [3.5, 35.0, 350.0][rng.below(3)]
+    near = town.network.blocks_near(point(east, north), radius)
+    for i, block in town.blocks {
+      expect near.count(id => id == block.id)
+        == Int(meters_from(town.shapes[i], east, north) <= radius)
+    }
+  }
+}
