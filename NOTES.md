@@ -13,6 +13,8 @@ None.
 5. No bin lift counts twice, however often the radio repeats it, and none silently vanishes.
 6. A block that was crossed during a signal gap is never marked as served.
 7. A block where no bin was lifted is never marked as served.
+8. No lift counts on a block when two of the reports around it are far from that block. README.md
+   says which reports, and how far. Every other lift counts where the rules below place it.
 
 ## Other rules
 - Coverage belongs to a pass, and not to a block. A block that was crossed in a gap can be served by
@@ -41,6 +43,8 @@ None.
   report gets no lift.
 - A lift is unplaced if it happened during a gap or outside the path, or if it arrives after its
   time was settled. It's returned when the next pass is settled, or at the end of the shift.
+- A lift that rule 8 leaves unplaced never moves to another pass, even if it was made at the very
+  moment between two. A repeat of its ID is still ignored.
 - A lift at the very moment between two passes counts on the earlier one, or on the later one if it
   arrives when just the earlier has been settled.
 - If two lifts have one ID, the first to arrive stands, even if their times differ.

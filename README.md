@@ -49,7 +49,16 @@ that couldn't be placed on any block. A pass is one of these:
 | `LongestSilence` | 30 s | Any longer time between reports is a signal gap. Allow about three reporting intervals. |
 | `LongestBridge` | 2 min | The route through a gap is filled in up to this long. A longer gap is a break. |
 
-[NOTES.md](NOTES.md) has the finer rules, and the questions that the spec leaves open.
+**A lift doesn't count on a block that the reports around it are far from.** Those are the last two
+accepted reports at or before its time, and the first two after it. If two or more of them are
+farther than 3.5 times `Noise` from the pass's block, the call that settles the pass returns the lift
+as unplaced. That's so for a pass in a gap too.
+- The distance is to the nearest point of the block, along its bends and including its ends.
+- It doesn't matter whether the path used or ignored a report, or which pass's time it falls in.
+- Only the reports that were accepted by the time the pass is settled are looked at, including the one
+  that settles it. So there may be fewer than four.
+
+[NOTES.md](NOTES.md) has the finer rules.
 
 ## What's proved
 These hold for the Stet library, for any network, settings, reports and lifts, in every call that

@@ -12,6 +12,7 @@ import ./src/ledger {
 }
 import ./src/network { Network }
 import ./src/paths { Fix, Paths, Patience }
+import ./src/sightings { Sighting }
 
 pub data Settings {
   // How far a report usually is from the middle of the street, in meters, as a standard deviation.
@@ -52,7 +53,7 @@ pub type Tracker {
   heard: ProofOnly<List<Moment>>,
 }
   claim @settings.longest_silence > 0s
-  claim @latest == @heard.last()
+  claim @latest == @heard.last() and @latest == @ledger.sightings.all.last()?.at
   claim every i in 1..@heard.size {
     if @heard[i] - @heard[i - 1] > @settings.longest_silence {
       @ledger.gaps.has(Gap { from: @heard[i - 1], until: @heard[i] })
@@ -78,6 +79,7 @@ pub spec fn Tracker.records(self) -> Ledger { @ledger }
 
 export fn Tracker.new(settings: Settings) -> Tracker fails SettingsError {
   claim if succeeds { identical(result.settings, settings) }
+  claim if succeeds { result.ledger.sightings.all.size == 0 }
   claim if succeeds {
     every network: Network { result.keeps_to(network) }
   }
@@ -140,14 +142,26 @@ export fn Tracker.report(edit self, network: Network, report: Report) -> Settled
     result.lift_count() + @ledger.waiting.size == old @ledger.waiting.size
   }
 
+  // Lifts are judged by every report that has been accepted, including this one.
+  claim if succeeds {
+    report.position.point() is some(place)
+      and @ledger.sightings.all
+        == old @ledger.sightings.all
+          + [Sighting { at: report.at, near: network.blocks_near(place, 3.5 * @settings.noise) }]
+  }
+
   // Each waiting lift is counted on the pass at its time, or is unplaced, or still waits.
-  claim if succeeds { are_counted(result.steps, old @ledger.waiting, @ledger.gaps) }
+  claim if succeeds {
+    are_counted(result.steps, old @ledger.waiting, @ledger.gaps, @ledger.sightings.all)
+  }
+
   claim if succeeds {
     are_left_over(
       result.unplaced + @ledger.waiting,
       result.steps,
       old @ledger.waiting,
       @ledger.gaps,
+      @ledger.sightings.all,
     )
   }
 
@@ -193,6 +207,7 @@ export fn Tracker.report(edit self, network: Network, report: Report) -> Settled
   follows_gap = @note_gap(report.at)
   @latest = report.at
   @heard = proof_only(@heard + [report.at])
+  @ledger.add_sighting(Sighting { at: report.at, near: network.blocks_near(point, fix.radius()) })
 
   var settled = Settled {}
   if edit @paths is some(paths) {
@@ -225,6 +240,7 @@ export fn Tracker.lift(edit self, lift: Lift) -> Bool {
 
   claim @ledger.waiting == if result { old @ledger.waiting + [lift] } else { old @ledger.waiting }
   claim @ledger.history == old @ledger.history
+  claim @ledger.sightings.all == old @ledger.sightings.all
   claim @heard == old @heard and identical(@settings, old @settings)
   claim identical(@paths, old @paths)
 
@@ -257,8 +273,14 @@ export fn Tracker.finish(take self, at: Moment) -> Settled {
   // Each waiting lift is counted on the pass at its time, or else is unplaced.
   spec last_seen = if result.steps.last() is some(:pass(last)) { some(last.left) } else { none }
   spec gaps = old @ledger.gaps + (old @settings).silence(last_seen, at)
-  claim are_counted(result.steps, old @ledger.waiting, gaps)
-  claim are_left_over(result.unplaced, result.steps, old @ledger.waiting, gaps)
+  claim are_counted(result.steps, old @ledger.waiting, gaps, old @ledger.sightings.all)
+  claim are_left_over(
+    result.unplaced,
+    result.steps,
+    old @ledger.waiting,
+    gaps,
+    old @ledger.sightings.all,
+  )
   claim served_have_lifts(result.steps, old @ledger.waiting)
   claim every lift in old @ledger.waiting {
     if lift.is_in(old @ledger.gaps) { result.unplaced.has(lift) }

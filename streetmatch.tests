@@ -117,7 +117,13 @@ test "a repeated lift counts once, even if its block has been settled or its tim
 }
 
 test "a lift just as the truck turns a corner counts on one block" {
-  expect shift([:lift(25, 1)] + eastward()) == "1>2 served 1, 2>3, 3>7"
+  slowly = List.filled_by(8, i => Message.seen(10 * i, 75 + 50 * i, 0))
+  expect shift([:lift(25, 1)] + slowly + [:seen(80, 500, 0)]) == "1>2 served 1, 2>3, 3>7"
+}
+
+// Two of the reports around it are far from block 12, and only one is far from block 23.
+test "a lift at a corner doesn't move to the later block if the earlier is ruled out" {
+  expect shift([:lift(25, 1)] + eastward()) == "1>2, 2>3, 3>7, unplaced 1"
 }
 
 test "a lift that comes after its block was settled doesn't revise it" {
@@ -132,7 +138,7 @@ test "a lift before the path, in a break or after the path is unplaced" {
 
 test "a block that had no report gets no lift" {
   expect shift([:lift(24, 1), :lift(26, 2), :seen(0, 90, 0), :seen(10, 150, 0), :seen(40, 450, 0)])
-    == "1>2 served 1, 2>3, 3>7 served 1"
+    == "1>2 served 1, 2>3, 3>7, unplaced 2"
 }
 
 // The signal is lost on block 12 at 30 s, and comes back on block 37 after this many seconds.
@@ -145,7 +151,7 @@ fn with_gap(seconds: Int) -> List<Message> {
 test "no block that a gap touches is served, and a lift during it is unplaced" {
   lifts: List<Message> = [:lift(5, 1), :lift(30, 2), :lift(31, 3), :lift(60, 4), :lift(95, 5)]
   expect shift(lifts + with_gap(60))
-    == "4>1 served 1, 1>2 in_gap 1, 2>3 in_gap, 3>7 in_gap 1, unplaced 3, unplaced 4"
+    == "4>1 served 1, 1>2 in_gap, 2>3 in_gap, 3>7 in_gap 1, unplaced 2, unplaced 3, unplaced 4"
 }
 
 fn path_with_gap(seconds: Int) -> Text { shift(with_gap(seconds)) }
@@ -318,4 +324,13 @@ test "a refused report isn't one of those around a lift" {
   var messages = standing([20, 35], 60, [])
   messages[6] = :seen(30, 70, -60)
   expect shift_in(main_road(), messages + [:lift(32, 1)]) == "1>2, unplaced 1"
+}
+
+// The report at 300 s breaks the path, and so settles the pass. The one at 305 s comes too late.
+test "a lift is judged by the report that settles its pass, and by no later one" {
+  back: List<Message> = [:seen(300, 400, 0), :seen(305, 440, 0)]
+  expect shift_in(main_road(), standing([], 60, [60]) + back)
+    == "1>2 in_gap 1, signal_gap at 60, 3>4 in_gap"
+  expect shift_in(main_road(), standing([55], 60, [60]) + back)
+    == "1>2 in_gap, signal_gap at 60, 3>4 in_gap, unplaced 60"
 }

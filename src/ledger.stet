@@ -3,6 +3,7 @@
 part proofs/ledger
 
 import ./network { Block, Direction, Network }
+import ./sightings { Sighting, Sightings, are_far }
 import ./trail { End, Leg, are_in, end_after, is_before, is_chain }
 
 // The id tells a lift from a repeat of it, so it has to be unique within the truck's shift.
@@ -48,7 +49,8 @@ pub data Break { last_seen: Moment, cause: Cause }
 pub type Step = pass(Pass) | path_break(Break)
 
 // What one call has settled. Its steps follow those of the call before. The `unplaced` lifts will
-// never count, since the truck's place at the time isn't known, or was settled before they came.
+// never count, since the truck's place at the time isn't known, or was settled before they came,
+// or since the reports around them are far from the pass's block.
 pub data Settled { steps: List<Step> = [], unplaced: List<Lift> = [] }
 
 // A lift waits until the path has been settled up to its time. `history` is every step so far, and
@@ -57,6 +59,7 @@ pub type Ledger {
   pub readonly lift_ids: Set<Int>,
   pub readonly waiting: List<Lift>,
   pub readonly gaps: List<Gap>,
+  pub readonly sightings: Sightings,
   pub readonly history: ProofOnly<List<Step>>,
   resumed: ProofOnly<Moment>,
 }
@@ -68,6 +71,9 @@ pub type Ledger {
   claim every gap in @gaps { none_served(@history, gap.from, gap.until) }
   claim every step in @history {
     if step is :pass(pass) { @end() is some(end) and pass.left <= end.at }
+  }
+  claim every at: Moment {
+    @sightings.reach_back_to(at) or (@end() is some(end) and at < end.at)
   }
 
 // Each pass begins where and when the one before it ended, unless there's a break between them.
@@ -142,16 +148,18 @@ pub spec fn Lift.is_after(self, steps: [Step]) -> Bool {
 }
 
 // Whether a lift counts on this pass. One at the very moment of a corner goes to the earlier pass,
-// unless that was settled by an earlier call, which makes this pass the first.
-spec fn Pass.takes(self, lift: Lift, is_first: Bool, gaps: [Gap]) -> Bool {
+// unless that was settled by an earlier call, which makes this pass the first. `seen` has the
+// reports that were accepted by the time that the pass was settled.
+spec fn Pass.takes(self, lift: Lift, is_first: Bool, gaps: [Gap], seen: [Sighting]) -> Bool {
   @entered < @left
     and (@entered < lift.at or (is_first and @entered == lift.at))
     and lift.at <= @left
     and not lift.is_in(gaps)
+    and not are_far(seen, @block, lift.at)
 }
 
-spec fn Lift.is_counted(self, steps: [Step], gaps: [Gap]) -> Bool {
-  any i, step in steps { step is :pass(pass) and pass.takes(self, i == 0, gaps) }
+spec fn Lift.is_counted(self, steps: [Step], gaps: [Gap], seen: [Sighting]) -> Bool {
+  any i, step in steps { step is :pass(pass) and pass.takes(self, i == 0, gaps, seen) }
 }
 
 spec fn Pass.is_judged_by(self, gaps: [Gap]) -> Bool {
@@ -165,10 +173,11 @@ spec fn Pass.is_judged_by(self, gaps: [Gap]) -> Bool {
 
 // Whether each pass counts just the lifts that it takes, and its coverage follows from them and the
 // gaps.
-pub spec fn are_counted(steps: [Step], lifts: [Lift], gaps: [Gap]) -> Bool {
+pub spec fn are_counted(steps: [Step], lifts: [Lift], gaps: [Gap], seen: [Sighting]) -> Bool {
   every i, step in steps {
     if step is :pass(pass) {
-      pass.lifts == lifts.count(lift => pass.takes(lift, i == 0, gaps)) and pass.is_judged_by(gaps)
+      pass.lifts == lifts.count(lift => pass.takes(lift, i == 0, gaps, seen))
+        and pass.is_judged_by(gaps)
     }
   }
 }
@@ -183,9 +192,15 @@ pub spec fn served_have_lifts(steps: [Step], lifts: [Lift]) -> Bool {
 }
 
 // Whether `rest` has just the lifts that no pass takes, in any order.
-pub spec fn are_left_over(rest: [Lift], steps: [Step], lifts: [Lift], gaps: [Gap]) -> Bool {
+pub spec fn are_left_over(
+  rest: [Lift],
+  steps: [Step],
+  lifts: [Lift],
+  gaps: [Gap],
+  seen: [Sighting],
+) -> Bool {
   every lift: Lift {
-    rest.count_of(lift) == if lift.is_counted(steps, gaps) { 0 } else { lifts.count_of(lift) }
+    rest.count_of(lift) == if lift.is_counted(steps, gaps, seen) { 0 } else { lifts.count_of(lift) }
   }
 }
 
@@ -203,6 +218,7 @@ pub fn Ledger.new() -> Ledger {
     lift_ids: Set(),
     waiting: [],
     gaps: [],
+    sightings: Sightings(),
     history: proof_only([]),
     resumed: proof_only(Moment.epoch()),
   }
@@ -216,6 +232,14 @@ pub fn Ledger.add_lift(edit self, lift: Lift) -> Bool {
   true
 }
 
+pub fn Ledger.add_sighting(edit self, take sighting: Sighting) {
+  proved require if @sightings.all.last() is some(latest) { latest.at < sighting.at }
+  claim @sightings.all == old @sightings.all + [sighting]
+  claim identical(self, Ledger { ..old self, sightings: @sightings })
+
+  @sightings.add(sighting)
+}
+
 pub fn Ledger.add_gap(edit self, gap: Gap) {
   // It would be too late to hear of a gap in a time that has been settled.
   proved require is_before(@end(), gap.from)
@@ -226,11 +250,12 @@ pub fn Ledger.add_gap(edit self, gap: Gap) {
 pub fn Ledger.add_legs(edit self, legs: [Leg]) -> Settled {
   proved require is_chain(@end(), legs)
   claim @history == old @history + result.steps and @end() == end_after((old self).end(), legs)
+  claim @sightings.all == old @sightings.all
   claim result.steps.size == legs.size and are_along(result.steps, legs)
   claim result.lift_count() + @waiting.size == old @waiting.size
-  claim are_counted(result.steps, old @waiting, @gaps)
+  claim are_counted(result.steps, old @waiting, @gaps, @sightings.all)
   claim served_have_lifts(result.steps, old @waiting)
-  claim are_left_over(result.unplaced + @waiting, result.steps, old @waiting, @gaps)
+  claim are_left_over(result.unplaced + @waiting, result.steps, old @waiting, @gaps, @sightings.all)
   claim every lift in old @waiting { @waiting.has(lift) == lift.is_after(result.steps) }
   claim every network: Network {
     if are_in(legs, network) { is_permitted(result.steps, network.supplied) }
@@ -239,7 +264,13 @@ pub fn Ledger.add_legs(edit self, legs: [Leg]) -> Settled {
   var settled = Settled {}
   for i, leg in legs {
     invariant settled.steps.size == i and are_along(settled.steps, legs)
-    invariant are_left_over(settled.unplaced + @waiting, settled.steps, old @waiting, @gaps)
+    invariant are_left_over(
+      settled.unplaced + @waiting,
+      settled.steps,
+      old @waiting,
+      @gaps,
+      @sightings.all,
+    )
     invariant @waiting == (old @waiting).filter(lift => lift.is_after(settled.steps))
     invariant every network: Network {
       if are_in(legs, network) { is_permitted(settled.steps, network.supplied) }
@@ -247,10 +278,11 @@ pub fn Ledger.add_legs(edit self, legs: [Leg]) -> Settled {
 
     spec unplaced = settled.unplaced
     pass = @add_leg(leg, edit settled.unplaced)
-    proof one_more_pass(settled.steps, pass, old @waiting, @gaps, unplaced)
+    proof one_more_pass(settled.steps, pass, old @waiting, @gaps, @sightings.all, unplaced)
     settled.steps.push(:pass(pass))
   }
 
+  if legs.last() is some(last) { @sightings.forget_before(last.left) }
   settled
 }
 
@@ -273,24 +305,27 @@ fn Ledger.add_leg(edit self, leg: Leg, edit unplaced: List<Lift>) -> Pass {
   // Each lift whose time has come is counted or unplaced, and then stops waiting.
   claim result.lifts + unplaced.size + @waiting.size == old unplaced.size + old @waiting.size
   claim @waiting == (old @waiting).filter(lift => lift.at > leg.left)
-  claim result.lifts == (old @waiting).count(lift => result.takes(lift, true, @gaps))
+  claim result.lifts
+    == (old @waiting).count(lift => result.takes(lift, true, @gaps, @sightings.all))
   claim unplaced
-    == old unplaced
-      + (old @waiting).filter(lift => lift.at <= leg.left and not result.takes(lift, true, @gaps))
+    == old unplaced + (old @waiting).filter(
+      lift => lift.at <= leg.left and not result.takes(lift, true, @gaps, @sightings.all)
+    )
   claim result.is_judged_by(@gaps)
 
   var lifts = 0, later = List<Lift>()
   for i, lift in @waiting {
     // Each lift so far has gone to just one of three places.
     invariant lifts + unplaced.size + later.size == old unplaced.size + i
-    invariant lifts == @waiting[..i].count(other => belongs(other, leg, @gaps))
+    invariant lifts == @waiting[..i].count(other => belongs(other, leg, @gaps, @sightings))
     invariant unplaced
-      == old unplaced
-        + @waiting[..i].filter(other => other.at <= leg.left and not belongs(other, leg, @gaps))
+      == old unplaced + @waiting[..i].filter(
+        other => other.at <= leg.left and not belongs(other, leg, @gaps, @sightings)
+      )
 
     if lift.at > leg.left {
       later.push(lift)
-    } else if belongs(lift, leg, @gaps) {
+    } else if belongs(lift, leg, @gaps, @sightings) {
       lifts += 1
     } else {
       unplaced.push(lift)
@@ -322,10 +357,13 @@ pub fn Ledger.close(edit self, edit settled: Settled) {
 }
 
 // A leg that takes no time was only filled in between two reports, so it gets no lifts.
-fn belongs(lift: Lift, leg: Leg, gaps: [Gap]) -> Bool {
+fn belongs(lift: Lift, leg: Leg, gaps: [Gap], sightings: Sightings) -> Bool {
+  proved require sightings.reach_back_to(leg.entered)
+
   leg.entered < leg.left
     and leg.entered <= lift.at <= leg.left
     and not gaps.any(gap => gap.from < lift.at < gap.until)
+    and not sightings.rule_out(leg.way.block, lift.at)
 }
 
 fn coverage(leg: Leg, lifts: Size, gaps: [Gap]) -> Coverage {

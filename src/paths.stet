@@ -41,7 +41,7 @@ pub spec fn Fix.is_in(self, network: Network) -> Bool {
   every spot in @spots { network.has(spot.way) }
 }
 
-fn Fix.radius(self) -> F64 { fit_radius * @noise }
+pub fn Fix.radius(self) -> F64 { fit_radius * @noise }
 
 fn Fix.misfit(self, spot: Spot) -> F64 { (spot.point.distance(@point) / @noise).powi(2) / 2.0 }
 

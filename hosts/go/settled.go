@@ -14,7 +14,7 @@ type Settled struct {
 	Steps []Step
 
 	// These lifts will never count, since the truck's place at the time isn't known, or was settled
-	// before they came.
+	// before they came, or since the reports around them are far from the pass's block.
 	Unplaced []Lift
 }
 

@@ -1,0 +1,63 @@
+// Where a truck's reports put it, whether or not its path believed them. They can rule out a block
+// as the place of a lift.
+
+part proofs/sightings
+
+// An accepted report. It's far from every block whose id isn't in `near`.
+pub data Sighting { at: Moment, near: List<Int> }
+
+// Whether two or more of the last two sightings up to a time, and the first two after it, are far
+// from a block.
+pub spec fn are_far(sightings: [Sighting], block: Int, at: Moment) -> Bool {
+  opaque
+  before = sightings.filter(sighting => sighting.at <= at)
+  after = sightings.filter(sighting => sighting.at > at)
+  around = before[max(before.size - 2, 0)..] + after[..min(after.size, 2)]
+  around.count(sighting => not sighting.near.has(block)) >= 2
+}
+
+// `all` is every sighting of the shift, and `recent` is those that haven't been forgotten.
+pub type Sightings { recent: List<Sighting>, pub readonly all: ProofOnly<List<Sighting>> }
+  claim every i, later in @all {
+    every earlier in @all[..i] { earlier.at < later.at }
+  }
+  claim @recent.size <= @all.size and @recent == @all[@all.size - @recent.size..]
+
+// Whether none of the sightings around this time, or any later one, has been forgotten.
+pub spec fn Sightings.reach_back_to(self, at: Moment) -> Bool {
+  @recent.size == @all.size or (@recent.size >= 2 and @recent[1].at <= at)
+}
+
+pub fn Sightings.new() -> Sightings { Sightings { recent: [], all: proof_only([]) } }
+
+pub fn Sightings.add(edit self, take sighting: Sighting) {
+  proved require if @all.last() is some(latest) { latest.at < sighting.at }
+
+  @all = proof_only(@all + [sighting])
+  @recent.push(sighting)
+}
+
+pub fn Sightings.rule_out(self, block: Int, at: Moment) -> Bool {
+  proved require @reach_back_to(at)
+  claim result == are_far(@all, block, at)
+
+  next = @first_after(at)
+  around = @recent[max(next - 2, 0)..min(next + 2, @recent.size)]
+  proof far_around(@all, block, at, @all.size - @recent.size + next, around)
+  around.count(sighting => not sighting.near.has(block)) >= 2
+}
+
+// Keeps just the sightings that a lift at this time or later could need.
+pub fn Sightings.forget_before(edit self, at: Moment) {
+  claim if (old self).reach_back_to(at) { @reach_back_to(at) }
+
+  next = @first_after(at)
+  if next > 2 { @recent.remove_range(0, next - 2) }
+}
+
+fn Sightings.first_after(self, at: Moment) -> Size {
+  claim result <= @recent.size
+    and every i, sighting in @recent { (sighting.at <= at) == (i < result) }
+
+  @recent.partition_point(sighting => sighting.at <= at)
+}
