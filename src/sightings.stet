@@ -41,6 +41,15 @@ pub fn Sightings.rule_out(self, block: Int, at: Moment) -> Bool {
   proved require @reach_back_to(at)
   claim result == are_far(@all, block, at)
 
+  // A truck that was somewhere else both just before and just after a lift didn't make it here.
+  claim every i in 1..@all.size {
+    (before, after) = (@all[i - 1], @all[i])
+    if before.at <= at < after.at { result or before.near.has(block) or after.near.has(block) }
+  }
+
+  // One wild report is never enough to lose a lift.
+  claim if result { @all.count(sighting => not sighting.near.has(block)) > 1 }
+
   next = @first_after(at)
   around = @recent[max(next - 2, 0)..min(next + 2, @recent.size)]
   proof far_around(@all, block, at, @all.size - @recent.size + next, around)
