@@ -54,10 +54,20 @@ func (s *score) add(t trip, all Settled) {
 	}
 }
 
+// README.md gives these figures. The limits are in tenths of a percent.
 func TestSimulatedShiftsAreRecovered(t *testing.T) {
 	t.Parallel()
-	for _, interval := range []int{1, 5, 10} {
-		t.Run(fmt.Sprintf("a report every %d s", interval), func(t *testing.T) {
+	for _, row := range []struct {
+		interval                                         int
+		wrongPasses, breaks, wronglyServed, servedMissed int
+		delay                                            time.Duration
+	}{
+		{1, 10, 2, 20, 10, time.Minute},
+		{5, 10, 2, 20, 10, time.Minute},
+		{10, 10, 2, 20, 10, time.Minute},
+		{30, 130, 2, 25, 80, 90 * time.Second},
+	} {
+		t.Run(fmt.Sprintf("a report every %d s", row.interval), func(t *testing.T) {
 			t.Parallel()
 			rng := rand.New(rand.NewPCG(1, 1))
 			var s score
@@ -65,7 +75,7 @@ func TestSimulatedShiftsAreRecovered(t *testing.T) {
 			for range 8 {
 				c := newCity(30, plainGrid, rng)
 				trip := c.wander(shiftSeconds, rng)
-				all, more := radio{interval, neverSilent}.play(c, trip, rng)
+				all, more := radio{row.interval, neverSilent}.play(c, trip, rng)
 				s.add(trip, all)
 				delays = append(delays, more...)
 			}
@@ -73,13 +83,13 @@ func TestSimulatedShiftsAreRecovered(t *testing.T) {
 			slices.Sort(delays)
 			usual := delays[len(delays)/2]
 			t.Logf("%+v, settled after %v as a rule and %v at most", s, usual, slices.Max(delays))
-			if s.missed > s.drives/100 || s.invented > s.drives/100 || s.breaks > s.drives/500 {
+			if 1000*max(s.missed, s.invented) > row.wrongPasses*s.drives || 1000*s.breaks > row.breaks*s.drives {
 				t.Error("too much of the route is wrong")
 			}
-			if s.servedMissed > s.served/100 || s.servedInvented > s.served/50 {
+			if 1000*s.servedInvented > row.wronglyServed*s.served || 1000*s.servedMissed > row.servedMissed*s.served {
 				t.Error("too many blocks are wrongly served, or wrongly not")
 			}
-			if usual > time.Minute {
+			if usual > row.delay {
 				t.Error("blocks are settled too late")
 			}
 		})
@@ -134,10 +144,10 @@ func TestRadiosThatFailWithoutAGap(t *testing.T) {
 		name                        string
 		isSilent                    func(second int) bool
 		scatter                     float64 // The added error for 2 minutes in every 10, in meters.
-		wronglyServed, withTwoLifts int
+		wronglyServed, servedMissed int
 	}{
-		{"30 s between two reports, every 2 minutes", func(now int) bool { return now%120 >= 95 }, 0, 4, 1},
-		{"guessing its place", neverSilent, 100, 45, 5},
+		{"30 s between two reports, every 2 minutes", func(now int) bool { return now%120 >= 95 }, 0, 2, 2},
+		{"guessing its place", neverSilent, 100, 4, 13},
 	} {
 		t.Run(row.name, func(t *testing.T) {
 			t.Parallel()
@@ -158,8 +168,11 @@ func TestRadiosThatFailWithoutAGap(t *testing.T) {
 			}
 
 			t.Logf("%v; asking for two lifts, %v", s, strict)
-			if 100*s.servedInvented > row.wronglyServed*s.served || 100*strict.servedInvented > row.withTwoLifts*s.served {
+			if 100*s.servedInvented > row.wronglyServed*s.served || strict.servedInvented > s.served/500 {
 				t.Error("too many blocks are wrongly served")
+			}
+			if 100*s.servedMissed > row.servedMissed*s.served {
+				t.Error("too many served blocks are missed")
 			}
 		})
 	}
