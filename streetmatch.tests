@@ -334,3 +334,23 @@ test "a lift is judged by the report that settles its pass, and by no later one"
   expect shift_in(main_road(), standing([55], 60, [60]) + back)
     == "1>2 in_gap, signal_gap at 60, 3>4 in_gap, unplaced 60"
 }
+
+test "a report that's dated ahead makes a gap, and the true ones after it are refused" {
+  network = village()
+  var tracker = Tracker(Settings {})
+  _ = tracker.lift(Lift { id: 1, at: second(5) })
+  for i in 0..2 {
+    _ = tracker.report(network, report_at(10 * i, 50 + 70 * i, 0))
+  }
+
+  expect show(tracker.report(network, report_at(86_400, 150, 0)))
+    == "1>2 in_gap 1, signal_gap at 10"
+  expect tracker.report(network, report_at(20, 180, 0)) fails :out_of_order
+  _ = tracker.lift(Lift { id: 2, at: second(20) })
+  expect show(tracker.finish(second(20))) == "1>2 in_gap, unplaced 2"
+}
+
+test "a lift that's dated ahead counts where the truck is then, and can't be corrected" {
+  expect shift([:lift(62, 1), :lift(12, 1)] + eastward()) == "1>2, 2>3, 3>7 served 1"
+  expect shift([:lift(86_400, 1), :lift(12, 1)] + eastward()) == "1>2, 2>3, 3>7, unplaced 1"
+}
