@@ -39,7 +39,7 @@ that couldn't be placed on any block. A pass is one of these:
 
 | Coverage | Meaning |
 |-|-|
-| `Served` | At least one bin was lifted. |
+| `Served` | At least one lift was counted. |
 | `Driven` | No lift was counted. |
 | `InGap` | A signal gap or a break touches the pass, so it isn't served, whatever its lifts. |
 
@@ -82,8 +82,11 @@ returns. A tracker has to be given the same network each time, which the Go pack
 **Lifts**
 - A lift whose ID has been seen is ignored. Every other lift adds one to a pass's count or to the
   unplaced list, exactly once, by the end of the shift.
-- A lift only counts on a pass whose `Entered` and `Left` times include it. One that's strictly
-  between them, and arrives before that pass is settled, does count unless it was made in a gap.
+- A lift only counts on a pass whose `Entered` and `Left` times include it, and never if two of the
+  reports around it are far from that pass's block. The call that settles the pass then returns it as
+  unplaced. Which reports are looked at is proved, but measuring their distance is only tested.
+- Any other lift that's strictly between those times, and arrives before that pass is settled, does
+  count unless it was made in a gap. So one far report alone never rules a block out.
 - A lift that was made during a signal gap or a break is unplaced.
 
 **Coverage**
@@ -102,9 +105,10 @@ returns. A tracker has to be given the same network each time, which the Go pack
 
 ## What's only tested
 That the path is the one that the truck took, that the paths soon agree, which passes are partial,
-that no call panics, and all of the Go code. The search for streets and for routes is compared with
-plain models in generated towns. Exact reports have to give a shift's exact route and lifts, and one
-far-off report at its start or beside a gap may serve no block that a lost one wouldn't.
+that no call panics, and all of the Go code. The search for streets and for routes, and which lifts
+are too far from their blocks, are compared with plain models in generated towns. Exact reports every
+5 s have to give a shift's exact route and lifts, and one far-off report at its start or beside a gap
+may serve no block that a lost one wouldn't.
 
 There has been no trial on real trucks. The tests simulate shifts on an uneven grid, with 8 m of noise
 and one wild report in 50. In this table the blocks are straight, and bins are at least 15 m from a
@@ -114,11 +118,20 @@ corner. The delay runs from leaving a block to its being settled.
 |-|-|-|-|-|
 | 1 s | 0.2% | 0.3% | none | 20 s |
 | 5 s | 0.1% | 0.4% | none | 23 s |
-| 10 s | 0.3% | 1.1% | none | 35 s |
+| 10 s | 0.3% | 1.0% | none | 35 s |
+| 30 s | 13.5% | 1.8% | 7.0% | 75 s |
+
+Every figure is for the standard settings. **The rule on far reports loses some lifts that were
+right,** most of all from a radio that reports seldom, since the reports around a lift are then often
+on other blocks. Without the rule, the last row would have 9.3% wrongly served and 1.9% missed.
 
 **Those are the easy cases.** A block is wrongly served when a lift near a corner lands on the wrong
-side of it, or when a wild report or the wrong one of two close streets is believed. These shifts
-have a report every 5 s. The figures for blocks are per 100 that were truly served, of about 1,800.
+side of it, or when a wild report or the wrong one of two close streets is believed. A dead end of 20
+to 30 m can be missed altogether, and its lifts then serve the street outside it. The rule on far
+reports stops none of those while the reports stay within 3.5 times `Noise` of the wrong block.
+
+These shifts have a report every 5 s. The figures for blocks are per 100 that were truly served, of
+about 1,800.
 
 | Streets | Bins from a corner | Passes missed or invented | Blocks wrongly served | Served blocks missed |
 |-|-|-|-|-|
@@ -140,12 +153,21 @@ of served passes reached into a gap in the first row's city, and 2.7% in the las
 served pass in 1,863 lay wholly in a gap.
 
 **Drop the positions that a receiver marks as having no fix.** The library follows a run of bad
-positions as long as they're near streets, and sees no gap. These radios are in the first row's city.
+positions as long as they're near streets, and sees no gap. The rule on far reports keeps most lifts
+off the blocks that they invent, but not all, and the path is still wrong. These radios are in the
+first row's city.
 
-| The radio | Passes missed or invented | Blocks wrongly served | With `Lifts >= 2` |
-|-|-|-|-|
-| Leaves 30 s between two reports, every 2 minutes | 4.3% | 2.6% | none |
-| Is 100 m out at random, for 2 minutes in every 10 | 73% | 40% | 4% |
+| The radio | Passes missed or invented | Blocks wrongly served | With `Lifts >= 2` | Served blocks missed |
+|-|-|-|-|-|
+| Leaves 30 s between two reports, every 2 minutes | 4.3% | 1.1% | under 0.1% | 1.5% |
+| Is 100 m out at random, for 2 minutes in every 10 | 73% | 3.4% | under 0.1% | 12.1% |
+
+**The service must also drop any message that's dated ahead of its own clock,** since the library
+trusts the feed's times. Otherwise, after such a report, the truck's true reports are refused with
+`ErrOutOfOrder` until that time comes or the service starts a new tracker. If the jump is longer than
+`LongestSilence`, it's a signal gap too, so the truck's current pass isn't served, and the lifts made
+in that time are unplaced. A lift that's dated ahead can serve whichever block the truck is on at that
+time, or else is unplaced, and a corrected one with the same ID is ignored.
 
 In a city of 475,000 blocks, the network takes under a second and about 300 MB to load, and a report
 takes about 60 µs on a collection round, or 1 ms at highway speed.
