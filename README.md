@@ -83,8 +83,9 @@ returns. A tracker has to be given the same network each time, which the Go pack
 - A lift whose ID has been seen is ignored. Every other lift adds one to a pass's count or to the
   unplaced list, exactly once, by the end of the shift.
 - A lift only counts on a pass whose `Entered` and `Left` times include it, and never if two of the
-  reports around it are far from that pass's block. The call that settles the pass then returns it as
-  unplaced. Which reports are looked at is proved, but measuring their distance is only tested.
+  reports around it are far from that pass's block. If it has arrived by then, the call that settles
+  the pass returns it as unplaced. Which reports are looked at is proved, but measuring their distance
+  from the block is only tested.
 - Any other lift that's strictly between those times, and arrives before that pass is settled, does
   count unless it was made in a gap. So one far report alone never rules a block out.
 - A lift that was made during a signal gap or a break is unplaced.
