@@ -9,7 +9,8 @@ proof fn far_around(all: [Sighting], block: Int, at: Moment, next: Int, around: 
   claim are_far(all, block, at) == (around.count(sighting => not sighting.near.has(block)) >= 2)
 
   (before, after) = (all[..next], all[next..])
-  prove all == before + after
+
+  // Each filter keeps all of one half, and none of the other.
   filter_join(before, after, sighting => sighting.at <= at)
   filter_all(before, sighting => sighting.at <= at)
   filter_none(after, sighting => sighting.at <= at)
