@@ -19,7 +19,8 @@ None.
 ## Other rules
 - Coverage belongs to a pass, and not to a block. A block that was crossed in a gap can be served by
   another pass, and each direction is a pass of its own.
-- One lift serves a pass, on any part of the block.
+- One lift serves a pass, on any part of the block. So lifts at a corner or in a very short dead end
+  stay a limit on rule 7, which README.md gives.
 - Only silence and breaks are gaps. A receiver that guesses its place makes none, so the service
   should drop the positions that have no fix.
 - A silence is a signal gap if it's longer than the longest silence, a setting that's 30 s as standard.
