@@ -21,6 +21,7 @@ It begins:
     T1 07:01:40 lift 3 is unplaced
 
 It ends every shift when the feed ends. `go test ./...` in that folder runs the Go tests.
+`stet test --scripts` leaves out two long ones on accuracy, which `slow/accuracy.sh` includes.
 
 ## Call it from Go
 Add the module with `go mod edit -require streetmatch@v0.0.0 -replace streetmatch=PATH/hosts/go`.

@@ -10,6 +10,12 @@ import (
 
 const shiftSeconds = 8 * 60 * 60
 
+func skipIfShort(t *testing.T) {
+	if testing.Short() {
+		t.Skip("slow/accuracy.sh runs this")
+	}
+}
+
 // matches says whether a pass is of this drive, give or take half a minute.
 func (d drive) matches(pass Pass) bool {
 	return d.way == way{pass.Block, pass.From, pass.To} &&
@@ -98,6 +104,7 @@ func TestSimulatedShiftsAreRecovered(t *testing.T) {
 
 // README.md gives these figures. The limits are in tenths of a percent, and a little above them.
 func TestBinsNearCornersAndCloseStreets(t *testing.T) {
+	skipIfShort(t)
 	t.Parallel()
 	for _, row := range []struct {
 		layout
@@ -222,6 +229,7 @@ func TestBlocksReallyCrossedInAGapAreNotServed(t *testing.T) {
 // A truck that's near a corner as a gap begins or ends can be placed on the wrong side of it. Then
 // a pass is served although its true times reach into the gap. README.md gives these figures.
 func TestFewServedPassesReallyReachIntoAGap(t *testing.T) {
+	skipIfShort(t)
 	t.Parallel()
 	for _, row := range []struct {
 		layout
