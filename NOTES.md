@@ -1,7 +1,10 @@
 # Notes
 
 ## Open questions about the spec
-None.
+- Should a board refuse a pass whose lifts are absurd? The ticket gives no upper limit, so there's
+  none but what 64 bits can hold. A new pass is refused if it would take its entry's or its extra's
+  lifts past 2^63 - 1, since rule 9 couldn't hold otherwise. Which pass that is depends on their
+  order, so rule 11 is about the passes that were recorded.
 
 ## Rules that must always hold
 1. A truck's settled path never jumps. Each block begins where the one before it ended, or there's
@@ -15,6 +18,10 @@ None.
 7. A block where no bin was lifted is never marked as served.
 8. No lift counts on a block when two of the reports around it are far from that block. README.md
    says which reports, and how far. Every other lift counts where the rules below place it.
+9. On a board, the entries' lifts and the extras add up to exactly the lifts of the served passes
+   that were recorded, with each pass counted once.
+10. An entry is collected only by lifts from its own served passes, and then stays collected.
+11. Repeats aside, the same passes give the same board in any order.
 
 ## Other rules
 - Coverage belongs to a pass, and not to a block. A block that was crossed in a gap can be served by
@@ -53,3 +60,11 @@ None.
   partial unless it turned at the corner. Their `From` and `To` are still the block's corners.
 - Any turn is permitted at an intersection. The network has no turn restrictions.
 - Between two reports, no path goes farther than 126 km/h would take it, plus twice the noise.
+- A break has no number, and the passes after it go on counting from those before it.
+- A plan with several faults is refused for just one. If two entries could take the same pass, the
+  later one's route is named.
+- A faulty pass is refused even if its shift ID and number have been recorded.
+- A board doesn't look at a pass's `From`, `To`, `Entered` or `Partial`. It keeps `Left` to the
+  microsecond, even if it's unset, and refuses one that's more than about 18,000 years from 1970.
+- An unsure entry is uncollected, so it counts toward the five of a skipped run.
+- The sample caller gives trucks their shift IDs in the order that the feed first names them.
