@@ -150,7 +150,8 @@ fn Shift.expect_a_permitted_path(self) {
   }
 
   expect @passes().size > 0
-  for pass in @passes() {
+  for i, pass in @passes() {
+    expect pass.number == i + 1
     block = @blocks.first_where(block => block.id == pass.block) else panic("no such block")
     ends = if pass.direction == :forward { (pass.from, pass.to) } else { (pass.to, pass.from) }
     expect ends == (block.from, block.to) and pass.entered <= pass.left

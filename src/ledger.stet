@@ -17,8 +17,9 @@ pub type Coverage = served | driven | in_gap
 
 // One drive along a block. `from` and `to` are intersections, in the order of travel. A pass is
 // partial if the truck wasn't followed along the whole block, because its path began, ended or
-// turned back midway.
+// turned back midway. A shift's passes are numbered from 1, and its breaks aren't.
 pub data Pass {
+  number: Int,
   block: Int,
   direction: Direction,
   from: Int,
@@ -61,6 +62,7 @@ pub type Ledger {
   pub readonly gaps: List<Gap>,
   pub readonly sightings: Sightings,
   pub readonly history: ProofOnly<List<Step>>,
+  pass_count: Int,
   resumed: ProofOnly<Moment>,
 }
   claim is_connected(@history) and none_served_beside_breaks(@history)
@@ -220,6 +222,7 @@ pub fn Ledger.new() -> Ledger {
     gaps: [],
     sightings: Sightings(),
     history: proof_only([]),
+    pass_count: 0,
     resumed: proof_only(Moment.epoch()),
   }
 }
@@ -333,8 +336,10 @@ fn Ledger.add_leg(edit self, leg: Leg, edit unplaced: List<Lift>) -> Pass {
   }
 
   @waiting = later
+  @pass_count += 1
 
   pass = Pass {
+    number: @pass_count,
     block: leg.way.block,
     direction: leg.way.direction,
     from: leg.way.from,

@@ -30,6 +30,7 @@ type Step interface{ isStep() }
 
 // A Pass is one drive along a block.
 type Pass struct {
+	Number        int64 // A shift's passes are numbered from 1, and its breaks aren't.
 	Block         int64
 	Direction     Direction
 	From, To      int64 // Intersections, in the order of travel.
@@ -108,6 +109,7 @@ func goStep(step C.streetmatch_Step) Step {
 
 	pass := member[C.streetmatch_Pass](&step.anon0)
 	return Pass{
+		Number:    int64(pass.number),
 		Block:     int64(pass.block),
 		Direction: directions[pass.direction],
 		From:      int64(pass.from),

@@ -53,10 +53,10 @@ func TestAShiftArrivesWhole(t *testing.T) {
 	all.add(must(tracker.Finish(second(130))))
 
 	want := Settled{Steps: []Step{
-		Pass{Block: 32, Direction: Forward, From: 3, To: 2, Entered: second(0), Left: second(25), Lifts: 2, Coverage: Served},
-		Pass{Block: 12, Direction: Backward, From: 2, To: 1, Entered: second(25), Left: second(40), Partial: true, Coverage: InGap},
+		Pass{Number: 1, Block: 32, Direction: Forward, From: 3, To: 2, Entered: second(0), Left: second(25), Lifts: 2, Coverage: Served},
+		Pass{Number: 2, Block: 12, Direction: Backward, From: 2, To: 1, Entered: second(25), Left: second(40), Partial: true, Coverage: InGap},
 		Break{LastSeen: second(40), Cause: NoFit},
-		Pass{Block: 45, Direction: Forward, From: 4, To: 5, Entered: second(80), Left: second(90), Partial: true, Coverage: InGap},
+		Pass{Number: 3, Block: 45, Direction: Forward, From: 4, To: 5, Entered: second(80), Left: second(90), Partial: true, Coverage: InGap},
 	}, Unplaced: []Lift{{3, second(50)}}}
 	if !reflect.DeepEqual(all, want) {
 		t.Errorf("got  %+v\nwant %+v", all, want)
