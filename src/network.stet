@@ -99,8 +99,9 @@ pub fn Spot.reversed(self) -> Spot? {
 type Segment { way: Way, offset: F64, start: Point, end: Point }
 
 // It never changes once it's made, so any number of trucks can use it at once. `supplied` is the
-// blocks that it was made from.
+// blocks that it was made from, and `one_way` says for each one's id whether it's one-way.
 pub type Network {
+  one_way: Map<Int, Bool>,
   exits: Map<Int, List<Way>>,
   segments: List<Segment>,
   grid: Grid,
@@ -126,13 +127,19 @@ export fn Network.new(intersections: [Intersection], blocks: [Block]) -> Network
   }
 
   corners = locate(intersections)
-  var network = Network { exits: Map(), segments: [], grid: Grid(), supplied: proof_only(blocks) }
-  var ids = Set<Int>()
-  for i, block in blocks {
-    invariant every earlier in blocks[..i] { ids.has(earlier.id) }
+  var network = Network {
+    one_way: Map(),
+    exits: Map(),
+    segments: [],
+    grid: Grid(),
+    supplied: proof_only(blocks),
+  }
 
-    if ids.has(block.id) { fail :repeated_block(block.id) }
-    ids.add(block.id)
+  for i, block in blocks {
+    invariant every earlier in blocks[..i] { network.one_way.has(earlier.id) }
+
+    if network.one_way.has(block.id) { fail :repeated_block(block.id) }
+    network.one_way[block.id] = block.is_one_way
     network.add(block, shape_of(block, corners))
   }
 
@@ -176,6 +183,9 @@ fn Network.add(edit self, block: Block, shape: [Point]) {
     offset += start.distance(end)
   }
 }
+
+// Returns none if there's no block with this id.
+pub fn Network.is_one_way(self, block: Int) -> Bool? { @one_way.get(block) }
 
 // Returns the ways that a truck may leave an intersection by.
 pub fn Network.exits_from(self, intersection: Int) -> [Way] {

@@ -57,6 +57,13 @@ pub fn village_blocks() -> List<Block> {
   streets.map(((from, to)) => street(from, to)) + [one_way(2, 5)]
 }
 
+// Blocks 1 to 10 lie end to end, and only block 10 is one-way.
+pub fn long_street() -> Network {
+  corners = List.filled_by(11, i => corner(i, 100.0 * F64(i), 0.0))
+  blocks = List.filled_by(10, i => Block { id: i + 1, from: i, to: i + 1, is_one_way: i == 9 })
+  Network.new(corners, blocks)
+}
+
 // A network, with what it was made from. Each block has a shape: its corners and bends, in order.
 pub data Town { network: Network, blocks: List<Block>, shapes: List<List<(F64, F64)>> }
 
