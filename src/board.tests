@@ -1,0 +1,135 @@
+import ./ledger { Coverage }
+import ./plan { Side }
+import ./towns { long_street }
+
+fn entry(block: Int, need: Int, side: Side = :forward) -> Entry { Entry { block, side, need } }
+
+// Makes a board whose only route is number 1.
+fn board_of(entries: [Entry]) -> Board { Board(long_street(), [Route { id: 1, entries }]) }
+
+// `id` is the shift and the number, and `at` is the leaving time in seconds.
+fn pass(id: (Int, Int), block: Int, coverage: Coverage, lifts: Int, at: Int = 0) -> FleetPass {
+  left = Moment.from_seconds(at)
+  FleetPass { shift: id.0, number: id.1, block, direction: :forward, left, lifts, coverage }
+}
+
+fn FleetPass.backward(self) -> FleetPass { FleetPass { ..self, direction: :backward } }
+
+fn Board.add(edit self, pass: FleetPass) -> Bool { @record(long_street(), pass) }
+
+fn Board.refusal(edit self, pass: FleetPass) -> PassError? {
+  _ = @add(pass) catch PassError(why) { return why }
+  none
+}
+
+fn Board.show(self, route: Int = 1) -> Text {
+  lines = @route(route) else return "no such route"
+  lines.map(line => line.show()).join(", ")
+}
+
+fn Line.show(self) -> Text {
+  visit = if @last_visit is some(last) { " by {last.shift} at {last.left.seconds()}" } else { "" }
+  "{@state} {@lifts}{visit}"
+}
+
+fn Board.show_extras(self) -> Text {
+  @extras().map(extra => "{extra.lane.block} {extra.lane.direction} {extra.lifts}").join(", ")
+}
+
+fn two_routes() -> Board {
+  Board(long_street(), [
+    Route { id: 7, entries: [entry(1, 2), entry(2, 3, :either)] },
+    Route { id: 3, entries: [entry(1, 2, :backward)] },
+  ])
+}
+
+fn four_passes() -> List<FleetPass> {
+  [
+    pass((1, 1), 1, :served, 4, 60),
+    pass((1, 2), 2, :served, 2, 120),
+    pass((2, 1), 2, :served, 1, 120).backward(),
+    pass((2, 2), 1, :driven, 0, 140).backward(),
+  ]
+}
+
+test "a pass counts for the entry with its block and direction" {
+  var board = two_routes()
+  for next in four_passes()[..2] { expect board.add(next) }
+  expect board.show(7) == "collected 4 by 1 at 60, begun 2 by 1 at 120"
+  expect board.show(3) == "waiting 0"
+  expect board.show(1) == "no such route"
+}
+
+test "four passes end the same in all 24 orders" {
+  var board = two_routes(), rest = four_passes()
+  while not rest.is_empty() { expect board.add(rest.remove(each(0..rest.size))) }
+  expect board.show(7) == "collected 4 by 1 at 60, collected 3 by 1 at 120"
+  expect board.show(3) == "passed 0 by 2 at 140"
+}
+
+test "a pass in a gap makes an entry unsure until it's collected, and its lifts don't count" {
+  var board = board_of([entry(1, 2)])
+  expect board.add(pass((1, 1), 1, :served, 1, 60)) and board.show() == "begun 1 by 1 at 60"
+  expect board.add(pass((1, 5), 1, :in_gap, 6, 300)) and board.show() == "unsure 1 by 1 at 60"
+  expect board.add(pass((2, 1), 1, :served, 1, 400)) and board.show() == "collected 2 by 2 at 400"
+  expect board.add(pass((2, 9), 1, :in_gap, 0, 900)) and board.show() == "collected 2 by 2 at 400"
+}
+
+test "the first pass with a shift and a number stands" {
+  var board = board_of([entry(1, 2)])
+  expect board.add(pass((1, 1), 1, :served, 1))
+  expect not board.add(pass((1, 1), 1, :served, 1))
+  expect not board.add(pass((1, 1), 2, :served, 5))
+  expect board.show() == "begun 1 by 1 at 0" and board.extras().is_empty()
+  expect board.add(pass((2, 1), 1, :served, 1)) and board.show() == "collected 2 by 1 at 0"
+}
+
+test "a pass that shows nowhere on the board still makes a later one a repeat" {
+  var board = board_of([entry(1, 1)])
+  expect board.add(pass((1, 1), 5, :driven, 0))
+  expect not board.add(pass((1, 1), 1, :served, 1)) and board.show() == "waiting 0"
+}
+
+test "served passes that belong to no entry are extras" {
+  var board = board_of([entry(2, 1)])
+  expect board.add(pass((1, 1), 3, :served, 1).backward())
+  expect board.add(pass((1, 2), 2, :served, 2).backward())
+  expect board.add(pass((1, 3), 3, :served, 4))
+  expect board.add(pass((1, 4), 2, :served, 3).backward())
+  expect board.add(pass((1, 5), 4, :in_gap, 2))
+  expect board.add(pass((1, 6), 5, :driven, 0))
+  expect board.show() == "waiting 0"
+  expect board.show_extras() == "2 backward 5, 3 forward 4, 3 backward 1"
+}
+
+test "a faulty pass changes nothing, and is refused even as a repeat" {
+  (faulty, why) = each(
+    (pass((1, 1), 99, :served, 1), PassError.unknown_block),
+    (pass((1, 1), 10, :served, 1).backward(), PassError.wrong_way),
+    (pass((1, 0), 10, :served, 1), PassError.bad_number),
+    (pass((1, 1), 10, :served, 0), PassError.bad_lifts),
+    (pass((1, 1), 10, :served, -1), PassError.bad_lifts),
+    (pass((1, 1), 10, :driven, 1), PassError.bad_lifts),
+    (pass((1, 1), 10, :in_gap, -1), PassError.bad_lifts),
+  )
+
+  var board = board_of([entry(10, 1, :either)])
+  expect board.refusal(faulty) == why
+  expect board.show() == "waiting 0" and board.extras().is_empty()
+  expect board.add(pass((1, 1), 10, :served, 1)) and board.show() == "collected 1 by 1 at 0"
+  expect board.refusal(faulty) == why
+}
+
+test "lifts that can't be added up are refused, and change nothing" {
+  var board = board_of([entry(1, 1)])
+  (block, most) = (each(1, 2), Int.max_value())
+  expect board.add(pass((1, 1), block, :served, most - 1))
+  before = (board.route(1), board.extras())
+  expect board.add(pass((1, 2), block, :served, 2, 60)) fails :too_many_lifts
+  expect (board.route(1), board.extras()) == before
+
+  expect board.add(pass((1, 2), block, :served, 1))
+  expect not board.add(pass((1, 1), block, :served, most - 1))
+  expect board.add(pass((1, 3), block, :in_gap, most))
+  expect board.add(pass((1, 4), 3, :served, most))
+}
