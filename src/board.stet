@@ -4,12 +4,26 @@ import ./network { Network }
 import ./plan { Entry, Lane, Plan, PlanError, Route }
 import ./tally { FleetPass, State, Tally, Visit }
 
+// A longer run of uncollected entries isn't flagged as skipped.
+const longest_skip = 5
+
 // A pass has `bad_lifts` if they're negative, or it's served with none or driven with some.
 // `too_many_lifts` means that the sum that they'd be added to wouldn't fit in an Int.
 pub type PassError = unknown_block | wrong_way | bad_number | bad_lifts | too_many_lifts
 
 // How an entry stands.
-pub data Line { entry: Entry, state: State, lifts: Int, last_visit: Visit? }
+pub data Line { entry: Entry, state: State, lifts: Int, last_visit: Visit?, is_skipped: Bool }
+
+// How many of a route's entries are in each state. The skipped ones are in those counts too.
+pub data Progress {
+  route: Int,
+  collected: Size,
+  unsure: Size,
+  begun: Size,
+  passed: Size,
+  waiting: Size,
+  skipped: Size,
+}
 
 // The lifts of the served passes along a lane that no entry takes.
 pub data Extra { lane: Lane, lifts: Int }
@@ -55,6 +69,11 @@ export fn Board.record(edit self, network: Network, pass: FleetPass) -> Bool fai
 // Returns a route's entries in working order, or none if no route has this id.
 export fn Board.route(self, id: Int) -> List<Line>? { @lines(try @plan.position(id)) }
 
+// The routes are in the plan's order.
+export fn Board.summary(self) -> List<Progress> {
+  List.filled_by(@plan.routes.size, i => progress(@plan.routes[i].id, @lines(i)))
+}
+
 // They're in the order of their blocks' ids, with forward first.
 export fn Board.extras(self) -> List<Extra> {
   var extras = @unplanned.map((lane, lifts) => Extra { lane, lifts })
@@ -64,15 +83,43 @@ export fn Board.extras(self) -> List<Extra> {
 
 fn Board.lines(self, position: Size) -> List<Line> {
   entries = @plan.routes[position].entries
-  List.filled_by(entries.size, i => {
+  var lines = List.filled_by(entries.size, i => {
     (entry, tally) = (entries[i], @tallies[position][i])
     Line {
       entry,
       state: tally.state(entry.need),
       lifts: tally.lifts,
       last_visit: tally.last_visit(),
+      is_skipped: false,
     }
   })
+
+  flag_skipped(edit lines)
+  lines
+}
+
+fn flag_skipped(edit lines: [Line]) {
+  var start = 0  // This is where the current run of uncollected entries begins.
+  for end in 0..lines.size {
+    if lines[end].state != :collected { continue }
+    if end - start <= longest_skip {
+      for i in start..end { lines[i].is_skipped = lines[i].state != :unsure }
+    }
+
+    start = end + 1
+  }
+}
+
+fn progress(route: Int, lines: [Line]) -> Progress {
+  Progress {
+    route,
+    collected: lines.count(line => line.state == :collected),
+    unsure: lines.count(line => line.state == :unsure),
+    begun: lines.count(line => line.state == :begun),
+    passed: lines.count(line => line.state == :passed),
+    waiting: lines.count(line => line.state == :waiting),
+    skipped: lines.count(line => line.is_skipped),
+  }
 }
 
 fn check(pass: FleetPass, network: Network) fails PassError {

@@ -29,11 +29,18 @@ fn Board.show(self, route: Int = 1) -> Text {
 
 fn Line.show(self) -> Text {
   visit = if @last_visit is some(last) { " by {last.shift} at {last.left.seconds()}" } else { "" }
-  "{@state} {@lifts}{visit}"
+  "{@state} {@lifts}{visit}{if @is_skipped { " skipped" } else { "" }}"
 }
 
 fn Board.show_extras(self) -> Text {
   @extras().map(extra => "{extra.lane.block} {extra.lane.direction} {extra.lifts}").join(", ")
+}
+
+// For each route, this gives its id, its five states' counts in order, and how many are skipped.
+fn Board.counts(self) -> List<(Int, [Int; 5], Int)> {
+  @summary().map(
+    row => (row.route, [row.collected, row.unsure, row.begun, row.passed, row.waiting], row.skipped)
+  )
 }
 
 fn two_routes() -> Board {
@@ -65,6 +72,7 @@ test "four passes end the same in all 24 orders" {
   while not rest.is_empty() { expect board.add(rest.remove(each(0..rest.size))) }
   expect board.show(7) == "collected 4 by 1 at 60, collected 3 by 1 at 120"
   expect board.show(3) == "passed 0 by 2 at 140"
+  expect board.counts() == [(7, [2, 0, 0, 0, 0], 0), (3, [0, 0, 0, 1, 0], 0)]
 }
 
 test "a pass in a gap makes an entry unsure until it's collected, and its lifts don't count" {
@@ -132,4 +140,59 @@ test "lifts that can't be added up are refused, and change nothing" {
   expect not board.add(pass((1, 1), block, :served, most - 1))
   expect board.add(pass((1, 3), block, :in_gap, most))
   expect board.add(pass((1, 4), 3, :served, most))
+}
+
+fn nine_blocks(need: Int = 1) -> Board { board_of(List.filled_by(9, i => entry(i + 1, need))) }
+
+fn Board.serve(edit self, block: Int, lifts: Int = 1) {
+  expect @add(pass((1, block), block, :served, lifts))
+}
+
+fn Board.skipped(self) -> List<Int> {
+  lines = @route(1) else panic("the board has route 1")
+  lines.filter(line => line.is_skipped).map(line => line.entry.block)
+}
+
+test "up to five entries before a collected one are skipped, unless they're unsure" {
+  var board = nine_blocks()
+  board.serve(7)
+  expect board.skipped() == []
+  board.serve(1)
+  expect board.skipped() == [2, 3, 4, 5, 6]
+
+  expect board.add(pass((2, 1), 3, :in_gap, 0)) and board.add(pass((2, 2), 4, :driven, 0))
+  board.serve(5)
+  expect board.skipped() == [2, 4, 6]
+  expect board.counts() == [(1, [3, 1, 0, 1, 4], 3)]
+  board.serve(4)
+  expect board.skipped() == [2, 6]
+}
+
+test "a skipped run can begin at the route's start" {
+  var board = nine_blocks()
+  board.serve(6)
+  expect board.skipped() == [1, 2, 3, 4, 5]
+}
+
+test "an unsure entry counts toward a run's length, and a begun one can be skipped" {
+  var board = nine_blocks(2)
+  expect board.add(pass((2, 1), 3, :in_gap, 0))
+  board.serve(5, 1)
+  board.serve(7, 2)
+  expect board.skipped() == []
+  board.serve(1, 2)
+  expect board.skipped() == [2, 4, 5, 6]
+}
+
+test "a run doesn't reach into the next route, and a plan or a route can be empty" {
+  var board = Board(long_street(), [
+    Route { id: 1, entries: [entry(1, 1)] },
+    Route { id: -4, entries: [] },
+    Route { id: 0, entries: [entry(2, 1)] },
+  ])
+
+  board.serve(2)
+  expect board.counts() == [(1, [0, 0, 0, 0, 1], 0), (-4, [0; 5], 0), (0, [1, 0, 0, 0, 0], 0)]
+  expect board.show(-4) == ""
+  expect Board(long_street(), []).summary().is_empty()
 }
