@@ -14,6 +14,7 @@ import (
 	"errors"
 	"fmt"
 	"runtime"
+	"sync"
 	"unsafe"
 )
 
@@ -36,6 +37,39 @@ func newHeap() *C.streetmatch_Heap {
 func freeHeap(heap *C.streetmatch_Heap) {
 	C.streetmatch_free_heap(heap)
 	C.free(unsafe.Pointer(heap))
+}
+
+// An owner holds a value of the library's that calls can change, and the heap that it's in. Every
+// copy of a Tracker points to the same one.
+type owner[Handle any] struct {
+	mutex   sync.Mutex
+	network Network // This keeps the network's memory alive.
+	heap    *C.streetmatch_Heap
+	handle  *Handle
+	cleanup runtime.Cleanup
+	ended   error // Once this is set, the heap is gone.
+}
+
+func newOwner[Handle any](network *Network, heap *C.streetmatch_Heap, handle Handle) *owner[Handle] {
+	o := &owner[Handle]{network: *network, heap: heap, handle: &handle}
+	o.cleanup = runtime.AddCleanup(o, freeHeap, heap)
+	return o
+}
+
+// call needs the mutex to be held.
+func (o *owner[Handle]) call(call func() C.streetmatch_TryStatus) error {
+	if o.ended == nil {
+		if err := try(call); err != nil {
+			o.end(err)
+		}
+	}
+	return o.ended
+}
+
+func (o *owner[Handle]) end(why error) {
+	o.ended = why
+	o.cleanup.Stop()
+	freeHeap(o.heap)
 }
 
 // try makes one call to the library. The reason that a call stopped belongs to its thread.

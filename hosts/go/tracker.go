@@ -6,7 +6,6 @@ import "C"
 import (
 	"errors"
 	"runtime"
-	"sync"
 	"time"
 )
 
@@ -55,17 +54,7 @@ func StandardSettings() Settings {
 
 // A Tracker follows one truck through one shift. Several goroutines may call it, and different
 // trackers run in parallel.
-type Tracker struct{ *tracking }
-
-// Every copy of a Tracker points to the same tracking, which owns the heap.
-type tracking struct {
-	mutex   sync.Mutex
-	network Network // This keeps the network's memory alive.
-	heap    *C.streetmatch_Heap
-	handle  *C.streetmatch_Tracker
-	cleanup runtime.Cleanup
-	ended   error // Once this is set, the heap is gone.
-}
+type Tracker struct{ *owner[C.streetmatch_Tracker] }
 
 // NewTracker begins a truck's shift.
 func (network *Network) NewTracker(settings Settings) (*Tracker, error) {
@@ -85,10 +74,7 @@ func (network *Network) NewTracker(settings Settings) (*Tracker, error) {
 		return nil, err
 	}
 
-	handle := member[C.streetmatch_Tracker](&result.anon0)
-	t := &tracking{network: *network, heap: heap, handle: &handle}
-	t.cleanup = runtime.AddCleanup(t, freeHeap, heap)
-	return &Tracker{t}, nil
+	return &Tracker{newOwner(network, heap, member[C.streetmatch_Tracker](&result.anon0))}, nil
 }
 
 // Report adds a position, and returns what that has settled, which is often nothing. Each report
@@ -158,22 +144,6 @@ func (t *Tracker) Finish(at time.Time) (Settled, error) {
 
 	defer t.end(ErrFinished)
 	return goSettled(settled), nil
-}
-
-// call needs the mutex to be held.
-func (t *tracking) call(call func() C.streetmatch_TryStatus) error {
-	if t.ended == nil {
-		if err := try(call); err != nil {
-			t.end(err)
-		}
-	}
-	return t.ended
-}
-
-func (t *tracking) end(why error) {
-	t.ended = why
-	t.cleanup.Stop()
-	freeHeap(t.heap)
 }
 
 // The library's times reach 2^59 microseconds, or about 18,000 years, on each side of 1970.
