@@ -2,8 +2,9 @@
 //
 // Make one Network for the city, and a Tracker for each truck's shift. Push the truck's reports and
 // bin lifts to its tracker, and each report returns the part of the path that has just been
-// settled.
+// settled. A Board holds the whole fleet's settled passes against the day's plan.
 
+import ./src/board
 import ./src/geometry { Position }
 import ./src/ledger {
   Break, Cause, Gap, Ledger, Lift, Settled, Step, are_along, are_counted, are_left_over,
@@ -13,6 +14,8 @@ import ./src/ledger {
 import ./src/network { Network }
 import ./src/paths { Fix, Paths, Patience }
 import ./src/sightings { Sighting }
+
+pub type Board = board.Board
 
 pub data Settings {
   // How far a report usually is from the middle of the street, in meters, as a standard deviation.

@@ -11,6 +11,8 @@ const longest_skip = 5
 // `too_many_lifts` means that the sum that they'd be added to wouldn't fit in an Int.
 pub type PassError = unknown_block | wrong_way | bad_number | bad_lifts | too_many_lifts
 
+pub type RouteError = | unknown_route
+
 // How an entry stands.
 pub data Line { entry: Entry, state: State, lifts: Int, last_visit: Visit?, is_skipped: Bool }
 
@@ -66,8 +68,11 @@ export fn Board.record(edit self, network: Network, pass: FleetPass) -> Bool fai
   true
 }
 
-// Returns a route's entries in working order, or none if no route has this id.
-export fn Board.route(self, id: Int) -> List<Line>? { @lines(try @plan.position(id)) }
+// Returns a route's entries in working order. It isn't optional, since C leaves the list's pointer
+// unset in a none, and Go's garbage collector would follow that.
+export fn Board.route(self, id: Int) -> List<Line> fails RouteError {
+  @lines(@plan.position(id) else fail :unknown_route)
+}
 
 // The routes are in the plan's order.
 export fn Board.summary(self) -> List<Progress> {

@@ -22,10 +22,7 @@ fn Board.refusal(edit self, pass: FleetPass) -> PassError? {
   none
 }
 
-fn Board.show(self, route: Int = 1) -> Text {
-  lines = @route(route) else return "no such route"
-  lines.map(line => line.show()).join(", ")
-}
+fn Board.show(self, route: Int = 1) -> Text { @route(route).map(line => line.show()).join(", ") }
 
 fn Line.show(self) -> Text {
   visit = if @last_visit is some(last) { " by {last.shift} at {last.left.seconds()}" } else { "" }
@@ -64,7 +61,7 @@ test "a pass counts for the entry with its block and direction" {
   for next in four_passes()[..2] { expect board.add(next) }
   expect board.show(7) == "collected 4 by 1 at 60, begun 2 by 1 at 120"
   expect board.show(3) == "waiting 0"
-  expect board.show(1) == "no such route"
+  expect board.route(1) fails :unknown_route
 }
 
 test "four passes end the same in all 24 orders" {
@@ -149,8 +146,7 @@ fn Board.serve(edit self, block: Int, lifts: Int = 1) {
 }
 
 fn Board.skipped(self) -> List<Int> {
-  lines = @route(1) else panic("the board has route 1")
-  lines.filter(line => line.is_skipped).map(line => line.entry.block)
+  @route(1).filter(line => line.is_skipped).map(line => line.entry.block)
 }
 
 test "up to five entries before a collected one are skipped, unless they're unsure" {

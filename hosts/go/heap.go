@@ -1,5 +1,6 @@
 // Package streetmatch matches a garbage truck's noisy positions to connected streets as they
-// arrive. Make one Network for the city, and a Tracker for each truck's shift.
+// arrive. Make one Network for the city, and a Tracker for each truck's shift. A Board holds the
+// whole fleet's passes against the day's plan.
 //
 // The matching is done by the Stet library in lib/. This package only carries values to and from it.
 package streetmatch
@@ -23,11 +24,11 @@ import (
 //go:embed lib/libstreetmatch.a
 var _ string
 
-// ErrStopped means that the library ran out of memory, or met a bug of its own. The tracker that
-// was called is lost, but no other is affected.
+// ErrStopped means that the library ran out of memory, or met a bug of its own. The tracker or
+// board that was called is lost, but no other is affected.
 var ErrStopped = errors.New("streetmatch: the library stopped")
 
-// Each network and each tracker has a heap of its own, which owns all of its memory.
+// Each network, tracker and board has a heap of its own, which owns all of its memory.
 func newHeap() *C.streetmatch_Heap {
 	heap := C.malloc(C.sizeof_streetmatch_Heap) // cgo's malloc never returns nil.
 	clear(unsafe.Slice((*byte)(heap), C.sizeof_streetmatch_Heap))
@@ -40,7 +41,7 @@ func freeHeap(heap *C.streetmatch_Heap) {
 }
 
 // An owner holds a value of the library's that calls can change, and the heap that it's in. Every
-// copy of a Tracker points to the same one.
+// copy of a Tracker or a Board points to the same one.
 type owner[Handle any] struct {
 	mutex   sync.Mutex
 	network Network // This keeps the network's memory alive.

@@ -149,8 +149,10 @@ func (t *Tracker) Finish(at time.Time) (Settled, error) {
 // The library's times reach 2^59 microseconds, or about 18,000 years, on each side of 1970.
 var earliest, latest = time.UnixMicro(-1 << 59), time.UnixMicro(1 << 59)
 
+func isInRange(at time.Time) bool { return !at.Before(earliest) && !at.After(latest) }
+
 func cMoment(at time.Time) (C.streetmatch_Moment, error) {
-	if at.IsZero() || at.Before(earliest) || at.After(latest) {
+	if at.IsZero() || !isInRange(at) {
 		return 0, ErrBadTime
 	}
 	return C.streetmatch_Moment(at.UnixMicro()), nil
