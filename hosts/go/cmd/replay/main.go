@@ -1,7 +1,8 @@
 // Replay stands in for the sanitation office's service. It reads a fleet's radio feed from standard
-// input, and prints each truck's blocks as they're settled.
+// input, and prints each truck's blocks as they're settled. Given a plan, it prints the day's board
+// once every shift has ended.
 //
-//	replay NETWORK.json < FEED.jsonl
+//	replay NETWORK.json [PLAN.json] < FEED.jsonl
 package main
 
 import (
@@ -25,15 +26,24 @@ type message struct {
 	Lift     *int64
 }
 
+type truck struct {
+	tracker *streetmatch.Tracker
+	shift   int64
+}
+
 func main() {
-	if len(os.Args) != 2 {
-		fmt.Fprintln(os.Stderr, "usage: replay NETWORK.json < FEED.jsonl")
+	if len(os.Args) != 2 && len(os.Args) != 3 {
+		fmt.Fprintln(os.Stderr, "usage: replay NETWORK.json [PLAN.json] < FEED.jsonl")
 		os.Exit(2)
 	}
 
 	network, err := loadNetwork(os.Args[1])
+	var board *streetmatch.Board
+	if err == nil && len(os.Args) == 3 {
+		board, err = loadBoard(network, os.Args[2])
+	}
 	if err == nil {
-		err = replay(network, os.Stdin, os.Stdout, os.Stderr)
+		err = replay(network, board, os.Stdin, os.Stdout, os.Stderr)
 	}
 	if err != nil {
 		fmt.Fprintln(os.Stderr, err)
@@ -41,9 +51,17 @@ func main() {
 	}
 }
 
-// replay logs the messages that the library refuses, and carries on without them.
-func replay(network *streetmatch.Network, feed io.Reader, out, log io.Writer) error {
-	trucks := map[string]*streetmatch.Tracker{}
+// replay logs the messages that the library refuses, and carries on without them. The board may be nil.
+func replay(network *streetmatch.Network, board *streetmatch.Board, feed io.Reader, out, log io.Writer) error {
+	trucks := map[string]*truck{}
+	var names []string // By shift ID.
+	deliver := func(name string, settled streetmatch.Settled) error {
+		if err := show(out, name, settled); err != nil {
+			return err
+		}
+		return record(board, trucks[name].shift, settled)
+	}
+
 	var end time.Time
 	decoder := json.NewDecoder(feed)
 	for number := 1; ; number++ {
@@ -59,39 +77,44 @@ func replay(network *streetmatch.Network, feed io.Reader, out, log io.Writer) er
 			if err != nil {
 				return err
 			}
-			trucks[m.Truck] = tracker
+			trucks[m.Truck] = &truck{tracker, int64(len(names))}
+			names = append(names, m.Truck)
 		}
 
 		if m.At.After(end) {
 			end = m.At
 		}
 
-		settled, err := push(trucks[m.Truck], m)
+		settled, err := push(trucks[m.Truck].tracker, m)
 		if errors.Is(err, streetmatch.ErrStopped) {
 			return err
 		} else if err != nil {
 			fmt.Fprintf(log, "message %d: %v\n", number, err)
 		}
-		if err := show(out, m.Truck, settled); err != nil {
+		if err := deliver(m.Truck, settled); err != nil {
 			return err
 		}
 	}
 
 	if end.IsZero() {
-		return nil // No message had a time, so none was accepted.
+		clear(trucks) // No message had a time, so none was accepted, and there's no shift to end.
 	}
 
 	// Every shift ends with the feed, so a truck that fell silent before then is in a signal gap.
 	for _, name := range slices.Sorted(maps.Keys(trucks)) {
-		settled, err := trucks[name].Finish(end)
+		settled, err := trucks[name].tracker.Finish(end)
 		if err != nil {
 			return err
 		}
-		if err := show(out, name, settled); err != nil {
+		if err := deliver(name, settled); err != nil {
 			return err
 		}
 	}
-	return nil
+
+	if board == nil {
+		return nil
+	}
+	return showBoard(out, board, names)
 }
 
 func push(tracker *streetmatch.Tracker, m message) (settled streetmatch.Settled, err error) {

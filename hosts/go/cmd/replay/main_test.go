@@ -18,7 +18,7 @@ func replayed(t *testing.T, feed string) (out, log string, err error) {
 	}
 
 	var outText, logText strings.Builder
-	err = replay(network, strings.NewReader(feed), &outText, &logText)
+	err = replay(network, nil, strings.NewReader(feed), &outText, &logText)
 	return outText.String(), logText.String(), err
 }
 
@@ -133,7 +133,7 @@ func TestOutputThatCannotBeWrittenIsAnError(t *testing.T) {
 	feed := strings.Join(sampleLines(t), "")
 	out, _, _ := replayed(t, feed)
 	for room := range strings.Count(out, "\n") {
-		if err := replay(network, strings.NewReader(feed), &fullDisk{room}, io.Discard); !errors.Is(err, errFull) {
+		if err := replay(network, nil, strings.NewReader(feed), &fullDisk{room}, io.Discard); !errors.Is(err, errFull) {
 			t.Errorf("with room for %d lines, got %v", room, err)
 		}
 	}

@@ -1,0 +1,123 @@
+package main
+
+import (
+	"encoding/json"
+	"errors"
+	"fmt"
+	"io"
+	"os"
+	"path/filepath"
+	"slices"
+	"strings"
+	"testing"
+
+	"streetmatch"
+)
+
+func must[T any](value T, err error) T {
+	if err != nil {
+		panic(err)
+	}
+	return value
+}
+
+func planAt(t *testing.T, plan string) string {
+	t.Helper()
+	path := filepath.Join(t.TempDir(), "plan.json")
+	if err := os.WriteFile(path, []byte(plan), 0o600); err != nil {
+		t.Fatal(err)
+	}
+	return path
+}
+
+// expectBoard checks that a plan adds just these lines to what the feed prints without one.
+func expectBoard(t *testing.T, planPath, feed, want string) {
+	t.Helper()
+	before, _, _ := replayed(t, feed)
+	network := must(loadNetwork("testdata/network.json"))
+	var out strings.Builder
+	err := replay(network, must(loadBoard(network, planPath)), strings.NewReader(feed), &out, io.Discard)
+	if out.String() != before+want || err != nil {
+		t.Errorf("got error %v and\n%s", err, &out)
+	}
+}
+
+func TestTheSamplePlan(t *testing.T) {
+	expectBoard(t, "testdata/plan.json", strings.Join(sampleLines(t), ""),
+		`route 1, block 12 forward: collected, lifts 2 of 2, last visit by T1 at 07:00:45
+route 1, block 25 forward: passed, lifts 0 of 1, last visit by T1 at 07:01:05 (skipped)
+route 1, block 56 forward: unsure, lifts 0 of 1, last visit by T1 at 07:01:50
+route 1, block 23 either: collected, lifts 1 of 1, last visit by T1 at 07:03:10
+route 1, block 14 backward: waiting, lifts 0 of 1
+route 1: 2 collected, 1 unsure, 0 begun, 1 passed, 1 waiting, 1 skipped
+no extras
+`)
+}
+
+func TestASecondTrucksPassesAndTheExtrasAreShown(t *testing.T) {
+	plan := `{"routes": [{"id": 9}, {"id": 4, "entries": [{"block": 14, "side": "forward", "need": 2}]}]}`
+	expectBoard(t, planAt(t, plan), strings.Join(sampleLines(t), ""),
+		`route 4, block 14 forward: passed, lifts 0 of 2, last visit by T2 at 07:00:30
+route 9: 0 collected, 0 unsure, 0 begun, 0 passed, 0 waiting, 0 skipped
+route 4: 0 collected, 0 unsure, 0 begun, 1 passed, 0 waiting, 0 skipped
+extra, block 12 forward: lifts 2
+extra, block 23 backward: lifts 1
+`)
+}
+
+func TestTheBoardIsShownEvenIfNoMessageWasAccepted(t *testing.T) {
+	for _, feed := range []string{"", `{"truck": "B", "lift": 1}`} {
+		expectBoard(t, planAt(t, `{"routes": []}`), feed, "no extras\n")
+	}
+}
+
+func TestEachShiftOfTheSampleFeedNumbersItsOwnPasses(t *testing.T) {
+	network := must(loadNetwork("testdata/network.json"))
+	for truck, want := range map[string][]string{"T1": {"1", "2", "3", "4", "5"}, "T2": {"1", "2", "break", "3"}} {
+		tracker := must(network.NewTracker(streetmatch.StandardSettings()))
+		var steps []streetmatch.Step
+		var m message
+		for _, line := range sampleLines(t) {
+			m = message{}
+			if err := json.Unmarshal([]byte(line), &m); err != nil {
+				t.Fatal(err)
+			}
+			if m.Truck == truck {
+				steps = append(steps, must(push(tracker, m)).Steps...)
+			}
+		}
+
+		var got []string
+		for _, step := range append(steps, must(tracker.Finish(m.At)).Steps...) {
+			if pass, ok := step.(streetmatch.Pass); ok {
+				got = append(got, fmt.Sprint(pass.Number))
+			} else {
+				got = append(got, "break")
+			}
+		}
+		if !slices.Equal(got, want) {
+			t.Errorf("%s has %q", truck, got)
+		}
+	}
+}
+
+func TestEveryPartOfAPlanHasToBeGiven(t *testing.T) {
+	network := must(loadNetwork("testdata/network.json"))
+	const whole = `{"routes": [{"id": 7, "entries": [{"block": 12, "side": "either", "need": 3}]}]}`
+	must(loadBoard(network, planAt(t, whole)))
+	for part, fault := range map[string]string{
+		"7": "null", "12": "null", `"either"`: "null", "3": "null", "entries": "entrys", "]}]}": "",
+	} {
+		if _, err := loadBoard(network, planAt(t, strings.Replace(whole, part, fault, 1))); err == nil {
+			t.Errorf("%q was accepted in place of %s", fault, part)
+		}
+	}
+}
+
+func TestABoardThatCannotBeWrittenIsAnError(t *testing.T) {
+	network := must(loadNetwork("testdata/network.json"))
+	board := must(loadBoard(network, "testdata/plan.json"))
+	if err := replay(network, board, strings.NewReader(""), &fullDisk{}, io.Discard); !errors.Is(err, errFull) {
+		t.Errorf("got %v", err)
+	}
+}
