@@ -2,8 +2,8 @@
 // caller passes in and gets back. Nothing calls this file, which is only here to be proved.
 
 import ./src/ledger {
-  Gap, Ledger, Lift, Step, is_connected, is_permitted, lifts_counted, none_served_beside_breaks,
-  served_have_lifts,
+  Gap, Ledger, Lift, Step, is_connected, is_numbered, is_permitted, lifts_counted,
+  none_served_beside_breaks, served_have_lifts,
 }
 import ./src/network { Block, Intersection, Network }
 import ./streetmatch { Report, Settings, Tracker, none_served_in_silence }
@@ -28,6 +28,8 @@ pub fn whole_shift(
   claim if succeeds {
     is_connected(result.steps) and is_permitted(result.steps, blocks)
   }
+
+  claim if succeeds { is_numbered(result.steps) }
 
   // A truck is never shown going the wrong way along a one-way block.
   claim if succeeds {

@@ -8,7 +8,7 @@ import ./src/board
 import ./src/geometry { Position }
 import ./src/ledger {
   Break, Cause, Gap, Ledger, Lift, Settled, Step, are_along, are_counted, are_left_over,
-  is_connected, is_permitted, lifts_counted, none_served, none_served_beside_breaks,
+  is_connected, is_numbered, is_permitted, lifts_counted, none_served, none_served_beside_breaks,
   served_have_lifts,
 }
 import ./src/network { Network }
@@ -98,6 +98,7 @@ export fn Tracker.report(edit self, network: Network, report: Report) -> Settled
   // The history is just what the caller has been told, and it's only ever added to.
   claim if succeeds { @ledger.history == old @ledger.history + result.steps }
   claim is_connected(@ledger.history)
+  claim is_numbered(@ledger.history)
 
   // Each pass is along a block that was supplied, in a direction that it permits.
   claim if (old self).keeps_to(network) {
@@ -254,6 +255,7 @@ export fn Tracker.lift(edit self, lift: Lift) -> Bool {
 // long by `at`, that's a gap like any other.
 export fn Tracker.finish(take self, at: Moment) -> Settled {
   claim is_connected(old @ledger.history + result.steps)
+  claim is_numbered(old @ledger.history + result.steps)
   claim none_served_beside_breaks(old @ledger.history + result.steps)
   claim every network: Network {
     if (old self).keeps_to(network) { is_permitted(result.steps, network.supplied) }

@@ -66,6 +66,7 @@ pub type Ledger {
   resumed: ProofOnly<Moment>,
 }
   claim is_connected(@history) and none_served_beside_breaks(@history)
+  claim is_numbered(@history) and @pass_count == passes_in(@history)
   claim if @history.last() is some(:path_break(at)) {
     at.last_seen < @resumed and @gaps.has(Gap { from: at.last_seen, until: @resumed })
   }
@@ -94,6 +95,15 @@ spec fn may_follow(before: Step, after: Step) -> Bool {
     (:path_break(_), :path_break(_)) => false
   }
 }
+
+// Whether the passes are numbered 1, 2, 3 and so on, straight across any breaks.
+pub spec fn is_numbered(steps: [Step]) -> Bool {
+  every i, step in steps {
+    if step is :pass(pass) { pass.number == passes_in(steps[..i]) + 1 }
+  }
+}
+
+spec fn passes_in(steps: [Step]) -> Int { steps.count(step => step is :pass(_)) }
 
 // Whether each pass is along one of these blocks, between its corners, in a permitted direction.
 pub spec fn is_permitted(steps: [Step], blocks: [Block]) -> Bool {
