@@ -117,6 +117,14 @@ pub spec fn Network.has(self, way: Way) -> Bool {
   any block in @supplied { way.is_on(block) }
 }
 
+// Whether `is_one_way` gives the right answer for each of these blocks, and knows of no others.
+spec fn Network.knows_just(self, blocks: [Block]) -> Bool {
+  (every block in blocks { @is_one_way(block.id) == block.is_one_way })
+    and every id, _ in @one_way {
+      any block in blocks { block.id == id }
+    }
+}
+
 export fn Network.new(intersections: [Intersection], blocks: [Block]) -> Network
     fails NetworkError {
   claim if succeeds { identical(result.supplied, blocks) }
@@ -125,6 +133,8 @@ export fn Network.new(intersections: [Intersection], blocks: [Block]) -> Network
       every earlier in blocks[..i] { earlier.id != block.id }
     }
   }
+
+  claim if succeeds { result.knows_just(blocks) }
 
   corners = locate(intersections)
   var network = Network {
@@ -136,7 +146,7 @@ export fn Network.new(intersections: [Intersection], blocks: [Block]) -> Network
   }
 
   for i, block in blocks {
-    invariant every earlier in blocks[..i] { network.one_way.has(earlier.id) }
+    invariant network.knows_just(blocks[..i])
 
     if network.one_way.has(block.id) { fail :repeated_block(block.id) }
     network.one_way[block.id] = block.is_one_way

@@ -14,6 +14,15 @@ pub data Route { id: Int, entries: List<Entry> }
 // A block in one direction.
 pub data Lane { block: Int, direction: Direction }
 
+// Whether the passes along this lane belong to the entry.
+pub spec fn Entry.takes(self, lane: Lane) -> Bool {
+  @block == lane.block and match @side {
+    :forward => lane.direction == :forward
+    :backward => lane.direction == :backward
+    :either => true
+  }
+}
+
 // Where an entry is: its route's position in the plan, and its own in that route.
 pub data Place { route: Size, entry: Size }
 
@@ -30,14 +39,89 @@ pub type Plan {
   positions: Map<Int, Size>,
   owners: Map<Lane, Place>,
 }
+  claim finds_routes(@positions, @routes)
+  claim are_owners(@owners, @routes)
+  claim every r, route in @routes { are_owned(route.entries, r, @owners) }
+  claim every route in @routes {
+    every entry in route.entries { entry.need >= 1 }
+  }
+
+spec fn finds_routes(positions: Map<Int, Size>, routes: [Route]) -> Bool {
+  (every r, route in routes { positions.get(route.id) == r })
+    and every id, r in positions { r < routes.size and routes[r].id == id }
+}
+
+// Whether each lane's place has an entry that takes it.
+spec fn are_owners(owners: Map<Lane, Place>, routes: [Route]) -> Bool {
+  every lane, place in owners {
+    place.route < routes.size
+      and place.entry < routes[place.route].entries.size
+      and routes[place.route].entries[place.entry].takes(lane)
+  }
+}
+
+// Whether each lane that one of a route's entries takes leads to that entry.
+spec fn are_owned(entries: [Entry], route: Int, owners: Map<Lane, Place>) -> Bool {
+  every e, entry in entries {
+    every lane: Lane {
+      if entry.takes(lane) {
+        owners.get(lane) is some(place) and place.route == route and place.entry == e
+      }
+    }
+  }
+}
+
+// Whether a plan has none of the faults that it can be refused for.
+pub spec fn is_sound(routes: [Route], network: Network) -> Bool {
+  (every route in routes {
+    every entry in route.entries { entry.is_sound(network) }
+  })
+    and every r, route in routes {
+      every s, other in routes {
+        (r == s or route.id != other.id) and every e, a in route.entries {
+          every f, b in other.entries { (r == s and e == f) or not a.overlaps(b) }
+        }
+      }
+    }
+}
+
+spec fn Entry.is_sound(self, network: Network) -> Bool {
+  network.is_one_way(@block) is some(is_one_way)
+    and not (is_one_way and @side == :backward)
+    and @need >= 1
+}
+
+spec fn Entry.overlaps(self, other: Entry) -> Bool {
+  (forward, backward) =
+    (Lane { block: @block, direction: :forward }, Lane { block: @block, direction: :backward })
+  (@takes(forward) and other.takes(forward)) or (@takes(backward) and other.takes(backward))
+}
 
 pub fn Plan.new(network: Network, routes: [Route]) -> Plan fails PlanError {
+  claim succeeds == is_sound(routes, network)
+  claim if succeeds { result.routes == routes }
+
   var positions = Map<Int, Size>(), owners = Map<Lane, Place>()
   for r, route in routes {
+    invariant finds_routes(positions, routes[..r]) and are_owners(owners, routes[..r])
+    invariant every s, done in routes[..r] { are_owned(done.entries, s, owners) }
+    invariant every done in routes[..r] {
+      every entry in done.entries { entry.is_sound(network) }
+    }
+
     if positions.has(route.id) { fail PlanError { route: route.id, fault: :repeated_route } }
     positions[route.id] = r
 
     for e, entry in route.entries {
+      invariant are_owners(owners, routes)
+      invariant every _, place in owners {
+        place.route < r or (place.route == r and place.entry < e)
+      }
+
+      invariant every s, done in routes[..r] { are_owned(done.entries, s, owners) }
+      invariant are_owned(route.entries[..e], r, owners)
+      invariant every done in route.entries[..e] { done.is_sound(network) }
+
       if entry.fault(network) is some(fault) { fail PlanError { route: route.id, fault } }
 
       lanes = entry.lanes()
@@ -66,6 +150,8 @@ fn Entry.fault(self, network: Network) -> Fault? {
 }
 
 fn Entry.lanes(self) -> List<Lane> {
+  claim every lane: Lane { result.has(lane) == @takes(lane) }
+
   forward = Lane { block: @block, direction: :forward }
   backward = Lane { block: @block, direction: :backward }
   match @side {
