@@ -1,8 +1,8 @@
 // Holds the fleet's passes against the day's plan.
 
 import ./network { Network }
-import ./plan { Entry, Lane, Plan, PlanError, Route }
-import ./tally { FleetPass, State, Tally, Visit }
+import ./plan { Entry, Lane, Plan, PlanError, Route, is_sound }
+import ./tally { FleetPass, State, Tally, Visit, has_pass, is_last, lifts_of }
 
 // A longer run of uncollected entries isn't flagged as skipped.
 const longest_skip = 5
@@ -31,26 +31,138 @@ pub data Progress {
 pub data Extra { lane: Lane, lifts: Int }
 
 // `tallies` has one for each entry, in the shape of the plan. Of the passes themselves, only the
-// shifts and numbers are kept.
+// shifts and numbers are kept. `history` is every pass that has been recorded.
 pub type Board {
-  plan: Plan,
+  pub readonly plan: Plan,
   tallies: List<List<Tally>>,
   unplanned: Map<Lane, Int>,
   recorded: Set<(Int, Int)>,
+  pub readonly history: ProofOnly<List<FleetPass>>,
+}
+  claim are_tallies_of(@tallies, @plan.routes, @history)
+  claim every lane: Lane {
+    (@unplanned.get(lane) else 0)
+      == if @plan.owner(lane) is none { lifts_along(lane, @history) } else { 0 }
+  }
+  claim every _, lifts in @unplanned { lifts > 0 }
+  claim every shift: Int {
+    every number: Int {
+      @recorded.has((shift, number)) == has_id(@history, shift, number)
+    }
+  }
+
+  // No lift is lost, and none counts twice.
+  claim @tallies.sum(row => row.sum(tally => tally.lifts)) + @unplanned.values().sum()
+    == @history.sum(pass => pass.served_lifts())
+
+spec fn are_tallies_of(tallies: [List<Tally>], routes: [Route], passes: [FleetPass]) -> Bool {
+  tallies.size == routes.size and every r, route in routes {
+    tallies[r].size == route.entries.size
+      and every e, entry in route.entries { tallies[r][e].is_of(entry, passes) }
+  }
+}
+
+pub spec fn lifts_along(lane: Lane, passes: [FleetPass]) -> Int {
+  passes.sum(pass => if pass.block == lane.block and pass.direction == lane.direction {
+    pass.served_lifts()
+  } else {
+    0
+  })
+}
+
+// The lifts so far of the entry or the extra that this lane counts for.
+spec fn Board.sum_for(self, lane: Lane) -> Int {
+  place = @plan.owner(lane) else return lifts_along(lane, @history)
+  lifts_of(@plan.routes[place.route].entries[place.entry], @history)
+}
+
+pub spec fn has_id(passes: [FleetPass], shift: Int, number: Int) -> Bool {
+  any pass in passes { pass.shift == shift and pass.number == number }
+}
+
+pub spec fn is_faulty(pass: FleetPass, network: Network) -> Bool {
+  network.is_one_way(pass.block) is none
+    or (network.is_one_way(pass.block) == true and pass.direction == :backward)
+    or pass.number < 1
+    or pass.lifts < 0
+    or (pass.coverage == :served and pass.lifts == 0)
+    or (pass.coverage == :driven and pass.lifts > 0)
+}
+
+// Whether these are the route's lines, once these passes have been recorded.
+pub spec fn are_lines_of(lines: [Line], route: Route, passes: [FleetPass]) -> Bool {
+  lines.size == route.entries.size and every i, line in lines {
+    line.is_of(route.entries[i], passes)
+      and line.is_skipped
+        == (line.state != :unsure and is_in_short_run(lines.map(each => each.state), i))
+  }
+}
+
+spec fn Line.is_of(self, entry: Entry, passes: [FleetPass]) -> Bool {
+  @entry == entry
+    and @lifts == lifts_of(entry, passes)
+    and @state == state_of(entry, passes)
+    and is_last(
+      @last_visit,
+      entry,
+      passes,
+      if has_pass(entry, passes, :served) { :served } else { none },
+    )
+}
+
+pub spec fn state_of(entry: Entry, passes: [FleetPass]) -> State {
+  if lifts_of(entry, passes) >= entry.need { return :collected }
+  if has_pass(entry, passes, :in_gap) { return :unsure }
+  if lifts_of(entry, passes) > 0 { return :begun }
+  if has_pass(entry, passes, none) { :passed } else { :waiting }
+}
+
+spec fn is_in_short_run(states: [State], at: Int) -> Bool {
+  any from in 0..=at {
+    any until in at + 1..states.size { is_short_run(states, from, until) }
+  }
+}
+
+// Whether these are one to five uncollected entries, with a collected one directly after them, and
+// a collected one or the route's start directly before them.
+spec fn is_short_run(states: [State], from: Int, until: Int) -> Bool {
+  0 <= from < until < states.size
+    and until - from <= 5
+    and (every i in from..until { states[i] != :collected })
+    and states[until] == :collected
+    and (from == 0 or states[from - 1] == :collected)
 }
 
 export fn Board.new(network: Network, routes: [Route]) -> Board fails PlanError {
+  claim succeeds == is_sound(routes, network)
+  claim if succeeds { result.plan.routes == routes and result.history.size == 0 }
+
   Board {
     plan: Plan(network, routes),
     tallies: routes.map(route => List.filled(route.entries.size, Tally {})),
     unplanned: Map(),
     recorded: Set(),
+    history: proof_only([]),
   }
 }
 
 // Returns false if the pass is a repeat. Every call has to pass the network that the board was made
 // from.
 export fn Board.record(edit self, network: Network, pass: FleetPass) -> Bool fails PassError {
+  spec is_repeat = has_id(old @history, pass.shift, pass.number)
+  claim if succeeds { result == not is_repeat }
+  claim if succeeds and result {
+    @history == old @history + [pass]
+  } else {
+    identical(self, old self)
+  }
+
+  claim identical(@plan, old @plan)
+
+  // A faulty pass is refused, and no other is unless its lifts couldn't be added up.
+  spec is_too_much = (old self).sum_for(pass.lane()) + pass.served_lifts() > Int.max_value()
+  claim fails == (is_faulty(pass, network) or (not is_repeat and is_too_much))
+
   check(pass, network)
   if @recorded.has((pass.shift, pass.number)) { return false }
 
@@ -65,12 +177,18 @@ export fn Board.record(edit self, network: Network, pass: FleetPass) -> Bool fai
   }
 
   @recorded.add((pass.shift, pass.number))
+  @history = proof_only(@history + [pass])
   true
 }
 
 // Returns a route's entries in working order. It isn't optional, since C leaves the list's pointer
 // unset in a none, and Go's garbage collector would follow that.
 export fn Board.route(self, id: Int) -> List<Line> fails RouteError {
+  claim succeeds == any route in @plan.routes { route.id == id }
+  claim every route in @plan.routes {
+    if route.id == id { succeeds and are_lines_of(result, route, @history) }
+  }
+
   @lines(@plan.position(id) else fail :unknown_route)
 }
 
@@ -81,12 +199,17 @@ export fn Board.summary(self) -> List<Progress> {
 
 // They're in the order of their blocks' ids, with forward first.
 export fn Board.extras(self) -> List<Extra> {
+  claim result.sum(extra => extra.lifts) == @unplanned.values().sum()
+
   var extras = @unplanned.map((lane, lifts) => Extra { lane, lifts })
   extras.sort_by(extra => (extra.lane.block, extra.lane.direction == :backward))
   extras
 }
 
 fn Board.lines(self, position: Size) -> List<Line> {
+  proved require position < @plan.routes.size
+  claim are_lines_of(result, @plan.routes[position], @history)
+
   entries = @plan.routes[position].entries
   var lines = List.filled_by(entries.size, i => {
     (entry, tally) = (entries[i], @tallies[position][i])
@@ -104,8 +227,24 @@ fn Board.lines(self, position: Size) -> List<Line> {
 }
 
 fn flag_skipped(edit lines: [Line]) {
+  spec states = (old lines).map(line => line.state)
+  proved require every line in lines { not line.is_skipped }
+  claim every i, line in lines {
+    line
+      == Line { ..(old lines)[i], is_skipped: line.state != :unsure and is_in_short_run(states, i) }
+  }
+
   var start = 0  // This is where the current run of uncollected entries begins.
   for end in 0..lines.size {
+    invariant 0 <= start <= end and (start == 0 or states[start - 1] == :collected)
+    invariant every i in start..end { states[i] != :collected }
+    invariant every i, line in lines {
+      line == Line {
+        ..(old lines)[i],
+        is_skipped: i < start and line.state != :unsure and is_in_short_run(states, i),
+      }
+    }
+
     if lines[end].state != :collected { continue }
     if end - start <= longest_skip {
       for i in start..end { lines[i].is_skipped = lines[i].state != :unsure }
