@@ -1,5 +1,7 @@
 // Holds the fleet's passes against the day's plan.
 
+part board_terms
+
 import ./network { Network }
 import ./plan { Entry, Lane, Plan, PlanError, Route, is_sound }
 import ./tally { FleetPass, State, Tally, Visit, has_pass, is_last, lifts_of }
@@ -54,84 +56,6 @@ pub type Board {
   // No lift is lost, and none counts twice.
   claim @tallies.sum(row => row.sum(tally => tally.lifts)) + @unplanned.values().sum()
     == @history.sum(pass => pass.served_lifts())
-
-spec fn are_tallies_of(tallies: [List<Tally>], routes: [Route], passes: [FleetPass]) -> Bool {
-  tallies.size == routes.size and every r, route in routes {
-    tallies[r].size == route.entries.size
-      and every e, entry in route.entries { tallies[r][e].is_of(entry, passes) }
-  }
-}
-
-pub spec fn lifts_along(lane: Lane, passes: [FleetPass]) -> Int {
-  passes.sum(pass => if pass.block == lane.block and pass.direction == lane.direction {
-    pass.served_lifts()
-  } else {
-    0
-  })
-}
-
-// The lifts so far of the entry or the extra that this lane counts for.
-spec fn Board.sum_for(self, lane: Lane) -> Int {
-  place = @plan.owner(lane) else return lifts_along(lane, @history)
-  lifts_of(@plan.routes[place.route].entries[place.entry], @history)
-}
-
-pub spec fn has_id(passes: [FleetPass], shift: Int, number: Int) -> Bool {
-  any pass in passes { pass.shift == shift and pass.number == number }
-}
-
-pub spec fn is_faulty(pass: FleetPass, network: Network) -> Bool {
-  network.is_one_way(pass.block) is none
-    or (network.is_one_way(pass.block) == true and pass.direction == :backward)
-    or pass.number < 1
-    or pass.lifts < 0
-    or (pass.coverage == :served and pass.lifts == 0)
-    or (pass.coverage == :driven and pass.lifts > 0)
-}
-
-// Whether these are the route's lines, once these passes have been recorded.
-pub spec fn are_lines_of(lines: [Line], route: Route, passes: [FleetPass]) -> Bool {
-  lines.size == route.entries.size and every i, line in lines {
-    line.is_of(route.entries[i], passes)
-      and line.is_skipped
-        == (line.state != :unsure and is_in_short_run(lines.map(each => each.state), i))
-  }
-}
-
-spec fn Line.is_of(self, entry: Entry, passes: [FleetPass]) -> Bool {
-  @entry == entry
-    and @lifts == lifts_of(entry, passes)
-    and @state == state_of(entry, passes)
-    and is_last(
-      @last_visit,
-      entry,
-      passes,
-      if has_pass(entry, passes, :served) { :served } else { none },
-    )
-}
-
-pub spec fn state_of(entry: Entry, passes: [FleetPass]) -> State {
-  if lifts_of(entry, passes) >= entry.need { return :collected }
-  if has_pass(entry, passes, :in_gap) { return :unsure }
-  if lifts_of(entry, passes) > 0 { return :begun }
-  if has_pass(entry, passes, none) { :passed } else { :waiting }
-}
-
-spec fn is_in_short_run(states: [State], at: Int) -> Bool {
-  any from in 0..=at {
-    any until in at + 1..states.size { is_short_run(states, from, until) }
-  }
-}
-
-// Whether these are one to five uncollected entries, with a collected one directly after them, and
-// a collected one or the route's start directly before them.
-spec fn is_short_run(states: [State], from: Int, until: Int) -> Bool {
-  0 <= from < until < states.size
-    and until - from <= 5
-    and (every i in from..until { states[i] != :collected })
-    and states[until] == :collected
-    and (from == 0 or states[from - 1] == :collected)
-}
 
 export fn Board.new(network: Network, routes: [Route]) -> Board fails PlanError {
   claim succeeds == is_sound(routes, network)
@@ -194,12 +118,17 @@ export fn Board.route(self, id: Int) -> List<Line> fails RouteError {
 
 // The routes are in the plan's order.
 export fn Board.summary(self) -> List<Progress> {
+  claim result.size == @plan.routes.size
+  claim every r, route in @plan.routes { result[r].is_of(route, @history) }
+
   List.filled_by(@plan.routes.size, i => progress(@plan.routes[i].id, @lines(i)))
 }
 
 // They're in the order of their blocks' ids, with forward first.
 export fn Board.extras(self) -> List<Extra> {
-  claim result.sum(extra => extra.lifts) == @unplanned.values().sum()
+  claim are_extras_of(result, @plan.routes, @history)
+  claim result.sum(extra => extra.lifts) + @planned_lifts()
+    == @history.sum(pass => pass.served_lifts())
 
   var extras = @unplanned.map((lane, lifts) => Extra { lane, lifts })
   extras.sort_by(extra => (extra.lane.block, extra.lane.direction == :backward))
@@ -255,6 +184,9 @@ fn flag_skipped(edit lines: [Line]) {
 }
 
 fn progress(route: Int, lines: [Line]) -> Progress {
+  claim result.route == route
+  claim result.counts(lines.map(line => line.state), lines.map(line => line.is_skipped))
+
   Progress {
     route,
     collected: lines.count(line => line.state == :collected),
