@@ -1,11 +1,17 @@
-// What the claims on each call add up to over a whole shift. It's stated in terms of just what a
-// caller passes in and gets back. Nothing calls this file, which is only here to be proved.
+// What the claims on each call add up to over a whole shift, or a board's whole day. It's stated in
+// terms of just what a caller passes in and gets back. Nothing calls this file, which is only here
+// to be proved.
 
+import ./src/board {
+  Board, Extra, Line, has_id, lines_add_up, same_extras, same_lines, same_states,
+}
 import ./src/ledger {
   Gap, Ledger, Lift, Step, is_connected, is_numbered, is_permitted, lifts_counted,
   none_served_beside_breaks, served_have_lifts,
 }
 import ./src/network { Block, Intersection, Network }
+import ./src/plan { Route }
+import ./src/tally { FleetPass, lifts_of }
 import ./streetmatch { Report, Settings, Tracker, none_served_in_silence }
 
 pub type Message = report(Report) | lift(Lift)
@@ -145,4 +151,80 @@ spec fn has_lift(feed: [Message], id: Int) -> Bool {
 // Whether the lift's time has been settled, and wasn't in a gap.
 spec fn is_placed(lift: Lift, ledger: Ledger) -> Bool {
   ledger.end() is some(end) and lift.at <= end.at and not lift.is_in(ledger.gaps)
+}
+
+// `recorded` has the passes that the board said were new, and `lines` has each route's answer.
+pub data Day { recorded: List<FleetPass>, lines: List<List<Line>>, extras: List<Extra> }
+
+pub fn whole_day(network: Network, routes: [Route], passes: [FleetPass]) -> Day {
+  // No lift is lost or invented, and no pass counts twice.
+  claim if succeeds {
+    result.lines.sum(row => row.sum(line => line.lifts)) + result.extras.sum(extra => extra.lifts)
+      == result.recorded.sum(pass => if pass.coverage == :served { pass.lifts } else { 0 })
+  }
+
+  claim if succeeds {
+    every i, pass in result.recorded { not has_id(result.recorded[..i], pass.shift, pass.number) }
+  }
+
+  var board = Board(network, routes), recorded = List<FleetPass>()
+  for pass in passes {
+    invariant board.plan.routes == routes and board.history == recorded
+    invariant every i, done in recorded { not has_id(recorded[..i], done.shift, done.number) }
+
+    if (board.record(network, pass) catch _ { false }) { recorded.push(pass) }
+  }
+
+  var lines = List<List<Line>>()
+  for r, route in routes {
+    invariant lines.sum(row => row.sum(line => line.lifts))
+      == routes[..r].sum(done => done.entries.sum(entry => lifts_of(entry, board.history)))
+
+    row = board.route(route.id)
+    proof lines_add_up(row, route, board.history)
+    lines.push(row)
+  }
+
+  Day { recorded, lines, extras: board.extras() }
+}
+
+// Returns a route's lines before and after a pass is handed over, whether or not that's accepted.
+pub fn one_more_pass(
+  edit board: Board,
+  network: Network,
+  pass: FleetPass,
+  id: Int,
+) -> (List<Line>, List<Line>) {
+  // An entry stays collected, and only a served pass of its own can make it so.
+  claim if succeeds {
+    result.0.size == result.1.size and every i, after in result.1 {
+      if result.0[i].state == :collected {
+        after.state == :collected
+      } else if after.state == :collected {
+        pass.coverage == :served and pass.lifts > 0 and pass.belongs_to(after.entry)
+      }
+    }
+  }
+
+  before = board.route(id)
+  _ = board.record(network, pass) catch _ { false }
+  (before, board.route(id))
+}
+
+// Boards that have recorded the same passes give the same answers, whatever the order.
+pub proof fn order_is_ignored(a: Board, b: Board) {
+  require a.plan.routes == b.plan.routes and is_permutation(a.history, b.history)
+  claim every route in a.plan.routes { a.route(route.id) == b.route(route.id) } by {
+    same_lines(a.route(route.id), b.route(route.id), route, a.history, b.history)
+  }
+
+  claim a.summary() == b.summary() by {
+    prove every r, route in a.plan.routes { a.summary()[r] == b.summary()[r] } by {
+      same_states(route, a.history, b.history)
+    }
+  }
+
+  claim a.extras() == b.extras() by {
+    same_extras(a.extras(), b.extras(), a.plan.routes, a.history, b.history)
+  }
 }

@@ -108,10 +108,13 @@ pub spec fn are_extras_of(extras: [Extra], routes: [Route], passes: [FleetPass])
       == (extra.lifts > 0
         and extra.lifts == lifts_along(extra.lane, passes)
         and not is_planned(extra.lane, routes))
-  })
-    and every j, later in extras {
-      every earlier in extras[..j] { comes_before(earlier.lane, later.lane) }
-    }
+  }) and are_in_order(extras)
+}
+
+spec fn are_in_order(extras: [Extra]) -> Bool {
+  every j, later in extras {
+    every earlier in extras[..j] { comes_before(earlier.lane, later.lane) }
+  }
 }
 
 spec fn is_planned(lane: Lane, routes: [Route]) -> Bool {
