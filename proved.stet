@@ -116,7 +116,13 @@ pub fn whole_shift(
 
     match message {
       :report(report) => {
+        spec before = tracker.records()
         settled = tracker.report(network, report) catch _ { continue }
+        prove every step in settled.steps {
+          if step is :pass(pass) { tracker.records().end() is some(now) and pass.left <= now.at }
+        }
+
+        proof stays_placed(before, tracker.records())
         prove served_have_lifts(settled.steps, shift.lifts)
         shift.heard.push(report.at)
         shift.steps += settled.steps
@@ -151,6 +157,19 @@ spec fn has_lift(feed: [Message], id: Int) -> Bool {
 // Whether the lift's time has been settled, and wasn't in a gap.
 spec fn is_placed(lift: Lift, ledger: Ledger) -> Bool {
   ledger.end() is some(end) and lift.at <= end.at and not lift.is_in(ledger.gaps)
+}
+
+// A new gap never begins in a time that has been settled, so it can't take in a placed lift.
+proof fn stays_placed(before: Ledger, after: Ledger) {
+  require if before.end() is some(was) {
+    after.end() is some(now)
+      and was.at <= now.at
+      and every gap in after.gaps { before.gaps.has(gap) or was.at <= gap.from }
+  }
+
+  claim every lift: Lift {
+    if is_placed(lift, before) { is_placed(lift, after) }
+  }
 }
 
 // `recorded` has the passes that the board said were new, and `lines` has each route's answer.

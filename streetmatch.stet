@@ -189,6 +189,11 @@ export fn Tracker.report(edit self, network: Network, report: Report) -> Settled
         + @settings.silence(result.path_break()?.last_seen, report.at)
   }
 
+  // A new gap never begins in a time that has been settled.
+  claim if (old @ledger).end() is some(end) {
+    every gap in @ledger.gaps { (old @ledger.gaps).has(gap) or end.at <= gap.from }
+  }
+
   claim @ledger.lift_ids == old @ledger.lift_ids
   claim lifts_counted(@ledger.history) <= @ledger.lift_ids.size
 
@@ -213,6 +218,14 @@ export fn Tracker.report(edit self, network: Network, report: Report) -> Settled
   @heard = proof_only(@heard + [report.at])
   @ledger.add_sighting(Sighting { at: report.at, near: network.blocks_near(point, fix.radius()) })
 
+  // The silences are all on record by now, so the rest only has to keep them.
+  spec silences = @ledger.gaps
+  prove every i in 1..@heard.size {
+    if @heard[i] - @heard[i - 1] > @settings.longest_silence {
+      silences.has(Gap { from: @heard[i - 1], until: @heard[i] })
+    }
+  }
+
   var settled = Settled {}
   if edit @paths is some(paths) {
     patience = Patience {
@@ -231,6 +244,7 @@ export fn Tracker.report(edit self, network: Network, report: Report) -> Settled
     settled.steps.push(@ledger.add_break(Break { last_seen, cause }, report.at))
   }
 
+  prove every gap in silences { @ledger.gaps.has(gap) }
   @paths = Paths(fix, proof_only(@ledger.end()))
   settled
 }
