@@ -94,6 +94,7 @@ pub fn whole_shift(
       tracker.records().lift_ids.has(id) == has_lift(feed[..i], id)
     }
 
+    // Each id that has been seen is that of just one accepted lift.
     invariant every id: Int {
       shift.lifts.count(lift => lift.id == id) == Int(tracker.records().lift_ids.has(id))
     }
@@ -112,6 +113,8 @@ pub fn whole_shift(
     }
 
     invariant every lift in tracker.records().waiting { shift.lifts.has(lift) }
+
+    // A served pass keeps its lift, since accepted lifts are only added to.
     invariant served_have_lifts(shift.steps, shift.lifts)
 
     match message {
@@ -189,7 +192,6 @@ pub fn whole_day(network: Network, routes: [Route], passes: [FleetPass]) -> Day 
   var board = Board(network, routes), recorded = List<FleetPass>()
   for pass in passes {
     invariant board.plan.routes == routes and board.history == recorded
-    invariant every i, done in recorded { not has_id(recorded[..i], done.shift, done.number) }
 
     if (board.record(network, pass) catch _ { false }) { recorded.push(pass) }
   }

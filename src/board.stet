@@ -2,7 +2,6 @@
 
 part board_terms, proofs/board
 
-import ./ledger { Coverage }
 import ./network { Network }
 import ./plan { Entry, Lane, Plan, PlanError, Route, is_sound }
 import ./tally { FleetPass, State, Tally, Visit, has_pass, is_last, lifts_of }

@@ -146,6 +146,7 @@ export fn Network.new(intersections: [Intersection], blocks: [Block]) -> Network
   }
 
   for i, block in blocks {
+    // So a repeated id is one that an earlier block has.
     invariant network.knows_just(blocks[..i])
 
     if network.one_way.has(block.id) { fail :repeated_block(block.id) }
