@@ -2,7 +2,8 @@
 
 Matches a garbage truck's noisy positions to connected streets as they arrive. It keeps several
 plausible paths alive, and settles the part that they share. Each settled block comes with its
-direction, its count of bin lifts, and whether it was served or only driven through.
+direction, its count of bin lifts, and whether it was served or only driven through. A board holds
+the whole fleet's passes against the day's routes, and shows where to send a crew back.
 
 It's a library written in Stet, which a Go program calls through cgo.
 
@@ -20,12 +21,26 @@ It begins:
     T1 07:01:50 block 56 forward: in_gap, lifts 0
     T1 07:01:40 lift 3 is unplaced
 
-It ends every shift when the feed ends. `go test ./...` in that folder runs the Go tests.
+It ends every shift when the feed ends. Give it a plan too, and it then prints the board:
+
+    go run ./cmd/replay cmd/replay/testdata/network.json cmd/replay/testdata/plan.json < cmd/replay/testdata/feed.jsonl
+
+That ends:
+
+    route 1, block 12 forward: collected, lifts 2 of 2, last visit by T1 at 07:00:45
+    route 1, block 25 forward: passed, lifts 0 of 1, last visit by T1 at 07:01:05 (skipped)
+    route 1, block 56 forward: unsure, lifts 0 of 1, last visit by T1 at 07:01:50
+    route 1, block 23 either: collected, lifts 1 of 1, last visit by T1 at 07:03:10
+    route 1, block 14 backward: waiting, lifts 0 of 1
+    route 1: 2 collected, 1 unsure, 0 begun, 1 passed, 1 waiting, 1 skipped
+    no extras
+
+`go test ./...` in that folder runs the Go tests.
 `stet test --scripts` leaves out two long ones on accuracy, which `slow/accuracy.sh` includes.
 
 ## Call it from Go
 Add the module with `go mod edit -require streetmatch@v0.0.0 -replace streetmatch=PATH/hosts/go`.
-[example_test.go](hosts/go/example_test.go) is a short, complete use.
+[example_test.go](hosts/go/example_test.go) has short, complete uses of a tracker and a board.
 
 | Call | What it does |
 |-|-|
@@ -36,7 +51,7 @@ Add the module with `go mod edit -require streetmatch@v0.0.0 -replace streetmatc
 | `tracker.Finish(at)` | Ends the shift, and settles the rest of the likeliest path. |
 
 What's settled is a list of steps, each a `Pass` along a block or a `Break`, and a list of the lifts
-that couldn't be placed on any block. A pass is one of these:
+that couldn't be placed on any block. A shift's passes have a `Number`, from 1. Each is one of these:
 
 | Coverage | Meaning |
 |-|-|
@@ -59,19 +74,81 @@ as unplaced. That's so for a pass in a gap too.
 - Only the reports that were accepted by the time the pass is settled are looked at, including the one
   that settles it. So there may be fewer than four.
 
-[NOTES.md](NOTES.md) has the finer rules.
+## Keep a board of the day's routes
+A plan is a list of routes, each with its entries in working order. An entry has a block, a side and
+a need, in lifts. A pass belongs to the entry with its block and direction, whichever truck made it,
+and `EitherSide` takes both directions together.
+
+**Give each entry a need of at least 2,** since a bin near a corner can stray onto the next block.
+With a need of 1, that one lift marks a street as collected though the crew left it out.
+
+```go
+board, err := network.NewBoard([]streetmatch.Route{{ID: 7, Entries: []streetmatch.Entry{
+	{Block: 12, Side: streetmatch.ForwardSide, Need: 2},
+	{Block: 23, Side: streetmatch.EitherSide, Need: 2},
+}}})
+
+// Whenever a tracker has settled something:
+for _, step := range settled.Steps {
+	if pass, ok := step.(streetmatch.Pass); ok {
+		isNew, err := board.Record(shiftID, pass)
+	}
+}
+
+// At any time:
+lines, err := board.Route(7)
+for _, line := range lines {
+	if line.Skipped {
+		fmt.Println("send a crew back to block", line.Block, "which is", line.State)
+	}
+}
+```
+
+| Call | What it does |
+|-|-|
+| `network.NewBoard(routes)` | Checks the plan. It names the fault and the route for a repeated route ID, an unknown block or side, backward on a one-way block, a need below 1, or two entries that could take the same pass. |
+| `board.Record(shift, pass)` | Adds a pass, unless its shift ID and `Number` have been recorded, and says which. It refuses an unknown block, direction or coverage, a forbidden direction, a number below 1, negative lifts, and a pass that's served with no lifts or driven with some. |
+| `board.Route(id)` | Gives the route's entries in order, each with its state, lifts, last visit and flag. It refuses an unknown ID. |
+| `board.Summary()` | Gives each route's count of entries in each state, and of those that are skipped, in the plan's order. |
+| `board.Extras()` | Gives the lifts of served passes that belong to no entry, summed by block and direction. They're listed by block ID, forward first. |
+
+Passes may come in any order, and any goroutine may call a board. It saves nothing, so after a
+restart, hand your stored passes to a new one. **Give every new tracker a new shift ID,** even if it
+takes over a truck's shift after a restart. It numbers its passes from 1, so under the old ID they'd
+be taken for repeats.
+
+An entry's lifts are the sum over its served passes, partial or not. Its state is the first that fits:
+
+| State | Meaning |
+|-|-|
+| `Collected` | Its lifts reach its need. |
+| `Unsure` | It has a pass that's in a gap. |
+| `Begun` | It has some lifts. |
+| `Passed` | It has a pass. |
+| `Waiting` | It has none. |
+
+Its last visit is the shift ID and leaving time of the served pass that left latest, or with none
+served, of the latest of all its passes. A tie goes to the lower shift ID.
+
+Take a run of one to five uncollected entries, with a collected entry directly after it, and a
+collected entry or the route's start directly before it. Those are flagged as **skipped,** except the
+unsure ones. A flag can clear again. A longer run, or one at a route's end, is never flagged, so look
+at the states too once the shifts have ended.
+
+[NOTES.md](NOTES.md) has the finer rules, for trackers and for boards.
 
 ## What's proved
-These hold for the Stet library, for any network, settings, reports and lifts, in every call that
-returns. A tracker has to be given the same network each time, which the Go package sees to.
-[proved.stet](proved.stet) states the main ones for a whole shift, and the rest are claims in
-[streetmatch.stet](streetmatch.stet).
+These hold for the Stet library, for any network, settings, reports, lifts, plan and passes, in every
+call that returns. A tracker or a board has to be given the same network each time, which the Go
+package sees to. [proved.stet](proved.stet) states the main ones for a whole shift or day, and the
+rest are claims in [streetmatch.stet](streetmatch.stet) and [src/board.stet](src/board.stet).
 
 **The path**
 - Each pass is along a block that you supplied, between that block's corners, and never backward on
   one that you supplied as one-way.
 - Each pass begins at the intersection and the time where the one before it ended, unless there's a
   break between them.
+- A shift's passes are numbered 1, 2, 3 and so on, straight across any breaks.
 - The path is only added to. No new step goes back before the time that has been settled.
 - Unless it breaks the path, a report settles just the finished passes that every live path begins
   with. Which paths stay alive, and that the likeliest is taken at a break or at the end of the
@@ -105,12 +182,26 @@ returns. A tracker has to be given the same network each time, which the Go pack
 - A report is only refused if its position is invalid, it isn't later than the one before, or no
   street is found near it, and then it changes nothing. Finding the streets is only tested.
 
+**The board**
+- The entries' lifts and the extras add up to exactly the lifts of the served passes that were
+  recorded, and no shift ID and number is recorded twice.
+- An entry is collected only by lifts from its own served passes, and then stays collected.
+- Boards with the same plan that have recorded the same passes give the same three answers, whatever
+  the order.
+- Each entry's state, lifts, last visit and flag, the summary and the extras are just what the rules
+  above make of the recorded passes.
+- A plan or a pass is refused just for the faults above, or for lifts that would take a sum past 64
+  bits. A refused pass or a repeat changes nothing, and any other pass is recorded. Which fault and
+  route are named is only tested.
+- The Go code is what refuses an unknown side, direction or coverage, or a time that's out of range,
+  and what lets several callers in at once. So those are only tested.
+
 ## What's only tested
 That the path is the one that the truck took, that the paths soon agree, which passes are partial,
 that no call panics, and all of the Go code. The search for streets and for routes, and which lifts
 are too far from their blocks, are compared with plain models in generated towns. Exact reports every
 5 s have to give a shift's exact route and lifts, and one far-off report at its start or beside a gap
-may serve no block that a lost one wouldn't.
+may serve no block that a lost one wouldn't. The board is also compared with a plain model.
 
 There has been no trial on real trucks. The tests simulate shifts on an uneven grid, with 8 m of noise
 and one wild report in 50. In this table the blocks are straight, and bins are at least 15 m from a
@@ -174,5 +265,9 @@ time, or else is unplaced, and a corrected one with the same ID is ignored.
 In a city of 475,000 blocks, the network takes under a second and about 300 MB to load, and a report
 takes about 60 µs on a collection round, or 1 ms at highway speed.
 
+A board of 300 routes of 500 entries records 500,000 passes in about a second. A route then takes
+about 0.1 ms to ask for, the summary 6 ms, and 69,000 extras 10 ms. Those times go by the size of the
+plan and of the answer, and not by the number of passes.
+
 Indexes and arithmetic are checked at run time. If a check fails, or memory runs out, the call
-returns `ErrStopped` and only that tracker is lost.
+returns `ErrStopped` and only that tracker or board is lost.

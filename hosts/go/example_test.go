@@ -54,3 +54,49 @@ func Example() {
 	// 12 forward served 1
 	// 23 forward driven 0
 }
+
+func ExampleBoard() {
+	corner := func(id int64) streetmatch.Intersection {
+		return streetmatch.Intersection{ID: id, Position: streetmatch.Position{Latitude: 44.95 + float64(id)/1000, Longitude: -93.25}}
+	}
+	network, err := streetmatch.NewNetwork(
+		[]streetmatch.Intersection{corner(1), corner(2), corner(3)},
+		[]streetmatch.Block{{ID: 12, From: 1, To: 2}, {ID: 23, From: 2, To: 3}},
+	)
+	if err != nil {
+		log.Fatal(err)
+	}
+
+	board, err := network.NewBoard([]streetmatch.Route{{ID: 7, Entries: []streetmatch.Entry{
+		{Block: 12, Side: streetmatch.ForwardSide, Need: 2},
+		{Block: 23, Side: streetmatch.EitherSide, Need: 2},
+	}}})
+	if err != nil {
+		log.Fatal(err)
+	}
+
+	// These come from a tracker, or from the service's store after a restart.
+	const shift = 1
+	now := time.Date(2027, 1, 8, 7, 0, 0, 0, time.UTC)
+	for _, pass := range []streetmatch.Pass{
+		{Number: 1, Block: 12, Direction: streetmatch.Forward, Coverage: streetmatch.Served, Lifts: 1, Left: now},
+		{Number: 2, Block: 23, Direction: streetmatch.Forward, Coverage: streetmatch.Served, Lifts: 6, Left: now.Add(time.Minute)},
+	} {
+		if _, err := board.Record(shift, pass); err != nil {
+			log.Print(err) // A board carries on after a pass that it refuses.
+		}
+	}
+
+	lines, err := board.Route(7)
+	if err != nil {
+		log.Fatal(err)
+	}
+	for _, line := range lines {
+		if line.Skipped {
+			fmt.Println("send a crew back to block", line.Block, "which is", line.State)
+		}
+	}
+
+	// Output:
+	// send a crew back to block 12 which is begun
+}
