@@ -6,4 +6,8 @@ set -e
 stet build --lib c streetmatch.stet -o hosts/go/lib
 cd hosts/go
 go vet ./...
-go test -count=1 -race -short ./...
+
+# The board's timed tests have just one goroutine, and the race detector would make them much slower.
+timed='TestACitysDay|TestAskingDoesNotSlow'
+go test -count=1 -race -short -skip "$timed" ./...
+go test -count=1 -run "$timed" .
