@@ -1,10 +1,12 @@
 # Notes
 
 ## Open questions about the spec
-- Should a board refuse a pass whose lifts are absurd? The ticket gives no upper limit, so there's
-  none but what 64 bits can hold. A new pass is refused if it would take its entry's or its extra's
-  lifts past 2^63 - 1, since rule 9 couldn't hold otherwise. Which pass that is depends on their
-  order, so rule 11 is about the passes that were recorded.
+- Should raising a collected entry's need above its lifts reopen the entry? The ticket on needs lets
+  a need go higher, and has the state go by it. But rule 10 says that a collected entry stays
+  collected, and the ticket doesn't lift that rule. So just that change is refused, with a reason of
+  its own. The cost is that a need that was too low, or was lowered by mistake, can't be put right
+  once the lifts have reached it, except on a new board. To allow it, rule 10 would have to become
+  "stays collected until its need is raised".
 
 ## Rules that must always hold
 1. A truck's settled path never jumps. Each block begins where the one before it ended, or there's
@@ -21,7 +23,11 @@
 9. On a board, the entries' lifts and the extras add up to exactly the lifts of the served passes
    that were recorded, with each pass counted once.
 10. An entry is collected only by lifts from its own served passes, and then stays collected.
-11. Repeats aside, the same passes give the same board in any order.
+11. Repeats aside, the same passes give the same board in any order. That's for the passes that were
+    recorded, and the needs as they now stand.
+12. Changing a need changes no other entry's need or state, no entry's lifts or last visit, and no
+    extra.
+13. A refused change of need changes nothing.
 
 ## Other rules
 - Coverage belongs to a pass, and not to a block. A block that was crossed in a gap can be served by
@@ -66,5 +72,9 @@
 - A faulty pass is refused even if its shift ID and number have been recorded.
 - A board doesn't look at a pass's `From`, `To`, `Entered` or `Partial`. It keeps `Left` to the
   microsecond, even if it's unset, and refuses one that's more than about 18,000 years from 1970.
+- A pass's lifts have no upper limit. But a new pass is refused if it would take its entry's or its
+  extra's lifts past 2^63 - 1, since rule 9 couldn't hold otherwise.
+- A change of need with several faults is refused for the first of these: its route, its entry, a
+  need below 1, and rule 10. Go refuses an unknown side before any of them.
 - An unsure entry is uncollected, so it counts toward the five of a skipped run.
 - The sample caller gives trucks their shift IDs in the order that the feed first names them.
