@@ -3,7 +3,7 @@
 part board_terms, proofs/board
 
 import ./network { Network }
-import ./plan { Entry, Lane, Plan, PlanError, Route, is_sound }
+import ./plan { Entry, Lane, Plan, PlanError, Route, Side, is_sound }
 import ./tally { FleetPass, State, Tally, Visit, has_pass, is_last, lifts_of }
 
 // A longer run of uncollected entries isn't flagged as skipped.
@@ -14,6 +14,9 @@ const longest_skip = 5
 pub type PassError = unknown_block | wrong_way | bad_number | bad_lifts | too_many_lifts
 
 pub type RouteError = | unknown_route
+
+// `already_collected` means that the entry is collected, and its lifts don't reach the new need.
+pub type NeedError = unknown_route | unknown_entry | low_need | already_collected
 
 // How an entry stands.
 pub data Line { entry: Entry, state: State, lifts: Int, last_visit: Visit?, is_skipped: Bool }
@@ -103,6 +106,19 @@ export fn Board.record(edit self, network: Network, pass: FleetPass) -> Bool fai
   @recorded.add((pass.shift, pass.number))
   @history = proof_only(@history + [pass])
   true
+}
+
+// The side is the one in the plan, so only `either` names an entry that takes both directions.
+export fn Board.change_need(edit self, id: Int, block: Int, side: Side, need: Int) fails NeedError {
+  position = @plan.position(id) else fail :unknown_route
+  place = @plan.find(position, block, side) else fail :unknown_entry
+  if need < 1 { fail :low_need }
+
+  // A collected entry has to stay collected.
+  lifts = @tallies[place.route][place.entry].lifts
+  if @plan.entry(place).need <= lifts < need { fail :already_collected }
+
+  @plan.set_need(place, need)
 }
 
 // Returns a route's entries in working order. It isn't optional, since C leaves the list's pointer

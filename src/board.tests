@@ -192,3 +192,112 @@ test "a run doesn't reach into the next route, and a plan or a route can be empt
   expect board.show(-4) == ""
   expect Board(long_street(), []).summary().is_empty()
 }
+
+fn Board.needs(self, route: Int = 1) -> List<Int> { @route(route).map(line => line.entry.need) }
+
+fn Board.answers(self) -> (List<List<Line>>, List<Progress>, List<Extra>) {
+  (@plan.routes.map(route => @route(route.id)), @summary(), @extras())
+}
+
+fn three_blocks() -> Board {
+  Board(long_street(), [Route { id: 7, entries: [entry(1, 2), entry(2, 2), entry(3, 2)] }])
+}
+
+test "a lower need collects an entry with the lifts that it has, and clears its flag" {
+  var board = three_blocks()
+  expect board.add(pass((1, 1), 1, :served, 2, 60))
+  expect board.add(pass((1, 2), 2, :served, 1, 120))
+  expect board.add(pass((1, 3), 3, :served, 2, 180))
+  expect board.show(7)
+    == "collected 2 by 1 at 60, begun 1 by 1 at 120 skipped, collected 2 by 1 at 180"
+
+  board.change_need(7, 2, :forward, 1)
+  expect board.show(7) == "collected 2 by 1 at 60, collected 1 by 1 at 120, collected 2 by 1 at 180"
+  expect board.needs(7) == [2, 1, 2] and board.counts() == [(7, [3, 0, 0, 0, 0], 0)]
+  expect not board.add(pass((1, 2), 2, :served, 1, 120))
+}
+
+test "later passes have to reach the latest need" {
+  var board = board_of([entry(1, 2)])
+  expect board.add(pass((1, 1), 1, :served, 1))
+  board.change_need(1, 1, :forward, 6)
+  board.change_need(1, 1, :forward, 4)
+  expect board.show() == "begun 1 by 1 at 0" and board.needs() == [4]
+  expect board.add(pass((1, 2), 1, :served, 2)) and board.show() == "begun 3 by 1 at 0"
+  expect board.add(pass((1, 3), 1, :served, 1)) and board.show() == "collected 4 by 1 at 0"
+}
+
+test "a lower need can flag the entries before it" {
+  var board = three_blocks()
+  expect board.add(pass((1, 1), 3, :served, 1))
+  expect board.show(7) == "waiting 0, waiting 0, begun 1 by 1 at 0"
+  board.change_need(7, 3, :forward, 1)
+  expect board.show(7) == "waiting 0 skipped, waiting 0 skipped, collected 1 by 1 at 0"
+}
+
+test "lifts in a gap don't count toward a lower need" {
+  var board = board_of([entry(1, 3)])
+  expect board.add(pass((1, 1), 1, :in_gap, 5))
+  board.change_need(1, 1, :forward, 1)
+  expect board.show() == "unsure 0 by 1 at 0"
+
+  board = board_of([entry(1, 3)])
+  expect board.add(pass((1, 1), 1, :in_gap, 5)) and board.add(pass((1, 2), 1, :served, 1))
+  expect board.show() == "unsure 1 by 1 at 0"
+  board.change_need(1, 1, :forward, 1)
+  expect board.show() == "collected 1 by 1 at 0"
+}
+
+test "a change of need is for just the entry with its route, block and side" {
+  var board = two_routes()
+  for block in [1, 2] {
+    expect board.add(pass((1, block), block, :served, 1))
+    expect board.add(pass((2, block), block, :served, 1).backward())
+  }
+
+  expect board.add(pass((1, 5), 5, :served, 4))
+  expect board.show(7) == "begun 1 by 1 at 0, begun 2 by 1 at 0"
+  expect board.show(3) == "begun 1 by 2 at 0"
+
+  before = board.route(7)
+  board.change_need(3, 1, :backward, 1)
+  expect board.show(3) == "collected 1 by 2 at 0" and board.route(7) == before
+
+  board.change_need(7, 2, :either, 2)
+  expect board.show(7) == "begun 1 by 1 at 0 skipped, collected 2 by 1 at 0"
+  expect board.needs(7) == [2, 2] and board.show_extras() == "5 forward 4"
+}
+
+test "a refused change of need changes nothing, and nor does the need that an entry has" {
+  var board = two_routes()
+  expect board.change_need(9, 1, :forward, 1) fails :unknown_route
+  expect board.change_need(7, 5, :forward, 1) fails :unknown_entry
+  expect board.change_need(7, 1, each(:backward, :either), 1) fails :unknown_entry
+  expect board.change_need(7, 2, each(:forward, :backward), 1) fails :unknown_entry
+  expect board.change_need(7, 1, :forward, each(0, -1, Int.min_value())) fails :low_need
+  board.change_need(7, 1, :forward, 2)
+  expect board.answers() == two_routes().answers()
+}
+
+test "a collected entry's need can be raised as far as its lifts, and no further" {
+  var board = board_of([entry(1, 2), entry(2, 2)])
+  board.serve(2, 4)
+  for need in [1, 3, 4, 4] {
+    board.change_need(1, 2, :forward, need)
+    expect board.show() == "waiting 0 skipped, collected 4 by 1 at 0" and board.needs() == [2, need]
+
+    before = board.answers()
+    expect board.change_need(1, 2, :forward, 5) fails :already_collected
+    expect board.answers() == before
+  }
+}
+
+test "an uncollected entry can be given any need, but stays collected once a lower one is met" {
+  var board = board_of([entry(1, 2)])
+  board.serve(1)
+  board.change_need(1, 1, :forward, Int.max_value())
+  expect board.show() == "begun 1 by 1 at 0" and board.needs() == [Int.max_value()]
+  board.change_need(1, 1, :forward, 1)
+  expect board.change_need(1, 1, :forward, 2) fails :already_collected
+  expect board.show() == "collected 1 by 1 at 0" and board.needs() == [1]
+}

@@ -142,6 +142,22 @@ pub fn Plan.position(self, id: Int) -> Size? { @positions.get(id) }
 // Returns where the entry is that takes the passes along this lane.
 pub fn Plan.owner(self, lane: Lane) -> Place? { @owners.get(lane) }
 
+// Returns where a route's entry is that has this block and just this side.
+pub fn Plan.find(self, route: Size, block: Int, side: Side) -> Place? {
+  // An entry that has the side takes this lane, and no other entry can.
+  lane = Lane { block, direction: if side == :backward { :backward } else { :forward } }
+  place = try @owner(lane)
+  if place.route == route and @entry(place).side == side { place } else { none }
+}
+
+pub fn Plan.entry(self, place: Place) -> Entry { @routes[place.route].entries[place.entry] }
+
+pub fn Plan.set_need(edit self, place: Place, need: Int) {
+  proved require need >= 1
+
+  @routes[place.route].entries[place.entry].need = need
+}
+
 fn Entry.fault(self, network: Network) -> Fault? {
   is_one_way = network.is_one_way(@block) else return :unknown_block(@block)
   if is_one_way and @side == :backward { return :wrong_way(@block) }
