@@ -2,7 +2,7 @@
 // model calls none of the board's own helpers.
 
 import random
-import ./src/board { Board, Extra, Line, Progress }
+import ./src/board { Board, Extra, Line, NeedError, Progress }
 import ./src/ledger { Coverage }
 import ./src/network { Direction }
 import ./src/plan { Entry, Lane, Route, Side }
@@ -37,6 +37,20 @@ fn Model.record(edit self, pass: FleetPass) -> Bool? {
 
   @passes.push(pass)
   true
+}
+
+// Returns why the change is refused, if it is.
+fn Model.change_need(edit self, id: Int, wanted: Entry) -> NeedError? {
+  r = @routes.find_where(route => route.id == id) else return :unknown_route
+  e = @routes[r].entries.find_where(
+    entry => entry.block == wanted.block and entry.side == wanted.side
+  ) else return :unknown_entry
+  if wanted.need < 1 { return :low_need }
+
+  (before, after) = (@unflagged_line(@routes[r].entries[e]), @unflagged_line(wanted))
+  if before.state == :collected and after.state != :collected { return :already_collected }
+  @routes[r].entries[e] = wanted
+  none
 }
 
 fn Model.unflagged_line(self, entry: Entry) -> Line {
@@ -144,6 +158,18 @@ fn any_pass(edit rng: random.Rng) -> FleetPass {
   }
 }
 
+// Gives a route's id, and an entry with a new need. Most of them name an entry of that route.
+fn any_change(edit rng: random.Rng, routes: [Route]) -> (Int, Entry) {
+  route = routes[rng.below(routes.size)]
+  need = rng.between(-1, 5)
+  if rng.chance(0.7) and rng.choice(route.entries) is some(entry) {
+    return (route.id, Entry { ..entry, need })
+  }
+
+  id = if rng.chance(0.1) { 9 } else { route.id }
+  (id, Entry { block: rng.between(0, 11), side: Side.all[rng.below(3)], need })
+}
+
 test "a plan is accepted just if it's sound" (seed: u32) {
   var rng = random.new(seed)
   network = long_street()
@@ -177,6 +203,27 @@ test "a board agrees with the model after each pass, and with a new one in any o
       none => expect board.record(network, pass) fails _
     }
 
+    model.expect_same_as(board)
+  }
+
+  var restarted = Board(network, model.routes)
+  rng.shuffle(edit model.passes)
+  for pass in model.passes { expect restarted.record(network, pass) }
+  model.expect_same_as(restarted)
+}
+
+test "a board agrees with the model as needs change, and with a new one that has them" (seed: u32) {
+  var rng = random.new(seed)
+  network = long_street()
+  var model = Model { routes: sound_plan(edit rng) }, board = Board(network, model.routes)
+  for _ in 0..rng.below(80) {
+    pass = any_pass(edit rng)
+    if model.record(pass) is some(is_new) { expect board.record(network, pass) == is_new }
+
+    (id, wanted) = any_change(edit rng, model.routes)
+    var refusal: NeedError? = none
+    board.change_need(id, wanted.block, wanted.side, wanted.need) catch why { refusal = why }
+    expect refusal == model.change_need(id, wanted)
     model.expect_same_as(board)
   }
 
