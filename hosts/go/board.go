@@ -19,6 +19,11 @@ var (
 	ErrBadLifts     = errors.New("streetmatch: the pass has negative lifts, or is served with none or driven with some")
 	ErrTooManyLifts = errors.New("streetmatch: the pass's lifts would take their sum past 64 bits")
 	ErrUnknownRoute = errors.New("streetmatch: the plan has no such route")
+
+	ErrBadSide          = errors.New("streetmatch: the side is unknown")
+	ErrUnknownEntry     = errors.New("streetmatch: the route has no entry with that block and side")
+	ErrLowNeed          = errors.New("streetmatch: the need is below 1")
+	ErrAlreadyCollected = errors.New("streetmatch: the entry is collected, so its need can't go above its lifts")
 )
 
 var passErrors = map[C.streetmatch_PassError]error{
@@ -27,6 +32,13 @@ var passErrors = map[C.streetmatch_PassError]error{
 	C.streetmatch_PassError_bad_number:     ErrBadNumber,
 	C.streetmatch_PassError_bad_lifts:      ErrBadLifts,
 	C.streetmatch_PassError_too_many_lifts: ErrTooManyLifts,
+}
+
+var needErrors = map[C.streetmatch_NeedError]error{
+	C.streetmatch_NeedError_unknown_route:     ErrUnknownRoute,
+	C.streetmatch_NeedError_unknown_entry:     ErrUnknownEntry,
+	C.streetmatch_NeedError_low_need:          ErrLowNeed,
+	C.streetmatch_NeedError_already_collected: ErrAlreadyCollected,
 }
 
 var cDirections, cCoverages = inverse(directions), inverse(coverages)
@@ -124,6 +136,29 @@ func (b *Board) Record(shift int64, pass Pass) (isNew bool, err error) {
 		return false, passErrors[member[C.streetmatch_PassError](&result.anon0)]
 	}
 	return member[bool](&result.anon0), nil
+}
+
+// ChangeNeed gives an entry a new need. The side is the one in the plan, so only EitherSide names
+// an entry that takes both directions. A collected entry stays collected, so a need above its lifts
+// is refused with ErrAlreadyCollected.
+func (b *Board) ChangeNeed(route, block int64, side Side, need int) error {
+	cSide, ok := cSides[side]
+	if !ok {
+		return ErrBadSide
+	}
+
+	b.mutex.Lock()
+	defer b.mutex.Unlock()
+	var result C.streetmatch_NothingOrNeedError
+	if err := b.call(func() C.streetmatch_TryStatus {
+		return C.streetmatch_try_Board_change_need(b.heap, b.handle, C.int64_t(route), C.int64_t(block), cSide, C.int64_t(need), &result)
+	}); err != nil {
+		return err
+	}
+	if result.kind != C.streetmatch_NothingOrNeedError_ok {
+		return needErrors[member[C.streetmatch_NeedError](&result.anon0)]
+	}
+	return nil
 }
 
 // Route returns a route's entries, in working order.

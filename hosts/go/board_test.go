@@ -130,3 +130,40 @@ func TestAPassCanLeaveAtAnyTimeThatTheLibraryHolds(t *testing.T) {
 		expectEqual(t, must(board.Route(1))[0].LastVisit, &Visit{int64(shift), left.UTC()})
 	}
 }
+
+func TestANeedCanBeChanged(t *testing.T) {
+	plan := []Route{{7, []Entry{{1, ForwardSide, 2}, {2, EitherSide, 3}}}, {3, []Entry{{1, BackwardSide, 2}}}}
+	network := longStreet(10)
+	board, other := must(network.NewBoard(plan)), must(network.NewBoard(plan))
+	must(board.Record(1, passAlong(1, 2, Backward, Served, 2, 60)))
+	expectEqual(t, board.ChangeNeed(7, 1, ForwardSide, math.MaxInt), nil)
+	expectEqual(t, board.ChangeNeed(7, 2, EitherSide, 2), nil)
+	expectEqual(t, board.ChangeNeed(3, 1, BackwardSide, 5), nil)
+
+	expectEqual(t, must(board.Route(7)), []Line{
+		{Entry{1, ForwardSide, math.MaxInt}, Waiting, 0, nil, true},
+		{Entry{2, EitherSide, 2}, Collected, 2, &Visit{1, second(60)}, false},
+	})
+	expectEqual(t, must(board.Route(3)), []Line{{Entry: Entry{1, BackwardSide, 5}, State: Waiting}})
+	expectEqual(t, must(board.Summary()), []Progress{{7, 1, 0, 0, 0, 1, 1}, {Route: 3, Waiting: 1}})
+
+	// Neither the caller's plan nor another board that was made from it has changed.
+	expectEqual(t, plan[1].Entries[0].Need, 2)
+	expectEqual(t, must(other.Route(3))[0].Need, 2)
+}
+
+func TestFaultyChangesOfNeedAreRefused(t *testing.T) {
+	entries := []Entry{{1, ForwardSide, 2}, {2, EitherSide, 3}}
+	board := must(longStreet(10).NewBoard([]Route{{7, entries}}))
+	must(board.Record(1, passAlong(1, 1, Forward, Served, 2, 60)))
+	expectEqual(t, board.ChangeNeed(9, 1, ForwardSide, 1), ErrUnknownRoute)
+	expectEqual(t, board.ChangeNeed(7, 5, ForwardSide, 1), ErrUnknownEntry)
+	expectEqual(t, board.ChangeNeed(7, 2, ForwardSide, 1), ErrUnknownEntry)
+	expectEqual(t, board.ChangeNeed(7, 1, "", 1), ErrBadSide)
+	expectEqual(t, board.ChangeNeed(7, 1, ForwardSide, 0), ErrLowNeed)
+	expectEqual(t, board.ChangeNeed(7, 1, ForwardSide, 3), ErrAlreadyCollected)
+	expectEqual(t, must(board.Route(7)), []Line{
+		{entries[0], Collected, 2, &Visit{1, second(60)}, false},
+		{Entry: entries[1], State: Waiting},
+	})
+}
