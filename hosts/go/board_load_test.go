@@ -111,6 +111,56 @@ func TestConcurrentCallersRecordEachPassOnce(t *testing.T) {
 	expectEqual(t, d.ask(board), d.ask(restarted))
 }
 
+// Four goroutines hand over passes, change needs and ask. Each changes just one route's needs, and
+// keeps the accepted ones in the plan, as a service would. Any of them may serve any entry.
+func TestConcurrentCallersChangeNeeds(t *testing.T) {
+	d := newDay(4, 25, 1200)
+	board := must(d.network.NewBoard(d.routes))
+	var callers sync.WaitGroup
+	for caller, route := range d.routes {
+		callers.Add(1)
+		go func() {
+			defer callers.Done()
+			rng := rand.New(rand.NewPCG(7, uint64(caller)))
+			for i := caller; i < len(d.passes); i += len(d.routes) {
+				d.record(board, i)
+				at, need := rng.IntN(len(route.Entries)), 1+rng.IntN(12)
+				before := must(board.Route(route.ID))[at]
+				err := board.ChangeNeed(route.ID, before.Block, before.Side, need)
+				after := must(board.Route(route.ID))[at]
+				if err == nil {
+					route.Entries[at].Need = need
+				} else if err != ErrAlreadyCollected || after.State != Collected || need <= before.Lifts {
+					t.Errorf("a need of %d for %+v gave %v", need, before, err)
+				}
+				expectEqual(t, after.Entry, route.Entries[at])
+				if before.State == Collected && after.State != Collected {
+					t.Errorf("%+v had been collected", after)
+				}
+			}
+		}()
+	}
+	callers.Wait()
+
+	restarted := must(d.network.NewBoard(d.routes))
+	for i := range d.passes {
+		d.record(restarted, i)
+	}
+	expectEqual(t, d.ask(board).lifts(), d.lifts)
+	expectEqual(t, d.ask(board), d.ask(restarted))
+}
+
+// lowerNeeds gives every entry a need of 1, which is never refused.
+func (d day) lowerNeeds(t *testing.T, board *Board) {
+	for _, route := range d.routes {
+		for _, entry := range route.Entries {
+			if err := board.ChangeNeed(route.ID, entry.Block, entry.Side, 1); err != nil {
+				t.Fatal(err)
+			}
+		}
+	}
+}
+
 func fastestOf(times int, call func()) time.Duration {
 	best := time.Hour
 	for range times {
@@ -148,6 +198,17 @@ func TestACitysDay(t *testing.T) {
 	if !reflect.DeepEqual(d.ask(restarted), all) {
 		t.Error("the passes gave another board in the opposite order")
 	}
+
+	changing := fastestOf(1, func() { d.lowerNeeds(t, board) })
+	t.Logf("changing every need took %v", changing)
+	if changing > 10*time.Second {
+		t.Errorf("changing every need took %v", changing)
+	}
+	for i, line := range d.ask(board).lines {
+		if line.Need != 1 || line.Lifts != all.lines[i].Lifts || (line.State == Collected) != (line.Lifts > 0) {
+			t.Fatalf("with a need of 1, %+v became %+v", all.lines[i], line)
+		}
+	}
 }
 
 // The day is small, so that the answers are full size by the first time that they're asked for.
@@ -163,5 +224,20 @@ func TestAskingDoesNotSlowAsPassesPileUp(t *testing.T) {
 
 	if early, late := askAfter(0, 2000), askAfter(2000, len(d.passes)); late > 5*early {
 		t.Errorf("asking took %v, and after 100 times the passes it took %v", early, late)
+	}
+}
+
+func TestChangingDoesNotSlowAsPassesPileUp(t *testing.T) {
+	d := newDay(2, 50, 200_000)
+	board := must(d.network.NewBoard(d.routes))
+	changeAfter := func(from, until int) time.Duration {
+		for i := from; i < until; i++ {
+			d.record(board, i)
+		}
+		return fastestOf(200, func() { d.lowerNeeds(t, board) })
+	}
+
+	if early, late := changeAfter(0, 2000), changeAfter(2000, len(d.passes)); late > 5*early {
+		t.Errorf("changing took %v, and after 100 times the passes it took %v", early, late)
 	}
 }
