@@ -110,6 +110,26 @@ export fn Board.record(edit self, network: Network, pass: FleetPass) -> Bool fai
 
 // The side is the one in the plan, so only `either` names an entry that takes both directions.
 export fn Board.change_need(edit self, id: Int, block: Int, side: Side, need: Int) fails NeedError {
+  claim @history == old @history
+  claim if succeeds {
+    have_new_need(@plan.routes, old @plan.routes, id, block, side, need)
+  } else {
+    identical(self, old self)
+  }
+
+  // A change is refused for just these reasons, and the first that applies is the one that's given.
+  claim if not (any route in old @plan.routes { route.id == id }) {
+    fails :unknown_route
+  } else if not has_entry(old @plan.routes, id, block, side) {
+    fails :unknown_entry
+  } else if need < 1 {
+    fails :low_need
+  } else if would_reopen(old @plan.routes, old @history, block, side, need) {
+    fails :already_collected
+  } else {
+    succeeds
+  }
+
   position = @plan.position(id) else fail :unknown_route
   place = @plan.find(position, block, side) else fail :unknown_entry
   if need < 1 { fail :low_need }

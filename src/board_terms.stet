@@ -37,6 +37,49 @@ pub spec fn is_faulty(pass: FleetPass, network: Network) -> Bool {
     or (pass.coverage == :driven and pass.lifts > 0)
 }
 
+pub spec fn has_entry(routes: [Route], id: Int, block: Int, side: Side) -> Bool {
+  any route in routes {
+    route.id == id and any entry in route.entries { entry.block == block and entry.side == side }
+  }
+}
+
+// Whether the entry with this block and side is collected, and wouldn't be with this need.
+pub spec fn would_reopen(
+  routes: [Route],
+  passes: [FleetPass],
+  block: Int,
+  side: Side,
+  need: Int,
+) -> Bool {
+  any route in routes {
+    any entry in route.entries {
+      entry.block == block
+        and entry.side == side
+        and state_of(entry, passes) == :collected
+        and state_of(Entry { block, side, need }, passes) != :collected
+    }
+  }
+}
+
+// Whether the routes are as they were before, except that the entry that's named has this need.
+pub spec fn have_new_need(
+  routes: [Route],
+  before: [Route],
+  id: Int,
+  block: Int,
+  side: Side,
+  need: Int,
+) -> Bool {
+  routes.size == before.size and every r, route in before {
+    routes[r].id == route.id
+      and routes[r].entries.size == route.entries.size
+      and every e, entry in route.entries {
+        is_named = route.id == id and entry.block == block and entry.side == side
+        routes[r].entries[e] == if is_named { Entry { block, side, need } } else { entry }
+      }
+  }
+}
+
 // Whether these are the route's lines, once these passes have been recorded.
 pub spec fn are_lines_of(lines: [Line], route: Route, passes: [FleetPass]) -> Bool {
   lines.size == route.entries.size
