@@ -10,7 +10,7 @@ import ./src/ledger {
   none_served_beside_breaks, served_have_lifts,
 }
 import ./src/network { Block, Intersection, Network }
-import ./src/plan { Route }
+import ./src/plan { Route, Side }
 import ./src/tally { FleetPass, lifts_of }
 import ./streetmatch { Report, Settings, Tracker, none_served_in_silence }
 
@@ -175,10 +175,14 @@ proof fn stays_placed(before: Ledger, after: Ledger) {
   }
 }
 
+pub data Change { route: Int, block: Int, side: Side, need: Int }
+
+pub type Update = pass(FleetPass) | change(Change)
+
 // `recorded` has the passes that the board said were new, and `lines` has each route's answer.
 pub data Day { recorded: List<FleetPass>, lines: List<List<Line>>, extras: List<Extra> }
 
-pub fn whole_day(network: Network, routes: [Route], passes: [FleetPass]) -> Day {
+pub fn whole_day(network: Network, routes: [Route], updates: [Update]) -> Day {
   // No lift is lost or invented, and no pass counts twice.
   claim if succeeds {
     result.lines.sum(row => row.sum(line => line.lifts)) + result.extras.sum(extra => extra.lifts)
@@ -190,16 +194,22 @@ pub fn whole_day(network: Network, routes: [Route], passes: [FleetPass]) -> Day 
   }
 
   var board = Board(network, routes), recorded = List<FleetPass>()
-  for pass in passes {
-    invariant board.plan.routes == routes and board.history == recorded
+  for update in updates {
+    invariant board.history == recorded
 
-    if (board.record(network, pass) catch _ { false }) { recorded.push(pass) }
+    match update {
+      :pass(pass) => if (board.record(network, pass) catch _ { false }) { recorded.push(pass) }
+      :change(change) => {
+        board.change_need(change.route, change.block, change.side, change.need) catch _ {}
+      }
+    }
   }
 
   var lines = List<List<Line>>()
-  for r, route in routes {
-    invariant lines.sum(row => row.sum(line => line.lifts))
-      == routes[..r].sum(done => done.entries.sum(entry => lifts_of(entry, board.history)))
+  for r, route in board.plan.routes {
+    invariant lines.sum(row => row.sum(line => line.lifts)) == board.plan.routes[..r].sum(
+      done => done.entries.sum(entry => lifts_of(entry, board.history))
+    )
 
     row = board.route(route.id)
     proof lines_add_up(row, route, board.history)
@@ -230,6 +240,48 @@ pub fn one_more_pass(
   before = board.route(id)
   _ = board.record(network, pass) catch _ { false }
   (before, board.route(id))
+}
+
+// Returns any route's lines before and after a change of need, whether or not that's accepted.
+pub fn lines_around(edit board: Board, change: Change, id: Int) -> (List<Line>, List<Line>) {
+  claim succeeds == any route in old board.plan.routes { route.id == id }
+
+  // An entry stays collected, and only becomes so by lifts that it already had.
+  claim if succeeds {
+    result.0.size == result.1.size and every i, after in result.1 {
+      if result.0[i].state == :collected {
+        after.state == :collected
+      } else if after.state == :collected {
+        result.0[i].lifts >= change.need >= 1
+      }
+    }
+  }
+
+  // No entry's lifts or last visit change, and no other entry's need or state.
+  claim if succeeds {
+    every i, after in result.1 {
+      before = result.0[i]
+      is_named = id == change.route
+        and before.entry.block == change.block
+        and before.entry.side == change.side
+      after.lifts == before.lifts
+        and after.last_visit == before.last_visit
+        and (is_named or (after.entry == before.entry and after.state == before.state))
+    }
+  }
+
+  before = board.route(id)
+  board.change_need(change.route, change.block, change.side, change.need) catch _ {}
+  (before, board.route(id))
+}
+
+// Returns the extras before and after a change of need.
+pub fn extras_around(edit board: Board, change: Change) -> (List<Extra>, List<Extra>) {
+  claim result.0 == result.1
+
+  before = board.extras()
+  board.change_need(change.route, change.block, change.side, change.need) catch _ {}
+  (before, board.extras())
 }
 
 // Boards that have recorded the same passes give the same answers, whatever the order.
