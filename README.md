@@ -95,6 +95,9 @@ for _, step := range settled.Steps {
 	}
 }
 
+// When the office learns that block 12 has just one bin:
+err = board.ChangeNeed(7, 12, streetmatch.ForwardSide, 1)
+
 // At any time:
 lines, err := board.Route(7)
 for _, line := range lines {
@@ -108,14 +111,20 @@ for _, line := range lines {
 |-|-|
 | `network.NewBoard(routes)` | Checks the plan. It names the fault and the route for a repeated route ID, an unknown block or side, backward on a one-way block, a need below 1, or two entries that could take the same pass. |
 | `board.Record(shift, pass)` | Adds a pass, unless its shift ID and `Number` have been recorded, and says which. It refuses an unknown block, direction or coverage, a forbidden direction, a number below 1, negative lifts, and a pass that's served with no lifts or driven with some. |
+| `board.ChangeNeed(route, block, side, need)` | Gives an entry a higher or lower need. The side is the one in the plan, so only `EitherSide` names an entry that takes both directions. It refuses an unknown route, a block and side that aren't an entry of that route, a need below 1, and a need above a collected entry's lifts. |
 | `board.Route(id)` | Gives the route's entries in order, each with its state, lifts, last visit and flag. It refuses an unknown ID. |
 | `board.Summary()` | Gives each route's count of entries in each state, and of those that are skipped, in the plan's order. |
 | `board.Extras()` | Gives the lifts of served passes that belong to no entry, summed by block and direction. They're listed by block ID, forward first. |
 
 Passes may come in any order, and any goroutine may call a board. It saves nothing, so after a
-restart, hand your stored passes to a new one. **Give every new tracker a new shift ID,** even if it
-takes over a truck's shift after a restart. It numbers its passes from 1, so under the old ID they'd
-be taken for repeats.
+restart, make a new one whose plan has the changes of need that were accepted, and hand it your
+stored passes. **Give every new tracker a new shift ID,** even if it takes over a truck's shift after
+a restart. It numbers its passes from 1, so under the old ID they'd be taken for repeats.
+
+A change of need takes effect at once, and the lifts so far still count. **A collected entry stays
+collected,** so raising its need above its lifts is refused with `ErrAlreadyCollected`, even if it
+was only collected because its need was lowered. Raise a need before the lifts reach the old one.
+After that, it takes a new board.
 
 An entry's lifts are the sum over its served passes, partial or not. Its state is the first that fits:
 
@@ -185,14 +194,19 @@ rest are claims in [streetmatch.stet](streetmatch.stet) and [src/board.stet](src
 **The board**
 - The entries' lifts and the extras add up to exactly the lifts of the served passes that were
   recorded, and no shift ID and number is recorded twice.
-- An entry is collected only by lifts from its own served passes, and then stays collected.
-- Boards with the same plan that have recorded the same passes give the same three answers, whatever
-  the order.
+- An entry is collected only by lifts from its own served passes, and then stays collected, whatever
+  passes and changes of need follow.
+- Boards that have recorded the same passes give the same three answers, whatever the order, if their
+  plans are the same with the needs as they now stand.
 - Each entry's state, lifts, last visit and flag, the summary and the extras are just what the rules
   above make of the recorded passes.
 - A plan or a pass is refused just for the faults above, or for lifts that would take a sum past 64
   bits. A refused pass or a repeat changes nothing, and any other pass is recorded. Which fault and
   route are named is only tested.
+- A change of need gives the entry that it names that need. It changes no other entry's need or
+  state, no entry's lifts or last visit, and no extra.
+- A change of need is refused just for the four faults above, with the reason for the first that
+  applies, and then it changes nothing.
 - The Go code is what refuses an unknown side, direction or coverage, or a time that's out of range,
   and what lets several callers in at once. So those are only tested.
 
@@ -267,7 +281,7 @@ takes about 60 µs on a collection round, or 1 ms at highway speed.
 
 A board of 300 routes of 500 entries records 500,000 passes in about a second. A route then takes
 about 0.1 ms to ask for, the summary 6 ms, and 69,000 extras 10 ms. Those times go by the size of the
-plan and of the answer, and not by the number of passes.
+plan and of the answer, and not by the number of passes. A change of need takes under 1 µs.
 
 Indexes and arithmetic are checked at run time. If a check fails, or memory runs out, the call
 returns `ErrStopped` and only that tracker or board is lost.

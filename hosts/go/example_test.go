@@ -97,6 +97,16 @@ func ExampleBoard() {
 		}
 	}
 
+	// The office learns that block 12 has just one bin.
+	if err := board.ChangeNeed(7, 12, streetmatch.ForwardSide, 1); err != nil {
+		log.Fatal(err)
+	}
+	if lines, err = board.Route(7); err != nil {
+		log.Fatal(err)
+	}
+	fmt.Println("with a need of", lines[0].Need, "it's", lines[0].State)
+
 	// Output:
 	// send a crew back to block 12 which is begun
+	// with a need of 1 it's collected
 }
