@@ -88,8 +88,11 @@ pub fn whole_shift(
   network = Network.new(intersections, blocks)
   var tracker = Tracker(settings), shift = Shift {}
   for i, message in feed {
+    // The tracker stays on this network, and its records are what the caller has been given.
     invariant tracker.keeps_to(network) and is_permitted(shift.steps, blocks)
     invariant tracker.has_heard(shift.heard, settings) and tracker.records().history == shift.steps
+
+    // The ids that have been seen are just those in the feed so far.
     invariant every id: Int {
       tracker.records().lift_ids.has(id) == has_lift(feed[..i], id)
     }
