@@ -152,6 +152,11 @@ call that returns. A tracker or a board has to be given the same network each ti
 package sees to. [proved.stet](proved.stet) states the main ones for a whole shift or day, and the
 rest are claims in [streetmatch.stet](streetmatch.stet) and [src/board.stet](src/board.stet).
 
+**The proofs go by the block, direction and times that the library gives a pass.** That those fit
+where the truck really was is only tested, and the figures below show how often they don't. The
+simulated trucks don't turn around or stand for more than a minute. A longer stop can serve and
+collect the other side of the street, as [REVIEWS.md](REVIEWS.md) shows.
+
 **The path**
 - Each pass is along a block that you supplied, between that block's corners, and never backward on
   one that you supplied as one-way.
@@ -159,54 +164,54 @@ rest are claims in [streetmatch.stet](streetmatch.stet) and [src/board.stet](src
   break between them.
 - A shift's passes are numbered 1, 2, 3 and so on, straight across any breaks.
 - The path is only added to. No new step goes back before the time that has been settled.
-- Unless it breaks the path, a report settles just the finished passes that every live path begins
-  with. Which paths stay alive, and that the likeliest is taken at a break or at the end of the
-  shift, is only tested.
-- The path only breaks once no live path has fit a report for longer than `LongestSilence`. It always
-  breaks then, except after a signal gap that's no longer than `LongestBridge`. That such a gap is
-  filled in when a route crosses it is only tested.
+- Unless it causes a break, a report settles exactly the finished passes that all the plausible paths
+  begin with.
+- A break only comes once no plausible path has fit a report for longer than `LongestSilence`. The
+  next accepted report then always causes one, unless it ends a signal gap that's no longer than
+  `LongestBridge`. Filling in such a gap is only tested, and one wild report beside it can still
+  make it a break.
+- Which paths are plausible, which reports fit them, and that the likeliest is taken at a break or at
+  the end of the shift, are only tested.
 
 **Lifts**
 - A lift whose ID has been seen is ignored. Every other lift adds one to a pass's count or to the
   unplaced list, exactly once, by the end of the shift.
-- A lift only counts on a pass whose `Entered` and `Left` times include it, and never if two of the
-  reports around it are far from that pass's block. If it has arrived by then, the call that settles
-  the pass returns it as unplaced. Which reports are looked at is proved, but measuring their distance
-  from the block is only tested.
-- Any other lift that's strictly between those times, and arrives before that pass is settled, does
-  count unless it was made in a gap. So one far report alone never rules a block out.
-- A lift that was made during a signal gap or a break is unplaced.
+- A lift only counts on a pass whose `Entered` and `Left` times include it.
+- A lift is unplaced if it was made during a signal gap or a break.
+- A lift is unplaced if two of the reports around it are far from its pass's block. The call that
+  settles the pass returns it, if it has arrived by then. Which reports are looked at is proved, but
+  measuring their distance from the block is only tested.
+- Any other lift that's strictly between a pass's times counts on it, if it arrives before the pass
+  is settled. So one far report alone never rules a block out.
 
 **Coverage**
-- A pass is served just if it counts a lift, and its times touch no signal gap and no break. So the
-  passes on both sides of a break aren't served.
-- If the time that you give `Finish` is more than `LongestSilence` after the last pass, that's a gap
-  which touches it.
-- A signal gap is a silence between accepted reports. Any report near a street is accepted, however
-  wrong it is.
-- All of that goes by the times that the library gives a pass. That those fit where the truck really
-  was is only tested, and the figures below show how often they don't.
+- A pass is served exactly when it counts a lift, and its times touch no signal gap and no break. So
+  the passes on both sides of a break aren't served.
+- A signal gap is more than `LongestSilence` between two accepted reports. An accepted report ends a
+  silence, however wrong its position is.
+- The last pass isn't served if the time that you give `Finish` is more than `LongestSilence` after it.
 
 **Refusals**
 - A report is only refused if its position is invalid, it isn't later than the one before, or no
-  street is found near it, and then it changes nothing. Finding the streets is only tested.
+  street is found near it, and then it changes nothing. Finding the streets is only tested. It can
+  miss one that's from 3.25 to 3.5 times `Noise` away.
 
 **The board**
 - The entries' lifts and the extras add up to exactly the lifts of the served passes that were
   recorded, and no shift ID and number is recorded twice.
 - An entry is collected only by lifts from its own served passes, and then stays collected, whatever
   passes and changes of need follow.
-- Boards that have recorded the same passes give the same three answers, whatever the order, if their
-  plans are the same with the needs as they now stand.
-- Each entry's state, lifts, last visit and flag, the summary and the extras are just what the rules
-  above make of the recorded passes.
-- A plan or a pass is refused just for the faults above, or for lifts that would take a sum past 64
-  bits. A refused pass or a repeat changes nothing, and any other pass is recorded. Which fault and
-  route are named is only tested.
-- A change of need gives the entry that it names that need. It changes no other entry's need or
-  state, no entry's lifts or last visit, and no extra.
-- A change of need is refused just for the four faults above, with the reason for the first that
-  applies, and then it changes nothing.
+- Two boards with the same plan and the same current needs give the same routes, summary and extras
+  if they've recorded the same passes, in any order.
+- Each entry's state, lifts, last visit and flag, the summary and the extras are exactly what the
+  rules above make of the recorded passes.
+- A plan or a pass is refused exactly when it has a fault that's listed for `NewBoard` or `Record`, or
+  lifts that would take a sum past 64 bits. A refused pass or a repeat changes nothing, and any other
+  pass is recorded. Which fault and route are named is only tested.
+- `ChangeNeed` sets the need of the entry that you name. It changes no other entry's need or state, no
+  entry's lifts or last visit, and no extra.
+- A change of need is refused exactly when it has one of the four faults that are listed for
+  `ChangeNeed`. It gives the first that applies, and changes nothing.
 - The Go code is what refuses an unknown side, direction or coverage, or a time that's out of range,
   and what lets several callers in at once. So those are only tested.
 
