@@ -79,3 +79,87 @@ An earlier ticket accepted these limits, and they're still as README.md says:
 - A lift in a dead end of 25 m serves the street outside, even with exact reports. With 8 m of noise
   and a report every 10 s, a dead end of 50 m was missed too, in about 4 shifts of 10.
 - After one report that's dated a day ahead, the truck's true reports are refused.
+
+## 2027-01-08, at 9ca092a
+A second review of the same code, so the bugs above still stand. I called a release build from Go,
+and ran the sample caller, looking where the first review didn't.
+
+- **Gaps and turns together:** gaps that begin or end in a dead end, or hide a drive around the block.
+- **Streets:** short one-way blocks taken the wrong way, and a street that the map lacks. I found no
+  bug with roundabouts, hairpins, thin loops, an overpass, a block that's given twice, irregular
+  towns, the 180th meridian or the far north.
+- **Settings:** one shift with `Noise` from 1 to 50 m, silences and bridges from none to years, and
+  a report every 1 to 60 s. I also tried close bends and a large `Noise` together.
+- **The Go package:** eight callers under constant garbage collection, two boards from one plan, a
+  week's shift, and 200,000 trackers that were never finished. I saw no wrong answer or leak.
+- **The sample caller:** a feed that's cut short, sorted by truck, or has all of its lifts first.
+
+Places, times, settings and blocks 1 to 10 are as in the review above. Other blocks are straight and
+two-way, and run forward in the order given, unless it says otherwise. Every report is exact.
+
+### Bugs, worst first
+**1. A pass that was mostly driven in a signal gap is served, if the truck comes back the way it went.**
+- Input: block 20 is a dead end from (200, 0) to (200, 200), and the plan has each side of it with
+  need 2. The reports are 140 at 0 and 180 at 5, and then (200, 20), (200, 40), (200, 40), (200, 60),
+  (200, 60) and (200, 80), every 5 s from 10. There are lifts at 17 and 27. The signal is then lost
+  for 90 s, in which the truck drives on to the end, turns and comes out. It reports 260 at 125, 300
+  at 130 and 340 at 135.
+- Right: block 20 forward is in a gap, and its entry is unsure. The truck was still going forward when
+  the gap began, and drove the last 120 m in it. SPEC.md and rule 6 say that such a block is never
+  served, and NOTES.md says so of the pass where a gap begins.
+- Seen: a U-turn at 32.5, before the gap, though no report shows one. Block 20 forward is **served and
+  collected,** and only the backward pass is in the gap. With a gap of 125 s, it's rightly unsure.
+- The end of a gap does the same. The reports are 100 at 0 and 140 at 5, then (200, 100), (200, 80),
+  (200, 60), (200, 60), (200, 40), (200, 40) and (200, 20), every 5 s from 95, and then 220, 260 and
+  300 from 130. There are lifts at 107 and 117. A U-turn is shown at 97.5, after the gap, and block 20
+  backward is collected, though its first 100 m were driven in the gap.
+- The truck needn't turn around at all. In place of block 20, add blocks from (400, 0) to (400, 80),
+  on to (200, 80), on to (200, 0), and on to (200, -300). It reports 140, 180, 220, 240, 240, 260, 260
+  and 280, every 5 s from 0, with lifts at 17 and 27. It goes around the block in a gap, and reports
+  (200, -60), (200, -100) and (200, -140), every 5 s from 105. Block 2 forward is collected. If those
+  last reports are 460, 500 and 540, it's rightly unsure.
+- It isn't a rare tie. Trips like these three served that pass in 200 of 200 shifts each, with 8 m of
+  noise and a report every 5 s. README.md only warns of a gap near a corner or beside a wild report.
+
+**2. Going the wrong way along a short one-way block invents a route around it, and can collect it.**
+- Input: a map of its own. Block 1 runs from 0 to 200, block 2 is one-way from 250 to 200, and block 3
+  runs from 250 to 900. Blocks 4, 5 and 6 go around block 2, from (200, 0) to (200, 50), on to
+  (250, 50), and on to (250, 0). The truck goes straight east, and empties four bins on block 2. It
+  reports 140, 180, 217, 217, 217, 233, 233, 233 and 270, every 5 s from 0, and then goes on by 40 m
+  every 5 s, to 550. The lifts are at 12, 17, 27 and 32. The plan has blocks 4 and 6 forward, each with
+  need 2.
+- Right: a `NoFit` break, which NOTES.md says is how the wrong way shows up. Blocks 4 and 6 aren't
+  served, since the truck never entered them (rule 7).
+- Seen: blocks 1, 4, 5, 6 and 3, with no break, gap or unplaced lift. Blocks 4 and 6 are **both served
+  and collected,** with 2 lifts each. Every report is on the middle of the street, and the bins are
+  17 m from a corner. Block 5 is shown as driven, though every report is 50 m or more from it.
+- With that square 80 m on a side, and a truck that goes straight through at 8 m/s and reports every
+  10 s, blocks 4, 5 and 6 are shown as driven too.
+- In the tests' own plain city, with trucks that ignore the one-way signs, 41 of 356 wrong-way drives
+  had no break near them with a report every 5 s, and 117 with one every 10 s. Those shifts wrongly
+  served 5 and 44 passes. A map whose one-way sign is out of date gives the library the same input.
+
+### For the owner to decide
+I tried each of these, and each could hurt a user.
+- **A radio that reports once a minute loses most of its lifts.** With `LongestSilence` at three
+  intervals, as advised, a shift in the tests' plain city had 601 of its 824 lifts unplaced, and 73% of
+  its served blocks missed. At 45 s, 29% were missed. README.md's figures stop at 30 s, with 7%.
+- **Another truck's gap clears a skipped flag.** Blocks 1 and 3 are collected, and block 2 is skipped.
+  A second truck drives through block 2 in a gap of 35 s, with no lifts. Block 2 is then unsure and
+  not skipped, so README.md's loop no longer sends a crew back.
+- **A dead end that's collected wholly in a short gap is skipped, and not unsure.** The filled-in route
+  leaves it out, and its lifts are unplaced. Nothing on the board shows that the flag is in doubt.
+- **One silence of 31 s loses a whole pass's lifts.** Four lifts were made on block 2 with good reports
+  around them, and the silence came later on that block. Its entry is unsure, with 0 lifts.
+- **A feed that's sent again after a restart counts its lifts twice.** The new tracker has a new shift
+  ID, as README.md says it must, so one bin collected an entry with need 2. README.md doesn't warn
+  against sending a new tracker the messages that the old one had settled.
+- **A street that the map lacks can give invented passes, with no break.** A truck took one for 200 m,
+  so four of its reports were refused, in 25 s. It was shown driving 400 m of other streets, and
+  making a U-turn.
+- **Close bends and a large `Noise` are slow together.** On a grid of 100 m blocks with a bend every
+  meter, a report took 1 ms with `Noise` at 10 m, 0.1 s at 50 m and 1 s at 100 m. With a bend every
+  0.3 m and `Noise` at 100 m, one took 13 s.
+- **In the sample caller, one unreadable message ends the whole fleet's replay.** After a time of `""`
+  or a last line that's cut short, it gives an error, ends no shift and prints no board. It also prints
+  times in UTC without saying so, whatever the feed's zone.
