@@ -1,0 +1,143 @@
+// Trips whose true routes are known, judged by the passes and the board that they give. Places are
+// meters east and north, times are seconds, and reports are exact.
+
+import ./src/board { Board }
+import ./src/ledger { Lift, Pass, Settled }
+import ./src/network { Block, Direction, Network }
+import ./src/plan { Entry, Route, Side }
+import ./src/tally { FleetPass }
+import ./src/towns { corner, place }
+import ./streetmatch { Report, Settings, Tracker }
+
+type Place = (Int, Int)
+
+// A straight block.
+data Street { id: Int, from: Place, to: Place, is_one_way: Bool = false }
+
+// Streets are joined where their ends are in the same place.
+fn map_of(streets: [Street]) -> Network {
+  var ids = Map<Place, Int>()
+  for street in streets {
+    for end in [street.from, street.to] {
+      if not ids.has(end) { ids[end] = ids.size }
+    }
+  }
+
+  Network.new(
+    ids.map((end, id) => corner(id, F64(end.0), F64(end.1))),
+    streets.map(street => Block {
+      id: street.id,
+      from: ids[street.from],
+      to: ids[street.to],
+      is_one_way: street.is_one_way,
+    }),
+  )
+}
+
+// Blocks 1 to 10 are 200 m long, and lie end to end going east.
+fn avenue() -> List<Street> {
+  List.filled_by(10, i => Street { id: i + 1, from: (200 * i, 0), to: (200 * i + 200, 0) })
+}
+
+fn east(meters: [Int]) -> List<Place> { meters.map(east => (east, 0)) }
+
+data Trip {
+  reports: List<(Int, F64, F64)> = [],
+  lifts: List<Int> = [],
+  settings: Settings = Settings {},
+}
+
+// Adds a report every 5 s, from this time.
+fn Trip.from(take self, start: Int, places: [Place]) -> Trip {
+  for i, (east, north) in places { @reports.push((start + 5 * i, F64(east), F64(north))) }
+  self
+}
+
+fn Trip.end(self) -> Int { @reports.last()?.0 else -5 }
+
+fn Trip.then(take self, places: [Place]) -> Trip { @from(@end() + 5, places) }
+
+// Adds reports that move evenly along the avenue, with a lift every 30 s from the fourth.
+fn Trip.drifting(take self, from: Int, to: Int, seconds: Int) -> Trip {
+  start = @end() + 5
+  for at in 0..=seconds by 5 {
+    @reports.push((start + at, F64(from) + F64((to - from) * at) / F64(seconds), 0.0))
+    if at % 30 == 15 { @lifts.push(start + at) }
+  }
+
+  self
+}
+
+// The shift ends at its last report.
+fn Trip.settled(self, streets: [Street]) -> Settled {
+  network = map_of(streets)
+  var tracker = Tracker(@settings), all = Settled {}
+  for id, at in @lifts { _ = tracker.lift(Lift { id, at: Moment.from_seconds(at) }) }
+  for (at, east, north) in @reports {
+    report = Report { at: Moment.from_seconds(at), position: place(east, north) }
+    all.add(tracker.report(network, report))
+  }
+
+  all.add(tracker.finish(Moment.from_seconds(@end())))
+  all
+}
+
+fn Settled.add(edit self, more: Settled) {
+  @steps += more.steps
+  @unplaced += more.unplaced
+}
+
+fn Settled.passes(self) -> List<Pass> {
+  @steps.filter_map(step => if step is :pass(pass) { pass } else { none })
+}
+
+// Describes the steps, as in "1> driven, 2< served 3". Forward is >, and backward is <.
+fn Settled.shown(self) -> Text {
+  @steps
+    .map(step => match step {
+      :pass(pass) => {
+        arrow = if pass.direction == :forward { ">" } else { "<" }
+        "{pass.block}{arrow} {pass.coverage}{if pass.lifts == 0 { "" } else { " {pass.lifts}" }}"
+      }
+      :path_break(at) => "{at.cause} at {at.last_seen.seconds()}"
+    })
+    .join(", ")
+}
+
+// Describes each entry's state, lifts and flag, on a board that has just this route.
+fn Settled.board(self, streets: [Street], entries: [(Int, Side)], need: Int = 2) -> Text {
+  network = map_of(streets)
+  route = Route { id: 1, entries: entries.map(((block, side)) => Entry { block, side, need }) }
+  var board = Board(network, [route])
+  for pass in @passes() {
+    _ = board.record(network, FleetPass {
+      shift: 1,
+      number: pass.number,
+      block: pass.block,
+      direction: pass.direction,
+      left: pass.left,
+      lifts: pass.lifts,
+      coverage: pass.coverage,
+    })
+  }
+
+  board.route(1)
+    .map(line => "{line.state} {line.lifts}{if line.is_skipped { " skipped" } else { "" }}")
+    .join(", ")
+}
+
+fn both_sides(block: Int) -> List<(Int, Side)> { [(block, :forward), (block, :backward)] }
+
+test "a long stop doesn't collect the other side of the street" {
+  (from, to, seconds, lifts) = each((310, 290, 600, 20), (315, 285, 240, 8))
+  trip = Trip {}.from(0, east([220, 260])).drifting(from, to, seconds).then(east([340, 380]))
+  settled = trip.settled(avenue())
+  expect settled.shown() == "2> served {lifts}"
+  expect settled.board(avenue(), both_sides(2)) == "collected {lifts}, waiting 0"
+}
+
+test "a truck that turns twice in a block serves the side that it went back along" {
+  places = east([220, 260, 300, 340, 380, 340, 340, 300, 300, 260, 300, 340, 380, 420, 460])
+  expect Trip { lifts: [27, 37] }.from(0, places).settled(avenue()).shown()
+    == "2> driven, 2< served 2, 2> driven, 3> driven"
+}
