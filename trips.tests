@@ -1,6 +1,7 @@
 // Trips whose true routes are known, judged by the passes and the board that they give. Places are
 // meters east and north, times are seconds, and reports are exact.
 
+import random
 import ./src/board { Board }
 import ./src/ledger { Lift, Pass, Settled }
 import ./src/network { Block, Direction, Network }
@@ -140,4 +141,48 @@ test "a truck that turns twice in a block serves the side that it went back alon
   places = east([220, 260, 300, 340, 380, 340, 340, 300, 300, 260, 300, 340, 380, 420, 460])
   expect Trip { lifts: [27, 37] }.from(0, places).settled(avenue()).shown()
     == "2> driven, 2< served 2, 2> driven, 3> driven"
+}
+
+// The reports wander evenly between any places in a stretch that's up to 3.5 times the noise long.
+// That may be across a corner, and the shift may begin or end there.
+test "a truck that stands still is only shown on its own side" (seed: u32) {
+  set_time_limit(120s)
+  var rng = random.new(seed)
+  noise = [4, 10, 20][rng.below(3)]
+  (heading, side) = if rng.chance(0.5) { (1, Direction.forward) } else { (-1, Direction.backward) }
+  (low, width) = (rng.between(500, 700), 7 * noise / 2)
+  places = [low, low + width, low + rng.below(width)]
+  (begins, ends) = [(false, false), (true, false), (false, true)][rng.below(3)]
+
+  var trip = Trip { settings: Settings { noise: F64(noise) } }, at = places[rng.below(3)]
+  if not begins {
+    trip = trip.then(east([3, 2, 1].map(n => at - 60 * n * heading)))
+  }
+
+  for _ in 0..rng.between(1, 3) {
+    next = places[rng.below(3)]
+    trip = trip.drifting(at, next, 30 * rng.between(1, 6))
+    at = next
+  }
+
+  if not ends {
+    trip = trip.then(east([1, 2, 3].map(n => at + 60 * n * heading)))
+  }
+
+  passes = trip.settled(avenue()).passes()
+  expect passes.all(pass => pass.direction == side and pass.coverage != :in_gap)
+  expect passes.sum(pass => pass.lifts) == trip.lifts.size
+}
+
+// It stands at each end for long enough to leave no doubt of where it is.
+test "a truck that goes farther back than that is shown turning twice" (seed: u32) {
+  set_time_limit(120s)
+  var rng = random.new(seed)
+  (far, back) = (rng.between(340, 380), [37, 40, 50, 120][rng.below(4)])
+  trip = Trip {}.from(0, east([220, 260, 300]))
+    .then(east(List.filled(8, far)))
+    .drifting(far - back, far - back, 60)
+    .then(east([far, far + 50, far + 100]))
+  expect trip.settled(avenue()).passes().map(pass => (pass.block, pass.direction))
+    == [(2, :forward), (2, :backward), (2, :forward), (3, :forward)]
 }
