@@ -28,6 +28,7 @@
 12. Changing a need changes no other entry's need or state, no entry's lifts or last visit, and no
     extra.
 13. A refused change of need changes nothing.
+14. A truck that stands still collects only the side that it's on. README.md gives the limit.
 
 ## Other rules
 - Coverage belongs to a pass, and not to a block. A block that was crossed in a gap can be served by
@@ -64,6 +65,10 @@
 - If two lifts have one ID, the first to arrive stands, even if their times differ.
 - A truck may turn around anywhere on a two-way block. That shows as a pass in each direction, both
   partial unless it turned at the corner. Their `From` and `To` are still the block's corners.
+- A pass isn't settled while the turn that ends it may still be drift, and nor is a path's first
+  while the truck is within 3.5 times the noise of where the path began.
+- A turn that's still in doubt at a break or at the shift's end is no turn. Nor is one before the
+  truck has gone that far from where its path began: the first pass is the one after the turn.
 - Any turn is permitted at an intersection. The network has no turn restrictions.
 - Between two reports, no path goes farther than 126 km/h would take it, plus twice the noise.
 - A break has no number, and the passes after it go on counting from those before it.

@@ -36,7 +36,7 @@ That ends:
     no extras
 
 `go test ./...` in that folder runs the Go tests.
-`stet test --scripts` leaves out two long ones on accuracy, which `slow/accuracy.sh` includes.
+`stet test --scripts` leaves out three long ones on accuracy, which `slow/accuracy.sh` includes.
 
 ## Call it from Go
 Add the module with `go mod edit -require streetmatch@v0.0.0 -replace streetmatch=PATH/hosts/go`.
@@ -73,6 +73,17 @@ as unplaced. That's so for a pass in a gap too.
 - It doesn't matter whether the path used or ignored a report, or which pass's time it falls in.
 - Only the reports that were accepted by the time the pass is settled are looked at, including the one
   that settles it. So there may be fewer than four.
+
+**Going back by no more than 3.5 times `Noise`, and then on again, is no turn,** since drift and
+backing up look alike. It's one pass, with all of those lifts. A turn is only believed once the truck
+has got farther than that from it, in a straight line. When it has stayed that close to one place for
+over two minutes, it's taken to be at the middle of those reports, and it takes two far ones in a row
+to move it. The limits are these:
+- A truck that really turns twice that close together has the far side's lifts counted on the near side.
+- A receiver that drifts farther than that can still collect the other side. With the tests' noisy
+  radio, that happened in 2 of 200 stops of 30 minutes, and in none of 10 minutes.
+- If the truck does turn around after a stop, drift can put the turn before the stop. If it stands
+  that close to a corner, drift can put its lifts on another block there, in either direction.
 
 ## Keep a board of the day's routes
 A plan is a list of routes, each with its entries in working order. An entry has a block, a side and
@@ -154,8 +165,8 @@ rest are claims in [streetmatch.stet](streetmatch.stet) and [src/board.stet](src
 
 **The proofs go by the block, direction and times that the library gives a pass.** That those fit
 where the truck really was is only tested, and the figures below show how often they don't. The
-simulated trucks don't turn around or stand for more than a minute. A longer stop can serve and
-collect the other side of the street, as [REVIEWS.md](REVIEWS.md) shows.
+trucks behind the tables don't turn around or stand for more than a minute, so turns and stops have
+tests of their own.
 
 **The path**
 - Each pass is along a block that you supplied, between that block's corners, and never backward on
@@ -165,7 +176,8 @@ collect the other side of the street, as [REVIEWS.md](REVIEWS.md) shows.
 - A shift's passes are numbered 1, 2, 3 and so on, straight across any breaks.
 - The path is only added to. No new step goes back before the time that has been settled.
 - Unless it causes a break, a report settles exactly the finished passes that all the plausible paths
-  begin with.
+  begin with. A pass isn't finished while a path may still take it for drift, and when it may is only
+  tested.
 - A break only comes once no plausible path has fit a report for longer than `LongestSilence`. The
   next accepted report then always causes one, unless it ends a signal gap that's no longer than
   `LongestBridge`. Filling in such a gap is only tested, and one wild report beside it can still

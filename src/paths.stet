@@ -6,10 +6,14 @@ import ./geometry { Point }
 import ./moves { Move, Reach, move_between, weight_of }
 import ./network { Direction, Network, Spot }
 import ./routes { Routes }
+import ./stop { Stop }
 import ./trail { End, Leg, Trail, are_in, end_after, is_before, is_chain }
 
 // A report fits the spots that are within this many times the noise.
 const fit_radius = 3.5
+
+// The spots of a block are at most this many times the noise apart.
+const spot_spacing = 0.5
 
 // A path is dropped once it costs this much more than the best one.
 const beam = 14.0
@@ -25,15 +29,21 @@ const stray_cost = fit_radius * fit_radius / 2.0
 const first_stray_cost = stray_cost / 2.0
 
 // A report, with the spots that it fits. `noise` is the standard deviation of the point's error
-// along each axis.
-pub type Fix { point: Point, pub readonly at: Moment, noise: F64, spots: List<Spot> }
+// along each axis. `stopped_at` is where the truck is, if the report is part of a long stop.
+pub type Fix {
+  point: Point,
+  pub readonly at: Moment,
+  noise: F64,
+  spots: List<Spot>,
+  stopped_at: Point? = none,
+}
   claim @spots.size > 0
 
 // Returns none if there's no street near the point.
 pub fn Fix.new(network: Network, point: Point, at: Moment, noise: F64) -> Fix? {
   claim if result is some(fix) { fix.at == at and fix.is_in(network) }
 
-  spots = network.spots_near(point, fit_radius * noise, noise / 2.0)
+  spots = network.spots_near(point, fit_radius * noise, spot_spacing * noise)
   if spots.is_empty() { none } else { Fix { point, at, noise, spots } }
 }
 
@@ -45,7 +55,15 @@ pub fn Fix.radius(self) -> F64 { fit_radius * @noise }
 
 fn Fix.misfit(self, spot: Spot) -> F64 { (spot.point.distance(@point) / @noise).powi(2) / 2.0 }
 
-type Path { trail: Trail, spot: Spot, cost: F64 }
+// Returns the truck's place if it's at this spot, for telling a turn from drift. A spot stands for
+// the street as far as halfway to the next, so the place is up to that much nearer to the report.
+fn Fix.place_at(self, spot: Spot) -> Point {
+  if @stopped_at is some(place) { return place }
+  (distance, most) = (spot.point.distance(@point), spot_spacing * @noise / 2.0)
+  if distance <= most { @point } else { spot.point.toward(@point, most / distance) }
+}
+
+type Path { trail: Trail, spot: Spot, place: Point, cost: F64 }
 
 fn Path.last_seen(self) -> Moment { @trail.current.left }
 
@@ -64,6 +82,7 @@ pub type Paths {
   alive: List<Path>,
   pub readonly latest: Moment,
   noise: F64,
+  stop: Stop,
   pub readonly settled: ProofOnly<End?>,
 }
   claim @alive.size > 0 and every path in @alive { path.is_between(@settled, @latest) }
@@ -80,7 +99,7 @@ pub spec fn Paths.are_unseen(self, now: Moment, longest: Duration) -> Bool {
 
 pub spec fn Paths.trails(self) -> [Trail] { @alive.map(path => path.trail) }
 
-// Whether there's a finished leg that every path begins with.
+// Whether there's a leg that every path begins with, and has surely finished.
 pub spec fn Paths.can_settle(self) -> Bool {
   first = @alive[0].trail.finished
   first.size > 0 and every path in @alive { path.trail.begins_with(first[..1]) }
@@ -97,16 +116,17 @@ pub fn Paths.new(fix: Fix, settled: ProofOnly<End?>) -> Paths {
   }
 
   alive = fix.spots.map(spot => fix.path_from(spot, fix.at, fix.misfit(spot)))
-  Paths { alive, latest: fix.at, noise: fix.noise, settled }
+  Paths { alive, latest: fix.at, noise: fix.noise, stop: Stop(fix.point), settled }
 }
 
 // Returns a path that's first seen at one of the fix's spots, and covers the time from `began`.
 fn Fix.path_from(self, spot: Spot, began: Moment, cost: F64) -> Path {
   proved require began <= @at
 
-  var trail = Trail(spot.way, began, @at)
+  place = @place_at(spot)
+  var trail = Trail(spot.way, place, began, @at)
   if is_far_from_corner(spot.offset, @noise) { trail.mark_partial() }
-  Path { trail, spot, cost }
+  Path { trail, spot, place, cost }
 }
 
 // How long ago a path may have last been seen, if it's to move to a fix, or to ignore it as a
@@ -130,7 +150,9 @@ pub fn Paths.advance(edit self, network: Network, fix: Fix, patience: Patience) 
 
   interval = fix.at - @latest
   weight = weight_of(interval)
-  arrivals = @arrivals(network, fix, patience)
+  is_gap = interval > patience.to_ignore
+  stop = if is_gap { Stop(fix.point) } else { @stop.after(fix.point, interval, fix.radius()) }
+  arrivals = @arrivals(network, Fix { ..fix, stopped_at: stop.place() }, patience)
   var next = List<Path>()
   for arrival in take arrivals {
     var path = arrival else continue
@@ -152,7 +174,7 @@ pub fn Paths.advance(edit self, network: Network, fix: Fix, patience: Patience) 
     unseen = fix.at - path.last_seen()
     if (is_far or not has_moved) and unseen <= patience.to_ignore {
       next.push(Path { ..path, cost: path.cost + weight * stray_cost })
-    } else if has_moved and interval > patience.to_ignore and unseen <= patience.to_move {
+    } else if has_moved and is_gap and unseen <= patience.to_move {
       // This is the first fix after a gap, which may be crossed to the second instead.
       next.push(Path { ..path, cost: path.cost + first_stray_cost })
     }
@@ -161,6 +183,7 @@ pub fn Paths.advance(edit self, network: Network, fix: Fix, patience: Patience) 
   if next.is_empty() { return false }
   drop_unlikely(edit next)
   @alive = next
+  @stop = stop
   @latest = fix.at
   true
 }
@@ -228,16 +251,16 @@ pub fn Paths.settle(edit self) -> List<Leg> {
     if (old self).keep_to(network) { @keep_to(network) and are_in(result, network) }
   }
 
-  var count = @alive[0].trail.finished.size
+  var count = @alive[0].trail.sure()
   for i, path in @alive {
-    invariant 0 <= count <= @alive[0].trail.finished.size
+    invariant 0 <= count <= @alive[0].trail.sure()
     invariant every other in @alive[..i] {
       other.trail.begins_with(@alive[0].trail.finished[..count])
     }
 
-    invariant count == @alive[0].trail.finished.size or any other in @alive {
-      other.trail.finished.size == count
-        or (other.trail.finished.size > count
+    invariant count == @alive[0].trail.sure() or any other in @alive {
+      other.trail.sure() == count
+        or (other.trail.sure() > count
           and other.trail.finished[count] != @alive[0].trail.finished[count])
     }
 
@@ -262,6 +285,7 @@ pub fn Paths.end(self) -> List<Leg> {
 
   best = @alive.min_by(path => path.cost) else panic("there's always a path")
   var trail = best.trail
+  trail.drop_doubted_turn()
   if is_far_from_corner(best.spot.remaining(), @noise) { trail.mark_partial() }
   trail.end()
 }
@@ -296,7 +320,8 @@ fn offer(
       move = move_between(path.spot, spot, route) else continue
       cost = path.cost + (reach.cost(path.spot, spot, move) else continue)
       if arrivals[i] is some(rival) and rival.cost <= cost { continue }
-      arrivals[i] = Path { trail: path.trail_after(move, spot, routes, fix), spot, cost }
+      trail = path.trail_after(move, spot, routes, fix)
+      arrivals[i] = Path { trail, spot, place: fix.place_at(spot), cost }
     }
   }
 }
@@ -314,18 +339,24 @@ fn Path.trail_after(self, move: Move, to: Spot, routes: Routes, fix: Fix) -> Tra
   }
 
   var trail = @trail
+  place = fix.place_at(to)
   match move.kind {
     :same_way => trail.extend([], fix.at)
-    :by_route => trail.extend(routes.ways_to(to.way) else panic("the move has a route"), fix.at)
+    :by_route => {
+      ways = routes.ways_to(to.way) else panic("the move has a route")
+      if ways.first() == trail.current.way.reversed() { trail.doubt_turn(@place) }
+      trail.extend(ways, fix.at)
+    }
     :turn_back => {
       back = trail.current.way.reversed() else panic("the spot is on the reverse way")
       is_midway = is_far_from_corner(min(@spot.remaining(), to.offset), fix.noise)
-      if is_midway { trail.mark_partial() }
-      trail.extend([back], fix.at)
-      if is_midway { trail.mark_partial() }
+      farthest = if to.remaining() > @spot.offset { place } else { @place }
+      trail.reach(farthest, fix.radius())
+      trail.turn_back(back, farthest, is_midway, fix.at)
     }
   }
 
+  trail.reach(place, fix.radius())
   trail
 }
 

@@ -1,5 +1,6 @@
 // The part of one plausible path that hasn't been settled yet.
 
+import ./geometry { Point }
 import ./network { Network, Way, leads_on }
 
 // One drive along a way. The reports don't say just when a truck turned a corner, so each moment
@@ -37,15 +38,33 @@ pub spec fn is_before(before: End?, time: Moment) -> Bool {
   end.at < time
 }
 
+// A turn that the truck hasn't yet gone far from, so that it may only be the receiver's drift.
+// `leg` is the index of the leg that it ends, and `was_partial` is what that leg was without it.
+type Turn { place: Point, leg: Size, was_partial: Bool }
+
 // The truck is still on the `current` leg, whose `left` is the time of the last report that fit.
-pub type Trail { pub readonly finished: List<Leg>, pub readonly current: Leg }
+// `start` is where the path began, until the truck has gone far from there.
+pub type Trail {
+  pub readonly finished: List<Leg>,
+  pub readonly current: Leg,
+  doubted: Turn?,
+  start: Point?,
+}
   claim is_chain(none, @finished) and @current.follows(end_after(none, @finished))
   claim @current.entered <= @current.left and every leg in @finished { leg.left < @current.left }
+  claim if @doubted is some(turn) { turn.leg <= @finished.size }
+
+// How many of the finished legs can't turn out to be drift.
+pub fn Trail.sure(self) -> Size {
+  if @start is not none { 0 } else { @doubted?.leg else @finished.size }
+}
 
 // Whether the trail goes on from where the settled path got to.
 pub spec fn Trail.follows(self, before: End?) -> Bool {
   first = if @finished.size == 0 { @current } else { @finished[0] }
-  first.follows(before) and is_before(before, @current.left)
+  first.follows(before)
+    and is_before(before, @current.left)
+    and (@start is none or before?.intersection is none)
 }
 
 pub spec fn Trail.keeps_to(self, network: Network) -> Bool {
@@ -53,13 +72,13 @@ pub spec fn Trail.keeps_to(self, network: Network) -> Bool {
 }
 
 pub spec fn Trail.begins_with(self, legs: [Leg]) -> Bool {
-  legs.size <= @finished.size and every i, leg in legs { @finished[i] == leg }
+  legs.size <= @sure() and every i, leg in legs { @finished[i] == leg }
 }
 
-pub fn Trail.new(way: Way, entered: Moment, now: Moment) -> Trail {
+pub fn Trail.new(way: Way, start: Point, entered: Moment, now: Moment) -> Trail {
   proved require entered <= now
 
-  Trail { finished: [], current: Leg { way, entered, left: now } }
+  Trail { finished: [], current: Leg { way, entered, left: now }, doubted: none, start }
 }
 
 pub fn Trail.begins_at(self, time: Moment) -> Bool {
@@ -80,24 +99,67 @@ pub fn Trail.extend(edit self, ways: [Way], now: Moment) {
 
   halfway = @current.left + (now - @current.left) / 2
   for way in ways {
-    @finished.push(Leg { ..@current, left: halfway })
-    @current = Leg { way, entered: halfway, left: halfway }
+    if @doubted is some(turn) and @finished.get(turn.leg)?.way == way {
+      // The truck has gone on again, so it never turned.
+      @drop_doubted_turn()
+    } else {
+      @finished.push(Leg { ..@current, left: halfway })
+      @current = Leg { way, entered: halfway, left: halfway }
+    }
   }
 
   @current.left = now
 }
 
+// Records that the current leg is about to end in a turn at this place.
+pub fn Trail.doubt_turn(edit self, place: Point) {
+  if @doubted is none {
+    @doubted = Turn { place, leg: @finished.size, was_partial: @current.is_partial }
+  }
+}
+
+// Records that the truck has turned around at this place on its block, since it was last seen.
+pub fn Trail.turn_back(edit self, back: Way, place: Point, is_midway: Bool, now: Moment) {
+  if @start is some(start) {
+    // Nothing has shown which way it faced before, so the path begins again.
+    self = Trail(back, start, @finished.first()?.entered else @current.entered, now)
+    if is_midway { @mark_partial() }
+    return
+  }
+
+  @doubt_turn(place)
+  if is_midway { @mark_partial() }
+  @extend([back], now)
+  if is_midway and @doubted is not none { @mark_partial() }
+}
+
+// Records that the truck has been at this place. Farther than `drift` from another, it has moved.
+pub fn Trail.reach(edit self, place: Point, drift: F64) {
+  if @start is some(start) and start.distance(place) > drift { @start = none }
+  if @doubted is some(turn) and turn.place.distance(place) > drift { @doubted = none }
+}
+
+// Takes back a turn that's in doubt, and all that came after it.
+pub fn Trail.drop_doubted_turn(edit self) {
+  turn = @doubted else return
+  if @finished.get(turn.leg) is some(leg) {
+    @current = Leg { ..leg, left: @current.left, is_partial: turn.was_partial }
+  }
+
+  @finished.truncate(turn.leg)
+  @doubted = none
+}
+
 // Records that the current leg begins or ends in the middle of its block.
 pub fn Trail.mark_partial(edit self) { @current.is_partial = true }
 
-// Returns how many finished legs the two trails begin with in common.
+// Returns how many sure legs the two trails begin with in common.
 pub fn Trail.shared_with(self, other: Trail) -> Size {
-  claim result <= @finished.size and result <= other.finished.size
+  claim result <= @sure() and result <= other.sure()
   claim every i in 0..result { @finished[i] == other.finished[i] }
-  claim result == min(@finished.size, other.finished.size)
-    or @finished[result] != other.finished[result]
+  claim result == min(@sure(), other.sure()) or @finished[result] != other.finished[result]
 
-  most = min(@finished.size, other.finished.size)
+  most = min(@sure(), other.sure())
   for i in 0..most {
     if @finished[i] != other.finished[i] { return i }
   }
@@ -106,12 +168,15 @@ pub fn Trail.shared_with(self, other: Trail) -> Size {
 }
 
 pub fn Trail.drop_first(edit self, count: Size) {
+  require count <= @sure()
+  claim @sure() == (old self).sure() - count
   claim identical(@current, old @current) and identical(@finished, (old @finished)[count..])
   claim every before: End? {
     if (old self).follows(before) { @follows(end_after(before, (old @finished)[..count])) }
   }
 
   @finished.remove_range(0, count)
+  if edit @doubted is some(turn) { turn.leg -= count }
 }
 
 // Returns all the legs of a path that ends here.
