@@ -186,3 +186,63 @@ test "a truck that goes farther back than that is shown turning twice" (seed: u3
   expect trip.settled(avenue()).passes().map(pass => (pass.block, pass.direction))
     == [(2, :forward), (2, :backward), (2, :forward), (3, :forward)]
 }
+
+// Block 20 goes north from the end of block 1.
+fn dead_end() -> List<Street> {
+  avenue() + [Street { id: 20, from: (200, 0), to: (200, 200) }]
+}
+
+fn north(meters: [Int]) -> List<Place> { meters.map(north => (200, north)) }
+
+// Blocks 21 to 23 go around block 2, and block 24 goes south from its start.
+fn square() -> List<Street> {
+  avenue() + [
+    Street { id: 21, from: (400, 0), to: (400, 80) },
+    Street { id: 22, from: (400, 80), to: (200, 80) },
+    Street { id: 23, from: (200, 80), to: (200, 0) },
+    Street { id: 24, from: (200, 0), to: (200, -300) },
+  ]
+}
+
+test "a dead end where the signal was lost isn't served, though the truck came back out" {
+  settled = Trip { lifts: [17, 27] }
+    .from(0, east([140, 180]) + north([20, 40, 40, 60, 60, 80]))
+    .from(125, east([260, 300, 340]))
+    .settled(dead_end())
+  expect settled.shown() == "1> driven, 20> in_gap 2, 20< in_gap, 2> in_gap"
+  expect settled.board(dead_end(), [(20, :forward)]) == "unsure 0"
+}
+
+test "a dead end where the signal came back isn't served on the way out" {
+  settled = Trip { lifts: [107, 117] }
+    .from(0, east([100, 140]))
+    .from(95, north([100, 80, 60, 60, 40, 40, 20]) + east([220, 260, 300]))
+    .settled(dead_end())
+  expect settled.shown() == "1> in_gap, 20> in_gap, 20< in_gap 2, 2> driven"
+  expect settled.board(dead_end(), [(20, :backward)]) == "unsure 0"
+}
+
+test "a block where the signal was lost isn't served, though the truck went around it" {
+  settled = Trip { lifts: [17, 27] }
+    .from(0, east([140, 180, 220, 240, 240, 260, 260, 280]))
+    .from(105, north([-60, -100, -140]))
+    .settled(square())
+  expect settled.board(square(), [(2, :forward)]) == "unsure 0"
+}
+
+test "a turn that the reports show stays before a gap" {
+  settled = Trip { lifts: [17, 27] }
+    .from(0, east([140, 180]) + north([20, 40, 40, 60, 60, 100, 140, 180, 200, 180, 140, 100]))
+    .from(125, east([260, 300, 340]))
+    .settled(dead_end())
+  expect settled.board(dead_end(), both_sides(20)) == "collected 2, unsure 0"
+}
+
+test "a turn that the reports show stays after a gap" {
+  settled = Trip { lifts: [102, 112] }
+    .from(0, east([100, 140]))
+    .from(65, north([100, 140, 180, 200, 180, 140, 100, 60, 60, 40, 40, 20]))
+    .then(east([220, 260, 300]))
+    .settled(dead_end())
+  expect settled.board(dead_end(), both_sides(20)) == "unsure 0, collected 2"
+}
