@@ -246,3 +246,59 @@ test "a turn that the reports show stays after a gap" {
     .settled(dead_end())
   expect settled.board(dead_end(), both_sides(20)) == "unsure 0, collected 2"
 }
+
+// Where a truck really is, on its `drive`th drive along a block.
+data Truck { street: Street, is_forward: Bool, gone: Int, drive: Int = 0 }
+
+fn Street.length(self) -> Int { (@to.0 - @from.0).abs() + (@to.1 - @from.1).abs() }
+
+fn Truck.place(self) -> Place {
+  (from, to) = if @is_forward { (@street.from, @street.to) } else { (@street.to, @street.from) }
+  (from.0 + @gone * (to.0 - from.0).sign(), from.1 + @gone * (to.1 - from.1).sign())
+}
+
+fn Truck.turned(self) -> Truck {
+  Truck { ..self, is_forward: not @is_forward, gone: @street.length() - @gone, drive: @drive + 1 }
+}
+
+// It takes any other street at a corner, and turns around if there's none.
+fn Truck.moved(self, meters: Int, streets: [Street], edit rng: random.Rng) -> Truck {
+  gone = @gone + meters - @street.length()
+  if gone < 0 { return Truck { ..self, gone: @gone + meters } }
+  end = if @is_forward { @street.to } else { @street.from }
+  exits = streets.filter(other => other != @street and (other.from == end or other.to == end))
+  street = rng.choice(exits) else @street
+  Truck { street, is_forward: street.from == end, gone, drive: @drive + 1 }
+}
+
+// The truck collects as it wanders, and may turn around anywhere in the gap. It's always at least
+// 10 m from a corner when it reports.
+test "no drive that reaches into a gap is served, whichever way the truck left" (seed: u32) {
+  set_time_limit(120s)
+  var rng = random.new(seed), trip = Trip {}, drives = List<Int>()
+  streets = if rng.chance(0.5) { dead_end() } else { square() }
+  var truck = Truck { street: streets[0], is_forward: true, gone: 110 }
+  lost = 5 * rng.between(4, 16)
+  found = lost + 5 * rng.between(7, 28)
+  for now in 0..=found + 80 by 5 {
+    is_silent = lost < now < found
+    if rng.chance(0.7) {
+      truck = truck.moved(20 * rng.between(1, 2), streets, edit rng)
+    } else if not is_silent {
+      trip.lifts.push(now)
+    } else if rng.chance(0.3) {
+      truck = truck.turned()
+    }
+
+    drives.push(truck.drive)
+    if not is_silent { trip = trip.from(now, [truck.place()]) }
+  }
+
+  (first, last) = (drives[lost / 5], drives[found / 5])
+  served = trip.settled(streets).passes().filter(pass => pass.coverage == :served)
+  for at in trip.lifts {
+    is_served = served.any(pass => pass.entered <= Moment.from_seconds(at) <= pass.left)
+    expect not (is_served and first <= drives[at / 5] <= last)
+    expect is_served or first - 1 <= drives[at / 5] <= last + 1
+  }
+}

@@ -136,3 +136,32 @@ func TestRealTurnsAreFollowed(t *testing.T) {
 		}
 	}
 }
+
+// The truck drives the whole dead end, and empties two bins on one side. The signal is lost for the
+// far half, or for some of the way in or out.
+func TestATurnBesideAGapIsInItUnlessTheReportsShowIt(t *testing.T) {
+	t.Parallel()
+	goingIn := startAt(100, 0).driveTo(200, 0).driveTo(200, 40).empty(1).driveTo(200, 60).empty(1).
+		driveTo(200, 200).driveTo(200, 0).driveTo(580, 0)
+	comingOut := startAt(0, 0).driveTo(200, 0).driveTo(200, 200).
+		driveTo(200, 60).empty(1).driveTo(200, 40).empty(1).driveTo(200, 0).driveTo(580, 0)
+	for _, row := range []struct {
+		name        string
+		trip        *trip
+		side        Direction
+		lost, found int
+		least, most int
+	}{
+		{"lost on the way in", goingIn, Forward, 55, 105, 0, 1},
+		{"lost 100 m after the turn", goingIn, Forward, 80, 115, 190, plays},
+		{"found on the way out", comingOut, Backward, 15, 65, 0, 1},
+		{"found 100 m before the turn", comingOut, Backward, 0, 35, 190, plays},
+	} {
+		r := radio{5, func(now int) bool { return row.lost < now && now < row.found }}
+		count := r.timesCollected(avenue(), row.trip, 4, row.side)
+		t.Logf("with the signal %s, %d of %d were collected", row.name, count, plays)
+		if count < row.least || count > row.most {
+			t.Fail()
+		}
+	}
+}
