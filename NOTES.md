@@ -16,7 +16,8 @@
 4. While plausible paths disagree about a block, it isn't settled, unless the path breaks or the
    shift ends.
 5. No bin lift counts twice, however often the radio repeats it, and none silently vanishes.
-6. A block that was crossed during a signal gap is never marked as served.
+6. A block that was crossed during a signal gap is never marked as served, whichever way the truck
+   left it.
 7. A block where no bin was lifted is never marked as served.
 8. No lift counts on a block when two of the reports around it are far from that block. README.md
    says which reports, and how far. Every other lift counts where the rules below place it.
@@ -42,6 +43,8 @@
 - The passes where a gap begins and ends aren't served, even if bins were lifted on them before or
   after it. That includes both sides of a break. The passes next to those aren't withheld, so rule 6
   goes by the matched times.
+- A turn that's still in doubt when a gap begins, or that comes before the truck has gone 3.5 times the
+  noise from where the gap ended, is shown halfway through the gap.
 - The feed's times are trusted, since the library has no clock. The service must drop any message
   that's dated ahead of its own.
 - A report is near no street if it's more than 3.5 times the noise from every one. A refused report

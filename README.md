@@ -85,6 +85,14 @@ to move it. The limits are these:
 - If the truck does turn around after a stop, drift can put the turn before the stop. If it stands
   that close to a corner, drift can put its lifts on another block there, in either direction.
 
+**A turn beside a signal gap belongs in the gap, unless the reports show it.** Then the passes on both
+sides of the turn are `InGap`. The reports show it if they have the truck more than 3.5 times `Noise`
+from the turn, between the turn and the gap. The limits are these:
+- A real turn that's closer to the gap than that leaves its pass `InGap`, so the entry is unsure.
+- A wild report at the gap's edge can show a turn that never happened, if it's close enough to be
+  believed. And a report there that's within 3.5 times `Noise` of a corner can be put on the other
+  side of it, so that the block beyond is served.
+
 ## Keep a board of the day's routes
 A plan is a list of routes, each with its entries in working order. An entry has a block, a side and
 a need, in lifts. A pass belongs to the entry with its block and direction, whichever truck made it,

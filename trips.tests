@@ -275,7 +275,7 @@ fn Truck.moved(self, meters: Int, streets: [Street], edit rng: random.Rng) -> Tr
 // 10 m from a corner when it reports.
 test "no drive that reaches into a gap is served, whichever way the truck left" (seed: u32) {
   set_time_limit(120s)
-  var rng = random.new(seed), trip = Trip {}, drives = List<Int>()
+  var rng = random.new(seed), trip = Trip {}, truth = List<Truck>()
   streets = if rng.chance(0.5) { dead_end() } else { square() }
   var truck = Truck { street: streets[0], is_forward: true, gone: 110 }
   lost = 5 * rng.between(4, 16)
@@ -290,15 +290,27 @@ test "no drive that reaches into a gap is served, whichever way the truck left" 
       truck = truck.turned()
     }
 
-    drives.push(truck.drive)
+    truth.push(truck)
     if not is_silent { trip = trip.from(now, [truck.place()]) }
   }
 
-  (first, last) = (drives[lost / 5], drives[found / 5])
+  (before, after) = (truth[lost / 5], truth[found / 5])
   served = trip.settled(streets).passes().filter(pass => pass.coverage == :served)
+
+  // As README.md says, a report at the gap's edge can be put on the other side of a close corner.
+  at_corners = [before, after].filter(at => min(at.gone, at.street.length() - at.gone) <= 35)
+  for pass in served.filter(pass => not at_corners.any(at => at.street.id == pass.block)) {
+    during = truth[pass.entered.seconds() / 5..pass.left.seconds() / 5 + 1]
+    own = during.filter(
+      at => at.street.id == pass.block and at.is_forward == (pass.direction == :forward)
+    )
+    expect own.size > 0 and not own.any(at => before.drive <= at.drive <= after.drive)
+  }
+
+  // A short drive at the gap's edge can be missed, and then the block beyond it is withheld.
+  withheld = truth.filter(at => before.drive - 1 <= at.drive <= after.drive + 1)
   for at in trip.lifts {
     is_served = served.any(pass => pass.entered <= Moment.from_seconds(at) <= pass.left)
-    expect not (is_served and first <= drives[at / 5] <= last)
-    expect is_served or first - 1 <= drives[at / 5] <= last + 1
+    expect is_served or withheld.any(other => other.street == truth[at / 5].street)
   }
 }

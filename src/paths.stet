@@ -219,7 +219,7 @@ fn Paths.arrivals(self, network: Network, fix: Fix, patience: Patience) -> List<
     is_crossing = is_in_sight and @latest - group[0].last_seen() > patience.to_ignore
     if unseen > patience.to_move and not is_crossing { continue }
     reach = Reach(unseen, if is_crossing { unseen } else { interval }, fix.noise)
-    offer(group, network, fix, reach, edit arrivals, @settled)
+    offer(group, network, fix, reach, unseen > patience.to_ignore, edit arrivals, @settled)
   }
 
   arrivals
@@ -298,6 +298,7 @@ fn offer(
   network: Network,
   fix: Fix,
   reach: Reach,
+  crosses_gap: Bool,
   edit arrivals: [Path?],
   settled: ProofOnly<End?>,
 ) {
@@ -320,8 +321,10 @@ fn offer(
       move = move_between(path.spot, spot, route) else continue
       cost = path.cost + (reach.cost(path.spot, spot, move) else continue)
       if arrivals[i] is some(rival) and rival.cost <= cost { continue }
-      trail = path.trail_after(move, spot, routes, fix)
-      arrivals[i] = Path { trail, spot, place: fix.place_at(spot), cost }
+      place = fix.place_at(spot)
+      var trail = path.trail_after(move, spot, routes, fix)
+      if crosses_gap { trail.cross_gap(path.trail, place) }
+      arrivals[i] = Path { trail, spot, place, cost }
     }
   }
 }

@@ -42,13 +42,17 @@ pub spec fn is_before(before: End?, time: Moment) -> Bool {
 // `leg` is the index of the leg that it ends, and `was_partial` is what that leg was without it.
 type Turn { place: Point, leg: Size, was_partial: Bool }
 
+// Where the truck was next seen after a signal gap, and the time that's given to turns in that gap.
+type Crossing { place: Point, halfway: Moment }
+
 // The truck is still on the `current` leg, whose `left` is the time of the last report that fit.
-// `start` is where the path began, until the truck has gone far from there.
+// `start` is where the path began. It and `crossing` last until the truck has gone far from there.
 pub type Trail {
   pub readonly finished: List<Leg>,
   pub readonly current: Leg,
   doubted: Turn?,
   start: Point?,
+  crossing: Crossing?,
 }
   claim is_chain(none, @finished) and @current.follows(end_after(none, @finished))
   claim @current.entered <= @current.left and every leg in @finished { leg.left < @current.left }
@@ -78,7 +82,13 @@ pub spec fn Trail.begins_with(self, legs: [Leg]) -> Bool {
 pub fn Trail.new(way: Way, start: Point, entered: Moment, now: Moment) -> Trail {
   proved require entered <= now
 
-  Trail { finished: [], current: Leg { way, entered, left: now }, doubted: none, start }
+  Trail {
+    finished: [],
+    current: Leg { way, entered, left: now },
+    doubted: none,
+    start,
+    crossing: none,
+  }
 }
 
 pub fn Trail.begins_at(self, time: Moment) -> Bool {
@@ -97,7 +107,7 @@ pub fn Trail.extend(edit self, ways: [Way], now: Moment) {
     if (old self).keeps_to(network) and ways.all(way => network.has(way)) { @keeps_to(network) }
   }
 
-  halfway = @current.left + (now - @current.left) / 2
+  halfway = @halfway_to(now)
   for way in ways {
     if @doubted is some(turn) and @finished.get(turn.leg)?.way == way {
       // The truck has gone on again, so it never turned.
@@ -109,6 +119,24 @@ pub fn Trail.extend(edit self, ways: [Way], now: Moment) {
   }
 
   @current.left = now
+}
+
+fn Trail.halfway_to(self, now: Moment) -> Moment { @current.left + (now - @current.left) / 2 }
+
+// Records that the latest move crossed a signal gap, from the end of `before` to this place. A turn
+// that was still in doubt belongs in the gap.
+pub fn Trail.cross_gap(edit self, before: Trail, place: Point) {
+  halfway = before.halfway_to(@current.left)
+  if before.doubted is some(turn) { @end_legs_at(turn.leg, halfway) }
+  @crossing = Crossing { place, halfway }
+}
+
+// Has each finished leg from the `first` on end at this time, if that one had begun by then.
+fn Trail.end_legs_at(edit self, first: Size, at: Moment) {
+  if not (@finished.get(first) is some(leg) and leg.entered <= at < @current.left) { return }
+  @finished[first].left = at
+  for edit later in @finished[first + 1..] { (later.entered, later.left) = (at, at) }
+  @current.entered = at
 }
 
 // Records that the current leg is about to end in a turn at this place.
@@ -127,15 +155,20 @@ pub fn Trail.turn_back(edit self, back: Way, place: Point, is_midway: Bool, now:
     return
   }
 
+  leg = @finished.size
   @doubt_turn(place)
   if is_midway { @mark_partial() }
   @extend([back], now)
   if is_midway and @doubted is not none { @mark_partial() }
+
+  // Nothing has shown which way it faced since the gap, so the turn belongs in the gap.
+  if @crossing is some(gap) { @end_legs_at(leg, gap.halfway) }
 }
 
 // Records that the truck has been at this place. Farther than `drift` from another, it has moved.
 pub fn Trail.reach(edit self, place: Point, drift: F64) {
   if @start is some(start) and start.distance(place) > drift { @start = none }
+  if @crossing is some(gap) and gap.place.distance(place) > drift { @crossing = none }
   if @doubted is some(turn) and turn.place.distance(place) > drift { @doubted = none }
 }
 
