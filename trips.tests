@@ -314,3 +314,35 @@ test "no drive that reaches into a gap is served, whichever way the truck left" 
     expect is_served or withheld.any(other => other.street == truth[at / 5].street)
   }
 }
+
+// Block 2 is one-way, to the west, and blocks 4, 5 and 6 go around it.
+fn one_way_street(length: Int = 50, depth: Int = 50) -> List<Street> {
+  end = 200 + length
+  [
+    Street { id: 1, from: (0, 0), to: (200, 0) },
+    Street { id: 2, from: (end, 0), to: (200, 0), is_one_way: true },
+    Street { id: 3, from: (end, 0), to: (900, 0) },
+    Street { id: 4, from: (200, 0), to: (200, depth) },
+    Street { id: 5, from: (200, depth), to: (end, depth) },
+    Street { id: 6, from: (end, depth), to: (end, 0) },
+  ]
+}
+
+test "the wrong way along a short one-way block doesn't collect the streets around it" {
+  settled = Trip { lifts: [12, 17, 27, 32] }.from(
+    0,
+    east([140, 180, 217, 217, 217, 233, 233, 233] + List.filled_by(8, i => 270 + 40 * i)),
+  ).settled(one_way_street())
+  expect settled.passes().all(pass => pass.coverage != :served) and settled.unplaced.size == 4
+  expect settled.board(one_way_street(), [(4, :forward), (6, :forward)]) == "passed 0, passed 0"
+}
+
+test "a truck that really goes around a one-way block serves those streets" {
+  settled = Trip { lifts: [12, 22, 42, 52] }.from(0, east([140, 180]) + north([17, 17, 33, 33]))
+    .then([(215, 50), (235, 50), (250, 33), (250, 33), (250, 17), (250, 17)])
+    .then(east([270, 310, 350, 390]))
+    .settled(one_way_street())
+  expect settled.shown() == "1> driven, 4> served 2, 5> driven, 6> served 2, 3> driven"
+  expect settled.board(one_way_street(), [(4, :forward), (6, :forward)])
+    == "collected 2, collected 2"
+}
