@@ -346,3 +346,28 @@ test "a truck that really goes around a one-way block serves those streets" {
   expect settled.board(one_way_street(), [(4, :forward), (6, :forward)])
     == "collected 2, collected 2"
 }
+
+// The truck drives on 40 m at a time, and stops for each bin, at least 12 m from a corner.
+test "a truck serves the streets around a one-way block just if it goes around" (seed: u32) {
+  set_time_limit(120s)
+  var rng = random.new(seed)
+  streets = one_way_street(rng.between(30, 80), rng.between(40, 80))
+  route = if rng.chance(0.7) { [2] } else { [4, 5, 6] }
+  var trip = Trip {}.from(0, east([100, 140, 180])), emptied = List<Int>()
+  for id in route {
+    var truck = Truck { street: streets[id - 1], is_forward: id != 2, gone: rng.between(12, 18) }
+    while truck.gone <= truck.street.length() - 12 {
+      trip.lifts.push(trip.end() + 7)
+      trip = trip.then(List.filled(rng.between(2, 4), truck.place()))
+      truck.gone += rng.between(10, 40)
+      emptied.push(id)
+    }
+  }
+
+  trip = trip.then(east(List.filled_by(10, i => streets[2].from.0 + 20 + 40 * i)))
+  passes = trip.settled(streets).passes()
+  for id in 4..=6 {
+    served = passes.filter(pass => pass.block == id and pass.coverage == :served)
+    expect served.sum(pass => pass.lifts) == emptied.count(block => block == id)
+  }
+}

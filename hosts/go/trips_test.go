@@ -165,3 +165,28 @@ func TestATurnBesideAGapIsInItUnlessTheReportsShowIt(t *testing.T) {
 		}
 	}
 }
+
+// Block 2 is one-way to the west, and blocks 4, 5 and 6 go around it.
+func TestTheWrongWaySeldomCollectsASideStreet(t *testing.T) {
+	t.Parallel()
+	c := town(
+		street{from: point{0, 0}, to: point{200, 0}},
+		street{from: point{250, 0}, to: point{200, 0}, oneWay: true},
+		street{from: point{250, 0}, to: point{900, 0}},
+		street{from: point{200, 0}, to: point{200, 50}},
+		street{from: point{200, 50}, to: point{250, 50}},
+		street{from: point{250, 50}, to: point{250, 0}},
+	)
+	wrongWay := startAt(100, 0).driveTo(217, 0).empty(2).driveTo(233, 0).empty(2).driveTo(600, 0)
+	around := startAt(100, 0).driveTo(200, 0).driveTo(200, 17).empty(1).driveTo(200, 33).empty(1).driveTo(200, 50).
+		driveTo(250, 50).driveTo(250, 33).empty(1).driveTo(250, 17).empty(1).driveTo(250, 0).driveTo(600, 0)
+
+	r := radio{5, neverSilent}
+	for _, block := range []int64{4, 6} {
+		wrongly, rightly := r.timesCollected(c, wrongWay, block, Forward), r.timesCollected(c, around, block, Forward)
+		t.Logf("block %d was collected in %d of %d the wrong way, and %d going around", block, wrongly, plays, rightly)
+		if wrongly > 30 || rightly < 190 {
+			t.Fail()
+		}
+	}
+}
