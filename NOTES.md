@@ -20,7 +20,8 @@
    left it.
 7. A block where no bin was lifted is never marked as served.
 8. No lift counts on a block when two of the reports around it are far from that block. README.md
-   says which reports, and how far. Every other lift counts where the rules below place it.
+   says which reports, and how far. Nor does one count on a pass that goes around a one-way block
+   that its reports are on. Every other lift counts where the rules below place it.
 9. On a board, the entries' lifts and the extras add up to exactly the lifts of the served passes
    that were recorded, with each pass counted once.
 10. An entry is collected only by lifts from its own served passes, and then stays collected.
@@ -50,7 +51,9 @@
 - A report is near no street if it's more than 3.5 times the noise from every one. A refused report
   counts as silence, so a long visit to a depot that's off the map is a signal gap.
 - A path may ignore reports that don't fit it, as wild ones. Once none has fit for the longest
-  silence, it breaks. That's how a truck that goes the wrong way along a one-way block shows up.
+  silence, it breaks. That's how a truck that goes the wrong way along a one-way block shows up,
+  unless the block is short enough for the path to go around it. Those passes are still shown, but
+  rule 8 leaves their lifts unplaced.
 - The first report of a path, or the first after a gap, may be ignored too, but then the second has to
   fit. A gap that's short enough to fill in is then filled in as far as the second.
 - A gap's break is only emitted when the next report is accepted. A shift's end has no break.

@@ -74,6 +74,17 @@ as unplaced. That's so for a pass in a gap too.
 - Only the reports that were accepted by the time the pass is settled are looked at, including the one
   that settles it. So there may be fewer than four.
 
+**A pass counts no lifts if its reports are on a one-way block that it goes around.** That's how the
+wrong way along a short block looks, since a path can't take it. The pass has to begin where the
+one-way block ends, or end where it begins. Some report in its time has to be on that block and not on
+the pass's, and none the other way about. A report is on the nearest block, and on any other that's no
+more than `Noise` farther and within 3.5 times `Noise`. The limits are these:
+- There's no break. The streets around are still shown as driven, and the lifts are unplaced.
+- Noise can hide it. With the tests' noisy radio and a block of 50 m, the two side streets were
+  collected in 7 and 13 of 200 shifts. It's also hidden if the bins are within `Noise` of a corner,
+  or the far street of the way around is within 3.5 times `Noise`.
+- A street that's only about as long as the noise, and meets a one-way block, can lose its own lifts.
+
 **Going back by no more than 3.5 times `Noise`, and then on again, is no turn,** since drift and
 backing up look alike. It's one pass, with all of those lifts. A turn is only believed once the truck
 has got farther than that from it, in a straight line. When it has stayed that close to one place for
@@ -201,6 +212,8 @@ tests of their own.
 - A lift is unplaced if two of the reports around it are far from its pass's block. The call that
   settles the pass returns it, if it has arrived by then. Which reports are looked at is proved, but
   measuring their distance from the block is only tested.
+- A lift is unplaced if the reports in its pass's time are on a one-way block that the pass goes
+  around. Which blocks a report is on is only tested.
 - Any other lift that's strictly between a pass's times counts on it, if it arrives before the pass
   is settled. So one far report alone never rules a block out.
 
@@ -238,7 +251,7 @@ tests of their own.
 ## What's only tested
 That the path is the one that the truck took, that the paths soon agree, which passes are partial,
 that no call panics, and all of the Go code. The search for streets and for routes, and which lifts
-are too far from their blocks, are compared with plain models in generated towns. Exact reports every
+the reports rule out, are compared with plain models in generated towns. Exact reports every
 5 s have to give a shift's exact route and lifts, and one far-off report at its start or beside a gap
 may serve no block that a lost one wouldn't. The board is also compared with a plain model.
 
@@ -273,7 +286,7 @@ about 1,800.
 | Curved | 15 m | 0.2% | 0.3% | none |
 | Curved, with parallels 30 m apart | 15 m | 0.4% | 0.5% | none |
 | Curved, with parallels 15 m apart | 15 m | 3.6% | 1.3% | 0.5% |
-| Curved, with parallels 15 m apart | 3 m | 3.1% | 11.5% | 3.2% |
+| Curved, with parallels 15 m apart | 3 m | 3.1% | 11.4% | 3.4% |
 
 Most wrongly served passes have just one lift. An office that asks for `Lifts >= 2` would see at
 most 0.6% wrongly served in any of these rows. It would miss every block that has just one bin, which
@@ -282,7 +295,7 @@ is rare in these cities: under 1% were missed, or 8.5% in the last row.
 A truck can also be put on the wrong block just as a signal gap begins or ends, if it's near a corner
 or a wild report is close enough to be believed. With a gap every ten minutes, the true times of 1.1%
 of served passes reached into a gap in the first row's city, and 2.7% in the last row's. There, one
-served pass in 1,863 lay wholly in a gap.
+served pass in 1,859 lay wholly in a gap.
 
 **Drop the positions that a receiver marks as having no fix.** The library follows a run of bad
 positions as long as they're near streets, and sees no gap. The rule on far reports keeps most lifts
@@ -292,7 +305,7 @@ first row's city.
 | The radio | Passes missed or invented | Blocks wrongly served | With `Lifts >= 2` | Served blocks missed |
 |-|-|-|-|-|
 | Leaves 30 s between two reports, every 2 minutes | 4.3% | 1.1% | under 0.1% | 1.5% |
-| Is 100 m out at random, for 2 minutes in every 10 | 73% | 3.4% | under 0.1% | 12.1% |
+| Is 100 m out at random, for 2 minutes in every 10 | 73% | 3.3% | under 0.1% | 12.1% |
 
 **The service must also drop any message that's dated ahead of its own clock,** since the library
 trusts the feed's times. Otherwise, after such a report, the truck's true reports are refused with

@@ -201,6 +201,27 @@ fn Shift.far_reports(self, lift: Lift, pass: Pass, call: Call) -> Int {
   around.count(i => meters_from(shape, @places[i].0, @places[i].1) > 3.5 * @settings.noise)
 }
 
+// Returns the blocks that are near a place, and no more than the noise farther than the nearest.
+fn Shift.blocks_at(self, at: (F64, F64)) -> List<Int> {
+  distances = @shapes.map(shape => meters_from(shape, at.0, at.1))
+  limit = min((distances.min() else 0.0) + @settings.noise, 3.5 * @settings.noise)
+  List.filled_by(@blocks.size, i => i).filter(i => distances[i] <= limit).map(i => @blocks[i].id)
+}
+
+// Whether the reports in a pass's time show the truck on a one-way block that the pass goes around.
+fn Shift.went_the_wrong_way(self, pass: Pass) -> Bool {
+  reports = List
+    .filled_by(@places.size, i => i)
+    .filter(i => pass.entered <= @heard[i] <= pass.left)
+    .map(i => @blocks_at(@places[i]))
+  @blocks.any(block => {
+    block.is_one_way
+      and (block.to == pass.from or block.from == pass.to)
+      and reports.any(on => on.has(block.id) and not on.has(pass.block))
+      and not reports.any(on => on.has(pass.block) and not on.has(block.id))
+  })
+}
+
 // Takes the passes and their times as given, and works out what each call has to do with each lift.
 fn Shift.expect_each_lift_in_its_place(self) {
   gaps = @gaps_and_breaks()
@@ -216,6 +237,7 @@ fn Shift.expect_each_lift_in_its_place(self) {
           and pass.entered <= lift.at
           and not gaps.any(((from, until)) => from < lift.at < until)
           and @far_reports(lift, pass, call) < 2
+          and not @went_the_wrong_way(pass)
       })
 
       expect pass.lifts == counted.size

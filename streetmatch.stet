@@ -150,8 +150,13 @@ export fn Tracker.report(edit self, network: Network, report: Report) -> Settled
   claim if succeeds {
     report.position.point() is some(place)
       and @ledger.sightings.all
-        == old @ledger.sightings.all
-          + [Sighting { at: report.at, near: network.blocks_near(place, 3.5 * @settings.noise) }]
+        == old @ledger.sightings.all + [
+          Sighting {
+            at: report.at,
+            near: network.blocks_near(place, 3.5 * @settings.noise),
+            on: network.nearest_ways(place, 3.5 * @settings.noise, @settings.noise),
+          },
+        ]
   }
 
   // Each waiting lift is counted on the pass at its time, or is unplaced, or still waits.
@@ -216,7 +221,11 @@ export fn Tracker.report(edit self, network: Network, report: Report) -> Settled
   follows_gap = @note_gap(report.at)
   @latest = report.at
   @heard = proof_only(@heard + [report.at])
-  @ledger.add_sighting(Sighting { at: report.at, near: network.blocks_near(point, fix.radius()) })
+  @ledger.add_sighting(Sighting {
+    at: report.at,
+    near: network.blocks_near(point, fix.radius()),
+    on: network.nearest_ways(point, fix.radius(), @settings.noise),
+  })
 
   // The silences are all on record by now, so the rest only has to keep them.
   spec silences = @ledger.gaps

@@ -347,7 +347,17 @@ test "a truck that really goes around a one-way block serves those streets" {
     == "collected 2, collected 2"
 }
 
-// The truck drives on 40 m at a time, and stops for each bin, at least 12 m from a corner.
+// The receiver is 9 m out, so every report is nearer to the other half of the road.
+test "a divided road is served, though its reports are nearer to the other direction's half" {
+  streets = [
+    Street { id: 1, from: (0, 0), to: (200, 0), is_one_way: true },
+    Street { id: 2, from: (200, 15), to: (0, 0), is_one_way: true },
+  ]
+  trip = Trip { lifts: [17, 27] }.from(0, [40, 80, 120, 160, 160, 180, 180].map(east => (east, 9)))
+  expect trip.settled(streets).shown() == "1> served 2"
+}
+
+// The truck stops for each bin, at least 12 m from a corner.
 test "a truck serves the streets around a one-way block just if it goes around" (seed: u32) {
   set_time_limit(120s)
   var rng = random.new(seed)

@@ -3,7 +3,7 @@
 part proofs/ledger
 
 import ./network { Block, Direction, Network }
-import ./sightings { Sighting, Sightings, are_far }
+import ./sightings { Sighting, Sightings, are_far, are_on_one_way }
 import ./trail { End, Leg, are_in, end_after, is_before, is_chain }
 
 // The id tells a lift from a repeat of it, so it has to be unique within the truck's shift.
@@ -51,7 +51,7 @@ pub type Step = pass(Pass) | path_break(Break)
 
 // What one call has settled. Its steps follow those of the call before. The `unplaced` lifts will
 // never count, since the truck's place at the time isn't known, or was settled before they came,
-// or since the reports around them are far from the pass's block.
+// or since the reports around them are far from the pass's block, or on a one-way block beside it.
 pub data Settled { steps: List<Step> = [], unplaced: List<Lift> = [] }
 
 // A lift waits until the path has been settled up to its time. `history` is every step so far, and
@@ -168,6 +168,7 @@ spec fn Pass.takes(self, lift: Lift, is_first: Bool, gaps: [Gap], seen: [Sightin
     and lift.at <= @left
     and not lift.is_in(gaps)
     and not are_far(seen, @block, lift.at)
+    and not are_on_one_way(seen, @block, @from, @to, @entered, @left)
 }
 
 spec fn Lift.is_counted(self, steps: [Step], gaps: [Gap], seen: [Sighting]) -> Bool {
@@ -326,19 +327,21 @@ fn Ledger.add_leg(edit self, leg: Leg, edit unplaced: List<Lift>) -> Pass {
     )
   claim result.is_judged_by(@gaps)
 
+  is_real = not @sightings.show_wrong_way(leg)
   var lifts = 0, later = List<Lift>()
   for i, lift in @waiting {
     // Each lift so far has gone to just one of three places.
     invariant lifts + unplaced.size + later.size == old unplaced.size + i
-    invariant lifts == @waiting[..i].count(other => belongs(other, leg, @gaps, @sightings))
+    invariant lifts
+      == @waiting[..i].count(other => is_real and belongs(other, leg, @gaps, @sightings))
     invariant unplaced
       == old unplaced + @waiting[..i].filter(
-        other => other.at <= leg.left and not belongs(other, leg, @gaps, @sightings)
+        other => other.at <= leg.left and not (is_real and belongs(other, leg, @gaps, @sightings))
       )
 
     if lift.at > leg.left {
       later.push(lift)
-    } else if belongs(lift, leg, @gaps, @sightings) {
+    } else if is_real and belongs(lift, leg, @gaps, @sightings) {
       lifts += 1
     } else {
       unplaced.push(lift)

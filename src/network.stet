@@ -244,3 +244,18 @@ pub fn Network.blocks_near(self, center: Point, radius: F64) -> List<Int> {
 
   blocks
 }
+
+// Returns the forward ways of the nearest block within `radius` of a point, and of the others there
+// that are no more than `margin` farther.
+pub fn Network.nearest_ways(self, center: Point, radius: F64, margin: F64) -> List<Way> {
+  lines = @grid.lines_near(center, radius)
+  distances = lines.map(line => center.distance_to_line(@segments[line].start, @segments[line].end))
+  limit = min((distances.min() else return []) + margin, radius)
+  var ways = List<Way>()
+  for i, line in lines {
+    way = @segments[line].way
+    if distances[i] <= limit and ways.last() != way { ways.push(way) }
+  }
+
+  ways
+}

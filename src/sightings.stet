@@ -3,8 +3,39 @@
 
 part proofs/sightings
 
-// An accepted report. It's far from every block whose id isn't in `near`.
-pub data Sighting { at: Moment, near: List<Int> }
+import ./network { Way }
+import ./trail { Leg }
+
+// An accepted report. It's far from every block whose id isn't in `near`. It's `on` the nearest
+// block, and on those that the noise can't tell from that one.
+pub data Sighting { at: Moment, near: List<Int>, on: List<Way> = [] }
+
+fn Sighting.is_on(self, block: Int) -> Bool { @on.any(way => way.block == block) }
+
+// Whether a drive between these corners could be part of the way around a one-way block.
+fn goes_around(from: Int, to: Int, way: Way) -> Bool {
+  way.is_one_way and (way.to == from or way.from == to)
+}
+
+// Whether the sightings in a pass's time put the truck on a one-way block that it goes around. One
+// of them is on that block and not on the pass's, and none is the other way about.
+pub spec fn are_on_one_way(
+  sightings: [Sighting],
+  block: Int,
+  from: Int,
+  to: Int,
+  entered: Moment,
+  left: Moment,
+) -> Bool {
+  opaque
+  any sighting in sightings {
+    entered <= sighting.at <= left and not sighting.is_on(block) and any way in sighting.on {
+      goes_around(from, to, way) and every other in sightings {
+        if entered <= other.at <= left and other.is_on(block) { other.is_on(way.block) }
+      }
+    }
+  }
+}
 
 // Whether two or more of the last two sightings up to a time, and the first two after it, are far
 // from a block.
@@ -54,6 +85,25 @@ pub fn Sightings.rule_out(self, block: Int, at: Moment) -> Bool {
   around = @recent[max(next - 2, 0)..min(next + 2, @recent.size)]
   proof far_around(@all, block, at, @all.size - @recent.size + next, around)
   around.count(sighting => not sighting.near.has(block)) >= 2
+}
+
+// A path can't go the wrong way along a one-way block, so it goes around one that's short enough.
+// This tells such a leg from one that the truck drove.
+pub fn Sightings.show_wrong_way(self, leg: Leg) -> Bool {
+  proved require @reach_back_to(leg.entered)
+  claim result
+    == are_on_one_way(@all, leg.way.block, leg.way.from, leg.way.to, leg.entered, leg.left)
+
+  var one_ways = List<Int>()
+  during = @recent[@recent.partition_point(seen => seen.at < leg.entered)..@first_after(leg.left)]
+  for sighting in during {
+    if sighting.is_on(leg.way.block) { continue }
+    for way in sighting.on {
+      if goes_around(leg.way.from, leg.way.to, way) { one_ways.push_unique(way.block) }
+    }
+  }
+
+  one_ways.any(block => during.all(other => other.is_on(block) or not other.is_on(leg.way.block)))
 }
 
 // Keeps just the sightings that a lift at this time or later could need.

@@ -14,7 +14,8 @@ type Settled struct {
 	Steps []Step
 
 	// These lifts will never count, since the truck's place at the time isn't known, or was settled
-	// before they came, or since the reports around them are far from the pass's block.
+	// before they came, or since the reports around them are far from the pass's block, or on a
+	// one-way block beside it.
 	Unplaced []Lift
 }
 
