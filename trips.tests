@@ -381,3 +381,29 @@ test "a truck serves the streets around a one-way block just if it goes around" 
     expect served.sum(pass => pass.lifts) == emptied.count(block => block == id)
   }
 }
+
+// Block 30 is joined to no other.
+fn island() -> List<Street> {
+  avenue() + [Street { id: 30, from: (400, 300), to: (600, 300) }]
+}
+
+test "one wild report doesn't turn a short gap into a break" {
+  settled = Trip { lifts: [67] }
+    .from(0, east([140, 180]))
+    .from(40, [each((1900, 0), (500, 300))] + east([500, 540, 580, 620, 660, 660, 700]))
+    .settled(island())
+  expect settled.shown() == "1> in_gap, 2> in_gap, 3> in_gap, 4> served 1"
+  expect settled.board(island(), [1, 2, 3, 4].map(block => (block, Side.forward)), need: 1)
+    == "unsure 0, unsure 0, unsure 0, collected 1"
+}
+
+test "a gap that's too long without its wild report is a break" {
+  (wild_at, wild) = each((10, (1100, 0)), (125, (500, 300)))
+  trip = Trip {}.from(0, east([60, 100])).from(wild_at, [wild]).from(130, east([700, 740, 780]))
+  expect trip.settled(island()).shown() == "1> in_gap, signal_gap at 5, 4> in_gap"
+}
+
+test "a truck that really is out of reach after a short gap still gets a break" {
+  trip = Trip {}.from(0, east([140, 180])).from(40, [(440, 300), (480, 300), (520, 300)])
+  expect trip.settled(island()).shown() == "1> in_gap, signal_gap at 5, 30> in_gap"
+}
