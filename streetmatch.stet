@@ -154,7 +154,7 @@ export fn Tracker.report(edit self, network: Network, report: Report) -> Settled
           Sighting {
             at: report.at,
             near: network.blocks_near(place, 3.5 * @settings.noise),
-            on: network.nearest_ways(place, 3.5 * @settings.noise, @settings.noise),
+            on: network.nearest_blocks(place, 3.5 * @settings.noise, @settings.noise),
           },
         ]
   }
@@ -224,7 +224,7 @@ export fn Tracker.report(edit self, network: Network, report: Report) -> Settled
   @ledger.add_sighting(Sighting {
     at: report.at,
     near: network.blocks_near(point, fix.radius()),
-    on: network.nearest_ways(point, fix.radius(), @settings.noise),
+    on: network.nearest_blocks(point, fix.radius(), @settings.noise),
   })
 
   // The silences are all on record by now, so the rest only has to keep them.

@@ -245,17 +245,22 @@ pub fn Network.blocks_near(self, center: Point, radius: F64) -> List<Int> {
   blocks
 }
 
-// Returns the forward ways of the nearest block within `radius` of a point, and of the others there
-// that are no more than `margin` farther.
-pub fn Network.nearest_ways(self, center: Point, radius: F64, margin: F64) -> List<Way> {
+// A block without its shape.
+pub data Link { block: Int, from: Int, to: Int, is_one_way: Bool }
+
+// Returns the nearest block within `radius` of a point, and the others there that are no more than
+// `margin` farther.
+pub fn Network.nearest_blocks(self, center: Point, radius: F64, margin: F64) -> List<Link> {
   lines = @grid.lines_near(center, radius)
   distances = lines.map(line => center.distance_to_line(@segments[line].start, @segments[line].end))
   limit = min((distances.min() else return []) + margin, radius)
-  var ways = List<Way>()
+  var links = List<Link>()
   for i, line in lines {
     way = @segments[line].way
-    if distances[i] <= limit and ways.last() != way { ways.push(way) }
+    if distances[i] <= limit and links.last()?.block != way.block {
+      links.push(Link { block: way.block, from: way.from, to: way.to, is_one_way: way.is_one_way })
+    }
   }
 
-  ways
+  links
 }

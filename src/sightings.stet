@@ -3,18 +3,18 @@
 
 part proofs/sightings
 
-import ./network { Way }
+import ./network { Link }
 import ./trail { Leg }
 
 // An accepted report. It's far from every block whose id isn't in `near`. It's `on` the nearest
 // block, and on those that the noise can't tell from that one.
-pub data Sighting { at: Moment, near: List<Int>, on: List<Way> = [] }
+pub data Sighting { at: Moment, near: List<Int>, on: List<Link> = [] }
 
-fn Sighting.is_on(self, block: Int) -> Bool { @on.any(way => way.block == block) }
+fn Sighting.is_on(self, block: Int) -> Bool { @on.any(link => link.block == block) }
 
 // Whether a drive between these corners could be part of the way around a one-way block.
-fn goes_around(from: Int, to: Int, way: Way) -> Bool {
-  way.is_one_way and (way.to == from or way.from == to)
+fn goes_around(from: Int, to: Int, link: Link) -> Bool {
+  link.is_one_way and (link.to == from or link.from == to)
 }
 
 // Whether the sightings in a pass's time put the truck on a one-way block that it goes around. One
@@ -29,9 +29,9 @@ pub spec fn are_on_one_way(
 ) -> Bool {
   opaque
   any sighting in sightings {
-    entered <= sighting.at <= left and not sighting.is_on(block) and any way in sighting.on {
-      goes_around(from, to, way) and every other in sightings {
-        if entered <= other.at <= left and other.is_on(block) { other.is_on(way.block) }
+    entered <= sighting.at <= left and not sighting.is_on(block) and any link in sighting.on {
+      goes_around(from, to, link) and every other in sightings {
+        if entered <= other.at <= left and other.is_on(block) { other.is_on(link.block) }
       }
     }
   }
@@ -98,8 +98,8 @@ pub fn Sightings.show_wrong_way(self, leg: Leg) -> Bool {
   during = @recent[@recent.partition_point(seen => seen.at < leg.entered)..@first_after(leg.left)]
   for sighting in during {
     if sighting.is_on(leg.way.block) { continue }
-    for way in sighting.on {
-      if goes_around(leg.way.from, leg.way.to, way) { one_ways.push_unique(way.block) }
+    for link in sighting.on {
+      if goes_around(leg.way.from, leg.way.to, link) { one_ways.push_unique(link.block) }
     }
   }
 
