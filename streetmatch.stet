@@ -134,7 +134,16 @@ export fn Tracker.report(edit self, network: Network, report: Report) -> Settled
       or @settings.longest_silence < report.at - paths.latest <= @settings.longest_bridge
   }
 
-  // So a signal gap that's longer than the longest bridge is always a break.
+  // Wherever one report is, it never breaks a gap that could still be filled in.
+  claim if succeeds
+      and old @latest is some(latest)
+      and report.at - latest > @settings.longest_silence
+      and old @paths is some(paths)
+      and not paths.are_unseen(report.at, @settings.longest_bridge) {
+    result.path_break() is none
+  }
+
+  // A signal gap that's longer than the longest bridge is always a break.
   claim if succeeds
       and old @latest is some(latest)
       and report.at - latest > max(@settings.longest_silence, @settings.longest_bridge) {

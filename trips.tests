@@ -407,3 +407,26 @@ test "a truck that really is out of reach after a short gap still gets a break" 
   trip = Trip {}.from(0, east([140, 180])).from(40, [(440, 300), (480, 300), (520, 300)])
   expect trip.settled(island()).shown() == "1> in_gap, signal_gap at 5, 30> in_gap"
 }
+
+// The wild report is on any street, too far from the next one to be true. It comes as the gap ends,
+// or at any time after 30 s if no route leads to it. The truck may have turned back or gone around
+// the block.
+test "a gap with one wild report is filled in as if that had been lost" (seed: u32) {
+  set_time_limit(120s)
+  var rng = random.new(seed), before = Trip {}, after = List<Place>()
+  streets = square() + island()[10..]
+  var truck = Truck { street: streets[0], is_forward: true, gone: 10 }
+  found = 20 + 5 * rng.between(8, 24)
+  for now in 0..=found + 60 by 5 {
+    truck = truck.moved(40, streets, edit rng)
+    if now <= 20 { before = before.then([truck.place()]) }
+    if now >= found { after.push(truck.place()) }
+  }
+
+  street = streets[rng.below(streets.size)]
+  wild = Truck { street, is_forward: true, gone: rng.below(street.length()) }.place()
+  if max((wild.0 - after[0].0).abs(), (wild.1 - after[0].1).abs()) < 300 { return }
+  wild_at = if street.id == 30 { rng.between(51, found - 5) } else { found - 5 }
+  expect before.from(wild_at, [wild]).from(found, after).settled(streets).shown()
+    == before.from(found, after).settled(streets).shown()
+}
