@@ -56,7 +56,10 @@
   rule 8 leaves their lifts unplaced.
 - The first report of a path, or the first after a gap, may be ignored too, but then the second has to
   fit. A gap that's short enough to fill in is then filled in as far as the second.
-- A gap's break is only emitted when the next report is accepted. A shift's end has no break.
+- If no likely path reaches the first report after a gap, the path goes on as if it had been lost. So
+  if the next doesn't fit either, or is too late to fill in to, the break comes then, and the new path
+  begins there. The ignored report still ends the silence, and is one of those around a lift.
+- A gap's break is only emitted when a later report is accepted. A shift's end has no break.
 - If no report has fit the path for more than the longest silence when the shift ends, that's a gap,
   even if wild reports came in that time. So the last pass isn't served.
 - There's no limit on how long a decision waits for the paths to agree.

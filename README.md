@@ -199,8 +199,9 @@ tests of their own.
   tested.
 - A break only comes once no plausible path has fit a report for longer than `LongestSilence`. The
   next accepted report then always causes one, unless it ends a signal gap that's no longer than
-  `LongestBridge`. Filling in such a gap is only tested, and one wild report beside it can still
-  make it a break.
+  `LongestBridge`. A report that ends a gap may be taken as lost, and the gap then runs to the next.
+- The report that ends a signal gap never causes a break, wherever it is, if some path has fit a
+  report within `LongestBridge`. Filling in the gap is only tested.
 - Which paths are plausible, which reports fit them, and that the likeliest is taken at a break or at
   the end of the shift, are only tested.
 
@@ -253,7 +254,8 @@ That the path is the one that the truck took, that the paths soon agree, which p
 that no call panics, and all of the Go code. The search for streets and for routes, and which lifts
 the reports rule out, are compared with plain models in generated towns. Exact reports every
 5 s have to give a shift's exact route and lifts, and one far-off report at its start or beside a gap
-may serve no block that a lost one wouldn't. The board is also compared with a plain model.
+may serve no block that a lost one wouldn't. After a short gap, it has to give the same blocks and
+coverage as a lost one, unless the truck turned back. The board is also compared with a plain model.
 
 There has been no trial on real trucks. The tests simulate shifts on an uneven grid, with 8 m of noise
 and one wild report in 50. In this table the blocks are straight, and bins are at least 15 m from a

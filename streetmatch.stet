@@ -63,7 +63,8 @@ pub type Tracker {
     }
   }
   claim match @paths {
-    some(paths) => @latest == paths.latest and paths.settled == @ledger.end()
+    some(paths) =>
+      @latest is some(latest) and paths.latest <= latest and paths.settled == @ledger.end()
     none => @latest is none and @ledger.history.size == 0
   }
 
@@ -141,6 +142,11 @@ export fn Tracker.report(edit self, network: Network, report: Report) -> Settled
       and old @paths is some(paths)
       and not paths.are_unseen(report.at, @settings.longest_bridge) {
     result.path_break() is none
+  }
+
+  // Only the report that ends a silence can be taken as lost, so the next has to fit or break it.
+  claim if succeeds and @paths is some(paths) and paths.latest != report.at {
+    old @latest is some(latest) and report.at - latest > @settings.longest_silence
   }
 
   // A signal gap that's longer than the longest bridge is always a break.
@@ -227,7 +233,7 @@ export fn Tracker.report(edit self, network: Network, report: Report) -> Settled
   point = report.position.point() else fail :bad_position
   if @latest is some(latest) and report.at <= latest { fail :out_of_order }
   fix = Fix(network, point, report.at, @settings.noise) else fail :off_network
-  follows_gap = @note_gap(report.at)
+  ends_silence = @note_gap(report.at)
   @latest = report.at
   @heard = proof_only(@heard + [report.at])
   @ledger.add_sighting(Sighting {
@@ -246,12 +252,16 @@ export fn Tracker.report(edit self, network: Network, report: Report) -> Settled
 
   var settled = Settled {}
   if edit @paths is some(paths) {
+    follows_gap = report.at - paths.latest > @settings.longest_silence
     patience = Patience {
       to_move: if follows_gap { @settings.longest_bridge } else { @settings.longest_silence },
       to_ignore: @settings.longest_silence,
     }
 
     if paths.advance(network, fix, patience) { return @ledger.add_legs(paths.settle()) }
+
+    // This report may be wild, so the paths take it as lost, and the gap goes on until the next.
+    if ends_silence and not paths.are_unseen(report.at, @settings.longest_bridge) { return settled }
 
     // No report has fit since the path was last seen, so that time is a gap even if reports came.
     legs = paths.end()

@@ -415,10 +415,12 @@ test "a gap with one wild report is filled in as if that had been lost" (seed: u
   set_time_limit(120s)
   var rng = random.new(seed), before = Trip {}, after = List<Place>()
   streets = square() + island()[10..]
-  var truck = Truck { street: streets[0], is_forward: true, gone: 10 }
+  var truck = Truck { street: streets[0], is_forward: true, gone: 10 }, has_turned = false
   found = 20 + 5 * rng.between(8, 24)
   for now in 0..=found + 60 by 5 {
-    truck = truck.moved(40, streets, edit rng)
+    next = truck.moved(40, streets, edit rng)
+    if next.street == truck.street and next.drive > truck.drive { has_turned = true }
+    truck = next
     if now <= 20 { before = before.then([truck.place()]) }
     if now >= found { after.push(truck.place()) }
   }
@@ -427,6 +429,10 @@ test "a gap with one wild report is filled in as if that had been lost" (seed: u
   wild = Truck { street, is_forward: true, gone: rng.below(street.length()) }.place()
   if max((wild.0 - after[0].0).abs(), (wild.1 - after[0].1).abs()) < 300 { return }
   wild_at = if street.id == 30 { rng.between(51, found - 5) } else { found - 5 }
-  expect before.from(wild_at, [wild]).from(found, after).settled(streets).shown()
-    == before.from(found, after).settled(streets).shown()
+  settled = before.from(wild_at, [wild]).from(found, after).settled(streets)
+  expect settled.passes().size == settled.steps.size
+
+  // Only one report after a gap is cheap to ignore. If the wild one is lost, a path may ignore a
+  // true one to save itself a U-turn.
+  expect has_turned or settled.shown() == before.from(found, after).settled(streets).shown()
 }

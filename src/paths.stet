@@ -93,8 +93,8 @@ pub spec fn Paths.keep_to(self, network: Network) -> Bool {
 }
 
 // Whether no path has fit a report for longer than this.
-pub spec fn Paths.are_unseen(self, now: Moment, longest: Duration) -> Bool {
-  every path in @alive { now - path.last_seen() > longest }
+pub fn Paths.are_unseen(self, now: Moment, longest: Duration) -> Bool {
+  @alive.all(path => now - path.last_seen() > longest)
 }
 
 pub spec fn Paths.trails(self) -> [Trail] { @alive.map(path => path.trail) }
@@ -133,7 +133,7 @@ fn Fix.path_from(self, spot: Spot, began: Moment, cost: F64) -> Path {
 // stray.
 pub data Patience { to_move: Duration, to_ignore: Duration }
 
-// Returns false, and changes nothing, if no path can go on.
+// Returns false, and changes nothing, if no path can go on, or no likely one ends a gap here.
 pub fn Paths.advance(edit self, network: Network, fix: Fix, patience: Patience) -> Bool {
   proved require @latest < fix.at
   claim if result {
@@ -180,8 +180,8 @@ pub fn Paths.advance(edit self, network: Network, fix: Fix, patience: Patience) 
     }
   }
 
-  if next.is_empty() { return false }
   drop_unlikely(edit next)
+  if next.is_empty() or (is_gap and next.all(path => path.last_seen() < fix.at)) { return false }
   @alive = next
   @stop = stop
   @latest = fix.at
@@ -218,8 +218,9 @@ fn Paths.arrivals(self, network: Network, fix: Fix, patience: Patience) -> List<
     // A path that ignored the first fix after a gap is still crossing it, unless all are lost.
     is_crossing = is_in_sight and @latest - group[0].last_seen() > patience.to_ignore
     if unseen > patience.to_move and not is_crossing { continue }
-    reach = Reach(unseen, if is_crossing { unseen } else { interval }, fix.noise)
-    offer(group, network, fix, reach, unseen > patience.to_ignore, edit arrivals, @settled)
+    crosses_gap = unseen > patience.to_ignore
+    reach = Reach(unseen, if crosses_gap { unseen } else { interval }, fix.noise)
+    offer(group, network, fix, reach, crosses_gap, edit arrivals, @settled)
   }
 
   arrivals

@@ -132,6 +132,35 @@ func TestOneWildReportDoesNoMoreHarmThanALostOne(t *testing.T) {
 	}
 }
 
+// The wild report is anywhere in the city that's over 500 m away, so often out of the truck's reach.
+func TestAGapIsFilledInAsIfAWildReportHadBeenLost(t *testing.T) {
+	t.Parallel()
+	rng := rand.New(rand.NewPCG(11, 11))
+	c := newCity(30, curvedCity, rng)
+	shown := func(all Settled) (steps []string) {
+		for _, step := range all.Steps {
+			pass, _ := step.(Pass)
+			steps = append(steps, fmt.Sprint(pass.Number, " ", pass.Block, " ", pass.Direction, " ", pass.Coverage))
+		}
+		return steps
+	}
+	for range 200 {
+		trip := c.wander(400, rng)
+		at := 135 + 5*rng.IntN(17)
+		wild := trip
+		wild.places = slices.Clone(trip.places)
+		for wild.places[at].distance(trip.places[at]) < 500 {
+			wild.places[at] = c.corners[rng.IntN(len(c.corners))]
+		}
+
+		got := shown(playExactly(c, wild, func(now int) bool { return 100 < now && now < at }))
+		want := shown(playExactly(c, trip, func(now int) bool { return 100 < now && now <= at }))
+		if !slices.Equal(got, want) {
+			t.Errorf("with a wild report at %d s, got %q\nwant %q", at, got, want)
+		}
+	}
+}
+
 // outsideGaps describes the passes that are served or driven.
 func outsideGaps(all Settled) (shown []string) {
 	for _, pass := range passes(all) {
