@@ -6,6 +6,7 @@ import (
 	"fmt"
 	"io"
 	"os"
+	"os/exec"
 	"path/filepath"
 	"slices"
 	"strings"
@@ -119,5 +120,60 @@ func TestABoardThatCannotBeWrittenIsAnError(t *testing.T) {
 	board := must(loadBoard(network, "testdata/plan.json"))
 	if err := replay(network, board, strings.NewReader(""), &fullDisk{}, io.Discard); !errors.Is(err, errFull) {
 		t.Errorf("got %v", err)
+	}
+}
+
+// withSamplePlan replays a feed on the sample network and plan.
+func withSamplePlan(t *testing.T, feed string) (out, log string) {
+	t.Helper()
+	network := must(loadNetwork("testdata/network.json"))
+	var outText, logText strings.Builder
+	if err := replay(network, must(loadBoard(network, "testdata/plan.json")), strings.NewReader(feed), &outText, &logText); err != nil {
+		t.Fatal(err)
+	}
+	return outText.String(), logText.String()
+}
+
+func TestAMalformedMessageDoesNotEndTheShifts(t *testing.T) {
+	sample := strings.Join(sampleLines(t), "")
+	want, _ := withSamplePlan(t, sample)
+	for message, wantLog := range map[string]string{
+		`{"at": "2046-01-08T07:00:00Z", "lift": 9}`:     "message 26: it needs a truck\n",
+		`{"truck": "T2", "at": "2027-01-08T08:00:00Z"}`: "message 26: it needs either a position or a lift\n",
+	} {
+		out, log := withSamplePlan(t, sample+message)
+		if out != want || log != wantLog || !strings.Contains(out, "block 23 either: collected") {
+			t.Errorf("with %s, got log %q and\n%s", message, log, out)
+		}
+	}
+}
+
+func TestTheTimeOfAReportThatTheLibraryRefusesStillCounts(t *testing.T) {
+	out, log := withSamplePlan(t, strings.Join(sampleLines(t), "")+
+		`{"truck": "T2", "at": "2027-01-08T08:00:00Z", "position": {"latitude": 0, "longitude": 0}}`)
+	if log != "message 26: streetmatch: the report is near no street\n" || !strings.Contains(out, "block 23 either: unsure") {
+		t.Errorf("got log %q and\n%s", log, out)
+	}
+}
+
+func TestAFileWithASecondValueIsRefused(t *testing.T) {
+	program := filepath.Join(t.TempDir(), "replay")
+	if out, err := exec.Command("go", "build", "-o", program, ".").CombinedOutput(); err != nil {
+		t.Fatalf("%v\n%s", err, out)
+	}
+
+	twoPlans := planAt(t, `{"routes":[{"id":1}]} {"routes":[{"id":2}]}`)
+	twoNetworks := planAt(t, string(must(os.ReadFile("testdata/network.json")))+"{}")
+	for faulty, files := range map[string][]string{
+		twoPlans:    {"testdata/network.json", twoPlans},
+		twoNetworks: {twoNetworks, "testdata/plan.json"},
+	} {
+		var log strings.Builder
+		command := exec.Command(program, files...)
+		command.Stdin, command.Stderr = strings.NewReader(strings.Join(sampleLines(t), "")), &log
+		out, _ := command.Output()
+		if code := command.ProcessState.ExitCode(); code != 1 || len(out) > 0 || !strings.Contains(log.String(), faulty) {
+			t.Errorf("got exit code %d, log %q and\n%s", code, &log, out)
+		}
 	}
 }
