@@ -177,3 +177,50 @@ func TestAFileWithASecondValueIsRefused(t *testing.T) {
 		}
 	}
 }
+
+// Each is tried at every place in the feed. Two trucks leave block 12 at once, and the tie goes to the
+// one that the feed named first, so a malformed message mustn't count as naming one either.
+func TestNoMalformedMessageChangesAnythingButTheLog(t *testing.T) {
+	lines := sampleLines(t)
+	for _, line := range sampleLines(t) {
+		if strings.Contains(line, "T1") {
+			lines = append(lines, strings.Replace(line, "T1", "T3", 1))
+		}
+	}
+	want, _ := withSamplePlan(t, strings.Join(lines, ""))
+
+	const position, lift = `, "position": {"latitude": 44.95, "longitude": -93.25}`, `, "lift": 1`
+	for _, message := range []string{
+		`"truck": ""` + position, `"truck": null` + lift, `"truck": "T3"`, `"truck": "T1"` + position + lift,
+	} {
+		for _, at := range []string{`null`, `"2027-01-08T07:00:12Z"`, `"2046-01-08T07:00:00Z"`} {
+			for i := range len(lines) + 1 {
+				feed := slices.Insert(slices.Clone(lines), i, `{"at": `+at+`, `+message+"}\n")
+				out, log := withSamplePlan(t, strings.Join(feed, ""))
+				if out != want || !strings.HasPrefix(log, fmt.Sprintf("message %d: it needs", i+1)) || strings.Count(log, "\n") != 1 {
+					t.Fatalf("with %s, got log %q and\n%s", feed[i], log, out)
+				}
+			}
+		}
+	}
+}
+
+func TestOnlyWhiteSpaceMayFollowAPlanOrANetwork(t *testing.T) {
+	network := must(loadNetwork("testdata/network.json"))
+	tails := []string{"{}", "[]", "null", `""`, `{"routes":`}
+	for b := range 256 {
+		tails = append(tails, string([]byte{byte(b)}))
+	}
+	for _, tail := range tails {
+		for _, space := range []string{"", strings.Repeat("\r\n", 5000)} {
+			path := planAt(t, "{}"+space+tail)
+			_, planErr := loadBoard(network, path)
+			_, networkErr := loadNetwork(path)
+			for _, err := range []error{planErr, networkErr} {
+				if (err == nil) != strings.Contains(" \t\r\n", tail) || err != nil && !strings.Contains(err.Error(), path) {
+					t.Fatalf("with %q at the end, got %v", tail, err)
+				}
+			}
+		}
+	}
+}
