@@ -91,4 +91,8 @@
 - A change of need with several faults is refused for the first of these: its route, its entry, a
   need below 1, and rule 10. Go refuses an unknown side before any of them.
 - An unsure entry is uncollected, so it counts toward the five of a skipped run.
-- The sample caller gives trucks their shift IDs in the order that the feed first names them.
+- The sample caller logs a message with no truck, or without exactly one of a position and a lift, and
+  takes nothing else from it. The time of a report that the library refuses still counts toward the
+  end of every shift.
+- It gives trucks their shift IDs in the order that the other messages first name them.
+- It refuses a plan or a network that has anything but white space after it in its file.

@@ -2,10 +2,8 @@ package main
 
 import (
 	"bufio"
-	"encoding/json"
 	"fmt"
 	"io"
-	"os"
 	"time"
 
 	"streetmatch"
@@ -24,17 +22,9 @@ type planFile struct {
 }
 
 func loadBoard(network *streetmatch.Network, path string) (*streetmatch.Board, error) {
-	file, err := os.Open(path)
-	if err != nil {
-		return nil, err
-	}
-	defer file.Close()
-
 	var plan planFile
-	decoder := json.NewDecoder(file)
-	decoder.DisallowUnknownFields() // A misspelled "entries" would leave a route with nothing to collect.
-	if err := decoder.Decode(&plan); err != nil {
-		return nil, fmt.Errorf("%s: %w", path, err)
+	if err := readJSON(path, &plan); err != nil {
+		return nil, err
 	}
 
 	var routes []streetmatch.Route

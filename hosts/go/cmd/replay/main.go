@@ -26,6 +26,16 @@ type message struct {
 	Lift     *int64
 }
 
+func (m message) check() error {
+	if m.Truck == "" {
+		return errors.New("it needs a truck")
+	}
+	if (m.Position == nil) == (m.Lift == nil) {
+		return errors.New("it needs either a position or a lift")
+	}
+	return nil
+}
+
 type truck struct {
 	tracker *streetmatch.Tracker
 	shift   int64
@@ -51,7 +61,9 @@ func main() {
 	}
 }
 
-// replay logs the messages that the library refuses, and carries on without them. The board may be nil.
+// replay logs the messages that are malformed or that the library refuses, and carries on without
+// them. One that the library refuses is silence from its truck, so its time still counts. The board
+// may be nil.
 func replay(network *streetmatch.Network, board *streetmatch.Board, feed io.Reader, out, log io.Writer) error {
 	trucks := map[string]*truck{}
 	var names []string // By shift ID.
@@ -70,6 +82,10 @@ func replay(network *streetmatch.Network, board *streetmatch.Board, feed io.Read
 			break
 		} else if err != nil {
 			return fmt.Errorf("message %d: %w", number, err)
+		}
+		if err := m.check(); err != nil {
+			fmt.Fprintf(log, "message %d: %v\n", number, err)
+			continue
 		}
 
 		if trucks[m.Truck] == nil {
@@ -117,18 +133,13 @@ func replay(network *streetmatch.Network, board *streetmatch.Board, feed io.Read
 	return showBoard(out, board, names)
 }
 
-func push(tracker *streetmatch.Tracker, m message) (settled streetmatch.Settled, err error) {
-	switch {
-	case m.Truck == "":
-		err = errors.New("it needs a truck")
-	case m.Position != nil && m.Lift == nil:
-		settled, err = tracker.Report(m.At, *m.Position)
-	case m.Lift != nil && m.Position == nil:
-		_, err = tracker.Lift(streetmatch.Lift{ID: *m.Lift, At: m.At})
-	default:
-		err = errors.New("it needs either a position or a lift")
+// push takes a message that has passed its check.
+func push(tracker *streetmatch.Tracker, m message) (streetmatch.Settled, error) {
+	if m.Position != nil {
+		return tracker.Report(m.At, *m.Position)
 	}
-	return settled, err
+	_, err := tracker.Lift(streetmatch.Lift{ID: *m.Lift, At: m.At})
+	return streetmatch.Settled{}, err
 }
 
 func show(out io.Writer, truck string, settled streetmatch.Settled) error {

@@ -1,9 +1,7 @@
 package main
 
 import (
-	"encoding/json"
 	"fmt"
-	"os"
 
 	"streetmatch"
 )
@@ -24,17 +22,9 @@ type networkFile struct {
 type position struct{ Latitude, Longitude *float64 }
 
 func loadNetwork(path string) (*streetmatch.Network, error) {
-	file, err := os.Open(path)
-	if err != nil {
-		return nil, err
-	}
-	defer file.Close()
-
 	var city networkFile
-	decoder := json.NewDecoder(file)
-	decoder.DisallowUnknownFields() // A misspelled "oneWay" would open a street in both directions.
-	if err := decoder.Decode(&city); err != nil {
-		return nil, fmt.Errorf("%s: %w", path, err)
+	if err := readJSON(path, &city); err != nil {
+		return nil, err
 	}
 
 	var intersections []streetmatch.Intersection
