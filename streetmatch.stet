@@ -63,8 +63,10 @@ pub type Tracker {
     }
   }
   claim match @paths {
-    some(paths) =>
-      @latest is some(latest) and paths.latest <= latest and paths.settled == @ledger.end()
+    some(paths) => @latest is some(latest)
+      and paths.latest <= latest
+      and paths.settled == @ledger.end()
+      and not paths.can_settle()
     none => @latest is none and @ledger.history.size == 0
   }
 

@@ -90,20 +90,30 @@ pub fn Sightings.rule_out(self, block: Int, at: Moment) -> Bool {
 // A path can't go the wrong way along a one-way block, so it goes around one that's short enough.
 // This tells such a leg from one that the truck drove.
 pub fn Sightings.show_wrong_way(self, leg: Leg) -> Bool {
-  proved require @reach_back_to(leg.entered)
+  proved require @reach_back_to(leg.entered) and leg.entered <= leg.left
   claim result
     == are_on_one_way(@all, leg.way.block, leg.way.from, leg.way.to, leg.entered, leg.left)
 
-  var one_ways = List<Int>()
-  during = @recent[@recent.partition_point(seen => seen.at < leg.entered)..@first_after(leg.left)]
-  for sighting in during {
-    if sighting.is_on(leg.way.block) { continue }
-    for link in sighting.on {
-      if goes_around(leg.way.from, leg.way.to, link) { one_ways.push_unique(link.block) }
-    }
+  during = @between(leg.entered, leg.left)
+  elsewhere = Set.of(during.filter(seen => not seen.is_on(leg.way.block)).flat_map(seen => seen.on))
+  prove every link in elsewhere {
+    any seen in during { not seen.is_on(leg.way.block) and seen.on.has(link) }
   }
 
-  one_ways.any(block => during.all(other => other.is_on(block) or not other.is_on(leg.way.block)))
+  elsewhere.any(link => {
+    goes_around(leg.way.from, leg.way.to, link)
+      and during.all(seen => seen.is_on(link.block) or not seen.is_on(leg.way.block))
+  })
+}
+
+fn Sightings.between(self, from: Moment, until: Moment) -> [Sighting] {
+  proved require @reach_back_to(from) and from <= until
+  claim every sighting in result { @all.has(sighting) and from <= sighting.at <= until }
+  claim every sighting in @all {
+    if from <= sighting.at <= until { result.has(sighting) }
+  }
+
+  @recent[@recent.partition_point(sighting => sighting.at < from)..@first_after(until)]
 }
 
 // Keeps just the sightings that a lift at this time or later could need.

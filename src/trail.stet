@@ -107,15 +107,19 @@ pub fn Trail.extend(edit self, ways: [Way], now: Moment) {
     if (old self).keeps_to(network) and ways.all(way => network.has(way)) { @keeps_to(network) }
   }
 
+  // If it's back on the way that a doubted turn ended, it has gone on again, and so never turned.
+  var first = 0
+  if @doubted is some(turn)
+      and @finished.get(turn.leg) is some(leg)
+      and ways.find(leg.way) is some(again) {
+    @drop_doubted_turn()
+    first = again + 1
+  }
+
   halfway = @halfway_to(now)
-  for way in ways {
-    if @doubted is some(turn) and @finished.get(turn.leg)?.way == way {
-      // The truck has gone on again, so it never turned.
-      @drop_doubted_turn()
-    } else {
-      @finished.push(Leg { ..@current, left: halfway })
-      @current = Leg { way, entered: halfway, left: halfway }
-    }
+  for way in ways[first..] {
+    @finished.push(Leg { ..@current, left: halfway })
+    @current = Leg { way, entered: halfway, left: halfway }
   }
 
   @current.left = now
@@ -126,6 +130,15 @@ fn Trail.halfway_to(self, now: Moment) -> Moment { @current.left + (now - @curre
 // Records that the latest move crossed a signal gap, from the end of `before` to this place. A turn
 // that was still in doubt belongs in the gap.
 pub fn Trail.cross_gap(edit self, before: Trail, place: Point) {
+  claim @current.left == old @current.left
+  claim every end: End? {
+    if (old self).follows(end) { @follows(end) }
+  }
+
+  claim every network: Network {
+    if (old self).keeps_to(network) { @keeps_to(network) }
+  }
+
   halfway = before.halfway_to(@current.left)
   if before.doubted is some(turn) { @end_legs_at(turn.leg, halfway) }
   @crossing = Crossing { place, halfway }
@@ -148,6 +161,16 @@ pub fn Trail.doubt_turn(edit self, place: Point) {
 
 // Records that the truck has turned around at this place on its block, since it was last seen.
 pub fn Trail.turn_back(edit self, back: Way, place: Point, is_midway: Bool, now: Moment) {
+  proved require back.from == @current.way.to and @current.left < now
+  claim @current.left == now
+  claim every before: End? {
+    if (old self).follows(before) { @follows(before) }
+  }
+
+  claim every network: Network {
+    if (old self).keeps_to(network) and network.has(back) { @keeps_to(network) }
+  }
+
   if @start is some(start) {
     // Nothing has shown which way it faced before, so the path begins again.
     self = Trail(back, start, @finished.first()?.entered else @current.entered, now)
@@ -201,7 +224,7 @@ pub fn Trail.shared_with(self, other: Trail) -> Size {
 }
 
 pub fn Trail.drop_first(edit self, count: Size) {
-  require count <= @sure()
+  proved require count <= @sure()
   claim @sure() == (old self).sure() - count
   claim identical(@current, old @current) and identical(@finished, (old @finished)[count..])
   claim every before: End? {
