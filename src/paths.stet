@@ -318,20 +318,25 @@ fn offer(
 
   for i, spot in fix.spots {
     route = routes.to(spot.way)
-    for path in group {
+    var best: (Size, Move)? = none, lowest = arrivals[i]?.cost
+    for j, path in group {
       move = move_between(path.spot, spot, route) else continue
       cost = path.cost + (reach.cost(path.spot, spot, move) else continue)
-      if arrivals[i] is some(rival) and rival.cost <= cost { continue }
+      if lowest is some(rival) and rival <= cost { continue }
+      (best, lowest) = ((j, move), cost)
+    }
+
+    if best is some((j, move)) and lowest is some(cost) {
       place = fix.place_at(spot)
-      var trail = path.trail_after(move, spot, routes, fix)
-      if crosses_gap { trail.cross_gap(path.trail, place) }
+      var trail = group[j].trail_after(move, spot, place, routes, fix)
+      if crosses_gap { trail.cross_gap(group[j].trail, place) }
       arrivals[i] = Path { trail, spot, place, cost }
     }
   }
 }
 
 // Returns the path's trail once it has made a move to a spot.
-fn Path.trail_after(self, move: Move, to: Spot, routes: Routes, fix: Fix) -> Trail {
+fn Path.trail_after(self, move: Move, to: Spot, place: Point, routes: Routes, fix: Fix) -> Trail {
   proved require routes.origin.is_same(@trail.current.way) and @last_seen() < fix.at
   claim result.current.left == fix.at
   claim every settled: End? {
@@ -343,7 +348,6 @@ fn Path.trail_after(self, move: Move, to: Spot, routes: Routes, fix: Fix) -> Tra
   }
 
   var trail = @trail
-  place = fix.place_at(to)
   match move.kind {
     :same_way => trail.extend([], fix.at)
     :by_route => {
