@@ -263,7 +263,9 @@ export fn Tracker.report(edit self, network: Network, report: Report) -> Settled
     if paths.advance(network, fix, patience) { return @ledger.add_legs(paths.settle()) }
 
     // This report may be wild, so the paths take it as lost, and the gap goes on until the next.
-    if ends_silence and not paths.are_unseen(report.at, @settings.longest_bridge) { return settled }
+    if ends_silence and paths.were_seen_within(report.at, @settings.longest_bridge) {
+      return settled
+    }
 
     // No report has fit since the path was last seen, so that time is a gap even if reports came.
     legs = paths.end()

@@ -93,8 +93,12 @@ pub spec fn Paths.keep_to(self, network: Network) -> Bool {
 }
 
 // Whether no path has fit a report for longer than this.
-pub fn Paths.are_unseen(self, now: Moment, longest: Duration) -> Bool {
-  @alive.all(path => now - path.last_seen() > longest)
+pub spec fn Paths.are_unseen(self, now: Moment, longest: Duration) -> Bool {
+  every path in @alive { now - path.last_seen() > longest }
+}
+
+pub fn Paths.were_seen_within(self, now: Moment, longest: Duration) -> Bool {
+  @alive.any(path => now - path.last_seen() <= longest)
 }
 
 pub spec fn Paths.trails(self) -> [Trail] { @alive.map(path => path.trail) }
