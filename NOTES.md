@@ -1,12 +1,12 @@
 # Notes
 
 ## Open questions about the spec
-- Should raising a collected entry's need above its lifts reopen the entry? The ticket on needs lets
-  a need go higher, and has the state go by it. But rule 10 says that a collected entry stays
-  collected, and the ticket doesn't lift that rule. So just that change is refused, with a reason of
-  its own. The cost is that a need that was too low, or was lowered by mistake, can't be put right
-  once the lifts have reached it, except on a new board. To allow it, rule 10 would have to become
-  "stays collected until its need is raised".
+- Should a wild report count as lost in these two cases too? Both would need a path to change its
+  mind about a gap after later reports, so they're as they were.
+  - It splits a silence in two, and neither part is long enough to be a signal gap. The path then
+    breaks, as when no report fits, where a lost report would have left a gap to fill in.
+  - It ends a gap that's just short enough to fill in, and the truck could have got there. The gap is
+    then filled in as far as the next report, where a lost one would have made it a break.
 
 ## Rules that must always hold
 1. A truck's settled path never jumps. Each block begins where the one before it ended, or there's
@@ -24,7 +24,8 @@
    that its reports are on. Every other lift counts where the rules below place it.
 9. On a board, the entries' lifts and the extras add up to exactly the lifts of the served passes
    that were recorded, with each pass counted once.
-10. An entry is collected only by lifts from its own served passes, and then stays collected.
+10. An entry is collected only by lifts from its own served passes, and then stays collected. Raising
+    its need never reopens it.
 11. Repeats aside, the same passes give the same board in any order. That's for the passes that were
     recorded, and the needs as they now stand.
 12. Changing a need changes no other entry's need or state, no entry's lifts or last visit, and no
@@ -44,8 +45,6 @@
 - The passes where a gap begins and ends aren't served, even if bins were lifted on them before or
   after it. That includes both sides of a break. The passes next to those aren't withheld, so rule 6
   goes by the matched times.
-- A turn that's still in doubt when a gap begins, or that comes before the truck has gone 3.5 times the
-  noise from where the gap ended, is shown halfway through the gap.
 - The feed's times are trusted, since the library has no clock. The service must drop any message
   that's dated ahead of its own.
 - A report is near no street if it's more than 3.5 times the noise from every one. A refused report
@@ -74,10 +73,12 @@
 - If two lifts have one ID, the first to arrive stands, even if their times differ.
 - A truck may turn around anywhere on a two-way block. That shows as a pass in each direction, both
   partial unless it turned at the corner. Their `From` and `To` are still the block's corners.
-- A pass isn't settled while the turn that ends it may still be drift, and nor is a path's first
-  while the truck is within 3.5 times the noise of where the path began.
+- A turn is in doubt until the truck is more than 3.5 times the noise from it, and the pass that it
+  ends isn't settled until then. Nor is a path's first pass, until it's that far from where it began.
 - A turn that's still in doubt at a break or at the shift's end is no turn. Nor is one before the
   truck has gone that far from where its path began: the first pass is the one after the turn.
+- A turn that's still in doubt when a gap begins, or that comes before the truck has gone that far
+  from where the gap ended, is shown halfway through the gap.
 - Any turn is permitted at an intersection. The network has no turn restrictions.
 - Between two reports, no path goes farther than 126 km/h would take it, plus twice the noise.
 - A break has no number, and the passes after it go on counting from those before it.
@@ -94,5 +95,5 @@
 - The sample caller logs a message with no truck, or without exactly one of a position and a lift, and
   takes nothing else from it. The time of a report that the library refuses still counts toward the
   end of every shift.
-- It gives trucks their shift IDs in the order that the other messages first name them.
-- It refuses a plan or a network that has anything but white space after it in its file.
+- The sample caller gives trucks their shift IDs in the order that well-formed messages first name them.
+- The sample caller refuses a plan or a network that has anything but white space after it.

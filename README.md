@@ -74,17 +74,6 @@ as unplaced. That's so for a pass in a gap too.
 - Only the reports that were accepted by the time the pass is settled are looked at, including the one
   that settles it. So there may be fewer than four.
 
-**A pass counts no lifts if its reports are on a one-way block that it goes around.** That's how the
-wrong way along a short block looks, since a path can't take it. The pass has to begin where the
-one-way block ends, or end where it begins. Some report in its time has to be on that block and not on
-the pass's, and none the other way about. A report is on the nearest block, and on any other that's no
-more than `Noise` farther and within 3.5 times `Noise`. The limits are these:
-- There's no break. The streets around are still shown as driven, and the lifts are unplaced.
-- Noise can hide it. With the tests' noisy radio and a block of 50 m, the two side streets were
-  collected in 7 and 13 of 200 shifts. It's also hidden if the bins are within `Noise` of a corner,
-  or the far street of the way around is within 3.5 times `Noise`.
-- A street that's only about as long as the noise, and meets a one-way block, can lose its own lifts.
-
 **Going back by no more than 3.5 times `Noise`, and then on again, is no turn,** since drift and
 backing up look alike. It's one pass, with all of those lifts. A turn is only believed once the truck
 has got farther than that from it, in a straight line. When it has stayed that close to one place for
@@ -103,6 +92,17 @@ from the turn, between the turn and the gap. The limits are these:
 - A wild report at the gap's edge can show a turn that never happened, if it's close enough to be
   believed. And a report there that's within 3.5 times `Noise` of a corner can be put on the other
   side of it, so that the block beyond is served.
+
+**A pass counts no lifts if its reports are on a one-way block that it goes around.** That's how the
+wrong way along a short block looks, since a path can't take it. The pass has to begin where the
+one-way block ends, or end where it begins. Some report in its time has to be on that block and not on
+the pass's, and none the other way about. A report is on the nearest block, and on any other that's no
+more than `Noise` farther and within 3.5 times `Noise`. The limits are these:
+- There's no break. The streets around are still shown as driven, and the lifts are unplaced.
+- Noise can hide it. With the tests' noisy radio and a block of 50 m, the two side streets were
+  collected in 7 and 13 of 200 shifts. It's also hidden if the bins are within `Noise` of a corner,
+  or the far street of the way around is within 3.5 times `Noise`.
+- A street that's only about as long as the noise, and meets a one-way block, can lose its own lifts.
 
 ## Keep a board of the day's routes
 A plan is a list of routes, each with its entries in working order. An entry has a block, a side and
@@ -149,7 +149,9 @@ for _, line := range lines {
 Passes may come in any order, and any goroutine may call a board. It saves nothing, so after a
 restart, make a new one whose plan has the changes of need that were accepted, and hand it your
 stored passes. **Give every new tracker a new shift ID,** even if it takes over a truck's shift after
-a restart. It numbers its passes from 1, so under the old ID they'd be taken for repeats.
+a restart. It numbers its passes from 1, so under the old ID they'd be taken for repeats. **Don't send
+it messages that the old tracker had settled.** It can't know them for repeats, so their lifts would
+count twice on the board, and one bin could collect an entry with a need of 2.
 
 A change of need takes effect at once, and the lifts so far still count. **A collected entry stays
 collected,** so raising its need above its lifts is refused with `ErrAlreadyCollected`, even if it
@@ -199,8 +201,8 @@ tests of their own.
   tested.
 - A break only comes once no plausible path has fit a report for longer than `LongestSilence`. The
   next accepted report then always causes one, unless it ends a signal gap that's no longer than
-  `LongestBridge`. A report that ends a gap may be taken as lost, and the gap then runs to the next.
-- The report that ends a signal gap never causes a break, wherever it is, if some path has fit a
+  `LongestBridge`. If the first report after a gap is taken as lost, the second counts as ending it.
+- The first report after a signal gap never causes a break, wherever it is, if some path has fit a
   report within `LongestBridge`. Filling in the gap is only tested.
 - Which paths are plausible, which reports fit them, and that the likeliest is taken at a break or at
   the end of the shift, are only tested.
@@ -214,7 +216,7 @@ tests of their own.
   settles the pass returns it, if it has arrived by then. Which reports are looked at is proved, but
   measuring their distance from the block is only tested.
 - A lift is unplaced if the reports in its pass's time are on a one-way block that the pass goes
-  around. Which blocks a report is on is only tested.
+  around. Which blocks a report is on, and which a pass goes around, are only tested.
 - Any other lift that's strictly between a pass's times counts on it, if it arrives before the pass
   is settled. So one far report alone never rules a block out.
 
@@ -250,12 +252,14 @@ tests of their own.
   and what lets several callers in at once. So those are only tested.
 
 ## What's only tested
-That the path is the one that the truck took, that the paths soon agree, which passes are partial,
-that no call panics, and all of the Go code. The search for streets and for routes, and which lifts
-the reports rule out, are compared with plain models in generated towns. Exact reports every
-5 s have to give a shift's exact route and lifts, and one far-off report at its start or beside a gap
-may serve no block that a lost one wouldn't. After a short gap, it has to give the same blocks and
-coverage as a lost one, unless the truck turned back. The board is also compared with a plain model.
+That the path is the one that the truck took, the rules on turns and stops, that the paths soon agree,
+which passes are partial, that no call panics, and all of the Go code. The search for streets and for
+routes, and which lifts the reports rule out, are compared with plain models in generated towns. Exact
+reports every 5 s have to give a shift's exact route and lifts, and one far-off report at its start or
+beside a gap may serve no block that a lost one wouldn't. After a short gap, it has to give the same
+blocks and coverage as a lost one, unless the truck turned back. The board is also compared with a
+plain model. Drawn trips with long stops, turns in gaps and short one-way blocks are judged by their
+true routes.
 
 There has been no trial on real trucks. The tests simulate shifts on an uneven grid, with 8 m of noise
 and one wild report in 50. In this table the blocks are straight, and bins are at least 15 m from a
@@ -271,6 +275,9 @@ corner. The delay runs from leaving a block to its being settled.
 Every figure is for the standard settings. **The rule on far reports loses some lifts that were
 right,** most of all from a radio that reports seldom, since the reports around a lift are then often
 on other blocks. Without the rule, the last row would have 9.3% wrongly served and 1.9% missed.
+
+**A radio that reports once a minute is too slow.** Even with `LongestSilence` at three minutes, about
+three quarters of its lifts are unplaced, and 73% of its served blocks are missed.
 
 **Those are the easy cases.** A block is wrongly served when a lift near a corner lands on the wrong
 side of it, or when a wild report or the wrong one of two close streets is believed. A dead end of 20
@@ -317,7 +324,11 @@ in that time are unplaced. A lift that's dated ahead can serve whichever block t
 time, or else is unplaced, and a corrected one with the same ID is ignored.
 
 In a city of 475,000 blocks, the network takes under a second and about 300 MB to load, and a report
-takes about 60 µs on a collection round, or 1 ms at highway speed.
+takes about 60 µs on a collection round, or 1 ms at highway speed. Two things are much slower:
+- **A very long `LongestBridge`.** In that city, each of the two reports after a gap takes about 5 ms
+  for a gap of 2 minutes, but seconds for one of 30 minutes or more.
+- **Close bends with a large `Noise`.** With a bend every meter, a report takes under 1 ms with `Noise`
+  at 10 m, up to 0.1 s at 50 m, and up to 1 s at 100 m. Closer bends are slower still, so thin them out.
 
 A board of 300 routes of 500 entries records 500,000 passes in about a second. A route then takes
 about 0.1 ms to ask for, the summary 6 ms, and 69,000 extras 10 ms. Those times go by the size of the
