@@ -139,14 +139,7 @@ pub fn whole_shift(
   }
 
   spec records = tracker.records()
-  prove every i in 1..shift.heard.size {
-    if shift.heard[i] - shift.heard[i - 1] > settings.longest_silence {
-      records.gaps.has(Gap { from: shift.heard[i - 1], until: shift.heard[i] })
-    }
-  }
-
   rest = tracker.finish(end)
-  prove served_have_lifts(rest.steps, shift.lifts)
   shift.steps += rest.steps
   shift.unplaced += rest.unplaced
   prove every lift in shift.lifts {

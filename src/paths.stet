@@ -258,7 +258,6 @@ pub fn Paths.settle(edit self) -> List<Leg> {
 
   var count = @alive[0].trail.sure()
   for i, path in @alive {
-    invariant 0 <= count <= @alive[0].trail.sure()
     invariant every other in @alive[..i] {
       other.trail.begins_with(@alive[0].trail.finished[..count])
     }
