@@ -158,7 +158,7 @@ func TestTheTimeOfAReportThatTheLibraryRefusesStillCounts(t *testing.T) {
 
 func TestAFileWithASecondValueIsRefused(t *testing.T) {
 	program := filepath.Join(t.TempDir(), "replay")
-	if out, err := exec.Command("go", "build", "-o", program, ".").CombinedOutput(); err != nil {
+	if out, err := exec.Command("go", "build", "-buildvcs=false", "-o", program, ".").CombinedOutput(); err != nil {
 		t.Fatalf("%v\n%s", err, out)
 	}
 
