@@ -1,13 +1,5 @@
 # Notes
 
-## Open questions about the spec
-- Should a wild report count as lost in these two cases too? Both would need a path to change its
-  mind about a gap after later reports, so they're as they were.
-  - It splits a silence in two, and neither part is long enough to be a signal gap. The path then
-    breaks, as when no report fits, where a lost report would have left a gap to fill in.
-  - It ends a gap that's just short enough to fill in, and the truck could have got there. The gap is
-    then filled in as far as the next report, where a lost one would have made it a break.
-
 ## Rules that must always hold
 1. A truck's settled path never jumps. Each block begins where the one before it ended, or there's
    an explicit break between them.
@@ -47,17 +39,19 @@
   goes by the matched times.
 - The feed's times are trusted, since the library has no clock. The service must drop any message
   that's dated ahead of its own.
-- A report is near no street if it's more than 3.5 times the noise from every one. A refused report
-  counts as silence, so a long visit to a depot that's off the map is a signal gap.
+- A report is near no street if it's more than 3.5 times the noise from every one, and can be from
+  3.25 times. A refused report counts as silence, so a long visit to a depot that's off the map is a
+  signal gap.
 - A path may ignore reports that don't fit it, as wild ones. Once none has fit for the longest
   silence, it breaks. That's how a truck that goes the wrong way along a one-way block shows up,
   unless the block is short enough for the path to go around it. Those passes are still shown, but
   rule 8 leaves their lifts unplaced.
-- The first report of a path, or the first after a gap, may be ignored too, but then the second has to
-  fit. A gap that's short enough to fill in is then filled in as far as the second.
-- If no likely path reaches the first report after a gap, the path goes on as if it had been lost. So
-  if the next doesn't fit either, or is too late to fill in to, the break comes then, and the new path
-  begins there. The ignored report still ends the silence, and is one of those around a lift.
+- The first report of a path, or the first after a gap, may be ignored too. A gap that's short enough
+  to fill in is then filled in as far as the second. If no likely path reaches the first report after
+  a gap, the path goes on as if it had been lost, though it still ends the silence, and is one of those
+  around a lift.
+- If that second report doesn't fit either, or is too late to fill in to, the break comes then, and the
+  new path begins there. But if it ends another gap that can still be filled in, it's taken as lost too.
 - A gap's break is only emitted when a later report is accepted. A shift's end has no break.
 - If no report has fit the path for more than the longest silence when the shift ends, that's a gap,
   even if wild reports came in that time. So the last pass isn't served.

@@ -306,6 +306,12 @@ or a wild report is close enough to be believed. With a gap every ten minutes, t
 of served passes reached into a gap in the first row's city, and 2.7% in the last row's. There, one
 served pass in 1,859 lay wholly in a gap.
 
+A wild report isn't taken as lost in these two cases:
+- It splits a silence in two, and neither part is long enough to be a signal gap. The path then
+  breaks, as when no report fits, where a lost report would have left a gap to fill in.
+- It ends a gap that's just short enough to fill in, and the truck could have got there. The gap is
+  then filled in as far as the next report, where a lost one would have made it a break.
+
 **Drop the positions that a receiver marks as having no fix.** The library follows a run of bad
 positions as long as they're near streets, and sees no gap. The rule on far reports keeps most lifts
 off the blocks that they invent, but not all, and the path is still wrong. These radios are in the
