@@ -436,3 +436,75 @@ test "a gap with one wild report is filled in as if that had been lost" (seed: u
   // true one to save itself a U-turn.
   expect has_turned or settled.shown() == before.from(found, after).settled(streets).shown()
 }
+
+// Describes the passes by their times, as in "2> 7.5s to 40s".
+fn Settled.times(self) -> Text {
+  @passes()
+    .map(pass => {
+      arrow = if pass.direction == :forward { ">" } else { "<" }
+      (entered, left) = (F64(pass.entered.ms()) / 1000.0, F64(pass.left.ms()) / 1000.0)
+      "{pass.block}{arrow} {entered} to {left}"
+    })
+    .join(", ")
+}
+
+// The truck stands at 310, and its receiver then drifts back to 280.
+fn drift_back() -> List<Place> { east(List.filled(8, 310) + List.filled(8, 280)) }
+
+test "drift leaves a whole pass whole" {
+  settled = Trip { lifts: [32, 72] }.from(
+    0,
+    east([140, 180, 220, 260]) + drift_back() + east([340, 380, 420, 460]),
+  ).settled(island())
+  expect settled.shown() == "1> driven, 2> served 2, 3> driven"
+  expect settled.times() == "1> 0 to 7.5, 2> 7.5 to 107.5, 3> 107.5 to 115"
+  expect not settled.passes()[1].is_partial
+}
+
+fn doubted_turn() -> Trip {
+  Trip { lifts: [22, 62] }.from(0, east([220, 260]) + drift_back())
+}
+
+test "a turn that's in doubt at a break is no turn" {
+  settled = doubted_turn().from(300, east([700, 740, 780])).settled(island())
+  expect settled.shown() == "2> in_gap 2, signal_gap at 85, 4> in_gap"
+  expect settled.times() == "2> 0 to 85, 4> 300 to 310"
+}
+
+test "a turn that's in doubt when a short gap begins is shown halfway through it" {
+  settled = doubted_turn().from(145, east([100, 60, 20])).settled(island())
+  expect settled.shown() == "2> in_gap 2, 2< in_gap, 1< in_gap"
+  expect settled.times() == "2> 0 to 115, 2< 115 to 115, 1< 115 to 155"
+}
+
+test "two wild reports that each end a gap are both taken as lost" {
+  wild: List<Place> = each([(1900, 0)], [(500, 300)], [])
+  settled = Trip { lifts: [132] }
+    .from(0, east([140, 180]))
+    .from(40, wild)
+    .from(75, wild)
+    .from(110, east([500, 540, 580, 620, 660, 660, 700]))
+    .settled(island())
+  expect settled.shown() == "1> in_gap, 2> in_gap, 3> in_gap, 4> served 1"
+}
+
+// README.md gives this and the next as limits.
+test "a wild report that splits a silence in two is a break" {
+  (before, after) = (Trip {}.from(0, east([140, 180])), east([500, 540, 580]))
+  expect before.from(25, [(500, 300)]).from(45, after).settled(island()).shown()
+    == "1> in_gap, no_fit at 5, 3> in_gap"
+  expect before.from(45, after).settled(island()).shown() == "1> in_gap, 2> in_gap, 3> in_gap"
+}
+
+test "a wild report that's in reach ends the longest bridge, so the gap is filled in" {
+  (before, after) = (Trip {}.from(0, east([60, 100])), east([700, 740, 780]))
+  expect before.from(125, east([1100])).from(130, after).settled(island()).shown()
+    == "1> in_gap, 2> in_gap, 3> in_gap, 4> in_gap"
+  expect before.from(130, after).settled(island()).shown()
+    == "1> in_gap, signal_gap at 5, 4> in_gap"
+}
+
+test "a report can be near no street from 3.25 times the noise" {
+  expect Trip { reports: [each((0, -32.0, 0.0), (0, 100.0, 34.9))] }.settled(island()) succeeds
+  expect Trip {}.from(0, east([-33])).settled(island()) fails :off_network
+}
