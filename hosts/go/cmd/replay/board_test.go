@@ -6,7 +6,6 @@ import (
 	"fmt"
 	"io"
 	"os"
-	"os/exec"
 	"path/filepath"
 	"slices"
 	"strings"
@@ -157,23 +156,16 @@ func TestTheTimeOfAReportThatTheLibraryRefusesStillCounts(t *testing.T) {
 }
 
 func TestAFileWithASecondValueIsRefused(t *testing.T) {
-	program := filepath.Join(t.TempDir(), "replay")
-	if out, err := exec.Command("go", "build", "-buildvcs=false", "-o", program, ".").CombinedOutput(); err != nil {
-		t.Fatalf("%v\n%s", err, out)
-	}
-
+	program := build(t)
 	twoPlans := planAt(t, `{"routes":[{"id":1}]} {"routes":[{"id":2}]}`)
 	twoNetworks := planAt(t, string(must(os.ReadFile("testdata/network.json")))+"{}")
 	for faulty, files := range map[string][]string{
 		twoPlans:    {"testdata/network.json", twoPlans},
 		twoNetworks: {twoNetworks, "testdata/plan.json"},
 	} {
-		var log strings.Builder
-		command := exec.Command(program, files...)
-		command.Stdin, command.Stderr = strings.NewReader(strings.Join(sampleLines(t), "")), &log
-		out, _ := command.Output()
-		if code := command.ProcessState.ExitCode(); code != 1 || len(out) > 0 || !strings.Contains(log.String(), faulty) {
-			t.Errorf("got exit code %d, log %q and\n%s", code, &log, out)
+		out, log, code := program.run(strings.Join(sampleLines(t), ""), files...)
+		if code != 1 || out != "" || !strings.Contains(log, faulty) {
+			t.Errorf("got exit code %d, log %q and\n%s", code, log, out)
 		}
 	}
 }

@@ -4,6 +4,7 @@ import (
 	"errors"
 	"io"
 	"os"
+	"os/exec"
 	"path/filepath"
 	"slices"
 	"strings"
@@ -173,6 +174,44 @@ func TestEveryNumberOfANetworkHasToBeGiven(t *testing.T) {
 	for at := range whole {
 		if whole[at] == '0' && loadText(t, whole[:at]+"null"+whole[at+1:]) == nil {
 			t.Errorf("null was accepted after %s", whole[:at])
+		}
+	}
+}
+
+// A program is the path of a build of this command.
+type program string
+
+func build(t *testing.T) program {
+	t.Helper()
+	path := filepath.Join(t.TempDir(), "replay")
+	if out, err := exec.Command("go", "build", "-buildvcs=false", "-o", path, ".").CombinedOutput(); err != nil {
+		t.Fatalf("%v\n%s", err, out)
+	}
+	return program(path)
+}
+
+func (p program) run(feed string, files ...string) (out, log string, code int) {
+	var outText, logText strings.Builder
+	command := exec.Command(string(p), files...)
+	command.Stdin, command.Stdout, command.Stderr = strings.NewReader(feed), &outText, &logText
+	_ = command.Run() // The exit code tells of any failure.
+	return outText.String(), logText.String(), command.ProcessState.ExitCode()
+}
+
+func TestAnUnreadableMessageEndsTheReplay(t *testing.T) {
+	feed := slices.Insert(sampleLines(t), 16, `{"truck": "T1", "at": ""}`+"\n")
+	out, log, code := build(t).run(strings.Join(feed, ""), "testdata/network.json", "testdata/plan.json")
+	if code != 1 || out != "T1 07:00:45 block 12 forward: served, lifts 2\n" || !strings.HasPrefix(log, "message 17:") {
+		t.Errorf("got exit code %d, log %q and\n%s", code, log, out)
+	}
+}
+
+func TestTheWrongNumberOfFilesGivesTheUsage(t *testing.T) {
+	program := build(t)
+	for _, files := range [][]string{{}, {"testdata/network.json", "testdata/plan.json", "testdata/feed.jsonl"}} {
+		out, log, code := program.run("", files...)
+		if code != 2 || out != "" || log != "usage: replay NETWORK.json [PLAN.json] < FEED.jsonl\n" {
+			t.Errorf("with %q, got exit code %d, log %q and\n%s", files, code, log, out)
 		}
 	}
 }
