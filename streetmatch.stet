@@ -5,6 +5,7 @@
 // settled. A Board holds the whole fleet's settled passes against the day's plan.
 
 import ./src/board
+import ./src/fix { Fix }
 import ./src/geometry { Position }
 import ./src/ledger {
   Break, Cause, Gap, Ledger, Lift, Settled, Step, are_along, are_counted, are_left_over,
@@ -12,7 +13,7 @@ import ./src/ledger {
   served_have_lifts,
 }
 import ./src/network { Network }
-import ./src/paths { Fix, Paths, Patience }
+import ./src/paths { Paths, Patience }
 import ./src/sightings { Sighting }
 
 pub type Board = board.Board

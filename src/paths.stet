@@ -2,18 +2,13 @@
 // states are the spots near each report, and it keeps the cheapest path to each. A cost is the
 // negative logarithm of a likelihood.
 
+import ./fix { Fix, fit_radius }
 import ./geometry { Point }
 import ./moves { Move, Reach, move_between, weight_of }
 import ./network { Direction, Network, Spot }
 import ./routes { Routes }
 import ./stop { Stop }
 import ./trail { End, Leg, Trail, are_in, end_after, is_before, is_chain }
-
-// A report fits the spots that are within this many times the noise.
-const fit_radius = 3.5
-
-// The spots of a block are at most this many times the noise apart.
-const spot_spacing = 0.5
 
 // A path is dropped once it costs this much more than the best one.
 const beam = 14.0
@@ -28,39 +23,12 @@ const stray_cost = fit_radius * fit_radius / 2.0
 // wild one there costs just the move back from it.
 const first_stray_cost = stray_cost / 2.0
 
-// A report, with the spots that it fits. `noise` is the standard deviation of the point's error
-// along each axis. `stopped_at` is where the truck is, if the report is part of a long stop.
-pub type Fix {
-  point: Point,
-  pub readonly at: Moment,
-  noise: F64,
-  spots: List<Spot>,
-  stopped_at: Point? = none,
-}
-  claim @spots.size > 0
-
-// Returns none if there's no street near the point.
-pub fn Fix.new(network: Network, point: Point, at: Moment, noise: F64) -> Fix? {
-  claim if result is some(fix) { fix.at == at and fix.is_in(network) }
-
-  spots = network.spots_near(point, fit_radius * noise, spot_spacing * noise)
-  if spots.is_empty() { none } else { Fix { point, at, noise, spots } }
-}
-
-pub spec fn Fix.is_in(self, network: Network) -> Bool {
-  every spot in @spots { network.has(spot.way) }
-}
-
-pub fn Fix.radius(self) -> F64 { fit_radius * @noise }
-
-fn Fix.misfit(self, spot: Spot) -> F64 { (spot.point.distance(@point) / @noise).powi(2) / 2.0 }
-
 // Returns the truck's place if it's at this spot, for telling a turn from drift. A spot stands for
 // the street as far as halfway to the next, so the place is up to that much nearer to the report.
-fn Fix.place_at(self, spot: Spot) -> Point {
-  if @stopped_at is some(place) { return place }
-  (distance, most) = (spot.point.distance(@point), spot_spacing * @noise / 2.0)
-  if distance <= most { @point } else { spot.point.toward(@point, most / distance) }
+fn place_at(spot: Spot, fix: Fix, stop: Stop) -> Point {
+  if stop.place() is some(middle) { return middle }
+  (distance, most) = (spot.point.distance(fix.point), fix.spacing() / 2.0)
+  if distance <= most { fix.point } else { spot.point.toward(fix.point, most / distance) }
 }
 
 type Path { trail: Trail, spot: Spot, place: Point, cost: F64 }
@@ -119,17 +87,18 @@ pub fn Paths.new(fix: Fix, settled: ProofOnly<End?>) -> Paths {
     if fix.is_in(network) { result.keep_to(network) }
   }
 
-  alive = fix.spots.map(spot => fix.path_from(spot, fix.at, fix.misfit(spot)))
-  Paths { alive, latest: fix.at, noise: fix.noise, stop: Stop(fix.point), settled }
+  stop = Stop(fix.point)
+  alive = fix.spots.map(spot => Path(spot, fix, stop, fix.at, fix.misfit(spot)))
+  Paths { alive, latest: fix.at, noise: fix.noise, stop, settled }
 }
 
 // Returns a path that's first seen at one of the fix's spots, and covers the time from `began`.
-fn Fix.path_from(self, spot: Spot, began: Moment, cost: F64) -> Path {
-  proved require began <= @at
+fn Path.new(spot: Spot, fix: Fix, stop: Stop, began: Moment, cost: F64) -> Path {
+  proved require began <= fix.at
 
-  place = @place_at(spot)
-  var trail = Trail(spot.way, place, began, @at)
-  if is_far_from_corner(spot.offset, @noise) { trail.mark_partial() }
+  place = place_at(spot, fix, stop)
+  var trail = Trail(spot.way, place, began, fix.at)
+  if is_far_from_corner(spot.offset, fix.noise) { trail.mark_partial() }
   Path { trail, spot, place, cost }
 }
 
@@ -156,7 +125,7 @@ pub fn Paths.advance(edit self, network: Network, fix: Fix, patience: Patience) 
   weight = weight_of(interval)
   is_gap = interval > patience.to_ignore
   stop = if is_gap { Stop(fix.point) } else { @stop.after(fix.point, interval, fix.radius()) }
-  arrivals = @arrivals(network, Fix { ..fix, stopped_at: stop.place() }, patience)
+  arrivals = @arrivals(network, fix, stop, patience)
   var next = List<Path>()
   for arrival in take arrivals {
     var path = arrival else continue
@@ -193,7 +162,7 @@ pub fn Paths.advance(edit self, network: Network, fix: Fix, patience: Patience) 
 }
 
 // Returns the cheapest path to each of the fix's spots that can be reached, without its misfit.
-fn Paths.arrivals(self, network: Network, fix: Fix, patience: Patience) -> List<Path?> {
+fn Paths.arrivals(self, network: Network, fix: Fix, stop: Stop, patience: Patience) -> List<Path?> {
   proved require @latest < fix.at
   claim are_between(result, @settled, fix.at)
   claim if @keep_to(network) and fix.is_in(network) { all_keep_to(result, network) }
@@ -206,7 +175,7 @@ fn Paths.arrivals(self, network: Network, fix: Fix, patience: Patience) -> List<
 
   // The fix that the paths began with may have been a stray, so they may begin at the second too.
   if @alive[0].trail.begins_at(@latest) and interval <= patience.to_ignore {
-    arrivals = fix.spots.map(spot => some(fix.path_from(spot, @latest, first_stray_cost)))
+    arrivals = fix.spots.map(spot => some(Path(spot, fix, stop, @latest, first_stray_cost)))
   }
 
   is_in_sight = @alive.any(path => fix.at - path.last_seen() <= patience.to_ignore)
@@ -224,7 +193,7 @@ fn Paths.arrivals(self, network: Network, fix: Fix, patience: Patience) -> List<
     if unseen > patience.to_move and not is_crossing { continue }
     crosses_gap = unseen > patience.to_ignore
     reach = Reach(unseen, if crosses_gap { unseen } else { interval }, fix.noise)
-    offer(group, network, fix, reach, crosses_gap, edit arrivals, @settled)
+    offer(group, network, fix, stop, reach, crosses_gap, edit arrivals, @settled)
   }
 
   arrivals
@@ -301,6 +270,7 @@ fn offer(
   group: [Path],
   network: Network,
   fix: Fix,
+  stop: Stop,
   reach: Reach,
   crosses_gap: Bool,
   edit arrivals: [Path?],
@@ -330,7 +300,7 @@ fn offer(
     }
 
     if best is some((j, move)) and lowest is some(cost) {
-      place = fix.place_at(spot)
+      place = place_at(spot, fix, stop)
       var trail = group[j].trail_after(move, spot, place, routes, fix)
       if crosses_gap { trail.cross_gap(group[j].trail, place) }
       arrivals[i] = Path { trail, spot, place, cost }
