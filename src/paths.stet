@@ -3,18 +3,14 @@
 // negative logarithm of a likelihood.
 
 import ./fix { Fix, fit_radius }
-import ./geometry { Point }
 import ./moves { Move, Reach, move_between, weight_of }
-import ./network { Direction, Network, Spot }
+import ./network { Direction, Network }
 import ./routes { Routes }
 import ./stop { Stop }
 import ./trail { End, Leg, Trail, are_in, end_after, is_before, is_chain }
 
 // A path is dropped once it costs this much more than the best one.
 const beam = 14.0
-
-// A place counts as a block's corner if it's within this many times the noise.
-const corner_margin = 2.0
 
 // What a path pays to ignore a report. It's the misfit at the edge of the radius.
 const stray_cost = fit_radius * fit_radius / 2.0
@@ -23,15 +19,7 @@ const stray_cost = fit_radius * fit_radius / 2.0
 // wild one there costs just the move back from it.
 const first_stray_cost = stray_cost / 2.0
 
-// Returns the truck's place if it's at this spot, for telling a turn from drift. A spot stands for
-// the street as far as halfway to the next, so the place is up to that much nearer to the report.
-fn place_at(spot: Spot, fix: Fix, stop: Stop) -> Point {
-  if stop.place() is some(middle) { return middle }
-  (distance, most) = (spot.point.distance(fix.point), fix.spacing() / 2.0)
-  if distance <= most { fix.point } else { spot.point.toward(fix.point, most / distance) }
-}
-
-type Path { trail: Trail, spot: Spot, place: Point, cost: F64 }
+type Path { trail: Trail, cost: F64 }
 
 fn Path.last_seen(self) -> Moment { @trail.current.left }
 
@@ -88,18 +76,9 @@ pub fn Paths.new(fix: Fix, settled: ProofOnly<End?>) -> Paths {
   }
 
   stop = Stop(fix.point)
-  alive = fix.spots.map(spot => Path(spot, fix, stop, fix.at, fix.misfit(spot)))
+  alive =
+    fix.spots.map(spot => Path { trail: Trail(spot, fix, stop, fix.at), cost: fix.misfit(spot) })
   Paths { alive, latest: fix.at, noise: fix.noise, stop, settled }
-}
-
-// Returns a path that's first seen at one of the fix's spots, and covers the time from `began`.
-fn Path.new(spot: Spot, fix: Fix, stop: Stop, began: Moment, cost: F64) -> Path {
-  proved require began <= fix.at
-
-  place = place_at(spot, fix, stop)
-  var trail = Trail(spot.way, place, began, fix.at)
-  if is_far_from_corner(spot.offset, fix.noise) { trail.mark_partial() }
-  Path { trail, spot, place, cost }
 }
 
 // How long ago a path may have last been seen, if it's to move to a fix, or to ignore it as a
@@ -129,7 +108,7 @@ pub fn Paths.advance(edit self, network: Network, fix: Fix, patience: Patience) 
   var next = List<Path>()
   for arrival in take arrivals {
     var path = arrival else continue
-    path.cost += weight * fix.misfit(path.spot)
+    path.cost += weight * fix.misfit(path.trail.spot)
     next.push(path)
   }
 
@@ -143,7 +122,7 @@ pub fn Paths.advance(edit self, network: Network, fix: Fix, patience: Patience) 
       every other in next { other.trail.keeps_to(network) }
     }
 
-    is_far = path.spot.point.distance(fix.point) > fix.radius()
+    is_far = path.trail.spot.point.distance(fix.point) > fix.radius()
     unseen = fix.at - path.last_seen()
     if (is_far or not has_moved) and unseen <= patience.to_ignore {
       next.push(Path { ..path, cost: path.cost + weight * stray_cost })
@@ -175,7 +154,10 @@ fn Paths.arrivals(self, network: Network, fix: Fix, stop: Stop, patience: Patien
 
   // The fix that the paths began with may have been a stray, so they may begin at the second too.
   if @alive[0].trail.begins_at(@latest) and interval <= patience.to_ignore {
-    arrivals = fix.spots.map(spot => some(Path(spot, fix, stop, @latest, first_stray_cost)))
+    arrivals = fix.spots.map(spot => some(Path {
+      trail: Trail(spot, fix, stop, @latest),
+      cost: first_stray_cost,
+    }))
   }
 
   is_in_sight = @alive.any(path => fix.at - path.last_seen() <= patience.to_ignore)
@@ -257,10 +239,7 @@ pub fn Paths.end(self) -> List<Leg> {
   }
 
   best = @alive.min_by(path => path.cost) else panic("there's always a path")
-  var trail = best.trail
-  trail.drop_doubted_turn()
-  if is_far_from_corner(best.spot.remaining(), @noise) { trail.mark_partial() }
-  trail.end()
+  (copy best.trail).end(@noise)
 }
 
 // Offers each spot the cheapest continuation of a group of paths, and keeps it if it beats that
@@ -285,63 +264,26 @@ fn offer(
   }
 
   origin = group[0].trail.current.way
-  farthest =
-    group.map(path => path.spot.point.distance(fix.point)).max() else panic("a group has paths")
+  farthest = group.map(path => path.trail.spot.point.distance(fix.point)).max()
+    else panic("a group has paths")
   routes = Routes(network, origin, reach.longest_drive(farthest + fix.radius()))
 
   for i, spot in fix.spots {
     route = routes.to(spot.way)
     var best: (Size, Move)? = none, lowest = arrivals[i]?.cost
     for j, path in group {
-      move = move_between(path.spot, spot, route) else continue
-      cost = path.cost + (reach.cost(path.spot, spot, move) else continue)
+      move = move_between(path.trail.spot, spot, route) else continue
+      cost = path.cost + (reach.cost(path.trail.spot, spot, move) else continue)
       if lowest is some(rival) and rival <= cost { continue }
       (best, lowest) = ((j, move), cost)
     }
 
     if best is some((j, move)) and lowest is some(cost) {
-      place = place_at(spot, fix, stop)
-      var trail = group[j].trail_after(move, spot, place, routes, fix)
-      if crosses_gap { trail.cross_gap(group[j].trail, place) }
-      arrivals[i] = Path { trail, spot, place, cost }
+      trail = group[j].trail.after(move, spot, routes, fix, stop, crosses_gap)
+      arrivals[i] = Path { trail, cost }
     }
   }
 }
-
-// Returns the path's trail once it has made a move to a spot.
-fn Path.trail_after(self, move: Move, to: Spot, place: Point, routes: Routes, fix: Fix) -> Trail {
-  proved require routes.origin.is_same(@trail.current.way) and @last_seen() < fix.at
-  claim result.current.left == fix.at
-  claim every settled: End? {
-    if @trail.follows(settled) { result.follows(settled) }
-  }
-
-  claim every network: Network {
-    if @trail.keeps_to(network) and routes.keeps_to(network) { result.keeps_to(network) }
-  }
-
-  var trail = @trail
-  match move.kind {
-    :same_way => trail.extend([], fix.at)
-    :by_route => {
-      ways = routes.ways_to(to.way) else panic("the move has a route")
-      if ways.first() == trail.current.way.reversed() { trail.doubt_turn(@place) }
-      trail.extend(ways, fix.at)
-    }
-    :turn_back => {
-      back = trail.current.way.reversed() else panic("the spot is on the reverse way")
-      is_midway = is_far_from_corner(min(@spot.remaining(), to.offset), fix.noise)
-      farthest = if to.remaining() > @spot.offset { place } else { @place }
-      trail.reach(farthest, fix.radius())
-      trail.turn_back(back, farthest, is_midway, fix.at)
-    }
-  }
-
-  trail.reach(place, fix.radius())
-  trail
-}
-
-fn is_far_from_corner(distance: F64, noise: F64) -> Bool { distance > corner_margin * noise }
 
 spec fn all_keep_to(arrivals: [Path?], network: Network) -> Bool {
   every arrival in arrivals {
