@@ -11,8 +11,9 @@ import ./src/ledger {
 }
 import ./src/network { Block, Intersection, Network }
 import ./src/plan { Route, Side }
+import ./src/settings { Settings }
 import ./src/tally { FleetPass, lifts_of }
-import ./streetmatch { Report, Settings, Tracker, none_served_in_silence }
+import ./streetmatch { Report, Tracker, none_served_in_silence }
 
 pub type Message = report(Report) | lift(Lift)
 

@@ -13,31 +13,11 @@ import ./src/ledger {
   served_have_lifts,
 }
 import ./src/network { Network }
-import ./src/paths { Paths, Patience }
+import ./src/paths { Paths }
+import ./src/settings { Settings }
 import ./src/sightings { Sighting }
 
 pub type Board = board.Board
-
-pub data Settings {
-  // How far a report usually is from the middle of the street, in meters, as a standard deviation.
-  // The work for each report grows with it, which is why it has an upper limit.
-  noise: F64 = 10.0,
-  // Any longer time between two reports is a signal gap.
-  longest_silence: Duration = 30s,
-  // The route through a gap is filled in if the gap is no longer than this, and else it's a break.
-  longest_bridge: Duration = 2m,
-}
-
-export fn Settings.standard() -> Settings { Settings {} }
-
-// The gap from a time until now, if that's long enough to be one.
-spec fn Settings.silence(self, since: Moment?, now: Moment) -> [Gap] {
-  if since is some(from) and now - from > @longest_silence {
-    [Gap { from, until: now }]
-  } else {
-    []
-  }
-}
 
 pub type SettingsError = bad_noise | bad_silence | bad_bridge
 
@@ -111,11 +91,11 @@ export fn Tracker.report(edit self, network: Network, report: Report) -> Settled
 
   // A report that isn't a break settles just what every path agrees on, once they've all seen it.
   claim if succeeds and result.path_break() is none and result.steps.size > 0 {
-    Paths.advance returned true
+    Paths.advance returned :went_on
   }
 
-  claim every Paths.advance(paths) returned went_on {
-    if went_on {
+  claim every Paths.advance(paths) returned outcome {
+    if outcome == :went_on {
       succeeds and every trail in paths.trails() { are_along(result.steps, trail.finished) }
     }
   }
@@ -236,7 +216,13 @@ export fn Tracker.report(edit self, network: Network, report: Report) -> Settled
   point = report.position.point() else fail :bad_position
   if @latest is some(latest) and report.at <= latest { fail :out_of_order }
   fix = Fix(network, point, report.at, @settings.noise) else fail :off_network
-  ends_silence = @note_gap(report.at)
+
+  // The time before a shift's first report isn't a gap.
+  previous = @latest else report.at
+  if @settings.is_gap(previous, report.at) {
+    @ledger.add_gap(Gap { from: previous, until: report.at })
+  }
+
   @latest = report.at
   @heard = proof_only(@heard + [report.at])
   @ledger.add_sighting(Sighting {
@@ -255,17 +241,10 @@ export fn Tracker.report(edit self, network: Network, report: Report) -> Settled
 
   var settled = Settled {}
   if edit @paths is some(paths) {
-    follows_gap = report.at - paths.latest > @settings.longest_silence
-    patience = Patience {
-      to_move: if follows_gap { @settings.longest_bridge } else { @settings.longest_silence },
-      to_ignore: @settings.longest_silence,
-    }
-
-    if paths.advance(network, fix, patience) { return @ledger.add_legs(paths.settle()) }
-
-    // This report may be wild, so the paths take it as lost, and the gap goes on until the next.
-    if ends_silence and paths.were_seen_within(report.at, @settings.longest_bridge) {
-      return settled
+    cause = match paths.advance(network, fix, previous, @settings) {
+      :went_on => return @ledger.add_legs(paths.settle())
+      :took_as_lost => return settled
+      :ended(cause) => cause
     }
 
     // No report has fit since the path was last seen, so that time is a gap even if reports came.
@@ -273,7 +252,6 @@ export fn Tracker.report(edit self, network: Network, report: Report) -> Settled
     last_seen = legs[legs.size - 1].left
     @ledger.add_gap(Gap { from: last_seen, until: report.at })
     settled = @ledger.add_legs(legs)
-    cause: Cause = if follows_gap { :signal_gap } else { :no_fit }
     settled.steps.push(@ledger.add_break(Break { last_seen, cause }, report.at))
   }
 
@@ -343,20 +321,12 @@ export fn Tracker.finish(take self, at: Moment) -> Settled {
     // This goes by the last report that fit, since a receiver may send wild ones as it dies.
     legs = paths.end()
     unseen = Gap { from: legs[legs.size - 1].left, until: at }
-    if unseen.until - unseen.from > @settings.longest_silence { @ledger.add_gap(unseen) }
+    if @settings.is_gap(unseen.from, unseen.until) { @ledger.add_gap(unseen) }
     settled = @ledger.add_legs(legs)
   }
 
   @ledger.close(edit settled)
   settled
-}
-
-// Returns true if the time since the latest report is a signal gap.
-fn Tracker.note_gap(edit self, now: Moment) -> Bool {
-  latest = @latest else return false
-  if now - latest <= @settings.longest_silence { return false }
-  @ledger.add_gap(Gap { from: latest, until: now })
-  true
 }
 
 // Whether no served pass touches a time in which the radio was silent for too long.

@@ -6,9 +6,10 @@ import ./src/board { Board }
 import ./src/ledger { Lift, Pass, Settled }
 import ./src/network { Block, Direction, Network }
 import ./src/plan { Entry, Route, Side }
+import ./src/settings { Settings }
 import ./src/tally { FleetPass }
 import ./src/towns { corner, place }
-import ./streetmatch { Report, Settings, Tracker }
+import ./streetmatch { Report, Tracker }
 
 type Place = (Int, Int)
 

@@ -1,11 +1,19 @@
 // The plausible paths of one truck. This is the Viterbi algorithm, run a report at a time. Its
 // states are the spots near each report, and it keeps the cheapest path to each. A cost is the
 // negative logarithm of a likelihood.
+//
+// Whether there's a gap before a fix depends on what it's measured from:
+// - From the report before it, which is a signal gap.
+// - From the latest fix that the paths took. That's the same, unless they took a report as lost, in
+//   which case their gap goes on past it.
+// - From when one path was last seen. That's earlier again if the path has ignored a fix.
 
 import ./fix { Fix, fit_radius }
+import ./ledger { Cause }
 import ./moves { Move, Reach, move_between, weight_of }
 import ./network { Direction, Network }
 import ./routes { Routes }
+import ./settings { Settings }
 import ./stop { Stop }
 import ./trail { End, Leg, Trail, are_in, end_after, is_before, is_chain }
 
@@ -33,7 +41,8 @@ spec fn Path.is_between(self, settled: End?, latest: Moment) -> Bool {
   @trail.follows(settled) and @trail.current.left <= latest
 }
 
-// `latest` is the time of the last fix, and `settled` is where the settled path has got to.
+// `latest` is the time of the last fix that the paths took, and `settled` is where the settled path
+// has got to.
 pub type Paths {
   alive: List<Path>,
   pub readonly latest: Moment,
@@ -53,7 +62,13 @@ pub spec fn Paths.are_unseen(self, now: Moment, longest: Duration) -> Bool {
   every path in @alive { now - path.last_seen() > longest }
 }
 
-pub fn Paths.were_seen_within(self, now: Moment, longest: Duration) -> Bool {
+// Whether it's too late for any path to go on, even by filling in a gap.
+spec fn Paths.are_overdue(self, now: Moment, settings: Settings) -> Bool {
+  @are_unseen(now, settings.longest_silence)
+    and (now - @latest <= settings.longest_silence or @are_unseen(now, settings.longest_bridge))
+}
+
+fn Paths.were_seen_within(self, now: Moment, longest: Duration) -> Bool {
   @alive.any(path => now - path.last_seen() <= longest)
 }
 
@@ -81,14 +96,20 @@ pub fn Paths.new(fix: Fix, settled: ProofOnly<End?>) -> Paths {
   Paths { alive, latest: fix.at, noise: fix.noise, stop, settled }
 }
 
-// How long ago a path may have last been seen, if it's to move to a fix, or to ignore it as a
-// stray.
-pub data Patience { to_move: Duration, to_ignore: Duration }
+// What the paths made of a fix. If they took it as lost, it may be wild, and their gap goes on
+// until the next.
+pub type Outcome = went_on | took_as_lost | ended(Cause)
 
-// Returns false, and changes nothing, if no path can go on, or no likely one ends a gap here.
-pub fn Paths.advance(edit self, network: Network, fix: Fix, patience: Patience) -> Bool {
+// `previous` is the time of the report before this one, even if that was taken as lost.
+pub fn Paths.advance(
+  edit self,
+  network: Network,
+  fix: Fix,
+  previous: Moment,
+  settings: Settings,
+) -> Outcome {
   proved require @latest < fix.at
-  claim if result {
+  claim if result == :went_on {
     @latest == fix.at and @settled == old @settled
   } else {
     identical(self, old self)
@@ -96,15 +117,64 @@ pub fn Paths.advance(edit self, network: Network, fix: Fix, patience: Patience) 
 
   claim if (old self).keep_to(network) and fix.is_in(network) { @keep_to(network) }
 
-  // The paths never end while one of them may still ignore a fix, or go on once all are overdue.
-  claim result or (old self).are_unseen(fix.at, patience.to_ignore)
-  claim if (old self).are_unseen(fix.at, max(patience.to_move, patience.to_ignore)) { not result }
+  // The paths always go on while one of them may still ignore a fix, and never once all are
+  // overdue.
+  claim result == :went_on or (old self).are_unseen(fix.at, settings.longest_silence)
+  claim if (old self).are_overdue(fix.at, settings) { result != :went_on }
 
-  interval = fix.at - @latest
-  weight = weight_of(interval)
-  is_gap = interval > patience.to_ignore
-  stop = if is_gap { Stop(fix.point) } else { @stop.after(fix.point, interval, fix.radius()) }
-  arrivals = @arrivals(network, fix, stop, patience)
+  // If they don't go on, they end, unless the fix ends a signal gap that could still be filled in.
+  claim if result != :went_on {
+    (result == :took_as_lost)
+      == (fix.at - previous > settings.longest_silence
+        and not @are_unseen(fix.at, settings.longest_bridge))
+  }
+
+  claim if result is :ended(cause) {
+    (cause == :signal_gap) == (fix.at - @latest > settings.longest_silence)
+  }
+
+  ends_gap = settings.is_gap(@latest, fix.at)
+  stop = if ends_gap {
+    Stop(fix.point)
+  } else {
+    @stop.after(fix.point, fix.at - @latest, fix.radius())
+  }
+
+  next = @continuations(network, fix, stop, settings)
+
+  // A gap is only over once some likely path has reached a fix.
+  if next.any(path => not ends_gap or path.last_seen() == fix.at) {
+    @alive = next
+    @stop = stop
+    @latest = fix.at
+    :went_on
+  } else if settings.is_gap(previous, fix.at)
+      and @were_seen_within(fix.at, settings.longest_bridge) {
+    :took_as_lost
+  } else {
+    :ended(if ends_gap { :signal_gap } else { :no_fit })
+  }
+}
+
+// Returns the likely ways for the paths to go on, by moving to the fix or by ignoring it.
+fn Paths.continuations(
+  self,
+  network: Network,
+  fix: Fix,
+  stop: Stop,
+  settings: Settings,
+) -> List<Path> {
+  proved require @latest < fix.at
+  claim every path in result { path.is_between(@settled, fix.at) }
+  claim if @keep_to(network) and fix.is_in(network) {
+    every path in result { path.trail.keeps_to(network) }
+  }
+
+  claim result.size > 0 or @are_unseen(fix.at, settings.longest_silence)
+  claim if @are_overdue(fix.at, settings) { result.size == 0 }
+
+  weight = weight_of(fix.at - @latest)
+  arrivals = @arrivals(network, fix, stop, settings)
   var next = List<Path>()
   for arrival in take arrivals {
     var path = arrival else continue
@@ -112,73 +182,69 @@ pub fn Paths.advance(edit self, network: Network, fix: Fix, patience: Patience) 
     next.push(path)
   }
 
-  // A path within the radius can stay where it is, so only the others need to ignore the fix.
-  // If none has moved they all may, so that a fault in the geometry can't end the paths early.
   has_moved = not next.is_empty()
   for path in @alive {
-    invariant if @are_unseen(fix.at, max(patience.to_move, patience.to_ignore)) { next.size == 0 }
+    invariant if @are_overdue(fix.at, settings) { next.size == 0 }
     invariant every other in next { other.is_between(@settled, fix.at) }
     invariant if @keep_to(network) and fix.is_in(network) {
       every other in next { other.trail.keeps_to(network) }
     }
 
-    is_far = path.trail.spot.point.distance(fix.point) > fix.radius()
-    unseen = fix.at - path.last_seen()
-    if (is_far or not has_moved) and unseen <= patience.to_ignore {
-      next.push(Path { ..path, cost: path.cost + weight * stray_cost })
-    } else if has_moved and is_gap and unseen <= patience.to_move {
+    if settings.is_gap(@latest, fix.at) {
       // This is the first fix after a gap, which may be crossed to the second instead.
-      next.push(Path { ..path, cost: path.cost + first_stray_cost })
+      if has_moved and settings.can_bridge(path.last_seen(), fix.at) {
+        next.push(Path { ..path, cost: path.cost + first_stray_cost })
+      }
+    } else if not settings.is_gap(path.last_seen(), fix.at) {
+      // A path within the radius can stay where it is, so only the others need to ignore the fix.
+      // If none has moved they all may, so that a fault in the geometry can't end the paths early.
+      if not has_moved or path.trail.spot.point.distance(fix.point) > fix.radius() {
+        next.push(Path { ..path, cost: path.cost + weight * stray_cost })
+      }
     }
   }
 
   drop_unlikely(edit next)
-  if next.is_empty() or (is_gap and next.all(path => path.last_seen() < fix.at)) { return false }
-  @alive = next
-  @stop = stop
-  @latest = fix.at
-  true
+  next
 }
 
 // Returns the cheapest path to each of the fix's spots that can be reached, without its misfit.
-fn Paths.arrivals(self, network: Network, fix: Fix, stop: Stop, patience: Patience) -> List<Path?> {
+fn Paths.arrivals(self, network: Network, fix: Fix, stop: Stop, settings: Settings) -> List<Path?> {
   proved require @latest < fix.at
   claim are_between(result, @settled, fix.at)
   claim if @keep_to(network) and fix.is_in(network) { all_keep_to(result, network) }
-  claim if @are_unseen(fix.at, max(patience.to_move, patience.to_ignore)) {
-    result.all(arrival => arrival is none)
-  }
+  claim if @are_overdue(fix.at, settings) { result.all(arrival => arrival is none) }
 
-  interval = fix.at - @latest
   var arrivals = List<Path?>.filled(fix.spots.size, none)
 
   // The fix that the paths began with may have been a stray, so they may begin at the second too.
-  if @alive[0].trail.begins_at(@latest) and interval <= patience.to_ignore {
+  if @alive[0].trail.begins_at(@latest) and not settings.is_gap(@latest, fix.at) {
     arrivals = fix.spots.map(spot => some(Path {
       trail: Trail(spot, fix, stop, @latest),
       cost: first_stray_cost,
     }))
   }
 
-  is_in_sight = @alive.any(path => fix.at - path.last_seen() <= patience.to_ignore)
   for group in @alive.chunks_by(path => path.search_key()) {
     invariant are_between(arrivals, @settled, fix.at)
     invariant if @keep_to(network) and fix.is_in(network) { all_keep_to(arrivals, network) }
-    invariant if @are_unseen(fix.at, max(patience.to_move, patience.to_ignore)) {
-      arrivals.all(arrival => arrival is none)
+    invariant if @are_overdue(fix.at, settings) { arrivals.all(arrival => arrival is none) }
+
+    if @may_move(group[0], fix.at, settings) {
+      @offer(group, network, fix, stop, settings, edit arrivals)
     }
-
-    unseen = fix.at - group[0].last_seen()
-
-    // A path that ignored the first fix after a gap is still crossing it, unless all are lost.
-    is_crossing = is_in_sight and @latest - group[0].last_seen() > patience.to_ignore
-    if unseen > patience.to_move and not is_crossing { continue }
-    crosses_gap = unseen > patience.to_ignore
-    reach = Reach(unseen, if crosses_gap { unseen } else { interval }, fix.noise)
-    offer(group, network, fix, stop, reach, crosses_gap, edit arrivals, @settled)
   }
 
   arrivals
+}
+
+// Whether a path was seen lately enough to move to a fix at this time.
+fn Paths.may_move(self, path: Path, now: Moment, settings: Settings) -> Bool {
+  if settings.is_gap(@latest, now) { return settings.can_bridge(path.last_seen(), now) }
+  if not settings.is_gap(path.last_seen(), now) { return true }
+
+  // A path that ignored the first fix after a gap is still crossing it, unless all are lost.
+  settings.is_gap(path.last_seen(), @latest) and @were_seen_within(now, settings.longest_silence)
 }
 
 // Drops the paths that are beyond the beam, and measures the others' costs from the best one's.
@@ -245,25 +311,27 @@ pub fn Paths.end(self) -> List<Leg> {
 // Offers each spot the cheapest continuation of a group of paths, and keeps it if it beats that
 // spot's arrival so far. The paths were all last seen on one way at one time, so they can share a
 // search for routes.
-fn offer(
+fn Paths.offer(
+  self,
   group: [Path],
   network: Network,
   fix: Fix,
   stop: Stop,
-  reach: Reach,
-  crosses_gap: Bool,
+  settings: Settings,
   edit arrivals: [Path?],
-  settled: ProofOnly<End?>,
 ) {
-  proved require every path in group { path.trail.follows(settled) and path.last_seen() < fix.at }
+  proved require every path in group { path.trail.follows(@settled) and path.last_seen() < fix.at }
   proved require every path in group { path.trail.current.way.is_same(group[0].trail.current.way) }
-  proved require are_between(arrivals, settled, fix.at)
-  claim are_between(arrivals, settled, fix.at)
+  proved require are_between(arrivals, @settled, fix.at)
+  claim are_between(arrivals, @settled, fix.at)
   claim if all_keep_to(old arrivals, network) and group.all(path => path.trail.keeps_to(network)) {
     all_keep_to(arrivals, network)
   }
 
-  origin = group[0].trail.current.way
+  (origin, last_seen) = (group[0].trail.current.way, group[0].last_seen())
+  crosses_gap = settings.is_gap(last_seen, fix.at)
+  unseen = fix.at - last_seen
+  reach = Reach(unseen, if crosses_gap { unseen } else { fix.at - @latest }, fix.noise)
   farthest = group.map(path => path.trail.spot.point.distance(fix.point)).max()
     else panic("a group has paths")
   routes = Routes(network, origin, reach.longest_drive(farthest + fix.radius()))

@@ -1,10 +1,12 @@
 import ./network { Block }
 import ./towns { corner, one_way, place, point, show_ways, street, village }
 
-const patience = Patience { to_move: 30s, to_ignore: 30s }
-
 fn fix_at(network: Network, seconds: Int, east: F64, north: F64) -> Fix {
   Fix(network, point(east, north), Moment.from_seconds(seconds), 10.0) else panic("off the map")
+}
+
+fn Paths.go_to(edit self, network: Network, seconds: Int, east: F64, north: F64) -> Outcome {
+  @advance(network, fix_at(network, seconds, east, north), @latest, Settings { longest_bridge: 1m })
 }
 
 fn show(legs: [Leg]) -> Text { show_ways(legs.map(leg => leg.way)) }
@@ -13,9 +15,7 @@ fn show(legs: [Leg]) -> Text { show_ways(legs.map(leg => leg.way)) }
 fn follow(network: Network, places: [(F64, F64)]) -> Paths {
   var paths = Paths(fix_at(network, 0, places[0].0, places[0].1), proof_only(none))
   for i in 1..places.size {
-    if not paths.advance(network, fix_at(network, 10 * i, places[i].0, places[i].1), patience) {
-      panic("lost")
-    }
+    if paths.go_to(network, 10 * i, places[i].0, places[i].1) != :went_on { panic("lost") }
   }
 
   paths
@@ -26,7 +26,7 @@ test "a block is settled once the truck has clearly left it" {
   var paths = follow(network, [(50.0, 4.0), (120.0, -6.0), (195.0, 8.0)])
   expect paths.settle().is_empty()
   for i in 1..=3 {
-    expect paths.advance(network, fix_at(network, 20 + 10 * i, 205.0, 55.0 * F64(i)), patience)
+    expect paths.go_to(network, 20 + 10 * i, 205.0, 55.0 * F64(i)) == :went_on
   }
 
   expect show(paths.settle()) == "1>2"
@@ -50,10 +50,10 @@ test "nothing is settled while two parallel streets both fit, and later reports 
   var paths = follow(network, List.filled_by(7, i => (-130.0 + 80.0 * F64(i), 3.0)))
   expect show(paths.settle()) == "1>2"
   expect show(paths.end()) == "2>4 4>6"
-  expect paths.advance(network, fix_at(network, 70, 400.0, -80.0), patience)
+  expect paths.go_to(network, 70, 400.0, -80.0) == :went_on
   expect paths.settle().is_empty()  // One report could be a stray.
-  expect paths.advance(network, fix_at(network, 80, 400.0, -160.0), patience)
-  expect paths.advance(network, fix_at(network, 90, 400.0, -240.0), patience)
+  expect paths.go_to(network, 80, 400.0, -160.0) == :went_on
+  expect paths.go_to(network, 90, 400.0, -240.0) == :went_on
   expect show(paths.settle()) == "2>3"
 }
 
@@ -77,7 +77,7 @@ test "a truck that waits at a corner doesn't visit the side street" {
 test "a block that had no report is filled in, and takes no time" {
   network = village()
   var paths = follow(network, [(100.0, 0.0), (150.0, 0.0)])
-  expect paths.advance(network, fix_at(network, 40, 450.0, 0.0), patience)
+  expect paths.go_to(network, 40, 450.0, 0.0) == :went_on
   expect paths.end().map(leg => (leg.way.block, leg.entered.seconds(), leg.left.seconds()))
     == [(12, 0, 25), (23, 25, 25), (37, 25, 40)]
 }
@@ -86,11 +86,8 @@ test "no path begins off the map, or goes on to a street that it can't reach" {
   network = village()
   expect Fix(network, point(100.0, 100.0), Moment.epoch(), 10.0) is none
   var paths = follow(network, [(450.0, 0.0), (550.0, 0.0)])
-  expect not paths.advance(network, fix_at(network, 50, 900.0, 0.0), Patience {
-    ..patience,
-    to_move: 60s,
-  })
-
+  expect paths.go_to(network, 50, 900.0, 0.0) == :took_as_lost
+  expect paths.go_to(network, 80, 900.0, 0.0) == :ended(:signal_gap)
   expect show(paths.end()) == "3>7"
 }
 
