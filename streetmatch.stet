@@ -16,6 +16,7 @@ import ./src/network { Network }
 import ./src/paths { Paths }
 import ./src/settings { Settings }
 import ./src/sightings { Sighting }
+import ./src/trail { Leg }
 
 pub type Board = board.Board
 
@@ -62,6 +63,11 @@ pub spec fn Tracker.has_heard(self, times: [Moment], settings: Settings) -> Bool
   @heard == times and identical(@settings, settings)
 }
 
+// Whether it has accepted a report, but none for longer than this.
+spec fn Tracker.was_silent(self, now: Moment, longest: Duration) -> Bool {
+  @latest is some(latest) and now - latest > longest
+}
+
 pub spec fn Tracker.records(self) -> Ledger { @ledger }
 
 export fn Tracker.new(settings: Settings) -> Tracker fails SettingsError {
@@ -79,7 +85,18 @@ export fn Tracker.new(settings: Settings) -> Tracker fails SettingsError {
 
 // Each report has to be later than the one before, and every call has to pass the same network.
 export fn Tracker.report(edit self, network: Network, report: Report) -> Settled fails ReportError {
-  // The history is just what the caller has been told, and it's only ever added to.
+  spec silence = (old @settings).longest_silence
+  spec bridge = (old @settings).longest_bridge
+
+  // Refusals. A report is refused for just three reasons, and then changes nothing.
+  claim succeeds
+    == (report.position.point() is some(place)
+      and not (old @latest is some(before) and report.at <= before)
+      and Fix(network, place, report.at, @settings.noise) is not none)
+  claim if fails { identical(self, old self) }
+  claim identical(@settings, old @settings)
+
+  // The path. The history is just what the caller has been told, and it's only ever added to.
   claim if succeeds { @ledger.history == old @ledger.history + result.steps }
   claim is_connected(@ledger.history)
   claim is_numbered(@ledger.history)
@@ -102,89 +119,40 @@ export fn Tracker.report(edit self, network: Network, report: Report) -> Settled
 
   claim if succeeds { @paths is some(paths) and not paths.can_settle() }
 
-  // The path only breaks if the truck has been unseen for too long on every path.
+  // Breaks. The path only breaks if the truck has been unseen for too long on every path.
   claim if succeeds and result.path_break() is some(at) {
     old @paths is some(paths)
-      and paths.are_unseen(report.at, @settings.longest_silence)
-      and report.at - at.last_seen > @settings.longest_silence
-      and (at.cause == :signal_gap) == (report.at - paths.latest > @settings.longest_silence)
+      and paths.are_unseen(report.at, silence)
+      and report.at - at.last_seen > silence
+      and (at.cause == :signal_gap) == (report.at - paths.latest > silence)
   }
 
   // It has to break then, unless that's in a signal gap that's short enough to be filled in.
-  claim if succeeds
-      and old @paths is some(paths)
-      and paths.are_unseen(report.at, @settings.longest_silence) {
-    result.path_break() is not none
-      or @settings.longest_silence < report.at - paths.latest <= @settings.longest_bridge
+  claim if succeeds and old @paths is some(paths) and paths.are_unseen(report.at, silence) {
+    result.path_break() is not none or silence < report.at - paths.latest <= bridge
+  }
+
+  // A signal gap that's longer than the longest bridge is always a break.
+  claim if succeeds and (old self).was_silent(report.at, max(silence, bridge)) {
+    result.path_break() is some(at) and at.cause == :signal_gap
   }
 
   // Wherever one report is, it never breaks a gap that could still be filled in.
   claim if succeeds
-      and old @latest is some(latest)
-      and report.at - latest > @settings.longest_silence
+      and (old self).was_silent(report.at, silence)
       and old @paths is some(paths)
-      and not paths.are_unseen(report.at, @settings.longest_bridge) {
+      and not paths.are_unseen(report.at, bridge) {
     result.path_break() is none
   }
 
-  // Only the report that ends a silence can be taken as lost, so the next has to fit or break it.
+  // Only a report that ends a signal gap can be taken as lost. So the next one has to fit or break
+  // the path, unless it ends another.
   claim if succeeds and @paths is some(paths) and paths.latest != report.at {
-    old @latest is some(latest) and report.at - latest > @settings.longest_silence
+    (old self).was_silent(report.at, silence)
   }
 
-  // A signal gap that's longer than the longest bridge is always a break.
-  claim if succeeds
-      and old @latest is some(latest)
-      and report.at - latest > max(@settings.longest_silence, @settings.longest_bridge) {
-    result.path_break() is some(at) and at.cause == :signal_gap
-  }
-
-  // A lift that stops waiting comes out once, and its id is never forgotten.
-  claim if succeeds {
-    result.lift_count() + @ledger.waiting.size == old @ledger.waiting.size
-  }
-
-  // Lifts are judged by every report that has been accepted, including this one.
-  claim if succeeds {
-    report.position.point() is some(place)
-      and @ledger.sightings.all
-        == old @ledger.sightings.all + [
-          Sighting {
-            at: report.at,
-            near: network.blocks_near(place, 3.5 * @settings.noise),
-            on: network.nearest_blocks(place, 3.5 * @settings.noise, @settings.noise),
-          },
-        ]
-  }
-
-  // Each waiting lift is counted on the pass at its time, or is unplaced, or still waits.
-  claim if succeeds {
-    are_counted(result.steps, old @ledger.waiting, @ledger.gaps, @ledger.sightings.all)
-  }
-
-  claim if succeeds {
-    are_left_over(
-      result.unplaced + @ledger.waiting,
-      result.steps,
-      old @ledger.waiting,
-      @ledger.gaps,
-      @ledger.sightings.all,
-    )
-  }
-
-  claim if succeeds {
-    every lift in old @ledger.waiting { @ledger.waiting.has(lift) == lift.is_after(result.steps) }
-  }
-
-  // So a served pass has a lift from its own time, and no lift that was made in a gap is counted.
-  claim if succeeds { served_have_lifts(result.steps, old @ledger.waiting) }
-  claim if succeeds {
-    every lift in old @ledger.waiting {
-      if lift.is_in(@ledger.gaps) { result.unplaced.has(lift) or @ledger.waiting.has(lift) }
-    }
-  }
-
-  // The gaps are just the long silences and the breaks.
+  // Gaps. They're just the long silences and the breaks.
+  claim if succeeds { @heard == old @heard + [report.at] }
   claim if succeeds {
     @ledger.gaps
       == old @ledger.gaps
@@ -197,39 +165,57 @@ export fn Tracker.report(edit self, network: Network, report: Report) -> Settled
     every gap in @ledger.gaps { (old @ledger.gaps).has(gap) or end.at <= gap.from }
   }
 
+  // No pass of the whole shift is served if it touches a signal gap or a break.
+  claim none_served_beside_breaks(@ledger.history)
+  claim none_served_in_silence(@ledger.history, @heard, silence)
+
+  // Lifts. One that stops waiting comes out once, and its id is never forgotten.
+  spec lifts = old @ledger.waiting
+  claim if succeeds { result.lift_count() + @ledger.waiting.size == lifts.size }
   claim @ledger.lift_ids == old @ledger.lift_ids
   claim lifts_counted(@ledger.history) <= @ledger.lift_ids.size
 
-  // No pass of the whole shift is served if it touches a signal gap or a break.
-  claim none_served_beside_breaks(@ledger.history)
-  claim if succeeds { @heard == old @heard + [report.at] }
-  claim none_served_in_silence(@ledger.history, @heard, @settings.longest_silence)
-
-  // A report is refused for just three reasons, and then changes nothing.
-  claim succeeds
-    == (report.position.point() is some(place)
-      and not (old @latest is some(before) and report.at <= before)
-      and Fix(network, place, report.at, @settings.noise) is not none)
-  claim identical(@settings, old @settings)
-  claim if fails { identical(self, old self) }
-
-  point = report.position.point() else fail :bad_position
-  if @latest is some(latest) and report.at <= latest { fail :out_of_order }
-  fix = Fix(network, point, report.at, @settings.noise) else fail :off_network
-
-  // The time before a shift's first report isn't a gap.
-  previous = @latest else report.at
-  if @settings.is_gap(previous, report.at) {
-    @ledger.add_gap(Gap { from: previous, until: report.at })
+  // They're judged by every report that has been accepted, including this one.
+  claim if succeeds {
+    report.position.point() is some(place)
+      and @ledger.sightings.all
+        == old @ledger.sightings.all + [
+          Sighting {
+            at: report.at,
+            near: network.blocks_near(place, 3.5 * @settings.noise),
+            on: network.nearest_blocks(place, 3.5 * @settings.noise, @settings.noise),
+          },
+        ]
   }
 
-  @latest = report.at
-  @heard = proof_only(@heard + [report.at])
-  @ledger.add_sighting(Sighting {
-    at: report.at,
-    near: network.blocks_near(point, fix.radius()),
-    on: network.nearest_blocks(point, fix.radius(), @settings.noise),
-  })
+  // Each is counted on the pass at its time, or is unplaced, or still waits.
+  claim if succeeds {
+    are_counted(result.steps, lifts, @ledger.gaps, @ledger.sightings.all)
+  }
+
+  claim if succeeds {
+    rest = result.unplaced + @ledger.waiting
+    are_left_over(rest, result.steps, lifts, @ledger.gaps, @ledger.sightings.all)
+  }
+
+  claim if succeeds {
+    every lift in lifts { @ledger.waiting.has(lift) == lift.is_after(result.steps) }
+  }
+
+  // So a served pass has a lift from its own time, and no lift that was made in a gap is counted.
+  claim if succeeds { served_have_lifts(result.steps, lifts) }
+  claim if succeeds {
+    every lift in lifts {
+      if lift.is_in(@ledger.gaps) { result.unplaced.has(lift) or @ledger.waiting.has(lift) }
+    }
+  }
+
+  fix = @check(network, report)
+  previous = @latest else fix.at  // The time before a shift's first report isn't a gap.
+  @latest = fix.at
+  @heard = proof_only(@heard + [fix.at])
+  note_gap(edit @ledger, previous, fix.at, @settings)
+  @ledger.add_sighting(Sighting(network, fix))
 
   // The silences are all on record by now, so the rest only has to keep them.
   spec silences = @ledger.gaps
@@ -241,22 +227,36 @@ export fn Tracker.report(edit self, network: Network, report: Report) -> Settled
 
   var settled = Settled {}
   if edit @paths is some(paths) {
-    cause = match paths.advance(network, fix, previous, @settings) {
+    match paths.advance(network, fix, previous, @settings) {
       :went_on => return @ledger.add_legs(paths.settle())
       :took_as_lost => return settled
-      :ended(cause) => cause
+      :ended(cause) => settled = break_off(edit @ledger, paths.end(), cause, fix.at)
     }
-
-    // No report has fit since the path was last seen, so that time is a gap even if reports came.
-    legs = paths.end()
-    last_seen = legs[legs.size - 1].left
-    @ledger.add_gap(Gap { from: last_seen, until: report.at })
-    settled = @ledger.add_legs(legs)
-    settled.steps.push(@ledger.add_break(Break { last_seen, cause }, report.at))
   }
 
   prove every gap in silences { @ledger.gaps.has(gap) }
   @paths = Paths(fix, proof_only(@ledger.end()))
+  settled
+}
+
+fn Tracker.check(self, network: Network, report: Report) -> Fix fails ReportError {
+  point = report.position.point() else fail :bad_position
+  if @latest is some(latest) and report.at <= latest { fail :out_of_order }
+  Fix(network, point, report.at, @settings.noise) else fail :off_network
+}
+
+// Records the time in between as a gap, if it's long enough to be one.
+inline fn note_gap(edit ledger: Ledger, from: Moment, until: Moment, settings: Settings) {
+  if settings.is_gap(from, until) { ledger.add_gap(Gap { from, until }) }
+}
+
+// Settles a path's last legs, and a break after them. No report has fit since the path was last
+// seen, so that time is a gap even if reports came.
+inline fn break_off(edit ledger: Ledger, legs: [Leg], cause: Cause, now: Moment) -> Settled {
+  last_seen = legs[legs.size - 1].left
+  ledger.add_gap(Gap { from: last_seen, until: now })
+  var settled = ledger.add_legs(legs)
+  settled.steps.push(ledger.add_break(Break { last_seen, cause }, now))
   settled
 }
 
@@ -320,8 +320,7 @@ export fn Tracker.finish(take self, at: Moment) -> Settled {
   if @paths is some(paths) {
     // This goes by the last report that fit, since a receiver may send wild ones as it dies.
     legs = paths.end()
-    unseen = Gap { from: legs[legs.size - 1].left, until: at }
-    if @settings.is_gap(unseen.from, unseen.until) { @ledger.add_gap(unseen) }
+    note_gap(edit @ledger, legs[legs.size - 1].left, at, @settings)
     settled = @ledger.add_legs(legs)
   }
 

@@ -3,12 +3,21 @@
 
 part proofs/sightings
 
-import ./network { Link }
+import ./fix { Fix }
+import ./network { Link, Network }
 import ./trail { Leg }
 
 // An accepted report. It's far from every block whose id isn't in `near`. It's `on` the nearest
 // block, and on those that the noise can't tell from that one.
 pub data Sighting { at: Moment, near: List<Int>, on: List<Link> = [] }
+
+pub fn Sighting.new(network: Network, fix: Fix) -> Sighting {
+  Sighting {
+    at: fix.at,
+    near: network.blocks_near(fix.point, fix.radius()),
+    on: network.nearest_blocks(fix.point, fix.radius(), fix.noise),
+  }
+}
 
 fn Sighting.is_on(self, block: Int) -> Bool { @on.any(link => link.block == block) }
 
