@@ -177,15 +177,10 @@ export fn Tracker.report(edit self, network: Network, report: Report) -> Settled
 
   // They're judged by every report that has been accepted, including this one.
   claim if succeeds {
-    report.position.point() is some(place)
-      and @ledger.sightings.all
-        == old @ledger.sightings.all + [
-          Sighting {
-            at: report.at,
-            near: network.blocks_near(place, 3.5 * @settings.noise),
-            on: network.nearest_blocks(place, 3.5 * @settings.noise, @settings.noise),
-          },
-        ]
+    report.position.point() is some(place) and {
+      near = network.blocks_near(place, 3.5 * @settings.noise, @settings.noise)
+      @ledger.sightings.all == old @ledger.sightings.all + [Sighting { at: report.at, near }]
+    }
   }
 
   // Each is counted on the pass at its time, or is unplaced, or still waits.

@@ -229,38 +229,35 @@ pub fn Network.spots_near(self, center: Point, radius: F64, spacing: F64) -> Lis
   spots + spots.filter_map(spot => spot.reversed())
 }
 
-// Returns the ids of the blocks that come within `radius` of a point, once each. That's more exact
-// than their spots, which are spaced apart and leave out a block's ends.
-pub fn Network.blocks_near(self, center: Point, radius: F64) -> List<Int> {
-  var blocks = List<Int>()
+// The intersections that a one-way block leads from and to.
+pub data Ends { from: Int, to: Int }
+
+// A block that's near a point. The point `is_on` the nearest block, and on those that can't be told
+// from that one. This holds no Way or distance, since a proof can't compare lists that have floats.
+pub data NearBlock { id: Int, is_on: Bool, one_way: Ends? }
+
+// Returns the blocks that come within `radius` of a point, once each. That's more exact than their
+// spots, which are spaced apart and leave out a block's ends. The point is on those that are no
+// more than `margin` farther than the nearest.
+pub fn Network.blocks_near(self, center: Point, radius: F64, margin: F64) -> List<NearBlock> {
+  var found = List<(Way, F64)>()
   for line in @grid.lines_near(center, radius) {
-    // A block's segments are next to each other.
     segment = @segments[line]
-    if blocks.last() == segment.way.block { continue }
-    if center.distance_to_line(segment.start, segment.end) <= radius {
-      blocks.push(segment.way.block)
+    distance = center.distance_to_line(segment.start, segment.end)
+    if distance > radius { continue }
+
+    // A block's segments are next to each other.
+    if edit found.last() is some((way, least)) and way.block == segment.way.block {
+      least = min(least, distance)
+    } else {
+      found.push((segment.way, distance))
     }
   }
 
-  blocks
-}
-
-// A block without its shape.
-pub data Link { block: Int, from: Int, to: Int, is_one_way: Bool }
-
-// Returns the nearest block within `radius` of a point, and the others there that are no more than
-// `margin` farther.
-pub fn Network.nearest_blocks(self, center: Point, radius: F64, margin: F64) -> List<Link> {
-  lines = @grid.lines_near(center, radius)
-  distances = lines.map(line => center.distance_to_line(@segments[line].start, @segments[line].end))
-  limit = min((distances.min() else return []) + margin, radius)
-  var links = List<Link>()
-  for i, line in lines {
-    way = @segments[line].way
-    if distances[i] <= limit and links.last()?.block != way.block {
-      links.push(Link { block: way.block, from: way.from, to: way.to, is_one_way: way.is_one_way })
-    }
-  }
-
-  links
+  (_, nearest) = found.min_by(((_, distance)) => distance) else return []
+  found.map(((way, distance)) => NearBlock {
+    id: way.block,
+    is_on: distance <= nearest + margin,
+    one_way: if way.is_one_way { Ends { from: way.from, to: way.to } } else { none },
+  })
 }

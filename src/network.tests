@@ -83,7 +83,7 @@ test "a block has spots near a point just if it passes near it" (seed: u32) {
 fn is_near_bent_block(east: F64, north: F64) -> Bool {
   bent = Block { ..street(1, 2), bends: [place(0.0, 100.0), place(200.0, 100.0)] }
   network = Network.new([corner(1, 0.0, 0.0), corner(2, 200.0, 0.0)], [bent])
-  network.blocks_near(point(east, north), 35.0) == [12]
+  network.blocks_near(point(east, north), 35.0, 10.0).map(near => near.id) == [12]
 }
 
 test is_near_bent_block {
@@ -104,9 +104,9 @@ test "the blocks near a point are those that a flat map gives" (seed: u32) {
   for _ in 0..20 {
     (east, north) = (100.0 * rng.normal(), 100.0 * rng.normal())
     radius = [3.5, 35.0, 350.0][rng.below(3)]
-    near = town.network.blocks_near(point(east, north), radius)
+    near = town.network.blocks_near(point(east, north), radius, 10.0)
     for i, block in town.blocks {
-      expect near.count(id => id == block.id)
+      expect near.count(other => other.id == block.id)
         == Int(meters_from(town.shapes[i], east, north) <= radius)
     }
   }

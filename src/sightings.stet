@@ -4,26 +4,30 @@
 part proofs/sightings
 
 import ./fix { Fix }
-import ./network { Link, Network }
+import ./network { NearBlock, Network }
 import ./trail { Leg }
 
-// An accepted report. It's far from every block whose id isn't in `near`. It's `on` the nearest
-// block, and on those that the noise can't tell from that one.
-pub data Sighting { at: Moment, near: List<Int>, on: List<Link> = [] }
+// An accepted report. It's far from every block that isn't in `near`.
+pub data Sighting { at: Moment, near: List<NearBlock> }
 
 pub fn Sighting.new(network: Network, fix: Fix) -> Sighting {
-  Sighting {
-    at: fix.at,
-    near: network.blocks_near(fix.point, fix.radius()),
-    on: network.nearest_blocks(fix.point, fix.radius(), fix.noise),
-  }
+  Sighting { at: fix.at, near: network.blocks_near(fix.point, fix.radius(), fix.noise) }
 }
 
-fn Sighting.is_on(self, block: Int) -> Bool { @on.any(link => link.block == block) }
+fn Sighting.is_near(self, block: Int) -> Bool { @near.any(other => other.id == block) }
+
+// The claims have this in place of `is_near`, so that one slip can't change them and the code.
+spec fn Sighting.is_far_from(self, block: Int) -> Bool {
+  every other in @near { other.id != block }
+}
+
+fn Sighting.is_on(self, block: Int) -> Bool {
+  @near.any(other => other.id == block and other.is_on)
+}
 
 // Whether a drive between these corners could be part of the way around a one-way block.
-fn goes_around(from: Int, to: Int, link: Link) -> Bool {
-  link.is_one_way and (link.to == from or link.from == to)
+fn goes_around(from: Int, to: Int, block: NearBlock) -> Bool {
+  block.one_way is some(ends) and (ends.to == from or ends.from == to)
 }
 
 // Whether the sightings in a pass's time put the truck on a one-way block that it goes around. One
@@ -38,9 +42,9 @@ pub spec fn are_on_one_way(
 ) -> Bool {
   opaque
   any sighting in sightings {
-    entered <= sighting.at <= left and not sighting.is_on(block) and any link in sighting.on {
-      goes_around(from, to, link) and every other in sightings {
-        if entered <= other.at <= left and other.is_on(block) { other.is_on(link.block) }
+    entered <= sighting.at <= left and not sighting.is_on(block) and any near in sighting.near {
+      near.is_on and goes_around(from, to, near) and every other in sightings {
+        if entered <= other.at <= left and other.is_on(block) { other.is_on(near.id) }
       }
     }
   }
@@ -53,7 +57,7 @@ pub spec fn are_far(sightings: [Sighting], block: Int, at: Moment) -> Bool {
   before = sightings.filter(sighting => sighting.at <= at)
   after = sightings.filter(sighting => sighting.at > at)
   around = before[max(before.size - 2, 0)..] + after[..min(after.size, 2)]
-  around.count(sighting => not sighting.near.has(block)) >= 2
+  around.count(sighting => sighting.is_far_from(block)) >= 2
 }
 
 // `all` is every sighting of the shift, and `recent` is those that haven't been forgotten.
@@ -77,6 +81,7 @@ pub fn Sightings.add(edit self, take sighting: Sighting) {
   @recent.push(sighting)
 }
 
+// Whether the reports around this time rule out a block as the place of a lift.
 pub fn Sightings.rule_out(self, block: Int, at: Moment) -> Bool {
   proved require @reach_back_to(at)
   claim result == are_far(@all, block, at)
@@ -84,16 +89,18 @@ pub fn Sightings.rule_out(self, block: Int, at: Moment) -> Bool {
   // A truck that was somewhere else both just before and just after a lift didn't make it here.
   claim every i in 1..@all.size {
     (before, after) = (@all[i - 1], @all[i])
-    if before.at <= at < after.at { result or before.near.has(block) or after.near.has(block) }
+    if before.at <= at < after.at {
+      result or not (before.is_far_from(block) and after.is_far_from(block))
+    }
   }
 
   // One wild report is never enough to lose a lift.
-  claim if result { @all.count(sighting => not sighting.near.has(block)) > 1 }
+  claim if result { @all.count(sighting => sighting.is_far_from(block)) > 1 }
 
   next = @first_after(at)
   around = @recent[max(next - 2, 0)..min(next + 2, @recent.size)]
   proof far_around(@all, block, at, @all.size - @recent.size + next, around)
-  around.count(sighting => not sighting.near.has(block)) >= 2
+  around.count(sighting => not sighting.is_near(block)) >= 2
 }
 
 // A path can't go the wrong way along a one-way block, so it goes around one that's short enough.
@@ -104,14 +111,16 @@ pub fn Sightings.show_wrong_way(self, leg: Leg) -> Bool {
     == are_on_one_way(@all, leg.way.block, leg.way.from, leg.way.to, leg.entered, leg.left)
 
   during = @between(leg.entered, leg.left)
-  elsewhere = Set.of(during.filter(seen => not seen.is_on(leg.way.block)).flat_map(seen => seen.on))
-  prove every link in elsewhere {
-    any seen in during { not seen.is_on(leg.way.block) and seen.on.has(link) }
+  elsewhere =
+    Set.of(during.filter(seen => not seen.is_on(leg.way.block)).flat_map(seen => seen.near))
+  prove every near in elsewhere {
+    any seen in during { not seen.is_on(leg.way.block) and seen.near.has(near) }
   }
 
-  elsewhere.any(link => {
-    goes_around(leg.way.from, leg.way.to, link)
-      and during.all(seen => seen.is_on(link.block) or not seen.is_on(leg.way.block))
+  elsewhere.any(near => {
+    near.is_on
+      and goes_around(leg.way.from, leg.way.to, near)
+      and during.all(seen => seen.is_on(near.id) or not seen.is_on(leg.way.block))
   })
 }
 

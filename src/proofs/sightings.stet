@@ -6,7 +6,7 @@ part of sightings
 proof fn far_around(all: [Sighting], block: Int, at: Moment, next: Int, around: [Sighting]) {
   require 0 <= next <= all.size and every i, sighting in all { (sighting.at <= at) == (i < next) }
   require around == all[max(next - 2, 0)..min(next + 2, all.size)]
-  claim are_far(all, block, at) == (around.count(sighting => not sighting.near.has(block)) >= 2)
+  claim are_far(all, block, at) == (around.count(sighting => sighting.is_far_from(block)) >= 2)
 
   (before, after) = (all[..next], all[next..])
 
