@@ -327,28 +327,11 @@ fn Ledger.add_leg(edit self, leg: Leg, edit unplaced: List<Lift>) -> Pass {
     )
   claim result.is_judged_by(@gaps)
 
-  is_real = not @sightings.show_wrong_way(leg)
-  var lifts = 0, later = List<Lift>()
-  for i, lift in @waiting {
-    // Each lift so far has gone to just one of three places.
-    invariant lifts + unplaced.size + later.size == old unplaced.size + i
-    invariant lifts
-      == @waiting[..i].count(other => is_real and belongs(other, leg, @gaps, @sightings))
-    invariant unplaced
-      == old unplaced + @waiting[..i].filter(
-        other => other.at <= leg.left and not (is_real and belongs(other, leg, @gaps, @sightings))
-      )
-
-    if lift.at > leg.left {
-      later.push(lift)
-    } else if is_real and belongs(lift, leg, @gaps, @sightings) {
-      lifts += 1
-    } else {
-      unplaced.push(lift)
-    }
-  }
-
-  @waiting = later
+  due = @waiting.filter(lift => lift.at <= leg.left)
+  missed = missed_by(leg, due, @gaps, @sightings)
+  lifts = due.size - missed.size
+  unplaced += missed
+  @waiting.retain(lift => lift.at > leg.left)
   @pass_count += 1
 
   pass = Pass {
@@ -374,14 +357,18 @@ pub fn Ledger.close(edit self, edit settled: Settled) {
   @waiting.clear()
 }
 
-// A leg that takes no time was only filled in between two reports, so it gets no lifts.
-fn belongs(lift: Lift, leg: Leg, gaps: [Gap], sightings: Sightings) -> Bool {
-  proved require sightings.reach_back_to(leg.entered)
+// Returns the lifts that don't count on a leg, of some that were made by the time that it ended.
+fn missed_by(leg: Leg, lifts: [Lift], gaps: [Gap], sightings: Sightings) -> List<Lift> {
+  proved require sightings.reach_back_to(leg.entered) and leg.entered <= leg.left
 
-  leg.entered < leg.left
-    and leg.entered <= lift.at <= leg.left
-    and not gaps.any(gap => gap.from < lift.at < gap.until)
-    and not sightings.rule_out(leg.way.block, lift.at)
+  // A leg that takes no time was only filled in between two reports.
+  counts_none = leg.entered == leg.left or sightings.rule_out_leg(leg)
+  lifts.filter(lift => {
+    counts_none
+      or lift.at < leg.entered
+      or gaps.any(gap => gap.from < lift.at < gap.until)
+      or sightings.rule_out(leg.way.block, lift.at)
+  })
 }
 
 fn coverage(leg: Leg, lifts: Size, gaps: [Gap]) -> Coverage {

@@ -103,9 +103,9 @@ pub fn Sightings.rule_out(self, block: Int, at: Moment) -> Bool {
   around.count(sighting => not sighting.is_near(block)) >= 2
 }
 
-// A path can't go the wrong way along a one-way block, so it goes around one that's short enough.
-// This tells such a leg from one that the truck drove.
-pub fn Sightings.show_wrong_way(self, leg: Leg) -> Bool {
+// Whether the reports rule out a leg as the place of any lift. A path can't go the wrong way along
+// a one-way block, so it goes around one that's short enough, by legs that the truck never drove.
+pub fn Sightings.rule_out_leg(self, leg: Leg) -> Bool {
   proved require @reach_back_to(leg.entered) and leg.entered <= leg.left
   claim result
     == are_on_one_way(@all, leg.way.block, leg.way.from, leg.way.to, leg.entered, leg.left)
