@@ -217,7 +217,7 @@ pub fn whole_day(network: Network, routes: [Route], updates: [Update]) -> Day {
 }
 
 // Returns a route's lines before and after a pass is handed over, whether or not that's accepted.
-pub fn one_more_pass(
+pub fn lines_around_pass(
   edit board: Board,
   network: Network,
   pass: FleetPass,
@@ -240,7 +240,7 @@ pub fn one_more_pass(
 }
 
 // Returns any route's lines before and after a change of need, whether or not that's accepted.
-pub fn lines_around(edit board: Board, change: Change, id: Int) -> (List<Line>, List<Line>) {
+pub fn lines_around_change(edit board: Board, change: Change, id: Int) -> (List<Line>, List<Line>) {
   claim succeeds == any route in old board.plan.routes { route.id == id }
 
   // An entry stays collected, and only becomes so by lifts that it already had.
@@ -273,7 +273,7 @@ pub fn lines_around(edit board: Board, change: Change, id: Int) -> (List<Line>, 
 }
 
 // Returns the extras before and after a change of need.
-pub fn extras_around(edit board: Board, change: Change) -> (List<Extra>, List<Extra>) {
+pub fn extras_around_change(edit board: Board, change: Change) -> (List<Extra>, List<Extra>) {
   claim result.0 == result.1
 
   before = board.extras()

@@ -23,11 +23,11 @@ pub fn Grid.add(edit self, line: Size, start: Point, end: Point) {
 
 // Returns every line that comes within `radius`, and some that don't, once each and in order.
 pub fn Grid.lines_near(self, center: Point, radius: F64) -> List<Size> {
-  reach = radius + sample_spacing / 2.0
+  extent = radius + sample_spacing / 2.0
   var found = List<Size>()
-  for x in cell(center.x - reach)..=cell(center.x + reach) {
-    for y in cell(center.y - reach)..=cell(center.y + reach) {
-      for z in cell(center.z - reach)..=cell(center.z + reach) {
+  for x in cell(center.x - extent)..=cell(center.x + extent) {
+    for y in cell(center.y - extent)..=cell(center.y + extent) {
+      for z in cell(center.z - extent)..=cell(center.z + extent) {
         if @cells.get((x, y, z)) is some(lines) { found.extend(lines) }
       }
     }

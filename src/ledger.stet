@@ -76,7 +76,7 @@ pub type Ledger {
     if step is :pass(pass) { @end() is some(end) and pass.left <= end.at }
   }
   claim every at: Moment {
-    @sightings.reach_back_to(at) or (@end() is some(end) and at < end.at)
+    @sightings.are_kept_from(at) or (@end() is some(end) and at < end.at)
   }
 
 // Each pass begins where and when the one before it ended, unless there's a break between them.
@@ -359,7 +359,7 @@ pub fn Ledger.close(edit self, edit settled: Settled) {
 
 // Returns the lifts that don't count on a leg, of some that were made by the time that it ended.
 fn missed_by(leg: Leg, lifts: [Lift], gaps: [Gap], sightings: Sightings) -> List<Lift> {
-  proved require sightings.reach_back_to(leg.entered) and leg.entered <= leg.left
+  proved require sightings.are_kept_from(leg.entered) and leg.entered <= leg.left
 
   // A leg that takes no time was only filled in between two reports.
   counts_none = leg.entered == leg.left or sightings.rule_out_leg(leg)

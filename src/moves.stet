@@ -1,7 +1,7 @@
 // How a truck could get from one spot to another between two reports, and how unlikely that is.
 
 import ./network { Spot }
-import ./routes { Route }
+import ./connections { Connection }
 
 // This is more than it costs to ignore a report, so that one wild report can't draw a truck into a
 // side street and back.
@@ -22,14 +22,14 @@ pub fn weight_of(interval: Duration) -> F64 {
   min(interval.float_seconds() / independent_seconds, 1.0)
 }
 
-pub type Kind = same_way | turn_back | by_route
+pub type Kind = same_way | turn_back | by_connection
 
 pub data Move { kind: Kind, distance: F64, u_turns: Int }
 
-// `route` leads from the first spot's way to the second's, if there is one. A truck never moves
-// backward along a way, so noise can't make a standing one seem to shuttle. It has to turn around,
-// which it may do anywhere on a two-way block.
-pub fn move_between(from: Spot, to: Spot, route: Route?) -> Move? {
+// `connection` leads from the first spot's way to the second's, if there is one. A truck never
+// moves backward along a way, so noise can't make a standing one seem to shuttle. It has to turn
+// around, which it may do anywhere on a two-way block.
+pub fn move_between(from: Spot, to: Spot, connection: Connection?) -> Move? {
   if to.way.block == from.way.block {
     if to.way.direction != from.way.direction {
       return Move { kind: :turn_back, distance: (to.offset - from.remaining()).abs(), u_turns: 1 }
@@ -40,9 +40,9 @@ pub fn move_between(from: Spot, to: Spot, route: Route?) -> Move? {
     }
   }
 
-  onward = try route
+  onward = try connection
   distance = from.remaining() + onward.length + to.offset
-  Move { kind: :by_route, distance, u_turns: onward.u_turns }
+  Move { kind: :by_connection, distance, u_turns: onward.u_turns }
 }
 
 // What a truck could do in the time since it was last seen. `usual_detour` is how much farther than

@@ -12,7 +12,7 @@ import ./fix { Fix, fit_radius }
 import ./ledger { Cause }
 import ./moves { Move, Reach, move_between, weight_of }
 import ./network { Direction, Network }
-import ./routes { Routes }
+import ./connections { Connections }
 import ./settings { Settings }
 import ./stop { Stop }
 import ./trail { End, Leg, Trail, are_in, end_after, is_before, is_chain }
@@ -31,7 +31,7 @@ type Path { trail: Trail, cost: F64 }
 
 fn Path.last_seen(self) -> Moment { @trail.current.left }
 
-// Paths with the same key can share a search for routes.
+// Paths with the same key can share a search for connections.
 fn Path.search_key(self) -> (Int, Direction, Int, Moment) {
   way = @trail.current.way
   (way.block, way.direction, way.to, @last_seen())
@@ -310,7 +310,7 @@ pub fn Paths.end(self) -> List<Leg> {
 
 // Offers each spot the cheapest continuation of a group of paths, and keeps it if it beats that
 // spot's arrival so far. The paths were all last seen on one way at one time, so they can share a
-// search for routes.
+// search for connections.
 fn Paths.offer(
   self,
   group: [Path],
@@ -334,20 +334,20 @@ fn Paths.offer(
   reach = Reach(unseen, if crosses_gap { unseen } else { fix.at - @latest }, fix.noise)
   farthest = group.map(path => path.trail.spot.point.distance(fix.point)).max()
     else panic("a group has paths")
-  routes = Routes(network, origin, reach.longest_drive(farthest + fix.radius()))
+  connections = Connections(network, origin, reach.longest_drive(farthest + fix.radius()))
 
   for i, spot in fix.spots {
-    route = routes.to(spot.way)
+    connection = connections.to(spot.way)
     var best: (Size, Move)? = none, lowest = arrivals[i]?.cost
     for j, path in group {
-      move = move_between(path.trail.spot, spot, route) else continue
+      move = move_between(path.trail.spot, spot, connection) else continue
       cost = path.cost + (reach.cost(path.trail.spot, spot, move) else continue)
       if lowest is some(rival) and rival <= cost { continue }
       (best, lowest) = ((j, move), cost)
     }
 
     if best is some((j, move)) and lowest is some(cost) {
-      trail = group[j].trail.after(move, spot, routes, fix, stop, crosses_gap)
+      trail = group[j].trail.after(move, spot, connections, fix, stop, crosses_gap)
       arrivals[i] = Path { trail, cost }
     }
   }

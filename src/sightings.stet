@@ -68,7 +68,7 @@ pub type Sightings { recent: List<Sighting>, pub readonly all: ProofOnly<List<Si
   claim @recent.size <= @all.size and @recent == @all[@all.size - @recent.size..]
 
 // Whether none of the sightings around this time, or any later one, has been forgotten.
-pub spec fn Sightings.reach_back_to(self, at: Moment) -> Bool {
+pub spec fn Sightings.are_kept_from(self, at: Moment) -> Bool {
   @recent.size == @all.size or (@recent.size >= 2 and @recent[1].at <= at)
 }
 
@@ -83,7 +83,7 @@ pub fn Sightings.add(edit self, take sighting: Sighting) {
 
 // Whether the reports around this time rule out a block as the place of a lift.
 pub fn Sightings.rule_out(self, block: Int, at: Moment) -> Bool {
-  proved require @reach_back_to(at)
+  proved require @are_kept_from(at)
   claim result == are_far(@all, block, at)
 
   // A truck that was somewhere else both just before and just after a lift didn't make it here.
@@ -106,7 +106,7 @@ pub fn Sightings.rule_out(self, block: Int, at: Moment) -> Bool {
 // Whether the reports rule out a leg as the place of any lift. A path can't go the wrong way along
 // a one-way block, so it goes around one that's short enough, by legs that the truck never drove.
 pub fn Sightings.rule_out_leg(self, leg: Leg) -> Bool {
-  proved require @reach_back_to(leg.entered) and leg.entered <= leg.left
+  proved require @are_kept_from(leg.entered) and leg.entered <= leg.left
   claim result
     == are_on_one_way(@all, leg.way.block, leg.way.from, leg.way.to, leg.entered, leg.left)
 
@@ -125,7 +125,7 @@ pub fn Sightings.rule_out_leg(self, leg: Leg) -> Bool {
 }
 
 fn Sightings.between(self, from: Moment, until: Moment) -> [Sighting] {
-  proved require @reach_back_to(from) and from <= until
+  proved require @are_kept_from(from) and from <= until
   claim every sighting in result { @all.has(sighting) and from <= sighting.at <= until }
   claim every sighting in @all {
     if from <= sighting.at <= until { result.has(sighting) }
@@ -136,7 +136,7 @@ fn Sightings.between(self, from: Moment, until: Moment) -> [Sighting] {
 
 // Keeps just the sightings that a lift at this time or later could need.
 pub fn Sightings.forget_before(edit self, at: Moment) {
-  claim if (old self).reach_back_to(at) { @reach_back_to(at) }
+  claim if (old self).are_kept_from(at) { @are_kept_from(at) }
 
   next = @first_after(at)
   if next > 2 { @recent.remove_range(0, next - 2) }

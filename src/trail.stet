@@ -6,7 +6,7 @@ import ./fix { Fix }
 import ./geometry { Point }
 import ./moves { Move }
 import ./network { Network, Spot, Way, leads_on }
-import ./routes { Routes }
+import ./connections { Connections }
 import ./stop { Stop }
 
 // A place counts as a block's corner if it's within this many times the noise.

@@ -69,27 +69,27 @@ pub fn Trail.after(
   self,
   move: Move,
   to: Spot,
-  routes: Routes,
+  connections: Connections,
   fix: Fix,
   stop: Stop,
   crosses_gap: Bool,
 ) -> Trail {
-  proved require routes.origin.is_same(@current.way) and @current.left < fix.at
+  proved require connections.origin.is_same(@current.way) and @current.left < fix.at
   claim result.current.left == fix.at
   claim every settled: End? {
     if @follows(settled) { result.follows(settled) }
   }
 
   claim every network: Network {
-    if @keeps_to(network) and routes.keeps_to(network) { result.keeps_to(network) }
+    if @keeps_to(network) and connections.keeps_to(network) { result.keeps_to(network) }
   }
 
   place = place_at(to, fix, stop)
   var trail = self
   match move.kind {
     :same_way => trail.extend([], fix.at)
-    :by_route => {
-      ways = routes.ways_to(to.way) else panic("the move has a route")
+    :by_connection => {
+      ways = connections.ways_to(to.way) else panic("the move has a connection")
       if ways.first() == @current.way.reversed() { trail.doubt_turn(@doubts.place) }
       trail.enter(ways, fix.at)
     }

@@ -1,16 +1,16 @@
 import random
 import ./towns { corner, odd_town, one_way, show_ways, village, way }
 
-fn village_route(origin: (Int, Int), goal: (Int, Int), limit: F64) -> Text {
+fn village_connection(origin: (Int, Int), goal: (Int, Int), limit: F64) -> Text {
   network = village()
-  routes = Routes.new(network, way(network, origin.0, origin.1), limit)
+  connections = Connections.new(network, way(network, origin.0, origin.1), limit)
   target = way(network, goal.0, goal.1)
-  route = routes.to(target) else return "none"
-  ways = routes.ways_to(target) else return "no ways"
-  "{show_ways(ways)}, {route.length.round()} m, {route.u_turns} U"
+  connection = connections.to(target) else return "none"
+  ways = connections.ways_to(target) else return "no ways"
+  "{show_ways(ways)}, {connection.length.round()} m, {connection.u_turns} U"
 }
 
-test village_route {
+test village_connection {
   (1, 2), (2, 3), 0.0    => "2>3, 0 m, 0 U"
   (1, 2), (5, 6), 1000.0 => "2>5 5>6, 200 m, 0 U"
   (1, 2), (5, 6), 199.0  => "none"
@@ -19,11 +19,11 @@ test village_route {
   (3, 7), (8, 9), 9000.0 => "none"
 }
 
-test "a route can lead back to its origin" {
+test "a connection can lead back to its origin" {
   corners = [corner(1, 0.0, 0.0), corner(2, 30.0, 0.0), corner(3, 30.0, 40.0)]
   ring = Network.new(corners, [one_way(1, 2), one_way(2, 3), one_way(3, 1)])
   origin = way(ring, 1, 2)
-  expect Routes.new(ring, origin, 100.0).ways_to(origin).map(ways => show_ways(ways))
+  expect Connections.new(ring, origin, 100.0).ways_to(origin).map(ways => show_ways(ways))
     == "2>3 3>1 1>2"
 }
 
@@ -47,18 +47,18 @@ fn turn_cost(from: Way, to: Way) -> F64 {
   if from.block == to.block and from.direction != to.direction { 60.0 } else { 0.0 }
 }
 
-test "a route is found if there is one, and it's the best" (seed: u32) {
+test "a connection is found if there is one, and it's the best" (seed: u32) {
   var rng = random.new(seed)
   network = odd_town(edit rng).network
   ways = List.filled_by(7, corner => copy network.exits_from(corner)).flat_map(exits => exits)
   origin = ways[rng.below(ways.size)]
-  routes = Routes.new(network, origin, F64.infinity())
+  connections = Connections.new(network, origin, F64.infinity())
   for i, best in plain_costs(ways, origin) {
-    if routes.to(ways[i]) is some(route) {
-      driven = [origin] + (routes.ways_to(ways[i]) else panic("a route has ways"))
+    if connections.to(ways[i]) is some(connection) {
+      driven = [origin] + (connections.ways_to(ways[i]) else panic("a connection has ways"))
       expect driven.last() == ways[i]
-      expect (route.length + 60.0 * F64(route.u_turns) - best).abs() < 0.001
-      expect (driven[1..driven.size - 1].sum(way => way.length) - route.length).abs() < 0.001
+      expect (connection.length + 60.0 * F64(connection.u_turns) - best).abs() < 0.001
+      expect (driven[1..driven.size - 1].sum(way => way.length) - connection.length).abs() < 0.001
     } else {
       expect best == F64.infinity()
     }
