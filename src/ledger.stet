@@ -327,9 +327,8 @@ fn Ledger.add_leg(edit self, leg: Leg, edit unplaced: List<Lift>) -> Pass {
     )
   claim result.is_judged_by(@gaps)
 
-  due = @waiting.filter(lift => lift.at <= leg.left)
-  missed = missed_by(leg, due, @gaps, @sightings)
-  lifts = due.size - missed.size
+  missed = missed_by(leg, @waiting, @gaps, @sightings)
+  lifts = @waiting.count(lift => lift.at <= leg.left) - missed.size
   unplaced += missed
   @waiting.retain(lift => lift.at > leg.left)
   @pass_count += 1
@@ -357,18 +356,31 @@ pub fn Ledger.close(edit self, edit settled: Settled) {
   @waiting.clear()
 }
 
-// Returns the lifts that don't count on a leg, of some that were made by the time that it ended.
+// Returns the lifts that were made by the time that a leg ended, but don't count on it.
 fn missed_by(leg: Leg, lifts: [Lift], gaps: [Gap], sightings: Sightings) -> List<Lift> {
   proved require sightings.are_kept_from(leg.entered) and leg.entered <= leg.left
+  claim every pass: Pass {
+    if pass.describes(leg) {
+      result == lifts.filter(
+        lift => lift.at <= leg.left and not pass.takes(lift, true, gaps, sightings.all)
+      )
+    }
+  }
 
   // A leg that takes no time was only filled in between two reports.
   counts_none = leg.entered == leg.left or sightings.rule_out_leg(leg)
-  lifts.filter(lift => {
-    counts_none
-      or lift.at < leg.entered
-      or gaps.any(gap => gap.from < lift.at < gap.until)
-      or sightings.rule_out(leg.way.block, lift.at)
-  })
+  var missed = List<Lift>()
+  for lift in lifts {
+    if lift.at > leg.left { continue }
+    if counts_none
+        or lift.at < leg.entered
+        or gaps.any(gap => gap.from < lift.at < gap.until)
+        or sightings.rule_out(leg.way.block, lift.at) {
+      missed.push(lift)
+    }
+  }
+
+  missed
 }
 
 fn coverage(leg: Leg, lifts: Size, gaps: [Gap]) -> Coverage {
