@@ -176,6 +176,7 @@ fn Paths.continuations(
   weight = weight_of(fix.at - @latest)
   arrivals = @arrivals(network, fix, stop, settings)
   var next = List<Path>()
+  next.reserve(arrivals.size)
   for arrival in take arrivals {
     var path = arrival else continue
     path.cost += weight * fix.misfit(path.trail.spot)
