@@ -1,5 +1,7 @@
 import ./src/ledger { Step }
 import ./src/towns { corner, one_way, place, street, village }
+import ./tests/maps { island, map_of }
+import ./tests/trips
 
 // What the radio delivers: a report's time in seconds and its meters east and north, or a lift's
 // time and id.
@@ -353,4 +355,12 @@ test "a report that's dated ahead makes a gap, and the true ones after it are re
 test "a lift that's dated ahead counts where the truck is then, and can't be corrected" {
   expect shift([:lift(62, 1), :lift(12, 1)] + eastward()) == "1>2, 2>3, 3>7 served 1"
   expect shift([:lift(86_400, 1), :lift(12, 1)] + eastward()) == "1>2, 2>3, 3>7, unplaced 1"
+}
+
+test "a report can be near no street from 3.25 times the noise" {
+  network = map_of(island())
+  (east, north) = each((-32.0, 0.0), (100.0, 34.9))
+  var tracker = Tracker(Settings {})
+  expect tracker.report(network, trips.report_at(0, -33.0, 0.0)) fails :off_network
+  expect tracker.report(network, trips.report_at(0, east, north)) succeeds
 }
