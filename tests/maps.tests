@@ -1,14 +1,15 @@
-// Maps of straight streets, and a truck that wanders on them. Places are meters east and north.
+// Maps of straight streets to go with those in towns.tests, and a truck that wanders on them.
+// Places are meters east and north.
 
 import random
 import /src/network { Block, Network }
-import /src/towns { corner }
+import /src/towns { corner, one_way, street }
 
 pub type Place = (Int, Int)
 
 pub fn east(meters: [Int]) -> List<Place> { meters.map(east => (east, 0)) }
 
-// These are on the street that goes north from the end of block 1.
+// These are due north of (200, 0), where the maps have a side street.
 pub fn north(meters: [Int]) -> List<Place> { meters.map(north => (200, north)) }
 
 // A straight block.
@@ -60,6 +61,29 @@ pub fn square() -> List<Street> {
 pub fn island() -> List<Street> {
   avenue() + [Street { id: 30, from: (400, 300), to: (600, 300) }]
 }
+
+// Block 23 is 60 m long, and block 67 is 60 m from block 12. Block 52 is one-way, to the south.
+//
+//                5
+//     6 --- 7    v
+//     1 -------- 2 - 3 -------- 4
+pub fn main_road() -> Network {
+  corners = [
+    corner(1, 0.0, 0.0),
+    corner(2, 200.0, 0.0),
+    corner(3, 260.0, 0.0),
+    corner(4, 460.0, 0.0),
+    corner(5, 200.0, 200.0),
+    corner(6, 0.0, 60.0),
+    corner(7, 140.0, 60.0),
+  ]
+
+  Network.new(corners, [street(1, 2), street(2, 3), street(3, 4), one_way(5, 2), street(6, 7)])
+}
+
+// With a report every 10 s, this drives from corner 1 to corner 7 of the village at 8 m/s, and
+// passes corners 2 and 3 at about 25 s and 50 s.
+pub fn eastward() -> List<Place> { List.filled_by(8, i => (5 + 82 * i, 0)) }
 
 // Where a truck really is, on its `drive`th drive along a block.
 pub data Truck { street: Street, is_forward: Bool, gone: Int, drive: Int = 0 }

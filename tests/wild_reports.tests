@@ -2,8 +2,33 @@
 
 import random
 import /src/plan { Side }
-import ./maps { Place, Truck, east, island, map_of, square }
+import /src/towns { village }
+import ./maps { Place, Truck, east, eastward, island, map_of, square }
 import ./trips { Trip }
+
+test "a wild report at the start of a shift doesn't serve a block that the truck was never on" {
+  trip = Trip { lifts: [-6], interval: 10 }.from(-10, [(100, 200)] + eastward())
+  expect trip.shown(village()) == "12 served 1, 23 driven, 37 driven"
+}
+
+test "a wild report just before the radio dies doesn't let the last block be served" {
+  trip = Trip { lifts: [5], interval: 10 }.from(0, east([50, 120, 900]))
+  (end, expected) = each((40, "12 served 1"), (41, "12 in_gap 1"), (3600, "12 in_gap 1"))
+  expect trip.until(end).shown(village()) == expected
+}
+
+test "a wild report after a break doesn't serve the block where the signal came back" {
+  lost = Trip { lifts: [3], interval: 10 }.from(-400, east([900, 950]))
+  expect lost.from(-10, [(100, 200)] + eastward()).shown(village())
+    == "89 in_gap, signal_gap at -390, 12 in_gap 1, 23 driven, 37 driven"
+}
+
+// The signal is lost on block 14 and comes back on block 23, but the first report is on block 14.
+test "a wild report after a short gap doesn't serve the block where the signal came back" {
+  lost = Trip { lifts: [95], interval: 10 }.from(0, [(0, 190), (0, 130)])
+  expect lost.from(80, [(0, 70)] + east([280, 330, 380, 430, 480])).shown(village())
+    == "14 back in_gap, 12 in_gap, 23 in_gap 1, 37 driven"
+}
 
 test "one wild report doesn't turn a short gap into a break" {
   shift = Trip { lifts: [67] }

@@ -1,8 +1,23 @@
 // Trucks that go the wrong way along a one-way block, and those that only seem to.
 
 import random
-import ./maps { Street, Truck, east, map_of, north }
+import /src/towns { village }
+import ./maps { Street, Truck, east, main_road, map_of, north }
 import ./trips { Trip }
+
+test "a truck that goes the wrong way down a one-way block gets a break, and no invented route" {
+  trip = Trip { lifts: [50], interval: 10 }.from(0, [(50, 200), (130, 200), (195, 200)])
+    .then(north([170, 140, 110, 80, 50, 20]))
+    .then(east([250, 320, 390, 460]))
+  expect trip.shown(village()) == "45 in_gap, no_fit at 30, 23 in_gap, 37 driven, unplaced 50"
+}
+
+test "a bin up a one-way side street doesn't serve the main road" {
+  trip = Trip {}.from(0, east([100, 140, 180]) + north([20, 55]))
+    .lift(22, id: 1)
+    .then(north([55, 55, 20]) + east([230, 280, 320, 360]))
+  expect trip.shown(main_road()) == "12 driven, 23 driven, 34 driven, unplaced 1"
+}
 
 // Block 2 is one-way, to the west, and blocks 4, 5 and 6 go around it.
 fn one_way_street(length: Int = 50, depth: Int = 50) -> List<Street> {
