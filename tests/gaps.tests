@@ -63,9 +63,8 @@ test "the block where the radio died for good isn't served" {
 test "a report that's dated ahead makes a gap, and the true ones after it are refused" {
   network = village()
   var (tracker, _) = one_bin().begin(network)
-  expect show(tracker.report(network, report_at(86_400, 150.0, 0.0)))
-    == "12 in_gap 1, signal_gap at 10"
-  expect tracker.report(network, report_at(20, 180.0, 0.0)) fails :out_of_order
+  expect show(tracker.report(network, report_at(86_400, 150, 0))) == "12 in_gap 1, signal_gap at 10"
+  expect tracker.report(network, report_at(20, 180, 0)) fails :out_of_order
   _ = tracker.lift(Lift { id: 2, at: second(20) })
   expect show(tracker.finish(second(20))) == "12 in_gap, unplaced 2"
 }

@@ -13,8 +13,8 @@ import ./maps { Place }
 
 pub fn second(n: Int) -> Moment { Moment.from_seconds(n) }
 
-pub fn report_at(seconds: Int, east: F64, north: F64) -> Report {
-  Report { at: second(seconds), position: place(east, north) }
+pub fn report_at(seconds: Int, east: Int, north: Int) -> Report {
+  Report { at: second(seconds), position: place(F64(east), F64(north)) }
 }
 
 // A `report` has to be accepted, and one that's `off_map` has to be refused as near no street.
@@ -42,14 +42,14 @@ pub fn Trip.then(take self, places: [Place]) -> Trip { @from(@next(), places) }
 pub fn Trip.next(self) -> Int { @end.map(end => end + @interval) else 0 }
 
 fn Trip.report(edit self, at: Int, east: F64, north: F64) {
-  @messages.push(:report(report_at(at, east, north)))
+  @messages.push(:report(Report { at: second(at), position: place(east, north) }))
   @end = at
 }
 
 // Adds reports that are near no street.
 pub fn Trip.off_map(take self, places: [Place]) -> Trip {
   for (east, north) in places {
-    @messages.push(:off_map(report_at(@next(), F64(east), F64(north))))
+    @messages.push(:off_map(report_at(@next(), east, north)))
     @end = @next()
   }
 
