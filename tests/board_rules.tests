@@ -2,12 +2,12 @@
 // model calls none of the board's own helpers.
 
 import random
-import ./src/board { Board, Extra, Line, NeedError, Progress }
-import ./src/ledger { Coverage }
-import ./src/network { Direction }
-import ./src/plan { Entry, Lane, Route, Side }
-import ./src/tally { FleetPass, State, Visit }
-import ./src/towns { long_street }
+import /src/board { Board, Extra, Line, NeedError, Progress }
+import /src/ledger { Coverage }
+import /src/network { Direction }
+import /src/plan { Entry, Lane, Route, Side }
+import /src/tally { FleetPass, State, Visit }
+import /src/towns { long_street }
 
 data Model { routes: List<Route>, passes: List<FleetPass> = [] }
 

@@ -2,11 +2,11 @@
 // and calls none of the matcher's own helpers.
 
 import random
-import ./src/ledger { Lift, Pass, Settled, Step }
-import ./src/network { Block, Network }
-import ./src/settings { Settings }
-import ./src/towns { meters_from, odd_town, place, village, village_blocks, village_shapes }
-import ./streetmatch { Report, Tracker }
+import /src/ledger { Lift, Pass, Settled, Step }
+import /src/network { Block, Network }
+import /src/settings { Settings }
+import /src/towns { meters_from, odd_town, place, village, village_blocks, village_shapes }
+import /streetmatch { Report, Tracker }
 
 // What a call settled, and how many reports and lifts had been accepted when it returned.
 data Call { settled: Settled, reports: Size, lifts: Size }
