@@ -44,16 +44,18 @@ func loadBoard(network *streetmatch.Network, path string) (*streetmatch.Board, e
 	return network.NewBoard(routes)
 }
 
-// record does nothing if there's no board.
-func record(board *streetmatch.Board, shift int64, settled streetmatch.Settled) error {
-	for _, step := range settled.Steps {
-		if pass, ok := step.(streetmatch.Pass); ok && board != nil {
-			if _, err := board.Record(shift, pass); err != nil {
-				return err
+// recordOn hands each pass to the board.
+func recordOn(board *streetmatch.Board) listener {
+	return func(truck *truck, settled streetmatch.Settled) error {
+		for _, step := range settled.Steps {
+			if pass, ok := step.(streetmatch.Pass); ok {
+				if _, err := board.Record(truck.shift, pass); err != nil {
+					return err
+				}
 			}
 		}
+		return nil
 	}
-	return nil
 }
 
 // showBoard prints each route, the summary and the extras. The trucks' names are by shift ID.
@@ -74,7 +76,7 @@ func showBoard(out io.Writer, board *streetmatch.Board, names []string) error {
 			return err
 		}
 		for _, line := range lines {
-			fmt.Fprintf(buffer, "route %d, %s\n", progress.Route, describe(line, names))
+			fmt.Fprintf(buffer, "route %d, %s\n", progress.Route, describeLine(line, names))
 		}
 	}
 	for _, p := range summary {
@@ -90,7 +92,7 @@ func showBoard(out io.Writer, board *streetmatch.Board, names []string) error {
 	return buffer.Flush()
 }
 
-func describe(line streetmatch.Line, names []string) string {
+func describeLine(line streetmatch.Line, names []string) string {
 	text := fmt.Sprintf("block %d %s: %s, lifts %d of %d", line.Block, line.Side, line.State, line.Lifts, line.Need)
 	if visit := line.LastVisit; visit != nil {
 		text += fmt.Sprintf(", last visit by %s at %s", names[visit.Shift], visit.Left.Format(time.TimeOnly))

@@ -33,17 +33,14 @@ func planAt(t *testing.T, plan string) string {
 // expectBoard checks that a plan adds just these lines to what the feed prints without one.
 func expectBoard(t *testing.T, planPath, feed, want string) {
 	t.Helper()
-	before, _, _ := replayed(t, feed)
-	network := must(loadNetwork("testdata/network.json"))
-	var out strings.Builder
-	err := replay(network, must(loadBoard(network, planPath)), strings.NewReader(feed), &out, io.Discard)
-	if out.String() != before+want || err != nil {
-		t.Errorf("got error %v and\n%s", err, &out)
+	before, _ := replayed(t, feed)
+	if out, _ := replayed(t, feed, planPath); out != before+want {
+		t.Errorf("got\n%s", out)
 	}
 }
 
 func TestTheSamplePlan(t *testing.T) {
-	expectBoard(t, "testdata/plan.json", strings.Join(sampleLines(t), ""),
+	expectBoard(t, samplePlan, strings.Join(sampleLines(t), ""),
 		`route 1, block 12 forward: collected, lifts 2 of 2, last visit by T1 at 07:00:45
 route 1, block 25 forward: passed, lifts 0 of 1, last visit by T1 at 07:01:05 (skipped)
 route 1, block 56 forward: unsure, lifts 0 of 1, last visit by T1 at 07:01:50
@@ -72,7 +69,7 @@ func TestTheBoardIsShownEvenIfNoMessageWasAccepted(t *testing.T) {
 }
 
 func TestEachShiftOfTheSampleFeedNumbersItsOwnPasses(t *testing.T) {
-	network := must(loadNetwork("testdata/network.json"))
+	network := must(loadNetwork(sampleNetwork))
 	for truck, want := range map[string][]string{"T1": {"1", "2", "3", "4", "5"}, "T2": {"1", "2", "break", "3"}} {
 		tracker := must(network.NewTracker(streetmatch.StandardSettings()))
 		var steps []streetmatch.Step
@@ -102,7 +99,7 @@ func TestEachShiftOfTheSampleFeedNumbersItsOwnPasses(t *testing.T) {
 }
 
 func TestEveryPartOfAPlanHasToBeGiven(t *testing.T) {
-	network := must(loadNetwork("testdata/network.json"))
+	network := must(loadNetwork(sampleNetwork))
 	const whole = `{"routes": [{"id": 7, "entries": [{"block": 12, "side": "either", "need": 3}]}]}`
 	must(loadBoard(network, planAt(t, whole)))
 	for part, fault := range map[string]string{
@@ -115,32 +112,19 @@ func TestEveryPartOfAPlanHasToBeGiven(t *testing.T) {
 }
 
 func TestABoardThatCannotBeWrittenIsAnError(t *testing.T) {
-	network := must(loadNetwork("testdata/network.json"))
-	board := must(loadBoard(network, "testdata/plan.json"))
-	if err := replay(network, board, strings.NewReader(""), &fullDisk{}, io.Discard); !errors.Is(err, errFull) {
+	if err := replay([]string{sampleNetwork, samplePlan}, strings.NewReader(""), &fullDisk{}, io.Discard); !errors.Is(err, errFull) {
 		t.Errorf("got %v", err)
 	}
 }
 
-// withSamplePlan replays a feed on the sample network and plan.
-func withSamplePlan(t *testing.T, feed string) (out, log string) {
-	t.Helper()
-	network := must(loadNetwork("testdata/network.json"))
-	var outText, logText strings.Builder
-	if err := replay(network, must(loadBoard(network, "testdata/plan.json")), strings.NewReader(feed), &outText, &logText); err != nil {
-		t.Fatal(err)
-	}
-	return outText.String(), logText.String()
-}
-
 func TestAMalformedMessageDoesNotEndTheShifts(t *testing.T) {
 	sample := strings.Join(sampleLines(t), "")
-	want, _ := withSamplePlan(t, sample)
+	want, _ := replayed(t, sample, samplePlan)
 	for message, wantLog := range map[string]string{
 		`{"at": "2046-01-08T07:00:00Z", "lift": 9}`:     "message 26: it needs a truck\n",
 		`{"truck": "T2", "at": "2027-01-08T08:00:00Z"}`: "message 26: it needs either a position or a lift\n",
 	} {
-		out, log := withSamplePlan(t, sample+message)
+		out, log := replayed(t, sample+message, samplePlan)
 		if out != want || log != wantLog || !strings.Contains(out, "block 23 either: collected") {
 			t.Errorf("with %s, got log %q and\n%s", message, log, out)
 		}
@@ -148,8 +132,8 @@ func TestAMalformedMessageDoesNotEndTheShifts(t *testing.T) {
 }
 
 func TestTheTimeOfAReportThatTheLibraryRefusesStillCounts(t *testing.T) {
-	out, log := withSamplePlan(t, strings.Join(sampleLines(t), "")+
-		`{"truck": "T2", "at": "2027-01-08T08:00:00Z", "position": {"latitude": 0, "longitude": 0}}`)
+	out, log := replayed(t, strings.Join(sampleLines(t), "")+
+		`{"truck": "T2", "at": "2027-01-08T08:00:00Z", "position": {"latitude": 0, "longitude": 0}}`, samplePlan)
 	if log != "message 26: streetmatch: the report is near no street\n" || !strings.Contains(out, "block 23 either: unsure") {
 		t.Errorf("got log %q and\n%s", log, out)
 	}
@@ -158,10 +142,10 @@ func TestTheTimeOfAReportThatTheLibraryRefusesStillCounts(t *testing.T) {
 func TestAFileWithASecondValueIsRefused(t *testing.T) {
 	program := build(t)
 	twoPlans := planAt(t, `{"routes":[{"id":1}]} {"routes":[{"id":2}]}`)
-	twoNetworks := planAt(t, string(must(os.ReadFile("testdata/network.json")))+"{}")
+	twoNetworks := planAt(t, string(must(os.ReadFile(sampleNetwork)))+"{}")
 	for faulty, files := range map[string][]string{
-		twoPlans:    {"testdata/network.json", twoPlans},
-		twoNetworks: {twoNetworks, "testdata/plan.json"},
+		twoPlans:    {sampleNetwork, twoPlans},
+		twoNetworks: {twoNetworks, samplePlan},
 	} {
 		out, log, code := program.run(strings.Join(sampleLines(t), ""), files...)
 		if code != 1 || out != "" || !strings.Contains(log, faulty) {
@@ -179,7 +163,7 @@ func TestNoMalformedMessageChangesAnythingButTheLog(t *testing.T) {
 			lines = append(lines, strings.Replace(line, "T1", "T3", 1))
 		}
 	}
-	want, _ := withSamplePlan(t, strings.Join(lines, ""))
+	want, _ := replayed(t, strings.Join(lines, ""), samplePlan)
 
 	const position, lift = `, "position": {"latitude": 44.95, "longitude": -93.25}`, `, "lift": 1`
 	for _, message := range []string{
@@ -188,7 +172,7 @@ func TestNoMalformedMessageChangesAnythingButTheLog(t *testing.T) {
 		for _, at := range []string{`null`, `"2027-01-08T07:00:12Z"`, `"2046-01-08T07:00:00Z"`} {
 			for i := range len(lines) + 1 {
 				feed := slices.Insert(slices.Clone(lines), i, `{"at": `+at+`, `+message+"}\n")
-				out, log := withSamplePlan(t, strings.Join(feed, ""))
+				out, log := replayed(t, strings.Join(feed, ""), samplePlan)
 				if out != want || !strings.HasPrefix(log, fmt.Sprintf("message %d: it needs", i+1)) || strings.Count(log, "\n") != 1 {
 					t.Fatalf("with %s, got log %q and\n%s", feed[i], log, out)
 				}
@@ -198,7 +182,7 @@ func TestNoMalformedMessageChangesAnythingButTheLog(t *testing.T) {
 }
 
 func TestOnlyWhiteSpaceMayFollowAPlanOrANetwork(t *testing.T) {
-	network := must(loadNetwork("testdata/network.json"))
+	network := must(loadNetwork(sampleNetwork))
 	tails := []string{"{}", "[]", "null", `""`, `{"routes":`}
 	for b := range 256 {
 		tails = append(tails, string([]byte{byte(b)}))

@@ -11,16 +11,16 @@ import (
 	"testing"
 )
 
-func replayed(t *testing.T, feed string) (out, log string, err error) {
+const sampleNetwork, samplePlan = "testdata/network.json", "testdata/plan.json"
+
+// replayed runs a feed on the sample network, and on the plan if there is one. It has to succeed.
+func replayed(t *testing.T, feed string, plan ...string) (out, log string) {
 	t.Helper()
-	network, err := loadNetwork("testdata/network.json")
-	if err != nil {
+	var outText, logText strings.Builder
+	if err := replay(append([]string{sampleNetwork}, plan...), strings.NewReader(feed), &outText, &logText); err != nil {
 		t.Fatal(err)
 	}
-
-	var outText, logText strings.Builder
-	err = replay(network, nil, strings.NewReader(feed), &outText, &logText)
-	return outText.String(), logText.String(), err
+	return outText.String(), logText.String()
 }
 
 // T1 serves block 12, loses its signal for a minute, and serves block 23. T2 is silent for too long
@@ -42,13 +42,13 @@ T2 07:00:35 break: signal_gap
 T1 07:03:10 block 23 backward: served, lifts 1
 T2 07:03:35 block 23 forward: in_gap, lifts 0 (partial)
 `
-	if out, log, err := replayed(t, string(feed)); out != want || log != "" || err != nil {
-		t.Errorf("got error %v, log %q and\n%s", err, log, out)
+	if out, log := replayed(t, string(feed)); out != want || log != "" {
+		t.Errorf("got log %q and\n%s", log, out)
 	}
 }
 
 func TestRefusedMessagesAreLogged(t *testing.T) {
-	out, log, err := replayed(t, `
+	out, log := replayed(t, `
 		{"truck": "A", "at": "2027-01-08T07:00:00Z", "position": {"latitude": 0, "longitude": 0}}
 		{"truck": "A", "at": "2027-01-08T07:00:05Z"}
 		{"truck": "B", "lift": 1}
@@ -57,13 +57,13 @@ func TestRefusedMessagesAreLogged(t *testing.T) {
 message 2: it needs either a position or a lift
 message 3: streetmatch: the time is unset, or too far from 1970
 `
-	if out != "A 07:00:09 lift 1 is unplaced\n" || log != want || err != nil {
-		t.Errorf("got error %v, output %q and\n%s", err, out, log)
+	if out != "A 07:00:09 lift 1 is unplaced\n" || log != want {
+		t.Errorf("got output %q and\n%s", out, log)
 	}
 }
 
 func TestUnreadableInputIsAnError(t *testing.T) {
-	if _, _, err := replayed(t, `{"truck": `); err == nil {
+	if err := replay([]string{sampleNetwork}, strings.NewReader(`{"truck": `), io.Discard, io.Discard); err == nil {
 		t.Error("a feed that was cut short was accepted")
 	}
 	if _, err := loadNetwork("testdata/feed.jsonl"); err == nil {
@@ -86,18 +86,15 @@ func anHourLater(truck string) string {
 }
 
 func TestTheBlockWhereARadioDiedIsNotServed(t *testing.T) {
-	out, _, err := replayed(t, strings.Join(sampleLines(t)[:6], "")+anHourLater("T2"))
-	if !strings.Contains(out, "T1 07:00:20 block 12 forward: in_gap, lifts 1 (partial)\n") || err != nil {
-		t.Errorf("got error %v and\n%s", err, out)
+	out, _ := replayed(t, strings.Join(sampleLines(t)[:6], "")+anHourLater("T2"))
+	if !strings.Contains(out, "T1 07:00:20 block 12 forward: in_gap, lifts 1 (partial)\n") {
+		t.Errorf("got\n%s", out)
 	}
 }
 
 func TestARadioThatStaysDeadServesTheSameAsOneThatComesBack(t *testing.T) {
 	served := func(feed string) []string {
-		out, _, err := replayed(t, feed)
-		if err != nil {
-			t.Fatal(err)
-		}
+		out, _ := replayed(t, feed)
 		return slices.DeleteFunc(slices.Sorted(strings.Lines(out)), func(line string) bool {
 			return !strings.Contains(line, "served")
 		})
@@ -126,15 +123,10 @@ func (d *fullDisk) Write(line []byte) (int, error) {
 }
 
 func TestOutputThatCannotBeWrittenIsAnError(t *testing.T) {
-	network, err := loadNetwork("testdata/network.json")
-	if err != nil {
-		t.Fatal(err)
-	}
-
 	feed := strings.Join(sampleLines(t), "")
-	out, _, _ := replayed(t, feed)
+	out, _ := replayed(t, feed)
 	for room := range strings.Count(out, "\n") {
-		if err := replay(network, nil, strings.NewReader(feed), &fullDisk{room}, io.Discard); !errors.Is(err, errFull) {
+		if err := replay([]string{sampleNetwork}, strings.NewReader(feed), &fullDisk{room}, io.Discard); !errors.Is(err, errFull) {
 			t.Errorf("with room for %d lines, got %v", room, err)
 		}
 	}
@@ -142,9 +134,9 @@ func TestOutputThatCannotBeWrittenIsAnError(t *testing.T) {
 
 func TestMessagesWithNoTruckAreNotTakenForOneTruck(t *testing.T) {
 	lines := sampleLines(t)
-	out, log, err := replayed(t, strings.ReplaceAll(strings.Join(lines, ""), `"truck"`, `"vehicle"`))
-	if out != "" || strings.Count(log, "it needs a truck\n") != len(lines) || err != nil {
-		t.Errorf("got error %v, log %q and\n%s", err, log, out)
+	out, log := replayed(t, strings.ReplaceAll(strings.Join(lines, ""), `"truck"`, `"vehicle"`))
+	if out != "" || strings.Count(log, "it needs a truck\n") != len(lines) {
+		t.Errorf("got log %q and\n%s", log, out)
 	}
 }
 
@@ -200,7 +192,7 @@ func (p program) run(feed string, files ...string) (out, log string, code int) {
 
 func TestAnUnreadableMessageEndsTheReplay(t *testing.T) {
 	feed := slices.Insert(sampleLines(t), 16, `{"truck": "T1", "at": ""}`+"\n")
-	out, log, code := build(t).run(strings.Join(feed, ""), "testdata/network.json", "testdata/plan.json")
+	out, log, code := build(t).run(strings.Join(feed, ""), sampleNetwork, samplePlan)
 	if code != 1 || out != "T1 07:00:45 block 12 forward: served, lifts 2\n" || !strings.HasPrefix(log, "message 17:") {
 		t.Errorf("got exit code %d, log %q and\n%s", code, log, out)
 	}
@@ -208,7 +200,7 @@ func TestAnUnreadableMessageEndsTheReplay(t *testing.T) {
 
 func TestTheWrongNumberOfFilesGivesTheUsage(t *testing.T) {
 	program := build(t)
-	for _, files := range [][]string{{}, {"testdata/network.json", "testdata/plan.json", "testdata/feed.jsonl"}} {
+	for _, files := range [][]string{{}, {sampleNetwork, samplePlan, "testdata/feed.jsonl"}} {
 		out, log, code := program.run("", files...)
 		if code != 2 || out != "" || log != "usage: replay NETWORK.json [PLAN.json] < FEED.jsonl\n" {
 			t.Errorf("with %q, got exit code %d, log %q and\n%s", files, code, log, out)
