@@ -1,8 +1,3 @@
-// Package streetmatch matches a garbage truck's noisy positions to connected streets as they
-// arrive. Make one Network for the city, and a Tracker for each truck's shift. A Board holds the
-// whole fleet's passes against the day's plan.
-//
-// The matching is done by the Stet library in lib/. This package only carries values to and from it.
 package streetmatch
 
 // #cgo LDFLAGS: ${SRCDIR}/lib/libstreetmatch.a -lm
@@ -28,11 +23,25 @@ var _ string
 // board that was called is lost, but no other is affected.
 var ErrStopped = errors.New("streetmatch: the library stopped")
 
-// Each network, tracker and board has a heap of its own, which owns all of its memory.
-func newHeap() *C.streetmatch_Heap {
-	heap := C.malloc(C.sizeof_streetmatch_Heap) // cgo's malloc never returns nil.
-	clear(unsafe.Slice((*byte)(heap), C.sizeof_streetmatch_Heap))
-	return (*C.streetmatch_Heap)(heap)
+// inNewHeap makes a network, a tracker or a board in a heap of its own, which owns all of its memory.
+// If the call stops, or refusal finds an error in its result, the heap is freed again.
+func inNewHeap[Result any](
+	call func(*C.streetmatch_Heap, *Result) C.streetmatch_TryStatus,
+	refusal func(*Result) error,
+) (*C.streetmatch_Heap, *Result, error) {
+	memory := C.malloc(C.sizeof_streetmatch_Heap) // cgo's malloc never returns nil.
+	clear(unsafe.Slice((*byte)(memory), C.sizeof_streetmatch_Heap))
+	heap, result := (*C.streetmatch_Heap)(memory), new(Result)
+
+	err := try(func() C.streetmatch_TryStatus { return call(heap, result) })
+	if err == nil {
+		err = refusal(result)
+	}
+	if err != nil {
+		freeHeap(heap)
+		return nil, nil, err
+	}
+	return heap, result, nil
 }
 
 func freeHeap(heap *C.streetmatch_Heap) {

@@ -42,23 +42,24 @@ func NewNetwork(intersections []Intersection, blocks []Block) (*Network, error) 
 	var pinner runtime.Pinner
 	defer pinner.Unpin()
 
-	heap := newHeap()
-	var result C.streetmatch_NetworkOrNetworkError
-	err := try(func() C.streetmatch_TryStatus {
-		return C.streetmatch_try_Network_new(heap, cIntersections(intersections), cBlocks(blocks, &pinner), &result)
-	})
-	if err == nil && result.kind != C.streetmatch_NetworkOrNetworkError_ok {
-		problem := member[C.streetmatch_NetworkError](&result.anon0)
-		err = fmt.Errorf("streetmatch: "+networkProblems[problem.kind], member[int64](&problem.anon0))
-	}
+	heap, result, err := inNewHeap(func(heap *C.streetmatch_Heap, result *C.streetmatch_NetworkOrNetworkError) C.streetmatch_TryStatus {
+		return C.streetmatch_try_Network_new(heap, cIntersections(intersections), cBlocks(blocks, &pinner), result)
+	}, networkRefusal)
 	if err != nil {
-		freeHeap(heap)
 		return nil, err
 	}
 
 	handle := member[C.streetmatch_Network](&result.anon0)
 	runtime.AddCleanup(&handle, freeHeap, heap) // Every copy of the Network points to the handle.
 	return &Network{handle: &handle}, nil
+}
+
+func networkRefusal(result *C.streetmatch_NetworkOrNetworkError) error {
+	if result.kind == C.streetmatch_NetworkOrNetworkError_ok {
+		return nil
+	}
+	problem := member[C.streetmatch_NetworkError](&result.anon0)
+	return fmt.Errorf("streetmatch: "+networkProblems[problem.kind], member[int64](&problem.anon0))
 }
 
 func cPosition(position Position) C.streetmatch_Position {

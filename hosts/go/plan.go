@@ -55,22 +55,20 @@ func (network *Network) NewBoard(routes []Route) (*Board, error) {
 		return nil, err
 	}
 
-	heap := newHeap()
-	var result C.streetmatch_BoardOrPlanError
-	err = try(func() C.streetmatch_TryStatus {
-		return C.streetmatch_try_Board_new(heap, network.handle, given, &result)
-	})
-	if err == nil && result.kind != C.streetmatch_BoardOrPlanError_ok {
-		err = goPlanError(member[C.streetmatch_PlanError](&result.anon0))
-	}
+	heap, result, err := inNewHeap(func(heap *C.streetmatch_Heap, result *C.streetmatch_BoardOrPlanError) C.streetmatch_TryStatus {
+		return C.streetmatch_try_Board_new(heap, network.handle, given, result)
+	}, planRefusal)
 	if err != nil {
-		freeHeap(heap)
 		return nil, err
 	}
 	return &Board{newOwner(network, heap, member[C.streetmatch_Board](&result.anon0))}, nil
 }
 
-func goPlanError(refusal C.streetmatch_PlanError) error {
+func planRefusal(result *C.streetmatch_BoardOrPlanError) error {
+	if result.kind == C.streetmatch_BoardOrPlanError_ok {
+		return nil
+	}
+	refusal := member[C.streetmatch_PlanError](&result.anon0)
 	fault := refusal.fault
 	if fault.kind == C.streetmatch_Fault_repeated_route {
 		return fmt.Errorf("streetmatch: route %d is listed twice", refusal.route)

@@ -58,23 +58,26 @@ type Tracker struct{ *owner[C.streetmatch_Tracker] }
 
 // NewTracker begins a truck's shift.
 func (network *Network) NewTracker(settings Settings) (*Tracker, error) {
-	heap := newHeap()
 	given := C.streetmatch_Settings{
 		noise:           C.double(settings.Noise),
 		longest_silence: C.streetmatch_Duration(settings.LongestSilence.Microseconds()),
 		longest_bridge:  C.streetmatch_Duration(settings.LongestBridge.Microseconds()),
 	}
-	var result C.streetmatch_TrackerOrSettingsError
-	err := try(func() C.streetmatch_TryStatus { return C.streetmatch_try_Tracker_new(heap, &given, &result) })
-	if err == nil && result.kind != C.streetmatch_TrackerOrSettingsError_ok {
-		err = settingsErrors[member[C.streetmatch_SettingsError](&result.anon0)]
-	}
+	heap, result, err := inNewHeap(func(heap *C.streetmatch_Heap, result *C.streetmatch_TrackerOrSettingsError) C.streetmatch_TryStatus {
+		return C.streetmatch_try_Tracker_new(heap, &given, result)
+	}, settingsRefusal)
 	if err != nil {
-		freeHeap(heap)
 		return nil, err
 	}
 
 	return &Tracker{newOwner(network, heap, member[C.streetmatch_Tracker](&result.anon0))}, nil
+}
+
+func settingsRefusal(result *C.streetmatch_TrackerOrSettingsError) error {
+	if result.kind == C.streetmatch_TrackerOrSettingsError_ok {
+		return nil
+	}
+	return settingsErrors[member[C.streetmatch_SettingsError](&result.anon0)]
 }
 
 // Report adds a position, and returns what that has settled, which is often nothing. Each report
