@@ -8,6 +8,6 @@ cd hosts/go
 go vet ./...
 
 # The board's timed tests have just one goroutine, and the race detector would make them much slower.
-timed='TestACitysDay|TestAskingDoesNotSlow|TestChangingDoesNotSlow'
+timed='TestACitysDay|TestCallsDoNotSlow'
 go test -count=1 -race -short -skip "$timed" ./...
 go test -count=1 -run "$timed" .

@@ -212,32 +212,22 @@ func TestACitysDay(t *testing.T) {
 }
 
 // The day is small, so that the answers are full size by the first time that they're asked for.
-func TestAskingDoesNotSlowAsPassesPileUp(t *testing.T) {
+func TestCallsDoNotSlowAsPassesPileUp(t *testing.T) {
 	d := newDay(2, 50, 200_000)
-	board := must(d.network.NewBoard(d.routes))
-	askAfter := func(from, until int) time.Duration {
-		for i := from; i < until; i++ {
-			d.record(board, i)
+	for name, call := range map[string]func(*Board){
+		"asking":         func(board *Board) { d.ask(board) },
+		"changing needs": func(board *Board) { d.lowerNeeds(t, board) },
+	} {
+		board := must(d.network.NewBoard(d.routes))
+		timeAfter := func(from, until int) time.Duration {
+			for i := from; i < until; i++ {
+				d.record(board, i)
+			}
+			return fastestOf(200, func() { call(board) })
 		}
-		return fastestOf(200, func() { d.ask(board) })
-	}
 
-	if early, late := askAfter(0, 2000), askAfter(2000, len(d.passes)); late > 5*early {
-		t.Errorf("asking took %v, and after 100 times the passes it took %v", early, late)
-	}
-}
-
-func TestChangingDoesNotSlowAsPassesPileUp(t *testing.T) {
-	d := newDay(2, 50, 200_000)
-	board := must(d.network.NewBoard(d.routes))
-	changeAfter := func(from, until int) time.Duration {
-		for i := from; i < until; i++ {
-			d.record(board, i)
+		if early, late := timeAfter(0, 2000), timeAfter(2000, len(d.passes)); late > 5*early {
+			t.Errorf("%s took %v, and after 100 times the passes it took %v", name, early, late)
 		}
-		return fastestOf(200, func() { d.lowerNeeds(t, board) })
-	}
-
-	if early, late := changeAfter(0, 2000), changeAfter(2000, len(d.passes)); late > 5*early {
-		t.Errorf("changing took %v, and after 100 times the passes it took %v", early, late)
 	}
 }

@@ -3,30 +3,19 @@ package streetmatch
 import (
 	"errors"
 	"math"
-	"reflect"
 	"testing"
 	"time"
 )
 
-// longStreet has blocks from 1 up that lie end to end. Only the last is one-way.
-func longStreet(length int64) *Network {
-	corners, blocks := []Intersection{{0, place(0, 0)}}, []Block{}
-	for id := int64(1); id <= length; id++ {
-		corners = append(corners, Intersection{id, place(50*float64(id), 0)})
-		blocks = append(blocks, Block{ID: id, From: id - 1, To: id, OneWay: id == length})
-	}
+// longStreet is a straight road whose last block is one-way.
+func longStreet(count int64) *Network {
+	corners, blocks := straightRoad(count, 50)
+	blocks[count-1].OneWay = true
 	return must(NewNetwork(corners, blocks))
 }
 
 func passAlong(number, block int64, direction Direction, coverage Coverage, lifts, left int) Pass {
 	return Pass{Number: number, Block: block, Direction: direction, Coverage: coverage, Lifts: lifts, Left: second(left)}
-}
-
-func expectEqual[T any](t *testing.T, got, want T) {
-	t.Helper()
-	if !reflect.DeepEqual(got, want) {
-		t.Errorf("got  %+v\nwant %+v", got, want)
-	}
 }
 
 func TestABoardArrivesWhole(t *testing.T) {

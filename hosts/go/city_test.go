@@ -211,12 +211,3 @@ func (r radio) play(c *city, t trip, rng *rand.Rand) (all Settled, delays []time
 	all.add(must(tracker.Finish(second(len(t.places)))))
 	return all, delays
 }
-
-func passes(settled Settled) (found []Pass) {
-	for _, step := range settled.Steps {
-		if pass, ok := step.(Pass); ok {
-			found = append(found, pass)
-		}
-	}
-	return found
-}

@@ -5,13 +5,6 @@ import (
 	"testing"
 )
 
-const metersPerDegree = 111_194.93
-
-// place gives the position that's this many meters east and north of 0° 0°.
-func place(east, north float64) Position {
-	return Position{Latitude: north / metersPerDegree, Longitude: east / metersPerDegree}
-}
-
 func TestFaultyNetworksAreRefused(t *testing.T) {
 	corners := []Intersection{{1, place(0, 0)}, {2, place(100, 0)}}
 	street := Block{ID: 12, From: 1, To: 2}

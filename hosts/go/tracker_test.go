@@ -11,35 +11,6 @@ import (
 	"time"
 )
 
-func second(n int) time.Time { return time.Date(2027, 1, 8, 7, 0, n, 0, time.UTC) }
-
-func must[T any](value T, err error) T {
-	if err != nil {
-		panic(err)
-	}
-	return value
-}
-
-// The corners are 200 m apart, and block 32 is one-way.
-//
-//	1 ---- 2 <--- 3      4 ---- 5
-func mainStreet() *Network {
-	var corners []Intersection
-	for i := range int64(5) {
-		corners = append(corners, Intersection{i + 1, place(200*float64(i), 0)})
-	}
-	return must(NewNetwork(corners, []Block{
-		{ID: 12, From: 1, To: 2, Bends: []Position{place(100, 5)}},
-		{ID: 32, From: 3, To: 2, OneWay: true},
-		{ID: 45, From: 4, To: 5},
-	}))
-}
-
-func (all *Settled) add(more Settled) {
-	all.Steps = append(all.Steps, more.Steps...)
-	all.Unplaced = append(all.Unplaced, more.Unplaced...)
-}
-
 func TestAShiftArrivesWhole(t *testing.T) {
 	tracker := must(mainStreet().NewTracker(StandardSettings()))
 	runtime.GC() // Only the tracker refers to the network now.

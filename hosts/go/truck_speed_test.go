@@ -6,17 +6,11 @@ import (
 	"time"
 )
 
-// driveEast reports exactly, for 2 km along a road of 100 m blocks. It starts 50 m along block 0.
+// driveEast reports exactly, for 2 km along a road of 100 m blocks. It starts 50 m along block 1.
 func driveEast(noise float64, interval time.Duration, metersPerSecond float64) (all Settled) {
-	intersections, blocks := []Intersection{{0, place(0, 0)}}, []Block{}
-	for id := range int64(21) {
-		intersections = append(intersections, Intersection{id + 1, place(100*float64(id+1), 0)})
-		blocks = append(blocks, Block{ID: id, From: id, To: id + 1})
-	}
-
 	settings := StandardSettings()
 	settings.Noise = noise
-	tracker := must(must(NewNetwork(intersections, blocks)).NewTracker(settings))
+	tracker := must(must(NewNetwork(straightRoad(21, 100))).NewTracker(settings))
 	var now time.Duration
 	for ; metersPerSecond*now.Seconds() <= 2030; now += interval {
 		all.add(must(tracker.Report(second(0).Add(now), place(50+metersPerSecond*now.Seconds(), 0))))
@@ -38,11 +32,11 @@ func TestExactReportsGiveTrueTimesAtAnySpeedRateAndNoise(t *testing.T) {
 			for _, speed := range []float64{5, 15, 25, 33} {
 				found := passes(driveEast(noise, interval, speed))
 				isRight := len(found) == 21
-				for id := 1; isRight && id < len(found); id++ {
+				for i := 1; isRight && i < len(found); i++ {
 					// A corner is known to within one interval, and the distance that the noise hides.
-					entered := found[id].Entered.Sub(second(0)).Seconds()
-					mistake := math.Abs(entered - (100*float64(id)-50)/speed)
-					isRight = found[id].Block == int64(id) && mistake <= interval.Seconds()+noise/speed
+					entered := found[i].Entered.Sub(second(0)).Seconds()
+					mistake := math.Abs(entered - (100*float64(i)-50)/speed)
+					isRight = found[i].Block == int64(i+1) && mistake <= interval.Seconds()+noise/speed
 				}
 				if !isRight {
 					t.Errorf("at %v m/s, with a noise of %v m and a report every %v, got %+v", speed, noise, interval, found)
