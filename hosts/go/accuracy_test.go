@@ -27,11 +27,25 @@ type score struct {
 	served, servedMissed, servedInvented int
 }
 
+// Every limit on a share in this file is in percent.
+type percent float64
+
+func share(part, whole int) percent { return 100 * percent(part) / percent(whole) }
+
+func expectAtMost(t *testing.T, what string, got, limit percent) {
+	t.Helper()
+	if got > limit {
+		t.Errorf("%s: got %.2f%%, and the limit is %v%%", what, got, limit)
+	}
+}
+
+func (s score) wrongPasses() percent   { return share(s.missed+s.invented, s.drives) }
+func (s score) wronglyServed() percent { return share(s.servedInvented, s.served) }
+func (s score) missedServed() percent  { return share(s.servedMissed, s.served) }
+
 func (s score) String() string {
-	percent := func(part, whole int) float64 { return 100 * float64(part) / float64(whole) }
 	return fmt.Sprintf("%.1f%% of %d passes wrong, %d breaks, and for %d served blocks %.1f%% wrongly served and %.1f%% missed",
-		percent(s.missed+s.invented, s.drives), s.drives, s.breaks,
-		s.served, percent(s.servedInvented, s.served), percent(s.servedMissed, s.served))
+		s.wrongPasses(), s.drives, s.breaks, s.served, s.wronglyServed(), s.missedServed())
 }
 
 func (s *score) add(t trip, all Settled) {
@@ -60,18 +74,18 @@ func (s *score) add(t trip, all Settled) {
 	}
 }
 
-// README.md gives these figures. The limits are in tenths of a percent.
+// README.md gives these figures. Each row has the limits for one interval.
 func TestSimulatedShiftsAreRecovered(t *testing.T) {
 	t.Parallel()
 	for _, row := range []struct {
-		interval                                         int
-		wrongPasses, breaks, wronglyServed, servedMissed int
-		delay                                            time.Duration
+		interval                                      int
+		missedOrInvented, wronglyServed, missedServed percent
+		delay                                         time.Duration
 	}{
-		{1, 10, 2, 20, 10, time.Minute},
-		{5, 10, 2, 20, 10, time.Minute},
-		{10, 10, 2, 20, 10, time.Minute},
-		{30, 130, 2, 25, 80, 90 * time.Second},
+		{interval: 1, missedOrInvented: 1, wronglyServed: 2, missedServed: 1, delay: time.Minute},
+		{interval: 5, missedOrInvented: 1, wronglyServed: 2, missedServed: 1, delay: time.Minute},
+		{interval: 10, missedOrInvented: 1, wronglyServed: 2, missedServed: 1, delay: time.Minute},
+		{interval: 30, missedOrInvented: 13, wronglyServed: 2.5, missedServed: 8, delay: 90 * time.Second},
 	} {
 		t.Run(fmt.Sprintf("a report every %d s", row.interval), func(t *testing.T) {
 			t.Parallel()
@@ -89,12 +103,11 @@ func TestSimulatedShiftsAreRecovered(t *testing.T) {
 			slices.Sort(delays)
 			usual := delays[len(delays)/2]
 			t.Logf("%+v, settled after %v as a rule and %v at most", s, usual, slices.Max(delays))
-			if 1000*max(s.missed, s.invented) > row.wrongPasses*s.drives || 1000*s.breaks > row.breaks*s.drives {
-				t.Error("too much of the route is wrong")
-			}
-			if 1000*s.servedInvented > row.wronglyServed*s.served || 1000*s.servedMissed > row.servedMissed*s.served {
-				t.Error("too many blocks are wrongly served, or wrongly not")
-			}
+			expectAtMost(t, "passes missed", share(s.missed, s.drives), row.missedOrInvented)
+			expectAtMost(t, "passes invented", share(s.invented, s.drives), row.missedOrInvented)
+			expectAtMost(t, "breaks", share(s.breaks, s.drives), 0.2)
+			expectAtMost(t, "blocks wrongly served", s.wronglyServed(), row.wronglyServed)
+			expectAtMost(t, "served blocks missed", s.missedServed(), row.missedServed)
 			if usual > row.delay {
 				t.Error("blocks are settled too late")
 			}
@@ -102,20 +115,20 @@ func TestSimulatedShiftsAreRecovered(t *testing.T) {
 	}
 }
 
-// README.md gives these figures. The limits are in tenths of a percent, and a little above them.
+// README.md gives these figures. The limits are a little above them.
 func TestBinsNearCornersAndCloseStreets(t *testing.T) {
 	skipIfShort(t)
 	t.Parallel()
 	for _, row := range []struct {
 		layout
-		wrongPasses, wronglyServed, servedMissed int
+		wrongPasses, wronglyServed, missedServed percent
 	}{
-		{layout{binsToCorner: 8}, 3, 45, 2},
-		{layout{binsToCorner: 3}, 5, 85, 2},
-		{layout{curves: true, binsToCorner: 15}, 4, 6, 2},
-		{layout{curves: true, parallel: 30, binsToCorner: 15}, 7, 8, 2},
-		{layout{curves: true, parallel: 15, binsToCorner: 15}, 45, 18, 9},
-		{layout{curves: true, parallel: 15, binsToCorner: 3}, 40, 130, 40},
+		{layout: layout{binsToCorner: 8}, wrongPasses: 0.3, wronglyServed: 4.5, missedServed: 0.2},
+		{layout: layout{binsToCorner: 3}, wrongPasses: 0.5, wronglyServed: 8.5, missedServed: 0.2},
+		{layout: layout{curves: true, binsToCorner: 15}, wrongPasses: 0.4, wronglyServed: 0.6, missedServed: 0.2},
+		{layout: layout{curves: true, parallel: 30, binsToCorner: 15}, wrongPasses: 0.7, wronglyServed: 0.8, missedServed: 0.2},
+		{layout: layout{curves: true, parallel: 15, binsToCorner: 15}, wrongPasses: 4.5, wronglyServed: 1.8, missedServed: 0.9},
+		{layout: layout{curves: true, parallel: 15, binsToCorner: 3}, wrongPasses: 4, wronglyServed: 13, missedServed: 4},
 	} {
 		t.Run(fmt.Sprintf("%+v", row.layout), func(t *testing.T) {
 			t.Parallel()
@@ -130,31 +143,27 @@ func TestBinsNearCornersAndCloseStreets(t *testing.T) {
 			}
 
 			t.Logf("%v; asking for two lifts, %v", s, strict)
-			if 1000*(s.missed+s.invented) > row.wrongPasses*s.drives || s.breaks > s.drives/500 {
-				t.Error("too much of the route is wrong")
-			}
-			if 1000*s.servedInvented > row.wronglyServed*s.served || 1000*s.servedMissed > row.servedMissed*s.served {
-				t.Error("too many blocks are wrongly served, or wrongly not")
-			}
-			if strict.servedInvented > strict.served/100 {
-				t.Error("too many blocks are wrongly served with two lifts")
-			}
+			expectAtMost(t, "passes missed or invented", s.wrongPasses(), row.wrongPasses)
+			expectAtMost(t, "breaks", share(s.breaks, s.drives), 0.2)
+			expectAtMost(t, "blocks wrongly served", s.wronglyServed(), row.wronglyServed)
+			expectAtMost(t, "served blocks missed", s.missedServed(), row.missedServed)
+			expectAtMost(t, "blocks wrongly served with two lifts", strict.wronglyServed(), 1)
 		})
 	}
 }
 
 // These radios go wrong without ever falling silent for long enough to make a signal gap.
-// README.md gives these figures. The limits are in percent, and a little above them.
+// README.md gives these figures. The limits are a little above them.
 func TestRadiosThatFailWithoutAGap(t *testing.T) {
 	t.Parallel()
 	for _, row := range []struct {
 		name                        string
 		isSilent                    func(second int) bool
 		scatter                     float64 // The added error for 2 minutes in every 10, in meters.
-		wronglyServed, servedMissed int
+		wronglyServed, missedServed percent
 	}{
-		{"30 s between two reports, every 2 minutes", func(now int) bool { return now%120 >= 95 }, 0, 2, 2},
-		{"guessing its place", neverSilent, 100, 4, 13},
+		{name: "30 s between two reports, every 2 minutes", isSilent: func(now int) bool { return now%120 >= 95 }, wronglyServed: 2, missedServed: 2},
+		{name: "guessing its place", isSilent: neverSilent, scatter: 100, wronglyServed: 4, missedServed: 13},
 	} {
 		t.Run(row.name, func(t *testing.T) {
 			t.Parallel()
@@ -175,12 +184,9 @@ func TestRadiosThatFailWithoutAGap(t *testing.T) {
 			}
 
 			t.Logf("%v; asking for two lifts, %v", s, strict)
-			if 100*s.servedInvented > row.wronglyServed*s.served || strict.servedInvented > s.served/500 {
-				t.Error("too many blocks are wrongly served")
-			}
-			if 100*s.servedMissed > row.servedMissed*s.served {
-				t.Error("too many served blocks are missed")
-			}
+			expectAtMost(t, "blocks wrongly served", s.wronglyServed(), row.wronglyServed)
+			expectAtMost(t, "served blocks missed", s.missedServed(), row.missedServed)
+			expectAtMost(t, "blocks wrongly served with two lifts", strict.wronglyServed(), 0.2)
 		})
 	}
 }
@@ -233,10 +239,11 @@ func TestFewServedPassesReallyReachIntoAGap(t *testing.T) {
 	t.Parallel()
 	for _, row := range []struct {
 		layout
-		mostPercent, mostInside int
+		reaching   percent
+		mostInside int // This is a count of passes.
 	}{
-		{plainGrid, 2, 0},
-		{layout{curves: true, parallel: 15, binsToCorner: 3}, 4, 2},
+		{layout: plainGrid, reaching: 2, mostInside: 0},
+		{layout: layout{curves: true, parallel: 15, binsToCorner: 3}, reaching: 4, mostInside: 2},
 	} {
 		t.Run(fmt.Sprintf("%+v", row.layout), func(t *testing.T) {
 			t.Parallel()
@@ -265,8 +272,9 @@ func TestFewServedPassesReallyReachIntoAGap(t *testing.T) {
 			}
 
 			t.Logf("of %d served passes, %d reach into a gap, and %d lie wholly in one", served, reaching, inside)
-			if served < 1500 || 100*reaching > row.mostPercent*served || inside > row.mostInside {
-				t.Error("too few passes are served, or too many that a gap touches")
+			expectAtMost(t, "served passes that reach into a gap", share(reaching, served), row.reaching)
+			if served < 1500 || inside > row.mostInside {
+				t.Error("too few passes are served, or too many that lie wholly in a gap")
 			}
 		})
 	}
