@@ -229,7 +229,6 @@ export fn Tracker.report(edit self, network: Network, report: Report) -> Settled
     }
   }
 
-  prove every gap in silences { @ledger.gaps.has(gap) }
   @paths = Paths(fix, proof_only(@ledger.end()))
   settled
 }
