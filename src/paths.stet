@@ -8,11 +8,11 @@
 //   which case their gap goes on past it.
 // - From when one path was last seen. That's earlier again if the path has ignored a fix.
 
+import ./connections { Connections }
 import ./fix { Fix, fit_radius }
 import ./ledger { Cause }
 import ./moves { Move, Reach, move_between, weight_of }
 import ./network { Direction, Network }
-import ./connections { Connections }
 import ./settings { Settings }
 import ./stop { Stop }
 import ./trail { End, Leg, Trail, are_in, end_after, is_before, is_chain }

@@ -2,11 +2,11 @@
 
 part turns
 
+import ./connections { Connections }
 import ./fix { Fix }
 import ./geometry { Point }
 import ./moves { Move }
 import ./network { Network, Spot, Way, leads_on }
-import ./connections { Connections }
 import ./stop { Stop }
 
 // A place counts as a block's corner if it's within this many times the noise.
